@@ -13,6 +13,8 @@ pub fn Closure.covers(self, day: Day) -> Bool { @first <= day <= @last }
 pub data Calendar { closures: List<Closure> = [] }
 
 pub fn Calendar.is_open(self, day: Day) -> Bool {
+  claim result == @is_court_day(day)
+
   not is_weekend(day) and not @closures.any(closure => closure.covers(day))
 }
 
@@ -20,10 +22,9 @@ pub fn Calendar.closure_on(self, day: Day) -> Closure? {
   @closures.first_where(closure => closure.covers(day))
 }
 
-// The other claims rest on `is_open`, so this says what it means without using its helpers.
-pub proof fn only_weekends_and_closures_are_closed(calendar: Calendar, day: Day) {
+// What the other claims mean by a court day. It shares no helper with the code.
+pub spec fn Calendar.is_court_day(self, day: Int) -> Bool {
   // Days 2 and 3 were the first Saturday and Sunday of 1970.
-  spec is_weekday = day.floor_mod(7) != 2 and day.floor_mod(7) != 3
-  spec is_listed = any closure in calendar.closures { closure.first <= day <= closure.last }
-  claim calendar.is_open(day) == (is_weekday and not is_listed)
+  is_weekday = day.floor_mod(7) != 2 and day.floor_mod(7) != 3
+  is_weekday and every closure in @closures { day < closure.first or closure.last < day }
 }

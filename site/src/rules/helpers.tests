@@ -1,5 +1,6 @@
 import time
 import ./calendar { Calendar, Closure }
+import ./counting { Direction, Period }
 import ./days { Day }
 
 // Tests are set in March 2027, whose Mondays are the 1st, 8th, 15th, 22nd and 29th. A number
@@ -12,4 +13,24 @@ pub fn day_of(text: Str) -> Day {
 
 pub fn closed_in_march(first: Int, last: Int) -> Calendar {
   Calendar { closures: [Closure { name: "Repairs", first: march(first), last: march(last) }] }
+}
+
+// In these two, a negative length counts backward.
+pub fn court_days(length: Int, roll: Direction = :backward) -> Period {
+  direction: Direction = if length < 0 { :backward } else { :forward }
+  Period { length: length.abs(), unit: :court_days, direction, roll }
+}
+
+pub fn calendar_days(length: Int, roll: Direction = :backward) -> Period {
+  Period { ..court_days(length, roll), unit: :calendar_days }
+}
+
+// Closures in the first months of 2027, close enough together that they often touch or overlap.
+pub fn crowded_calendar(spans: [(u8, u8)]) -> Calendar {
+  closures = spans.map(((start, extra)) => {
+    first = march(Int(start) % 90 - 30)
+    Closure { name: "Closed", first, last: first + Int(extra) % 6 }
+  })
+
+  Calendar { closures }
 }
