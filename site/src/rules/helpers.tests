@@ -1,7 +1,9 @@
 import time
 import ./calendar { Calendar, Closure }
-import ./counting { Direction, Period }
+import ./cell { Cell, Limit }
+import ./counting { Count, Direction, Period }
 import ./days { Day }
+import ./rulebook { Rule }
 
 // Tests are set in March 2027, whose Mondays are the 1st, 8th, 15th, 22nd and 29th. A number
 // outside the month runs on into February or April.
@@ -33,4 +35,17 @@ pub fn crowded_calendar(spans: [(u8, u8)]) -> Calendar {
   })
 
   Calendar { closures }
+}
+
+pub fn march_cell(earliest: Int?, deadline: Int, done: List<Int> = []) -> Cell {
+  Cell {
+    deadline: march_limit(deadline),
+    earliest: earliest.map(march_limit),
+    done: done.map(march),
+  }
+}
+
+fn march_limit(day: Int) -> Limit {
+  count = Count { start: march(day), landed: march(day), day: march(day) }
+  Limit { rule: Rule { period: court_days(0) }, count }
 }

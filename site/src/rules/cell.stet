@@ -1,0 +1,76 @@
+// One step of one hearing: when it may be done, when it was done, and what follows from those.
+import ./counting { Count }
+import ./days { Day }
+import ./rulebook { Rule }
+
+// A date that a rule has given. It's projected if it rests on a step that's still to be done.
+pub data Limit { rule: Rule, count: Count, is_projected: Bool = false }
+
+// `done` has every day on which the step was done, since it may have been repeated.
+pub data Cell { deadline: Limit, earliest: Limit?, done: List<Day> }
+
+pub type Progress = not_done | on_time(Day) | late(Day) | too_old(Day)
+
+pub fn Limit.day(self) -> Day { @count.day }
+
+pub fn Cell.has_conflict(self) -> Bool {
+  claim result == (@earliest is some(earliest) and earliest.count.day > @deadline.count.day)
+
+  // A step that nobody could do in time is always flagged, and no other is.
+  claim if result {
+    every day: Day { not @allows(day) }
+  } else {
+    @allows(@deadline.count.day)
+  }
+
+  @is_too_early(@deadline.day())
+}
+
+pub fn Cell.is_too_early(self, day: Day) -> Bool {
+  @earliest is some(earliest) and day < earliest.day()
+}
+
+// Of several completions, the one that counts is the latest that was on time, or else the first
+// that was late.
+pub fn Cell.progress(self) -> Progress {
+  claim (result is :not_done) == @done.is_empty()
+  claim (result is :too_old(_))
+    == (not @done.is_empty()
+      and @earliest is some(earliest)
+      and every day in @done { day < earliest.count.day })
+
+  // Nobody is told to repeat a step, or that it was late, if they did it within its dates.
+  claim (result is :on_time(_)) == any day in @done { @allows(day) }
+  claim if result is :on_time(day) { @allows(day) }
+
+  // The date that's shown is always one that the clerk recorded.
+  claim if result is :on_time(day) | :late(day) | :too_old(day) { @done.has(day) }
+
+  latest = @done.max() else return :not_done
+  fresh = @done.filter(day => not @is_too_early(day))
+  first_fresh = fresh.min() else return :too_old(latest)
+  last_on_time = fresh.filter(day => day <= @deadline.day()).max() else return :late(first_fresh)
+  :on_time(last_on_time)
+}
+
+// Returns none if the step is still to be done, or has to be done again.
+pub fn Cell.completed_on(self) -> Day? {
+  match @progress() {
+    :on_time(day) | :late(day) => day
+    :not_done | :too_old(_) => none
+  }
+}
+
+pub fn Cell.needs_repeating(self) -> Bool { @progress() is :too_old(_) }
+
+pub fn Cell.is_outstanding(self) -> Bool { @completed_on() is none }
+
+pub fn Cell.is_overdue(self, today: Day) -> Bool { @is_outstanding() and @deadline.day() < today }
+
+pub fn Cell.needs_attention(self, today: Day) -> Bool {
+  @has_conflict() or @needs_repeating() or @is_overdue(today)
+}
+
+spec fn Cell.allows(self, day: Day) -> Bool {
+  day <= @deadline.count.day and not (@earliest is some(earliest) and day < earliest.count.day)
+}

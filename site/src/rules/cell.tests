@@ -1,0 +1,32 @@
+import ./helpers { march, march_cell }
+
+test "both ends of the allowed dates are on time" {
+  expect march_cell(8, 12, done: []).progress() == :not_done
+  expect march_cell(8, 12, done: [7]).progress() == :too_old(march(7))
+  expect march_cell(8, 12, done: [8]).progress() == :on_time(march(8))
+  expect march_cell(8, 12, done: [12]).progress() == :on_time(march(12))
+  expect march_cell(8, 12, done: [13]).progress() == :late(march(13))
+}
+
+test "a step with no earliest date never gets too old" {
+  expect march_cell(none, 12, done: [-900]).progress() == :on_time(march(-900))
+}
+
+test "the best of several completions counts, in whatever order they were recorded" {
+  expect march_cell(8, 12, done: [15, 10, 2, 9]).progress() == :on_time(march(10))
+  expect march_cell(8, 12, done: [17, 2, 15]).progress() == :late(march(15))
+  expect march_cell(8, 12, done: [4, 2]).progress() == :too_old(march(4))
+}
+
+test "a single allowed day isn't a conflict, and doing the step doesn't hide one" {
+  expect not march_cell(12, 12, done: []).has_conflict()
+  expect march_cell(15, 12, done: []).has_conflict()
+  expect march_cell(15, 12, done: [15]).needs_attention(march(1))
+}
+
+test "a step is overdue from the day after its deadline, until it's done or redone" {
+  expect not march_cell(8, 12, done: []).is_overdue(march(12))
+  expect march_cell(8, 12, done: []).is_overdue(march(13))
+  expect march_cell(8, 12, done: [2]).is_overdue(march(13))
+  expect not march_cell(8, 12, done: [13]).is_overdue(march(13))
+}
