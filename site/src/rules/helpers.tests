@@ -3,7 +3,7 @@ import ./calendar { Calendar, Closure }
 import ./cell { Cell, Limit }
 import ./counting { Count, Direction, Period }
 import ./days { Day }
-import ./rulebook { Rule }
+import ./rulebook { Rule, Rulebook, Step, StepId }
 
 // Tests are set in March 2027, whose Mondays are the 1st, 8th, 15th, 22nd and 29th. A number
 // outside the month runs on into February or April.
@@ -48,4 +48,40 @@ pub fn march_cell(earliest: Int?, deadline: Int, done: List<Int> = []) -> Cell {
 fn march_limit(day: Int) -> Limit {
   count = Count { start: march(day), landed: march(day), day: march(day) }
   Limit { rule: Rule { period: court_days(0) }, count }
+}
+
+pub const notice = StepId(1)
+pub const reply = StepId(2)
+pub const booking = StepId(3)
+pub const link_test = StepId(4)
+
+// These use each kind of anchor, and Booking counts from a column on its right.
+pub fn four_steps() -> Rulebook {
+  steps: List<Step> = [
+    Step {
+      id: notice,
+      name: "Notice",
+      deadline: Rule { period: calendar_days(-17) },
+      earliest: Rule { period: calendar_days(-28, roll: :forward) },
+    },
+    Step {
+      id: reply,
+      name: "Reply",
+      deadline: Rule { period: court_days(3), anchor: :completion_of(notice) },
+    },
+    Step {
+      id: booking,
+      name: "Booking",
+      deadline: Rule { period: court_days(-5), anchor: :deadline_of(link_test) },
+      earliest: Rule { period: court_days(1), anchor: :deadline_of(reply) },
+    },
+    Step {
+      id: link_test,
+      name: "Link test",
+      deadline: Rule { period: court_days(-2) },
+      earliest: Rule { period: calendar_days(-7, roll: :forward) },
+    },
+  ]
+
+  Rulebook.of(steps) else panic("these don't count in a circle")
 }

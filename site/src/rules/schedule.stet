@@ -1,0 +1,86 @@
+// Works out one row of the grid.
+import ./calendar { Calendar }
+import ./cell { Cell, Limit }
+import ./counting { count, is_counted }
+import ./days { Day }
+import ./rulebook { Anchor, Rule, Rulebook, Step, StepId }
+
+pub data Schedule { hearing_day: Day, cells: Map<StepId, Cell> = Map() }
+
+// `done` has the steps that have been done for this hearing, and when.
+pub fn Schedule.new(
+  rulebook: Rulebook,
+  calendar: Calendar,
+  hearing_day: Day,
+  done: [(StepId, Day)],
+) -> Schedule {
+  claim result.hearing_day == hearing_day
+  claim every step in rulebook.steps { result.follows(step, calendar, done) }
+
+  var schedule = Schedule { hearing_day }
+  for at, step in rulebook.counting_order {
+    invariant schedule.hearing_day == hearing_day
+    invariant every earlier in rulebook.counting_order[..at] {
+      schedule.follows(earlier, calendar, done)
+    }
+
+    schedule.cells[step.id] = Cell {
+      deadline: schedule.limit_by(step.deadline, calendar),
+      earliest: step.earliest.map(rule => schedule.limit_by(rule, calendar)),
+      done: days_done(done, step.id),
+    }
+  }
+
+  schedule
+}
+
+pub fn Schedule.cell(self, step: StepId) -> read Cell {
+  @cells.get(step) else panic("the schedule has no such step")
+}
+
+fn Schedule.limit_by(self, rule: Rule, calendar: Calendar) -> Limit {
+  (start, is_projected) = match rule.anchor {
+    :hearing => (@hearing_day, false)
+    :deadline_of(id) => (@cell(id).deadline.day(), @cell(id).deadline.is_projected)
+    :completion_of(id) => match @cell(id).completed_on() {
+      some(day) => (day, false)
+      none => (@cell(id).deadline.day(), true)
+    }
+  }
+
+  Limit { rule, count: count(calendar, start, rule.period), is_projected }
+}
+
+fn days_done(done: [(StepId, Day)], step: StepId) -> List<Day> {
+  claim every day: Day { result.has(day) == done.has((step, day)) }
+
+  done.filter(entry => entry.0 == step).map(entry => entry.1)
+}
+
+// The step's cell has the dates that its own rules give and no others, and its completions are as
+// they were recorded.
+spec fn Schedule.follows(self, step: Step, calendar: Calendar, done: [(StepId, Day)]) -> Bool {
+  cell = @cells.get(step.id) else return false
+  has_right_earliest = match (step.earliest, cell.earliest) {
+    (some(rule), some(limit)) => @obeys(limit, rule, calendar)
+    (none, none) => true
+    else => false
+  }
+
+  has_right_earliest
+    and @obeys(cell.deadline, step.deadline, calendar)
+    and cell.done == days_done(done, step.id)
+}
+
+spec fn Schedule.obeys(self, limit: Limit, rule: Rule, calendar: Calendar) -> Bool {
+  limit.rule == rule
+    and @day_at(rule.anchor) == limit.count.start
+    and is_counted(calendar, rule.period, limit.count)
+}
+
+spec fn Schedule.day_at(self, anchor: Anchor) -> Day? {
+  id = anchor.step() else return @hearing_day
+  other = try @cells.get(id)
+  if anchor is :completion_of(_) and other.progress() is :on_time(day) | :late(day) { return day }
+  other.deadline.count.day
+}
