@@ -59,7 +59,7 @@ fn days_done(done: [(StepId, Day)], step: StepId) -> List<Day> {
 
 // The step's cell has the dates that its own rules give and no others, and its completions are as
 // they were recorded.
-spec fn Schedule.follows(self, step: Step, calendar: Calendar, done: [(StepId, Day)]) -> Bool {
+pub spec fn Schedule.follows(self, step: Step, calendar: Calendar, done: [(StepId, Day)]) -> Bool {
   cell = @cells.get(step.id) else return false
   has_right_earliest = match (step.earliest, cell.earliest) {
     (some(rule), some(limit)) => @obeys(limit, rule, calendar)

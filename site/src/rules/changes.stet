@@ -1,0 +1,104 @@
+// Every edit that the clerk can make to a docket.
+import ./calendar { Closure }
+import ./days { Day, EnteredDay }
+import ./docket { Completion, Docket, Hearing, HearingId }
+import ./rulebook { Rulebook, Step, StepId, max_steps }
+
+pub type Change =
+  | add_hearing(name: Text, day: EnteredDay)
+  | rename_hearing(HearingId, Text)
+  | move_hearing(HearingId, EnteredDay)
+  | remove_hearing(HearingId)
+  | save_step(Step)
+  | place_step(id: StepId, column: Size)
+  | remove_step(StepId)
+  | add_closure(Closure)
+  | remove_closure(Closure)
+  | record(Completion)
+  | erase(Completion)
+  | adopt_example
+
+// `gone` means that the hearing or the step has been removed, perhaps in another tab.
+pub type Refusal = circle | too_many_steps | needed_by(step: Text) | in_future | gone
+
+pub fn apply(edit docket: Docket, change: Change, today: Day) {
+  // Dates of completed steps never move. One stays until the clerk removes it, its hearing or its
+  // step, and none appears unless she records it.
+  claim every kept in old docket.completions {
+    docket.completions.has(kept) or removes(change, kept)
+  }
+
+  claim every found in docket.completions {
+    (old docket.completions).has(found) or (change == :record(found) and found.day <= today)
+  }
+
+  claim if succeeds and change is :record(completion) { docket.completions.has(completion) }
+  claim if fails { identical(docket, old docket) }
+
+  match change {
+    :add_hearing(name, day) =>
+      docket.hearings.push(Hearing { id: docket.new_hearing_id(), name, day })
+    :rename_hearing(id, name) => docket.hearings[row_of(docket, id)].name = name
+    :move_hearing(id, day) => docket.hearings[row_of(docket, id)].day = day
+    :remove_hearing(id) => {
+      docket.hearings.retain(hearing => hearing.id != id)
+      docket.completions.retain(completion => completion.hearing != id)
+    }
+    :save_step(step) => docket.rulebook = with_step(docket.rulebook, step)
+    :place_step(id, column) => docket.rulebook = with_step_placed(docket.rulebook, id, column)
+    :remove_step(id) => {
+      docket.rulebook = without_step(docket.rulebook, id)
+      docket.completions.retain(completion => completion.step != id)
+    }
+    :add_closure(closure) => add_once(edit docket.calendar.closures, closure)
+    :remove_closure(closure) => docket.calendar.closures.retain(other => other != closure)
+    :record(completion) => {
+      check_completion(docket, completion, today)
+      add_once(edit docket.completions, completion)
+    }
+    :erase(completion) => docket.completions.retain(other => other != completion)
+    :adopt_example => docket.is_example = false
+  }
+}
+
+spec fn removes(change: Change, completion: Completion) -> Bool {
+  change == :erase(completion)
+    or change == :remove_hearing(completion.hearing)
+    or change == :remove_step(completion.step)
+}
+
+fn row_of(docket: Docket, id: HearingId) -> Size {
+  docket.hearings.find_where(hearing => hearing.id == id) else fail Refusal.gone
+}
+
+fn add_once<T: Equal + Copy + Owned>(edit items: List<T>, item: T) {
+  if not items.has(item) { items.push(item) }
+}
+
+fn check_completion(docket: Docket, completion: Completion, today: Day) {
+  if completion.day > today { fail Refusal.in_future }
+  if docket.hearing(completion.hearing) is none { fail Refusal.gone }
+  if docket.rulebook.step(completion.step) is none { fail Refusal.gone }
+}
+
+fn with_step(rulebook: Rulebook, step: Step) -> Rulebook {
+  is_new = rulebook.step(step.id) is none
+  if is_new and rulebook.steps.size >= max_steps { fail Refusal.too_many_steps }
+  rulebook.with_step(step) else fail Refusal.circle
+}
+
+fn with_step_placed(rulebook: Rulebook, id: StepId, column: Size) -> Rulebook {
+  moved = rulebook.step(id) else fail Refusal.gone
+  var steps = rulebook.steps.filter(step => step.id != id)
+  steps.insert(min(column, steps.size), moved)
+  Rulebook.of(steps) else panic("the order of the columns can't make a circle")
+}
+
+fn without_step(rulebook: Rulebook, id: StepId) -> Rulebook {
+  if rulebook.steps.first_where(step => step.counts_from(id)) is some(follower) {
+    fail Refusal.needed_by(follower.name)
+  }
+
+  Rulebook.of(rulebook.steps.filter(step => step.id != id))
+    else panic("no step counted from the one that was removed")
+}

@@ -1,0 +1,63 @@
+import json
+import ./helpers {
+  adams, baker, booking, court_days, link_test, march, notice, reply, two_hearings,
+}
+import ./rulebook { Rule }
+
+const today = march(1)
+
+fn after(changes: [Change]) -> Docket {
+  var docket = two_hearings()
+  for change in changes { apply(edit docket, change, today) }
+  docket
+}
+
+test "moving a hearing changes its day and nothing else" {
+  var expected = two_hearings()
+  expected.hearings[1].day = march(18)
+  expect after([:move_hearing(baker, march(18))]) == expected
+}
+
+test "a new hearing doesn't inherit the completions of a removed one" {
+  docket = after([:remove_hearing(baker), :add_hearing("Cruz", march(30))])
+  expect docket.schedule(docket.hearings[1]).cells.all((_, cell) => cell.done.is_empty())
+}
+
+test "a step can't be removed while another counts from it" {
+  expect after([:remove_step(reply)]) fails :needed_by("Booking")
+  docket = after([:remove_step(booking), :remove_step(reply)])
+  expect docket.completions.map(it => it.step) == [notice, notice, link_test]
+}
+
+test "a rule that closes a circle is refused" {
+  deadline = Rule { period: court_days(1), anchor: :deadline_of(booking) }
+  expect after([:save_step(Step { id: notice, name: "Notice", deadline })]) fails :circle
+}
+
+test "the order of the columns changes no date" {
+  docket = after([:place_step(notice, 3)])
+  expect docket.rulebook.steps.map(step => step.id) == [reply, booking, link_test, notice]
+  expect docket.schedule(docket.hearings[0]) == two_hearings().schedule(docket.hearings[0])
+}
+
+test "a completion is recorded once, and never ahead of time or for something that's gone" {
+  completion = Completion { hearing: adams, step: booking, day: today }
+  expect after([:record(completion), :record(completion)]).completions.size == 5
+  expect after([:record(completion), :erase(completion)]) == two_hearings()
+  expect after([:record(Completion { ..completion, day: march(2) })]) fails :in_future
+  expect after([:remove_hearing(adams), :record(completion)]) fails :gone
+  expect after([:remove_step(booking), :record(completion)]) fails :gone
+}
+
+test "after any changes, a docket can be worked out, saved and read back" (changes: List<Change>) {
+  var docket = two_hearings()
+  for change in changes {
+    apply(edit docket, change, today) catch _ { continue }
+  }
+
+  for hearing in docket.hearings {
+    expect docket.schedule(hearing).cells.size == docket.rulebook.steps.size
+  }
+
+  expect json.try_decode<Docket>(json.encode(docket)) == docket
+}
