@@ -21,6 +21,7 @@ pub type Change =
 // `gone` means that the hearing or the step has been removed, perhaps in another tab.
 pub type Refusal = circle | too_many_steps | needed_by(step: Text) | in_future | gone
 
+// allow(slow-guard): The hearings' ids are compared once an edit, which redraws them all anyway.
 pub fn apply(edit docket: Docket, change: Change, today: Day) {
   // Dates of completed steps never move. One stays until the clerk removes it, its hearing or its
   // step, and none appears unless she records it.

@@ -58,8 +58,13 @@ pub fn Rulebook.step(self, id: StepId) -> Step? { @steps.first_where(step => ste
 
 // Returns none if the step's rules would count in a circle. A new step becomes the last column.
 pub fn Rulebook.with_step(self, step: Step) -> Rulebook? {
-  if @step(step.id) is none { return Rulebook.of(@steps + [step]) }
-  Rulebook.of(@steps.map(other => if other.id == step.id { step } else { other }))
+  var steps = copy @steps
+  match steps.find_where(other => other.id == step.id) {
+    some(column) => steps[column] = step
+    none => steps.push(step)
+  }
+
+  Rulebook.of(steps)
 }
 
 fn can_follow(step: Step, earlier: [Step]) -> Bool {
