@@ -1,0 +1,75 @@
+// Puts rules, cells and refusals into words.
+import ../rules/cell { Cell }
+import ../rules/changes { Refusal }
+import ../rules/counting { Direction, Period }
+import ../rules/days { Day }
+import ../rules/rulebook { Anchor, Rule, Rulebook, StepId, max_steps }
+import ./dates
+
+// Each tone is also the name of a class in Stet's look.
+pub type Tone = primary | success | warning | danger
+
+pub data Flag { key label: Text, tone: Tone }
+
+// Gives "5 court days before the hearing".
+pub fn rule_text(rule: Rule, rulebook: Rulebook) -> Text {
+  anchor = anchor_text(rule.anchor, rulebook)
+  if rule.period.length == 0 { return "the same day as {anchor}" }
+  side = if rule.period.direction is :forward { "after" } else { "before" }
+  "{length_text(rule.period)} {side} {anchor}"
+}
+
+pub fn length_text(period: Period) -> Text {
+  match period.unit {
+    :court_days => period.length.with_noun("court day", "court days")
+    :calendar_days => period.length.with_noun("calendar day", "calendar days")
+  }
+}
+
+pub fn anchor_text(anchor: Anchor, rulebook: Rulebook) -> Text {
+  match anchor {
+    :hearing => "the hearing"
+    :deadline_of(id) => "the {step_name(id, rulebook)} deadline"
+    :completion_of(id) => "{step_name(id, rulebook)} is done"
+  }
+}
+
+pub fn step_name(id: StepId, rulebook: Rulebook) -> Text {
+  rulebook.step(id)?.name else "a removed step"
+}
+
+pub table roll_text(roll: Direction) -> Str {
+  :backward => "rolls earlier"
+  :forward  => "rolls later"
+}
+
+pub fn flags(cell: Cell, today: Day) -> List<Flag> {
+  var found = List<Flag>()
+  if cell.has_conflict() { found.push(Flag { label: "No possible day", tone: :danger }) }
+  if progress_flag(cell, today) is some(flag) { found.push(flag) }
+  if cell.is_overdue(today) { found.push(Flag { label: "Overdue", tone: :danger }) }
+  if cell.is_outstanding() and cell.deadline.day() == today {
+    found.push(Flag { label: "Due today", tone: :primary })
+  }
+
+  found
+}
+
+fn progress_flag(cell: Cell, today: Day) -> Flag? {
+  match cell.progress() {
+    :not_done => none
+    :on_time(day) => Flag { label: "Done {dates.short(day, today)}", tone: :success }
+    :late(day) => Flag { label: "Done late, {dates.short(day, today)}", tone: :primary }
+    :too_old(day) => Flag { label: "Repeat: done {dates.short(day, today)}", tone: :warning }
+  }
+}
+
+pub fn refusal_text(refusal: Refusal) -> Text {
+  match refusal {
+    :circle => "These rules count in a circle. Count from the hearing, or from a step that doesn't depend on this one."
+    :too_many_steps => "A grid can have up to {max_steps} steps."
+    :needed_by(name) => "{name} counts from this step, so change that rule first."
+    :in_future => "A step can't be marked done on a day that hasn't come yet."
+    :gone => "That hearing or step has been removed."
+  }
+}
