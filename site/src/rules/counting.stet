@@ -19,6 +19,9 @@ pub fn Direction.next(self, day: Day) -> Day {
   if self is :forward { day + 1 } else { day - 1 }
 }
 
+// A count of one or more court days can only land on an open day.
+pub fn Period.may_roll(self) -> Bool { @unit is :calendar_days or @length == 0 }
+
 pub fn count(calendar: Calendar, start: Day, period: Period) -> Count {
   claim result.start == start and is_counted(calendar, period, result)
 

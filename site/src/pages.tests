@@ -1,0 +1,21 @@
+// What the page tests share. Their clock starts on Monday, March 1, 2027.
+import json
+import test_tabs { BrowserTab, css, open_tab }
+import ./rules/docket { Docket, HearingId }
+import ./rules/helpers { two_hearings }
+import ./rules/rulebook { StepId }
+
+pub fn open_grid(docket: Docket = two_hearings()) -> BrowserTab {
+  tab = open_tab("/")
+  tab.store(:unsent, "docket", json.encode(docket))
+  tab.resize(1440, 900)
+  tab
+}
+
+pub fn cell_at(hearing: HearingId, step: StepId) -> Text {
+  css("[data-cell='{Int(hearing)}-{Int(step)}']")
+}
+
+pub fn deadlines(tab: BrowserTab, hearing: HearingId) -> List<Text> {
+  tab.texts(css("[data-cell^='{Int(hearing)}-'] .deadline"))
+}

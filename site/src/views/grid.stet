@@ -1,0 +1,84 @@
+// The grid, which has a row for each hearing and a column for each step.
+import fields
+import time
+import extra/data_table { Column }
+import ../desk
+import ../rules/days { date_of }
+import ../rules/docket { Hearing, HearingId }
+import ../rules/rulebook { Step }
+import ../text/dates
+import ./step_cell { StepCell, StepHeading }
+
+// A hearing as the table sorts and searches it.
+pub data Row { id: Int, name: Text, date: time.Date }
+pub Row is fields.Fields
+
+pub view Grid() {
+  live rows =
+    desk.docket.hearings.map(it => Row { id: Int(it.id), name: it.name, date: date_of(it.day) })
+  live columns = columns_for(desk.rulebook.steps)
+  live table = data_table.table(@rows, row => "{row.id}", @columns, is_paged: false)
+
+  <section class="grid" aria-label="Grid">
+    <div class="row tools">
+      <data_table.Search table={@table} label="Find a case"/>
+    </div>
+    <data_table.Table
+      table={@table}
+      label="Deadlines"
+      empty="No hearings yet."
+      cards={false}
+      class="pin-first deadlines"
+    >
+      view header(index, column) {
+        if step_in(column.field) is some(step) {
+          <StepHeading step={step}/>
+        } else {
+          <data_table.Header table={@table} index={index} column={column}/>
+        }
+      }
+      view row(index, row) { <HearingRow table={@table} index={index} row={row}/> }
+    </data_table.Table>
+  </section>
+}
+
+view HearingRow(table: data_table.table<Row>, index: Size, row: data_table.Row<Row>) {
+  live hearing = Hearing {
+    id: HearingId(row.record.id),
+    name: row.record.name,
+    day: row.record.date.day_number(),
+  }
+
+  live schedule = desk.docket.schedule(@hearing)
+
+  <data_table.TableRow table={table} index={index} row={row}>
+    view cell(_, field) {
+      match field {
+        "name" => "{@hearing.name}"
+        "date" => "{dates.full(@hearing.day)}"
+        else => if step_in(field) is some(step) {
+          <StepCell hearing={@hearing} step={step} cell={@schedule.cell(step.id)}/>
+        }
+      }
+    }
+  </data_table.TableRow>
+}
+
+fn columns_for(steps: [Step]) -> List<Column> {
+  var columns: List<Column> = [
+    data_table.column("name", "Case", width: 190),
+    data_table.column("date", "Hearing", width: 150),
+  ]
+
+  for step in steps {
+    columns.push(data_table.column(field_of(step), step.name, width: 144, has_data: false))
+  }
+
+  columns
+}
+
+fn field_of(step: Step) -> Text { "step-{Int(step.id)}" }
+
+fn step_in(field: Str) -> Step? {
+  desk.rulebook.steps.first_where(step => field_of(step) == field)
+}

@@ -1,0 +1,33 @@
+th.step { height: 1px; padding: 0 }
+
+.step-heading, .step-cell {
+  display: flex;
+  flex-direction: column;
+  align-items: start;
+  justify-content: start;
+  gap: 0.15rem;
+  width: 100%;
+  height: 100%;
+  padding: 0.5rem 0.6rem;
+  border-radius: 0;
+  text-align: start;
+  white-space: normal;
+  overflow-wrap: anywhere;
+}
+
+.step-heading strong { color: var(--foreground); font-size: 0.9rem }
+.rule { color: var(--muted-foreground); font-size: 0.73rem; font-weight: 400; line-height: 1.3 }
+.rule b { color: var(--primary-text) }
+
+.step-cell { min-height: 4.6rem; line-height: 1.25 }
+.deadline { font-weight: 600 }
+.settled .deadline { color: var(--muted-foreground); font-weight: 400 }
+.step-cell small { color: var(--muted-foreground); font-size: 0.75rem }
+.step-cell.stale { background: var(--warning-soft) }
+.step-cell.conflict { background: var(--destructive-soft) }
+
+.flags { display: flex; flex-wrap: wrap; gap: 0.2rem }
+.flags:empty { display: none }
+.step-cell .flags { margin-top: auto }
+.badge { height: auto; font-size: 0.72rem; white-space: normal }
+.badge.warning, .badge.danger { box-shadow: inset 0 0 0 1px currentColor }

@@ -1,0 +1,52 @@
+// A step's column: its rules at the top, and a cell for each hearing.
+import ../desk
+import ../rules/cell { Cell, Limit }
+import ../rules/docket { Hearing }
+import ../rules/rulebook { Rule, Step }
+import ../text/dates
+import ../text/wording
+
+pub view StepHeading(step: Step) {
+  <th scope="col" class="step">
+    <div class="step-heading">
+      <strong>{step.name}</strong>
+      <RuleLine label="Due" rule={step.deadline}/>
+      if step.earliest is some(rule) { <RuleLine label="From" rule={rule}/> }
+    </div>
+  </th>
+}
+
+view RuleLine(label: Str, rule: Rule) {
+  <span class="rule">
+    <b>{label}</b>
+    " {wording.rule_text(rule, desk.rulebook)}"
+    if rule.period.may_roll() { ", {wording.roll_text(rule.period.roll)}" }
+  </span>
+}
+
+pub view StepCell(hearing: Hearing, step: Step, cell: Cell) {
+  <div
+    class="step-cell"
+    class.settled={not cell.is_outstanding()}
+    class.stale={cell.needs_repeating()}
+    class.conflict={cell.has_conflict()}
+    data-cell="{Int(hearing.id)}-{Int(step.id)}"
+  >
+    <span class="deadline">{limit_text(cell.deadline)}</span>
+    if cell.earliest is some(earliest) { <small>"from {limit_text(earliest)}"</small> }
+    <Flags cell={cell}/>
+  </div>
+}
+
+pub view Flags(cell: Cell) {
+  <span class="flags">
+    for flag in wording.flags(cell, desk.today) {
+      <span class="badge {flag.tone.name}">{flag.label}</span>
+    }
+  </span>
+}
+
+pub fn limit_text(limit: Limit) -> Text {
+  mark = if limit.is_projected { "≈ " } else { "" }
+  "{mark}{dates.with_weekday(limit.day(), desk.today)}"
+}
