@@ -1,17 +1,59 @@
 import icons { Icon }
+import widgets/shortcuts
+import widgets/toasts
+import widgets/tooltips
 import ./desk
 import ./text/dates
 import ./views/grid { Grid }
 
+type Shortcut = undo | redo
+
+const commands: List<shortcuts.Command<Shortcut>> = [
+  shortcuts.Command { id: Shortcut.undo, label: "Undo", keys: "mod+z" },
+  shortcuts.Command { id: Shortcut.redo, label: "Redo", keys: "mod+shift+z" },
+]
+
 view Page() {
-  <div class="app">
+  var listener = shortcuts.Listener()
+
+  fn press(event: KeyEvent) {
+    shortcut = @listener.press(event, commands) else return
+    match shortcut {
+      :undo => desk.undo_change()
+      :redo => desk.redo_change()
+    }
+  }
+
+  <div class="app" on.keydown={press(event)}>
     <header class="masthead">
       <Icon name={icons.scale}/>
       <h1>"Remote Hearing Deadline Grid"</h1>
       <p class="today wide-only">
         "Today is {dates.weekday_name(desk.today)}, {dates.full(desk.today)}"
       </p>
+      <div class="row end commands">
+        <button
+          class="ghost icon"
+          aria-label="Undo"
+          data-tip="Undo"
+          disabled={not desk.can_undo}
+          on.click={desk.undo_change()}
+        >
+          <Icon name={icons.undo_2}/>
+        </button>
+        <button
+          class="ghost icon"
+          aria-label="Redo"
+          data-tip="Redo"
+          disabled={not desk.can_redo}
+          on.click={desk.redo_change()}
+        >
+          <Icon name={icons.redo_2}/>
+        </button>
+      </div>
     </header>
     <main><Grid/></main>
+    <toasts.ToastList/>
+    <tooltips.Tooltips/>
   </div>
 }

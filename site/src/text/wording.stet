@@ -64,6 +64,11 @@ fn progress_flag(cell: Cell, today: Day) -> Flag? {
   }
 }
 
+pub fn not_a_date(typed: Str) -> Text {
+  if typed.is_blank() { return "Type a date, such as Mar 15." }
+  "“{typed.trim()}” isn't a date. Try one like Mar 15 or 2027-03-15."
+}
+
 pub fn refusal_text(refusal: Refusal) -> Text {
   match refusal {
     :circle => "These rules count in a circle. Count from the hearing, or from a step that doesn't depend on this one."

@@ -6,7 +6,8 @@ import ../desk
 import ../rules/days { date_of }
 import ../rules/docket { Hearing, HearingId }
 import ../rules/rulebook { Step }
-import ../text/dates
+import ./hearing_cells { CaseCell, DateCell }
+import ./new_hearing { NewHearing }
 import ./step_cell { StepCell, StepHeading }
 
 // A hearing as the table sorts and searches it.
@@ -39,6 +40,8 @@ pub view Grid() {
       }
       view row(index, row) { <HearingRow table={@table} index={index} row={row}/> }
     </data_table.Table>
+    // A search would hide the new row.
+    <NewHearing on.add={@table.show(@table.shown_query.unfiltered())}/>
   </section>
 }
 
@@ -54,8 +57,8 @@ view HearingRow(table: data_table.table<Row>, index: Size, row: data_table.Row<R
   <data_table.TableRow table={table} index={index} row={row}>
     view cell(_, field) {
       match field {
-        "name" => "{@hearing.name}"
-        "date" => "{dates.full(@hearing.day)}"
+        "name" => <CaseCell hearing={@hearing}/>
+        "date" => <DateCell hearing={@hearing}/>
         else => if step_in(field) is some(step) {
           <StepCell hearing={@hearing} step={step} cell={@schedule.cell(step.id)}/>
         }

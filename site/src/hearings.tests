@@ -1,0 +1,91 @@
+import test_tabs { css, open_tab, role }
+import ./pages { deadlines, open_grid }
+import ./rules/docket { HearingId }
+import ./rules/helpers { adams, baker }
+
+with test_tabs
+
+const adams_deadlines: List<Text> = ["Fri, Mar 5", "Tue, Mar 2", "Fri, Mar 12", "Fri, Mar 19"]
+
+test "a new hearing gets its deadlines, and is there after a reload" {
+  tab = open_grid()
+  tab.type("Find a case", "Baker")
+  tab.type("New case", "Cruz")
+  tab.type("New hearing date", "3/30")
+  expect tab.is_visible("Tuesday, Mar 30, 2027")
+  tab.press("enter")
+  expect tab.value("New case") == "" and tab.is_focused("New case")
+  expect tab.count(css(".step-cell")) == 12
+
+  tab.reload()
+  expect deadlines(tab, HearingId(3))
+    == ["Fri, Mar 12", "≈ Wed, Mar 17", "Thu, Mar 18", "Thu, Mar 25"]
+}
+
+test "a hearing needs a name and a real date" {
+  tab = open_grid()
+  tab.click("Add hearing")
+  expect tab.is_visible("Give the case a name or a number.")
+  tab.type("New case", "Cruz")
+  tab.type("New hearing date", "2/30")
+  tab.click("Add hearing")
+  expect tab.has_text(role(:alert), "“2/30” isn't a date.")
+  expect tab.value("New case") == "Cruz" and tab.is_disabled("Undo")
+}
+
+test "pasted rows are added all together, or not at all" {
+  tab = open_grid()
+  tab.paste("New case", "Cruz\t3/30/2027\nDiaz\tsoon\n")
+  expect tab.is_visible("Nothing was added, since row 2 isn't a case and then a date.")
+  tab.paste("New case", "Cruz\t3/30/2027\n\nDiaz\tApr 6\n")
+  expect tab.value("Date of Diaz") == "Apr 6, 2027" and tab.count(css(".step-cell")) == 16
+  tab.click("Undo")
+  expect tab.count(css(".step-cell")) == 8
+}
+
+test "retyping a date recalculates its row, and can be undone and redone" {
+  tab = open_grid()
+  tab.type("Date of Adams", "mar 24")
+  tab.press("enter")
+  moved: List<Text> = ["Fri, Mar 5", "Tue, Mar 2", "Mon, Mar 15", "Mon, Mar 22"]
+  expect deadlines(tab, adams) == moved
+  tab.click("Undo")
+  expect deadlines(tab, adams) == adams_deadlines
+  tab.press_in("Redo", "ctrl+shift+z")
+  expect deadlines(tab, adams) == moved
+}
+
+test "a mistyped date or a blank name is put back" {
+  tab = open_grid()
+  tab.type("Date of Adams", "3/32")
+  tab.type("Name of Adams", " ")
+  tab.press("enter")
+  expect tab.value("Date of Adams") == "Mar 23, 2027" and tab.value("Name of Adams") == "Adams"
+  expect tab.has_text(css(".toast"), "“3/32” isn't a date.")
+}
+
+test "a hearing on a closed day is pointed out, and stays there" {
+  tab = open_grid()
+  expect not tab.is_visible("Court is closed")
+  tab.type("Date of Adams", "3/26")
+  tab.press("enter")
+  expect tab.value("Date of Adams") == "Mar 26, 2027" and tab.is_visible("Court is closed")
+}
+
+test "a removed hearing comes back with its completed steps" {
+  tab = open_grid()
+  tab.click("Remove Baker")
+  expect deadlines(tab, baker) == []
+  tab.click("Undo")
+  expect tab.is_visible("Done Feb 26")
+}
+
+test "two tabs share the grid, and neither can undo the other's work" {
+  first = open_grid()
+  second = open_tab("/")
+  first.type("Name of Adams", "Adams v. Lee")
+  first.press("enter")
+  second.click("Remove Baker")
+  expect deadlines(first, baker) == [] and first.is_disabled("Undo")
+  expect second.value("Name of Adams v. Lee") == "Adams v. Lee"
+}

@@ -1,0 +1,56 @@
+// The first two cells of a row, where the clerk types a hearing's case and its date.
+import icons { Icon }
+import widgets/toasts
+import ../desk
+import ../rules/docket { Hearing }
+import ../text/dates
+import ../text/wording
+
+pub view CaseCell(hearing: Hearing) {
+  fn rename(name: Str) {
+    if name.is_blank() {
+      return toasts.show("A case needs a name or a number.", kind: :error)
+    }
+
+    desk.apply_or_warn(:rename_hearing(hearing.id, name.trim()))
+  }
+
+  fn remove() {
+    if desk.apply_or_warn(:remove_hearing(hearing.id)) {
+      toasts.show("Removed {hearing.name}. Undo brings it back.")
+    }
+  }
+
+  <div class="hearing-cell">
+    <input
+      aria-label="Name of {hearing.name}"
+      title={hearing.name}
+      value={hearing.name}
+      on.change={rename(value)}
+    />
+    <button class="ghost icon small remove" aria-label="Remove {hearing.name}" on.click={remove()}>
+      <Icon name={icons.trash_2}/>
+    </button>
+  </div>
+}
+
+pub view DateCell(hearing: Hearing) {
+  fn retype(text: Str) {
+    day = desk.read_date(text) else return toasts.show(wording.not_a_date(text), kind: :error)
+    desk.apply_or_warn(:move_hearing(hearing.id, day))
+  }
+
+  <div class="hearing-cell">
+    <input
+      aria-label="Date of {hearing.name}"
+      value={dates.full(hearing.day)}
+      on.change={retype(value)}
+    />
+    <div class="under">
+      <small>{dates.weekday_name(hearing.day)}</small>
+      if not desk.calendar.is_open(hearing.day) {
+        <span class="badge warning">"Court is closed"</span>
+      }
+    </div>
+  </div>
+}
