@@ -1,0 +1,64 @@
+// The sentences that explain a cell.
+import ../rules/calendar { Calendar }
+import ../rules/cell { Cell, Limit }
+import ../rules/days { Day, is_weekend }
+import ../rules/rulebook { Rulebook }
+import ../rules/schedule { Schedule }
+import ../rules/trail { Footprint }
+import ./dates
+import ./wording { step_name }
+
+pub fn conflict_text(cell: Cell, today: Day) -> Text? {
+  if not cell.has_conflict() { return none }
+  earliest = dates.short((try cell.earliest).day(), today)
+  deadline = dates.short(cell.deadline.day(), today)
+  "No day fits your rules. The earliest allowed date, {earliest}, is after the deadline, {deadline}."
+}
+
+pub fn progress_text(cell: Cell, today: Day) -> Text {
+  earliest = cell.earliest.map(limit => dates.short(limit.day(), today)) else ""
+  days_left = cell.deadline.day() - today
+  match cell.progress() {
+    :on_time(day) => "Done on time, on {dates.short(day, today)}."
+    :late(day) =>
+      "Done on {dates.short(day, today)}, {span(day - cell.deadline.day())} after the deadline."
+    :too_old(day) =>
+      "Done on {dates.short(day, today)}, which is too old. Repeat it on or after {earliest}."
+    :not_done if days_left < 0 => "Overdue by {span(-days_left)}."
+    :not_done if days_left == 0 => "Due today."
+    :not_done if cell.is_too_early(today) =>
+      "Due in {span(days_left)}, and not allowed before {earliest}."
+    :not_done => "Due in {span(days_left)}."
+  }
+}
+
+fn span(length: Int) -> Text { length.with_noun("calendar day", "calendar days") }
+
+// Says which date a count began on.
+pub fn start_text(limit: Limit, schedule: Schedule, rulebook: Rulebook) -> Text {
+  match limit.rule.anchor {
+    :hearing => "The hearing"
+    :deadline_of(id) => "{step_name(id, rulebook)} is due"
+    :completion_of(id) if schedule.cell(id).is_outstanding() =>
+      "{step_name(id, rulebook)}, if done on its deadline"
+    :completion_of(id) => "{step_name(id, rulebook)} was done"
+  }
+}
+
+// Says what happened on one day of a count. An ordinary court day needs no remark.
+pub fn remark(footprint: Footprint, limit: Limit, calendar: Calendar) -> Text {
+  reason = closed_for(footprint.day, calendar) else return ""
+  if footprint.role is :rolled or footprint.day == limit.count.landed {
+    return "{reason}, so it {wording.roll_text(limit.rule.period.roll)}"
+  }
+
+  match footprint.role {
+    :skipped => "{reason}, not counted"
+    :counted(_) => "{reason}, still counted"
+    else => reason
+  }
+}
+
+pub fn closed_for(day: Day, calendar: Calendar) -> Text? {
+  if is_weekend(day) { "Weekend" } else { calendar.closure_on(day)?.name }
+}

@@ -1,0 +1,25 @@
+import ../rules/helpers { march, march_cell }
+
+test "a step that isn't done says how long is left" {
+  cell = march_cell(8, 12)
+  expect [7, 8, 12, 13].map(today => progress_text(cell, march(today))) == [
+    "Due in 5 calendar days, and not allowed before Mar 8.",
+    "Due in 4 calendar days.",
+    "Due today.",
+    "Overdue by 1 calendar day.",
+  ]
+}
+
+test "a step that was done says how that stands" {
+  expect [2, 9, 15].map(day => progress_text(march_cell(8, 12, done: [day]), march(20))) == [
+    "Done on Mar 2, which is too old. Repeat it on or after Mar 8.",
+    "Done on time, on Mar 9.",
+    "Done on Mar 15, 3 calendar days after the deadline.",
+  ]
+}
+
+test "a conflict names both dates" {
+  expect conflict_text(march_cell(12, 12), march(1)) is none
+  expect conflict_text(march_cell(15, 12), march(1))
+    == "No day fits your rules. The earliest allowed date, Mar 15, is after the deadline, Mar 12."
+}
