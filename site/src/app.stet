@@ -3,14 +3,16 @@ import widgets/shortcuts
 import widgets/toasts
 import widgets/tooltips
 import ./desk
+import ./selection
 import ./text/dates
-import ./views/grid { Grid }
+import ./views/workspace { Workspace }
 
-type Shortcut = undo | redo
+type Shortcut = undo | redo | close
 
 const commands: List<shortcuts.Command<Shortcut>> = [
   shortcuts.Command { id: Shortcut.undo, label: "Undo", keys: "mod+z" },
   shortcuts.Command { id: Shortcut.redo, label: "Redo", keys: "mod+shift+z" },
+  shortcuts.Command { id: Shortcut.close, label: "Close details", keys: "escape" },
 ]
 
 view Page() {
@@ -21,6 +23,7 @@ view Page() {
     match shortcut {
       :undo => desk.undo_change()
       :redo => desk.redo_change()
+      :close => selection.close()
     }
   }
 
@@ -52,7 +55,7 @@ view Page() {
         </button>
       </div>
     </header>
-    <main><Grid/></main>
+    <main><Workspace/></main>
     <toasts.ToastList/>
     <tooltips.Tooltips/>
   </div>

@@ -2,7 +2,7 @@
 .grid :global(td) { height: 1px; padding: 0; vertical-align: top }
 .grid :global(th) { background: var(--secondary); vertical-align: top }
 .grid :global(th:not(.step)) { padding: 0.5rem 0.65rem; color: var(--foreground); font-size: 0.9rem; font-weight: 600 }
-.deadlines { border: 1px solid var(--border); border-radius: var(--radius); background: var(--card) }
+.deadlines { margin: 0; padding: 0; border: 1px solid var(--border); border-radius: var(--radius); background: var(--card) }
 .grid :global(tbody tr) { --row-background: var(--card) }
 .grid :global(:is(td, th) + :is(td, th)) { border-inline-start: 1px solid var(--border) }
 

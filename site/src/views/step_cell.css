@@ -31,3 +31,7 @@ th.step { height: 1px; padding: 0 }
 .step-cell .flags { margin-top: auto }
 .badge { height: auto; font-size: 0.72rem; white-space: normal }
 .badge.warning, .badge.danger { box-shadow: inset 0 0 0 1px currentColor }
+
+button:hover { box-shadow: inset 0 0 0 1px var(--ring) }
+button[aria-current="true"] { box-shadow: inset 0 0 0 2px var(--ring) }
+button:focus-visible { outline-offset: -3px }

@@ -3,6 +3,7 @@ import ../desk
 import ../rules/cell { Cell, Limit }
 import ../rules/docket { Hearing }
 import ../rules/rulebook { Rule, Step }
+import ../selection
 import ../text/dates
 import ../text/wording
 
@@ -25,17 +26,21 @@ view RuleLine(label: Str, rule: Rule) {
 }
 
 pub view StepCell(hearing: Hearing, step: Step, cell: Cell) {
-  <div
-    class="step-cell"
+  live subject = selection.Subject.cell(hearing.id, step.id)
+
+  <button
+    class="plain step-cell"
     class.settled={not cell.is_outstanding()}
     class.stale={cell.needs_repeating()}
     class.conflict={cell.has_conflict()}
     data-cell="{Int(hearing.id)}-{Int(step.id)}"
+    aria-current={selection.subject == @subject}
+    on.click={selection.open(@subject)}
   >
     <span class="deadline">{limit_text(cell.deadline)}</span>
     if cell.earliest is some(earliest) { <small>"from {limit_text(earliest)}"</small> }
     <Flags cell={cell}/>
-  </div>
+  </button>
 }
 
 pub view Flags(cell: Cell) {

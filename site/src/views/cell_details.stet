@@ -1,0 +1,116 @@
+// All that there is to say about one cell, and the form that marks its step as done.
+import icons { Icon }
+import time
+import widgets/tabs
+import ../desk
+import ../rules/cell { Cell, Limit }
+import ../rules/days { EnteredDay, date_of }
+import ../rules/docket { Completion, Hearing }
+import ../rules/rulebook { Step }
+import ../text/dates
+import ../text/explanation
+import ../text/wording
+import ./day_by_day { DayByDay }
+import ./step_cell { limit_text }
+
+table Edge | title: Str {
+  deadline | "Deadline"
+  earliest | "Earliest allowed"
+}
+
+pub view CellDetails(hearing: Hearing, step: Step) {
+  var chosen_edge: Edge? = none
+
+  live schedule = desk.docket.schedule(hearing)
+  live cell = @schedule.cell(step.id)
+  live edges = Edge.all.filter(edge => edge is :deadline or @cell.earliest is not none)
+
+  // It's the earliest date that explains why a step is too old.
+  live edge: Edge = match @chosen_edge {
+    some(chosen) if @edges.has(chosen) => chosen
+    else => if @cell.needs_repeating() { :earliest } else { :deadline }
+  }
+
+  <div class="stack">
+    if explanation.conflict_text(@cell, desk.today) is some(text) {
+      <p class="alert danger">{text}</p>
+    }
+    <p
+      class="alert progress"
+      class.success={not @cell.is_outstanding()}
+      class.warning={@cell.needs_repeating()}
+      class.danger={@cell.is_overdue(desk.today)}
+      role="status"
+    >
+      {explanation.progress_text(@cell, desk.today)}
+    </p>
+    <Completions hearing={hearing} step={step} cell={@cell}/>
+    <tabs.Tabs
+      id="edges"
+      class="edges"
+      aria-label="Date to explain"
+      items={@edges}
+      selected={@edge}
+      on.select={@chosen_edge = value}
+    >
+      view label(edge) {
+        <span class="edge">
+          <small>{edge.title}</small><b>{limit_text(limit_at(@cell, edge))}</b>
+        </span>
+      }
+    </tabs.Tabs>
+    <tabs.Panel id="edges" class="count">
+      <DayByDay title={@edge.title} limit={limit_at(@cell, @edge)} schedule={@schedule}/>
+    </tabs.Panel>
+  </div>
+}
+
+fn limit_at(cell: Cell, edge: Edge) -> Limit {
+  if edge is :earliest and cell.earliest is some(earliest) { earliest } else { cell.deadline }
+}
+
+view Completions(hearing: Hearing, step: Step, cell: Cell) {
+  var date: time.Date? = date_of(desk.today)
+  var problem: Text? = none
+
+  fn record() {
+    @problem = none
+    if @date is some(date) and EnteredDay.of(date.day_number()) is some(day) {
+      desk.apply([:record(Completion { hearing: hearing.id, step: step.id, day })]) catch refusal {
+        @problem = wording.refusal_text(refusal)
+      }
+    } else {
+      @problem = "Give the date on which it was done."
+    }
+  }
+
+  <form class="mark-done" on.submit={record()} on.input={@problem = none}>
+    <input type="date" aria-label="Done on" value={edit @date}/>
+    <button class.primary={cell.is_outstanding()}>
+      if cell.done.is_empty() { "Mark done" } else { "Mark done again" }
+    </button>
+  </form>
+  if @problem is some(message) { <small class="danger" role="alert">{message}</small> }
+  if not cell.done.is_empty() {
+    <ul class="completions" aria-label="Days on which it was done">
+      for day in cell.done.sorted() {
+        <li>
+          <span>"Done {dates.with_weekday(day, desk.today)}"</span>
+          if cell.is_too_early(day) { <span class="badge warning">"Too old"</span> }
+          <button
+            class="ghost icon small end"
+            aria-label="Remove the record of {dates.full(day)}"
+            data-tip="Remove, if it was a mistake"
+            on.click={desk.apply_or_warn(:erase(Completion {
+              hearing: hearing.id,
+              step: step.id,
+              day,
+            }))}
+          >
+            <Icon name={icons.trash_2}/>
+          </button>
+        </li>
+      }
+    </ul>
+  }
+}

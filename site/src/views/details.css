@@ -1,0 +1,3 @@
+header { display: flex; justify-content: space-between; gap: 0.5rem; margin-bottom: 0.75rem }
+hgroup { min-width: 0; overflow-wrap: anywhere }
+h2 { font-family: var(--font-heading); font-size: 1.5rem }
