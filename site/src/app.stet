@@ -5,6 +5,7 @@ import widgets/tooltips
 import ./desk
 import ./selection
 import ./text/dates
+import ./views/step_editor { StepEditor }
 import ./views/workspace { Workspace }
 
 type Shortcut = undo | redo | close
@@ -56,6 +57,7 @@ view Page() {
       </div>
     </header>
     <main><Workspace/></main>
+    <StepEditor/>
     <toasts.ToastList/>
     <tooltips.Tooltips/>
   </div>

@@ -85,6 +85,12 @@ fn check_completion(docket: Docket, completion: Completion, today: Day) {
 fn with_step(rulebook: Rulebook, step: Step) -> Rulebook {
   is_new = rulebook.step(step.id) is none
   if is_new and rulebook.steps.size >= max_steps { fail Refusal.too_many_steps }
+  for anchor in [some(step.deadline.anchor), step.earliest?.anchor] {
+    if anchor?.step() is some(id) and id != step.id and rulebook.step(id) is none {
+      fail Refusal.gone
+    }
+  }
+
   rulebook.with_step(step) else fail Refusal.circle
 }
 

@@ -29,9 +29,11 @@ test "a step can't be removed while another counts from it" {
   expect docket.completions.map(it => it.step) == [notice, notice, link_test]
 }
 
-test "a rule that closes a circle is refused" {
+test "a rule that closes a circle, or counts from a removed step, is refused" {
   deadline = Rule { period: court_days(1), anchor: :deadline_of(booking) }
-  expect after([:save_step(Step { id: notice, name: "Notice", deadline })]) fails :circle
+  step = Step { id: notice, name: "Notice", deadline }
+  expect after([:save_step(step)]) fails :circle
+  expect after([:remove_step(booking), :save_step(step)]) fails :gone
 }
 
 test "the order of the columns changes no date" {

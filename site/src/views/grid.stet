@@ -1,5 +1,6 @@
 // The grid, which has a row for each hearing and a column for each step.
 import fields
+import icons { Icon }
 import time
 import extra/data_table { Column }
 import ../desk
@@ -9,6 +10,7 @@ import ../rules/rulebook { Step }
 import ./hearing_cells { CaseCell, DateCell }
 import ./new_hearing { NewHearing }
 import ./step_cell { StepCell, StepHeading }
+import ./step_editor
 
 // A hearing as the table sorts and searches it.
 pub data Row { id: Int, name: Text, date: time.Date }
@@ -23,6 +25,9 @@ pub view Grid() {
   <section class="grid" aria-label="Grid">
     <div class="row tools">
       <data_table.Search table={@table} label="Find a case"/>
+      <button class="end" on.click={step_editor.add_step()}>
+        <Icon name={icons.plus}/>"Add step"
+      </button>
     </div>
     <data_table.Table
       table={@table}

@@ -15,7 +15,9 @@ th.step { height: 1px; padding: 0 }
   overflow-wrap: anywhere;
 }
 
-.step-heading strong { color: var(--foreground); font-size: 0.9rem }
+.step-heading strong { padding-inline-end: 0.5rem; color: var(--foreground); font-size: 0.9rem }
+.step-heading { position: relative }
+.step-heading :global(svg) { position: absolute; inset: 0.7rem 0.35rem auto auto; width: 0.7rem; height: 0.7rem }
 .rule { color: var(--muted-foreground); font-size: 0.73rem; font-weight: 400; line-height: 1.3 }
 .rule b { color: var(--primary-text) }
 

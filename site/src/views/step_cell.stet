@@ -1,4 +1,5 @@
 // A step's column: its rules at the top, and a cell for each hearing.
+import icons { Icon }
 import ../desk
 import ../rules/cell { Cell, Limit }
 import ../rules/docket { Hearing }
@@ -6,14 +7,19 @@ import ../rules/rulebook { Rule, Step }
 import ../selection
 import ../text/dates
 import ../text/wording
+import ./step_editor
 
 pub view StepHeading(step: Step) {
   <th scope="col" class="step">
-    <div class="step-heading">
-      <strong>{step.name}</strong>
+    <button
+      class="plain step-heading"
+      data-tip="Change these rules"
+      on.click={step_editor.change_step(step)}
+    >
+      <strong>{step.name} <Icon name={icons.pencil}/></strong>
       <RuleLine label="Due" rule={step.deadline}/>
       if step.earliest is some(rule) { <RuleLine label="From" rule={rule}/> }
-    </div>
+    </button>
   </th>
 }
 

@@ -1,0 +1,159 @@
+// The dialog in which the clerk writes a step's rules.
+import unicode
+import widgets/dialog
+import widgets/toasts
+import ../desk
+import ../rules/changes { Change }
+import ../rules/docket { Docket }
+import ../rules/rulebook { Anchor, Step }
+import ../text/dates
+import ../text/wording
+import ./rule_fields { RuleDraft, RuleFields }
+import ./step_cell { limit_text }
+
+type Job = add | change(Step)
+type Unfinished { message: Text }
+
+var job: Job? = none
+
+pub fn add_step() { @job = :add }
+
+pub fn change_step(step: Step) { @job = :change(step) }
+
+pub view StepEditor() {
+  match @job {
+    some(:add) => <StepDialog key={"new"} original={none}/>
+    some(:change(step)) => <StepDialog key={step.id} original={step}/>
+    none => {}
+  }
+}
+
+view StepDialog(original: Step?) {
+  var name: Text = original?.name else ""
+  var deadline = original.map(step => RuleDraft.of(step.deadline)) else RuleDraft {}
+  var has_earliest = original?.earliest is not none
+  var earliest = (original?.earliest).map(rule => RuleDraft.of(rule))
+    else RuleDraft { roll: :forward }
+  var problem: Text? = none
+
+  live id = original?.id else desk.docket.new_step_id()
+  live others = desk.rulebook.steps.filter(step => step.id != @id)
+  live anchors = anchors_among(@others)
+  live drafted: Step? = some(finished_step()) catch _ { none }
+
+  fn finished_step() -> Step {
+    due = @deadline.rule()
+      else fail Unfinished { message: "Say how many days to count to the deadline." }
+    if @has_earliest and @earliest.rule() is none {
+      fail Unfinished { message: "Say how many days to count to the earliest date." }
+    }
+
+    Step {
+      id: @id,
+      name: @name.trim(),
+      deadline: due,
+      earliest: if @has_earliest { @earliest.rule() } else { none },
+    }
+  }
+
+  fn save() {
+    @problem = name_problem(@name, @others)
+    if @problem is not none { return }
+    step = finished_step() catch unfinished {
+      @problem = unfinished.message
+      return
+    }
+
+    close_after(:save_step(step))
+  }
+
+  fn remove(step: Step) {
+    if close_after(:remove_step(step.id)) {
+      toasts.show("Removed {step.name} and its completed dates. Undo brings them back.")
+    }
+  }
+
+  fn close_after(change: Change) -> ignorable Bool {
+    desk.apply([change]) catch refusal {
+      @problem = wording.refusal_text(refusal)
+      return false
+    }
+
+    @job = none
+    true
+  }
+
+  <dialog.AlertDialog class="step-dialog" aria-label="Rules for a step" on.close={@job = none}>
+    <h2>
+      if original is some(step) { "Rules for {step.name}" } else { "A new step" }
+    </h2>
+    <form on.submit={save()} on.input={@problem = none}>
+      <label>"Name of the step" <input autofocus autocomplete="off" value={edit @name}/></label>
+      <div class="rule-box">
+        <b>"It's due"</b>
+        <RuleFields label="Deadline" anchors={@anchors} draft={edit @deadline}/>
+      </div>
+      <div class="rule-box">
+        <label>
+          <input type="checkbox" checked={edit @has_earliest}/>
+          <b>"It has an earliest allowed date"</b>
+        </label>
+        if @has_earliest {
+          <RuleFields label="Earliest date" anchors={@anchors} draft={edit @earliest}/>
+        } else {
+          <small class="muted">
+            "Without one, this step never gets too old when a hearing is postponed."
+          </small>
+        }
+      </div>
+      if @drafted is some(step) { <Trial step={step}/> }
+      if @problem is some(message) { <p class="alert danger" role="alert">{message}</p> }
+      <footer>
+        if original is some(step) {
+          <button type="button" class="ghost danger remove" on.click={remove(step)}>
+            "Remove step"
+          </button>
+        }
+        <button type="button" on.click={@job = none}>"Cancel"</button>
+        <button class="primary">"Save step"</button>
+      </footer>
+    </form>
+  </dialog.AlertDialog>
+}
+
+// Tries the rules on the clerk's hearings before they're saved.
+view Trial(step: Step) {
+  rulebook = desk.rulebook.with_step(step) else return
+  docket = Docket { ..desk.docket, rulebook }
+  hearing = docket.hearings.last() else return
+  cell = docket.schedule(hearing).cell(step.id)
+  conflicts = docket.hearings.count(other => docket.schedule(other).cell(step.id).has_conflict())
+
+  <p class="trial">
+    "For {hearing.name} on {dates.short(hearing.day, desk.today)}, this is due "
+    <b>{limit_text(cell.deadline)}</b>
+    if cell.earliest is some(earliest) { " and allowed from " <b>{limit_text(earliest)}</b> }
+    "."
+    if conflicts > 0 {
+      <span class="danger">
+        " It has no possible day in {conflicts.with_noun("hearing", "hearings")}."
+      </span>
+    }
+  </p>
+}
+
+fn anchors_among(steps: [Step]) -> List<Anchor> {
+  var anchors: List<Anchor> = [:hearing]
+  for step in steps {
+    anchors.extend([Anchor.deadline_of(step.id), :completion_of(step.id)])
+  }
+
+  anchors
+}
+
+// Rules refer to steps by name, so two with the same name couldn't be told apart.
+fn name_problem(name: Str, others: [Step]) -> Text? {
+  if name.is_blank() { return "Give the step a name." }
+  twin = try others.first_where(step => unicode.lower(step.name) == unicode.lower(name.trim()))
+  "There's already a step called {twin.name}."
+}
