@@ -1,9 +1,12 @@
 // What the clerk has opened to look at more closely.
 import ./desk
-import ./rules/docket { HearingId }
+import ./rules/days { EnteredDay }
+import ./rules/docket { Hearing, HearingId }
 import ./rules/rulebook { StepId }
 
-pub type Subject = cell(HearingId, StepId)
+pub type Subject =
+  | cell(HearingId, StepId)
+  | move(hearing: HearingId, from: EnteredDay, to: EnteredDay)
 
 var chosen: Subject? = none
 
@@ -18,9 +21,16 @@ pub fn open(wanted: Subject) { @chosen = wanted }
 
 pub fn close() { @chosen = none }
 
+// Moves a hearing, and opens the report of what that did.
+pub fn move_and_report(hearing: Hearing, to: EnteredDay) {
+  report = Subject.move(hearing.id, hearing.day, to)
+  if to != hearing.day and desk.apply_or_warn(:move_hearing(hearing.id, to)) { open(report) }
+}
+
 fn still_exists(wanted: Subject) -> Bool {
   match wanted {
     :cell(hearing, step) =>
       desk.docket.hearing(hearing) is not none and desk.rulebook.step(step) is not none
+    :move(hearing, _, to) => desk.docket.hearing(hearing)?.day == to
   }
 }

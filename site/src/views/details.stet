@@ -1,9 +1,12 @@
 // The frame around whatever the clerk has opened.
 import icons { Icon }
 import ../desk
+import ../rules/docket { Hearing }
+import ../rules/moves
 import ../selection { Subject }
 import ../text/dates
 import ./cell_details { CellDetails }
+import ./move_report { MoveReport }
 
 pub view Details(subject: Subject) {
   match subject {
@@ -16,6 +19,16 @@ pub view Details(subject: Subject) {
       >
         // The form offers today's date, so it starts over on a new day too.
         <CellDetails key={(hearing_id, step_id, desk.today)} hearing={hearing} step={step}/>
+      </Frame>
+    }
+    :move(hearing_id, from, to) => {
+      hearing = desk.docket.hearing(hearing_id) else return
+      verb = if to > from { "Postponed" } else { "Brought forward" }
+      <Frame
+        title={hearing.name}
+        subtitle="{verb} from {dates.short(from, desk.today)} to {dates.short(to, desk.today)}"
+      >
+        <MoveReport shifts={moves.shifts(desk.docket, Hearing { ..hearing, day: from }, to)}/>
       </Frame>
     }
   }

@@ -3,6 +3,7 @@ import icons { Icon }
 import widgets/toasts
 import ../desk
 import ../rules/docket { Hearing }
+import ../selection
 import ../text/dates
 import ../text/wording
 
@@ -37,7 +38,7 @@ pub view CaseCell(hearing: Hearing) {
 pub view DateCell(hearing: Hearing) {
   fn retype(text: Str) {
     day = desk.read_date(text) else return toasts.show(wording.not_a_date(text), kind: :error)
-    desk.apply_or_warn(:move_hearing(hearing.id, day))
+    selection.move_and_report(hearing, day)
   }
 
   <div class="hearing-cell">

@@ -1,0 +1,30 @@
+// What moving a hearing does to its steps.
+import ./cell { Cell }
+import ./days { EnteredDay }
+import ./docket { Docket, Hearing }
+import ./rulebook { Step }
+
+pub data Shift { step: Step, before: Cell, after: Cell }
+
+// Compares a hearing on its own day with the same hearing on another.
+pub fn shifts(docket: Docket, hearing: Hearing, to: EnteredDay) -> List<Shift> {
+  claim result.map(shift => shift.step) == docket.rulebook.steps
+
+  // However far the hearing goes, each step was still done when it was done.
+  claim every shift in result { shift.after.done == shift.before.done }
+
+  before = docket.schedule(hearing)
+  after = docket.schedule(Hearing { ..hearing, day: to })
+  docket.rulebook.steps.map(step => Shift {
+    step,
+    before: before.cell(step.id),
+    after: after.cell(step.id),
+  })
+}
+
+pub fn Shift.moves_deadline(self) -> Bool { @before.deadline.day() != @after.deadline.day() }
+
+// Bringing a hearing forward can make an old completion good again.
+pub fn Shift.counts_again(self) -> Bool {
+  @before.needs_repeating() and not @after.needs_repeating()
+}

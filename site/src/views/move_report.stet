@@ -1,0 +1,50 @@
+// Says what a move does, or would do, to each of a hearing's steps.
+import locale
+import ../desk
+import ../rules/moves { Shift }
+import ./step_cell { Flags, limit_text }
+
+pub view MoveReport(shifts: [Shift]) {
+  live stale = names_where(shifts, shift => shift.after.needs_repeating())
+  live revived = names_where(shifts, shift => shift.counts_again())
+  live impossible = names_where(shifts, shift => shift.after.has_conflict())
+  live overdue = names_where(shifts, shift => shift.after.is_overdue(desk.today))
+
+  <div class="findings" role="status">
+    if @stale is some(names) {
+      <p class="alert warning"><span>"Too old, and to be repeated: " <b>{names}</b></span></p>
+    } else {
+      <p class="alert success">"No completed step needs repeating."</p>
+    }
+    if @revived is some(names) {
+      <p class="alert success"><span>"No longer too old: " <b>{names}</b></span></p>
+    }
+    if @impossible is some(names) {
+      <p class="alert danger"><span>"No possible day: " <b>{names}</b></span></p>
+    }
+    if @overdue is some(names) {
+      <p class="alert danger"><span>"Already overdue: " <b>{names}</b></span></p>
+    }
+  </div>
+  <ul class="shifts">
+    for shift in shifts key shift.step.id {
+      <li>
+        <div class="title"><b>{shift.step.name}</b><Flags cell={shift.after}/></div>
+        if shift.moves_deadline() {
+          <small>
+            "Due "
+            <del>{limit_text(shift.before.deadline)}</del>
+            " → {limit_text(shift.after.deadline)}"
+          </small>
+        } else {
+          <small class="muted">"Deadline stays {limit_text(shift.after.deadline)}"</small>
+        }
+      </li>
+    }
+  </ul>
+}
+
+fn names_where(shifts: [Shift], is_wanted: fn(Shift) -> Bool) -> Text? {
+  names = shifts.filter(is_wanted).map(shift => shift.step.name)
+  if names.is_empty() { none } else { locale.list(names) }
+}
