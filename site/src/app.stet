@@ -5,6 +5,7 @@ import widgets/tooltips
 import ./desk
 import ./selection
 import ./text/dates
+import ./views/move_planner { MovePlanner }
 import ./views/step_editor { StepEditor }
 import ./views/workspace { Workspace }
 
@@ -58,6 +59,7 @@ view Page() {
     </header>
     <main><Workspace/></main>
     <StepEditor/>
+    <MovePlanner/>
     <toasts.ToastList/>
     <tooltips.Tooltips/>
   </div>

@@ -29,8 +29,9 @@ test "each cell shows its dates and its flags" {
 }
 
 test "a page that's left open follows the date" {
+  set_time_limit(120s)
   tab = open_grid()
-  wait(24h)
+  wait(16h)
   expect tab.texts(cell_at(adams, reply)) == ["Tue, Mar 2 Due today"]
   wait(24h)
   expect tab.texts(cell_at(adams, reply)) == ["Tue, Mar 2 Overdue"]

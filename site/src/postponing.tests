@@ -56,3 +56,41 @@ test "bringing a hearing forward can revive one step and squeeze out another" {
     "Already overdue: Booking",
   ]
 }
+
+test "the planner shows what each day would cost" {
+  tab = open_grid()
+  tab.click("Move Baker")
+  for label in [
+    "Mar 5: nothing to repeat, 1 can't be on time",
+    "Mar 9: 1 to repeat, 1 can't be on time",
+    "Mar 16: 1 to repeat",
+    "Mar 17: 2 to repeat, 1 can't be on time",  // The new notice would have been due on Feb 26.
+    "Mar 18: 2 to repeat",
+  ] {
+    expect tab.is_visible(label)
+  }
+
+  // Six weeks have thirty weekdays, of which one is closed and one is the hearing's own.
+  expect tab.count(css(".choice")) == 28
+  tab.click("Later weeks")
+  expect tab.is_visible("Apr 12 to May 23, 2027")
+}
+
+test "the planner changes nothing until the hearing is moved" {
+  tab = open_grid()
+  tab.click("Move Baker")
+  tab.click("Mar 18: 2 to repeat")
+  expect findings(tab) == ["Too old, and to be repeated: Notice and Link test"]
+  tab.click("Cancel")
+  expect tab.is_disabled("Undo")
+
+  tab.click("Move Baker")
+  expect tab.is_disabled("Move hearing")
+  tab.type("New date", "June 5")
+  expect tab.is_visible("May 31 to Jul 11, 2027")
+    and tab.is_visible("The court is closed on Jun 5, 2027.")
+  tab.type("New date", "June 7")
+  tab.press("enter")
+  expect tab.value("Date of Baker") == "Jun 7, 2027" and tab.count(css(".stale")) == 2
+  expect tab.is_visible("Postponed from Mar 4 to Jun 7")
+}

@@ -1,6 +1,6 @@
 // What moving a hearing does to its steps.
 import ./cell { Cell }
-import ./days { EnteredDay }
+import ./days { Day, EnteredDay }
 import ./docket { Docket, Hearing }
 import ./rulebook { Step }
 
@@ -27,4 +27,15 @@ pub fn Shift.moves_deadline(self) -> Bool { @before.deadline.day() != @after.dea
 // Bringing a hearing forward can make an old completion good again.
 pub fn Shift.counts_again(self) -> Bool {
   @before.needs_repeating() and not @after.needs_repeating()
+}
+
+// What a day would cost. A step is missed if it would have no possible day, or be overdue already.
+pub data Outlook { repeats: Int, missed: Int }
+
+pub fn outlook(docket: Docket, hearing: Hearing, to: EnteredDay, today: Day) -> Outlook {
+  cells = docket.schedule(Hearing { ..hearing, day: to }).cells
+  Outlook {
+    repeats: cells.count((_, cell) => cell.needs_repeating()),
+    missed: cells.count((_, cell) => cell.has_conflict() or cell.is_overdue(today)),
+  }
 }

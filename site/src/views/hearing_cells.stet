@@ -6,6 +6,7 @@ import ../rules/docket { Hearing }
 import ../selection
 import ../text/dates
 import ../text/wording
+import ./move_planner { plan_move }
 
 pub view CaseCell(hearing: Hearing) {
   fn rename(name: Str) {
@@ -49,6 +50,13 @@ pub view DateCell(hearing: Hearing) {
     />
     <div class="under">
       <small>{dates.weekday_name(hearing.day)}</small>
+      <button
+        class="ghost small move"
+        aria-label="Move {hearing.name}"
+        on.click={plan_move(hearing.id)}
+      >
+        "Move…"
+      </button>
       if not desk.calendar.is_open(hearing.day) {
         <span class="badge warning">"Court is closed"</span>
       }
