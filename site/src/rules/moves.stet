@@ -1,4 +1,5 @@
-// What moving a hearing does to its steps.
+// What moving a hearing, or changing the closures, does to the steps.
+import ./calendar { Calendar }
 import ./cell { Cell }
 import ./days { Day, EnteredDay }
 import ./docket { Docket, Hearing }
@@ -38,4 +39,14 @@ pub fn outlook(docket: Docket, hearing: Hearing, to: EnteredDay, today: Day) -> 
     repeats: cells.count((_, cell) => cell.needs_repeating()),
     missed: cells.count((_, cell) => cell.has_conflict() or cell.is_overdue(today)),
   }
+}
+
+// Counts the deadlines in the whole grid that another calendar would move.
+pub fn deadlines_moved(docket: Docket, calendar: Calendar) -> Int {
+  changed = Docket { ..docket, calendar }
+  docket.hearings.sum(hearing => {
+    after = changed.schedule(hearing)
+    docket.schedule(hearing).cells
+      .count((id, cell) => cell.deadline.day() != after.cell(id).deadline.day())
+  })
 }

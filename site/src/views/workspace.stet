@@ -1,9 +1,16 @@
 // Lays out the grid and the sidebar, side by side where there's room.
 import extra/panes { Pane, Panes }
 import widgets/dialog
+import widgets/tabs
 import ../selection
+import ./closures { Closures }
 import ./details { Details }
 import ./grid { Grid }
+
+table Section | title: Str {
+  grid        | "Grid"
+  closures    | "Closures"
+}
 
 const wide_window = "(min-width: 900px)"
 
@@ -22,29 +29,56 @@ pub view Workspace() {
     }
   }
 
-  if @is_wide {
-    <Panes panes={layout}>
-      view pane(index) {
-        if index == 0 { <Grid/> } else { <Sidebar/> }
-      }
-    </Panes>
-  } else {
-    <Grid/>
-    if selection.subject is some(subject) {
-      <dialog.Sheet side={:bottom} aria-label="Details" on.close={selection.close()}>
-        <Details subject={subject}/>
-      </dialog.Sheet>
+  if @is_wide { <SideBySide/> } else { <OneAtATime/> }
+}
+
+view SideBySide() {
+  <Panes panes={layout}>
+    view pane(index) {
+      if index == 0 { <Grid/> } else { <Sidebar/> }
     }
-  }
+  </Panes>
 }
 
 view Sidebar() {
-  // The key scrolls each new subject back to its top.
-  <aside class="sidebar" key={selection.subject}>
-    if selection.subject is some(subject) {
-      <Details subject={subject}/>
-    } else {
-      <p class="muted">"Choose any date in the grid to see it counted day by day."</p>
-    }
+  // The sections are only hidden, so a form that's half filled is still there afterward.
+  <aside class="sidebar" hidden={selection.subject is not none}>
+    <Sections offered={Section.all[1..]}/>
   </aside>
+  if selection.subject is some(subject) {
+    // The key scrolls each new subject back to its top.
+    <aside class="sidebar padded" key={subject}><Details subject={subject}/></aside>
+  }
+}
+
+view OneAtATime() {
+  <Sections offered={Section.all}/>
+  if selection.subject is some(subject) {
+    <dialog.Sheet side={:bottom} aria-label="Details" on.close={selection.close()}>
+      <Details subject={subject}/>
+    </dialog.Sheet>
+  }
+}
+
+view Sections(offered: [Section]) {
+  var shown: Section = offered[0]
+
+  <div class="sections">
+    <tabs.Tabs
+      id="sections"
+      class="section-tabs"
+      aria-label="Sections"
+      items={offered}
+      selected={@shown}
+      on.select={@shown = value}
+    >
+      view label(section) { {section.title} }
+    </tabs.Tabs>
+    <tabs.Panel id="sections" class="section">
+      match @shown {
+        :grid => <Grid/>
+        :closures => <div class="padded"><Closures/></div>
+      }
+    </tabs.Panel>
+  </div>
 }

@@ -1,0 +1,49 @@
+import test_tabs { BrowserTab, css }
+import ./pages { deadlines, open_grid }
+import ./rules/helpers { adams }
+
+with test_tabs
+
+fn add_closure(tab: BrowserTab, name: Str, first: Str, last: Str = "") {
+  tab.click("Closures")
+  tab.type("Closed for", name)
+  tab.type("First day", first)
+  tab.type("Last day, if several", last)
+  tab.click("Add closure")
+}
+
+test "a closure moves the deadlines that are counted across it, until it's removed" {
+  tab = open_grid()
+  add_closure(tab, "Storm", "2027-03-18", "2027-03-19")
+  expect tab.is_visible("Added Storm. 2 deadlines moved.")
+  expect deadlines(tab, adams) == ["Fri, Mar 5", "Tue, Mar 2", "Wed, Mar 10", "Wed, Mar 17"]
+  expect tab.texts(css(".closures li"))
+    == ["Storm Thu, Mar 18 to Fri, Mar 19", "Repairs Fri, Mar 26"]
+
+  tab.click("Remove Storm, Mar 18, 2027")
+  expect deadlines(tab, adams) == ["Fri, Mar 5", "Tue, Mar 2", "Fri, Mar 12", "Fri, Mar 19"]
+}
+
+test "closing the day on which a step was done doesn't move that date" {
+  tab = open_grid()
+  add_closure(tab, "Snow", "2027-02-25")
+  expect tab.count(css(".closures li")) == 2 and tab.is_visible("Done Feb 25")
+}
+
+test "a closure needs a name, and dates that make sense" {
+  tab = open_grid()
+  for (name, first, last, problem) in [
+    ("", "2027-03-18", "", "Say what the court is closed for."),
+    ("Storm", "", "2027-03-18", "Give the first day of the closure."),
+    ("Storm", "2027-03-18", "2027-03-17", "The last day can't come before the first."),
+    ("Storm", "2027-03-18", "2072-03-19", "One closure can last up to a year."),
+    ("Storm", "1027-03-18", "", "Give a year from 1900 to 2199."),
+  ] {
+    add_closure(tab, name, first, last)
+    expect tab.is_visible(problem)
+  }
+
+  // The field itself refuses a year that isn't written in full.
+  add_closure(tab, "Storm", "0027-03-18")
+  expect tab.is_disabled("Undo")
+}

@@ -1,0 +1,101 @@
+// The clerk's list of days when the court is closed.
+import icons { Icon }
+import time
+import widgets/toasts
+import ../desk
+import ../rules/calendar { Closure, max_closure_days }
+import ../rules/changes { Change }
+import ../rules/days { EnteredDay }
+import ../rules/moves
+import ../text/dates
+
+type Problem { message: Text }
+
+pub view Closures() {
+  live closures = desk.calendar.closures.sorted_by(closure => closure.first)
+
+  <div class="stack">
+    <p class="muted">
+      "The court is closed on weekends and on the days that you list here. No holiday is built in."
+    </p>
+    if @closures.is_empty() { <p class="empty">"No closures yet."</p> }
+    <ul class="list closures" tabindex="-1">
+      for at, closure in @closures key at {
+        <li>
+          <div><b>{closure.name}</b><small>{span_text(closure)}</small></div>
+          <button
+            class="ghost icon small"
+            aria-label="Remove {closure.name}, {dates.full(closure.first)}"
+            on.click={change_calendar(:remove_closure(closure), "Removed {closure.name}.")}
+          >
+            <Icon name={icons.trash_2}/>
+          </button>
+        </li>
+      }
+    </ul>
+    <NewClosure/>
+  </div>
+}
+
+view NewClosure() {
+  var name = ""
+  var first: time.Date? = none
+  var last: time.Date? = none
+  var problem: Text? = none
+
+  fn submit() {
+    closure = read_closure(@name, @first, @last) catch found {
+      @problem = found.message
+      return
+    }
+
+    change_calendar(:add_closure(closure), "Added {closure.name}.")
+    (@name, @first, @last, @problem) = ("", none, none, none)
+    Window.focus("closure-name")
+  }
+
+  <form on.submit={submit()} on.input={@problem = none}>
+    <label>"Closed for" <input id="closure-name" autocomplete="off" value={edit @name}/></label>
+    <div class="span">
+      <label>"First day" <input type="date" value={edit @first}/></label>
+      <label>"Last day, if several" <input type="date" value={edit @last}/></label>
+    </div>
+    if @problem is some(message) { <small class="danger" role="alert">{message}</small> }
+    <button class="primary">"Add closure"</button>
+  </form>
+}
+
+fn read_closure(name: Str, first_date: time.Date?, last_date: time.Date?) -> Closure {
+  if name.is_blank() {
+    fail Problem { message: "Say what the court is closed for." }
+  }
+
+  start = first_date else fail Problem { message: "Give the first day of the closure." }
+  (first, last) = (read_day(start), read_day(last_date else start))
+  if last < first {
+    fail Problem { message: "The last day can't come before the first." }
+  }
+
+  if last - first >= max_closure_days {
+    fail Problem { message: "One closure can last up to a year." }
+  }
+
+  Closure { name: name.trim(), first, last }
+}
+
+fn read_day(date: time.Date) -> EnteredDay {
+  EnteredDay.of(date.day_number()) else fail Problem { message: "Give a year from 1900 to 2199." }
+}
+
+fn change_calendar(change: Change, news: Str) {
+  before = copy desk.docket
+  desk.apply([change])
+  moved = moves.deadlines_moved(before, desk.calendar)
+  toasts.show("{news} {moved.with_noun("deadline", "deadlines")} moved.")
+}
+
+pub fn span_text(closure: Closure) -> Text {
+  first = dates.with_weekday(closure.first, desk.today)
+  if closure.last == closure.first { return first }
+  "{first} to {dates.with_weekday(closure.last, desk.today)}"
+}
