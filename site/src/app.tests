@@ -36,3 +36,14 @@ test "a page that's left open follows the date" {
   wait(24h)
   expect tab.texts(cell_at(adams, reply)) == ["Tue, Mar 2 Overdue"]
 }
+
+test "the to-do list has what's wrong and what's due, and opens each one" {
+  tab = open_grid()
+  expect tab.texts(css(".troubled .item")) == ["Booking Tue, Feb 23 Baker Overdue"]
+  expect tab.texts(css(".upcoming .item"))
+    == ["Reply Tue, Mar 2 Adams", "Booking Fri, Mar 12 Adams"]
+  tab.click(css(".troubled .item"))
+  tab.click("Mark done")
+  tab.click("Close details")
+  expect tab.texts(css("h2")) == ["Needs attention 0", "Due within 14 days 2"]
+}

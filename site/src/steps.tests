@@ -86,3 +86,11 @@ test "a circle is refused, and so is removing a step that another counts from" {
   tab.click("Remove step")
   expect deadlines(tab, adams) == ["Fri, Mar 5", "Tue, Mar 2", "Fri, Mar 19"]
 }
+
+test "a column takes its dates with it to a new place" {
+  tab = open_grid()
+  tab.click("Columns")
+  tab.press_in(css("[aria-label='Order of the columns'] li:first-of-type button"), "space")
+  for key in ["down", "down", "space"] { tab.press(key) }
+  expect deadlines(tab, adams) == ["Tue, Mar 2", "Fri, Mar 12", "Fri, Mar 5", "Fri, Mar 19"]
+}

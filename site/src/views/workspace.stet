@@ -4,12 +4,16 @@ import widgets/dialog
 import widgets/tabs
 import ../selection
 import ./closures { Closures }
+import ./column_order { ColumnOrder }
 import ./details { Details }
 import ./grid { Grid }
+import ./to_do { ToDo }
 
 table Section | title: Str {
   grid        | "Grid"
+  to_do       | "To do"
   closures    | "Closures"
+  columns     | "Columns"
 }
 
 const wide_window = "(min-width: 900px)"
@@ -77,7 +81,9 @@ view Sections(offered: [Section]) {
     <tabs.Panel id="sections" class="section">
       match @shown {
         :grid => <Grid/>
+        :to_do => <div class="padded"><ToDo/></div>
         :closures => <div class="padded"><Closures/></div>
+        :columns => <div class="padded"><ColumnOrder/></div>
       }
     </tabs.Panel>
   </div>

@@ -1,0 +1,12 @@
+import ./helpers { march, two_hearings }
+
+fn names(items: [Item]) -> List<Text> { items.map(item => "{item.hearing.name} {item.step.name}") }
+
+test "a deadline comes onto the agenda fourteen days ahead" {
+  expect names(Agenda.of(two_hearings(), march(4)).upcoming) == ["Adams Booking"]
+  expect names(Agenda.of(two_hearings(), march(5)).upcoming) == ["Adams Booking", "Adams Link test"]
+}
+
+test "the oldest trouble comes first" {
+  expect names(Agenda.of(two_hearings(), march(4)).troubled) == ["Baker Booking", "Adams Reply"]
+}

@@ -1,0 +1,27 @@
+// The steps as a list, which the clerk can put in another order.
+import extra/sortable { Sortable }
+import ../desk
+import ../text/wording
+
+pub view ColumnOrder() {
+  <div class="stack">
+    <p class="muted">"Drag the steps to arrange the columns. Their order changes no date."</p>
+    if desk.rulebook.steps.is_empty() { <p class="empty">"No steps yet."</p> }
+    <Sortable
+      items={desk.rulebook.steps}
+      id={step => step.id}
+      name={step => step.name}
+      label="Order of the columns"
+      on.move={desk.apply_or_warn(:place_step(value.id, value.to.index))}
+    >
+      view row(step) {
+        <div>
+          <b>{step.name}</b>
+          <div class="muted">
+            <small>"Due {wording.rule_text(step.deadline, desk.rulebook)}"</small>
+          </div>
+        </div>
+      }
+    </Sortable>
+  </div>
+}
