@@ -1,7 +1,7 @@
 import test_tabs { css, open_tab, role }
-import ./pages { deadlines, open_grid }
+import ./pages { cell_at, deadlines, open_grid }
 import ./rules/docket { HearingId }
-import ./rules/helpers { adams, baker }
+import ./rules/helpers { adams, baker, notice, reply }
 
 with test_tabs
 
@@ -88,4 +88,21 @@ test "two tabs share the grid, and neither can undo the other's work" {
   second.click("Remove Baker")
   expect deadlines(first, baker) == [] and first.is_disabled("Undo")
   expect second.value("Name of Adams v. Lee") == "Adams v. Lee"
+}
+
+test "dates can be typed straight down the rows" {
+  tab = open_grid()
+  tab.focus("Date of Adams")
+  for key in ["4", "/", "6", "enter", "4", "/", "7", "enter"] { tab.press(key) }
+  expect tab.value("Date of Adams") == "Apr 6, 2027" and tab.value("Date of Baker") == "Apr 7, 2027"
+}
+
+test "the arrows move among the cells, in the order that's showing" {
+  tab = open_grid()
+  tab.click("Hearing")
+  tab.press_in(cell_at(baker, notice), "down")
+  tab.press("right")
+  expect tab.is_focused(cell_at(adams, reply))
+  tab.press("enter")
+  expect tab.is_visible("Adams, hearing on Tue, Mar 23")
 }

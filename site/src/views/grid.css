@@ -5,6 +5,13 @@
 .deadlines { margin: 0; padding: 0; border: 1px solid var(--border); border-radius: var(--radius); background: var(--card) }
 .grid :global(tbody tr) { --row-background: var(--card) }
 .grid :global(:is(td, th) + :is(td, th)) { border-inline-start: 1px solid var(--border) }
+.slot { height: 100% }
+.tools { flex-wrap: nowrap }
+.hint { flex: 1 }
+
+@media (width < 1100px) {
+  .hint { display: none }
+}
 
 @media screen {
   .grid { height: 100% }

@@ -3,10 +3,12 @@ import fields
 import icons { Icon }
 import time
 import extra/data_table { Column }
+import extra/data_table/cells
 import ../desk
 import ../rules/days { date_of }
 import ../rules/docket { Hearing, HearingId }
 import ../rules/rulebook { Step }
+import ./grid_keys
 import ./hearing_cells { CaseCell, DateCell }
 import ./new_hearing { NewHearing }
 import ./step_cell { StepCell, StepHeading }
@@ -25,6 +27,9 @@ pub view Grid() {
   <section class="grid" aria-label="Grid">
     <div class="row tools">
       <data_table.Search table={@table} label="Find a case"/>
+      <small class="muted hint">
+        "Click any deadline to see it counted day by day. ≈ marks one that waits on another step."
+      </small>
       <button class="end" on.click={step_editor.add_step()}>
         <Icon name={icons.plus}/>"Add step"
       </button>
@@ -59,15 +64,29 @@ view HearingRow(table: data_table.table<Row>, index: Size, row: data_table.Row<R
 
   live schedule = desk.docket.schedule(@hearing)
 
+  fn press(event: KeyEvent, column: Size) {
+    last = cells.Cell { line: table.positions.size - 1, column: table.visible_columns.size - 1 }
+    target = grid_keys.destination(event, cells.Cell { line: index, column }, last) else return
+    row_id = table.id_at(table.positions[target.line]) else return
+
+    // Enter also has to keep what was typed, which matters on the last row, where the focus stays.
+    if event.key != "Enter" { event.prevent_default() }
+    Window.focus(grid_keys.control_id(row_id, target.column))
+  }
+
   <data_table.TableRow table={table} index={index} row={row}>
     view cell(_, field) {
-      match field {
-        "name" => <CaseCell hearing={@hearing}/>
-        "date" => <DateCell hearing={@hearing}/>
-        else => if step_in(field) is some(step) {
-          <StepCell hearing={@hearing} step={step} cell={@schedule.cell(step.id)}/>
+      column = table.visible_columns.find_where(it => it.field == field) else return
+      id = grid_keys.control_id(row.id, column)
+      <div class="slot" on.keydown={press(event, column)}>
+        match field {
+          "name" => <CaseCell id={id} hearing={@hearing}/>
+          "date" => <DateCell id={id} hearing={@hearing}/>
+          else => if step_in(field) is some(step) {
+            <StepCell id={id} hearing={@hearing} step={step} cell={@schedule.cell(step.id)}/>
+          }
         }
-      }
+      </div>
     }
   </data_table.TableRow>
 }

@@ -6,9 +6,10 @@ import ../rules/docket { Hearing }
 import ../selection
 import ../text/dates
 import ../text/wording
+import ./grid_keys
 import ./move_planner { plan_move }
 
-pub view CaseCell(hearing: Hearing) {
+pub view CaseCell(id: HtmlName, hearing: Hearing) {
   fn rename(name: Str) {
     if name.is_blank() {
       return toasts.show("A case needs a name or a number.", kind: :error)
@@ -25,6 +26,8 @@ pub view CaseCell(hearing: Hearing) {
 
   <div class="hearing-cell">
     <input
+      id={id}
+      autocomplete="off"
       aria-label="Name of {hearing.name}"
       title={hearing.name}
       value={hearing.name}
@@ -36,7 +39,7 @@ pub view CaseCell(hearing: Hearing) {
   </div>
 }
 
-pub view DateCell(hearing: Hearing) {
+pub view DateCell(id: HtmlName, hearing: Hearing) {
   fn retype(text: Str) {
     day = desk.read_date(text) else return toasts.show(wording.not_a_date(text), kind: :error)
     selection.move_and_report(hearing, day)
@@ -44,8 +47,11 @@ pub view DateCell(hearing: Hearing) {
 
   <div class="hearing-cell">
     <input
+      id={id}
+      autocomplete="off"
       aria-label="Date of {hearing.name}"
       value={dates.full(hearing.day)}
+      on.focus={grid_keys.select_text(event.handle)}
       on.change={retype(value)}
     />
     <div class="under">

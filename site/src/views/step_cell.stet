@@ -31,10 +31,11 @@ view RuleLine(label: Str, rule: Rule) {
   </span>
 }
 
-pub view StepCell(hearing: Hearing, step: Step, cell: Cell) {
+pub view StepCell(id: HtmlName, hearing: Hearing, step: Step, cell: Cell) {
   live subject = selection.Subject.cell(hearing.id, step.id)
 
   <button
+    id={id}
     class="plain step-cell"
     class.settled={not cell.is_outstanding()}
     class.stale={cell.needs_repeating()}
