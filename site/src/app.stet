@@ -1,17 +1,22 @@
 import icons { Icon }
+import widgets/dialog
 import widgets/shortcuts
 import widgets/toasts
 import widgets/tooltips
 import ./desk
 import ./selection
 import ./text/dates
+import ./views/commands { Commands }
 import ./views/move_planner { MovePlanner }
 import ./views/step_editor { StepEditor }
 import ./views/workspace { Workspace }
 
+// The whole grid is cleared, or replaced by a backup, only after the clerk has agreed to it.
+claim before desk.replace_docket(_) { dialog.confirm returned true }
+
 type Shortcut = undo | redo | close
 
-const commands: List<shortcuts.Command<Shortcut>> = [
+const keys: List<shortcuts.Command<Shortcut>> = [
   shortcuts.Command { id: Shortcut.undo, label: "Undo", keys: "mod+z" },
   shortcuts.Command { id: Shortcut.redo, label: "Redo", keys: "mod+shift+z" },
   shortcuts.Command { id: Shortcut.close, label: "Close details", keys: "escape" },
@@ -21,7 +26,7 @@ view Page() {
   var listener = shortcuts.Listener()
 
   fn press(event: KeyEvent) {
-    shortcut = @listener.press(event, commands) else return
+    shortcut = @listener.press(event, keys) else return
     match shortcut {
       :undo => desk.undo_change()
       :redo => desk.redo_change()
@@ -36,30 +41,12 @@ view Page() {
       <p class="today wide-only">
         "Today is {dates.weekday_name(desk.today)}, {dates.full(desk.today)}"
       </p>
-      <div class="row end commands">
-        <button
-          class="ghost icon"
-          aria-label="Undo"
-          data-tip="Undo"
-          disabled={not desk.can_undo}
-          on.click={desk.undo_change()}
-        >
-          <Icon name={icons.undo_2}/>
-        </button>
-        <button
-          class="ghost icon"
-          aria-label="Redo"
-          data-tip="Redo"
-          disabled={not desk.can_redo}
-          on.click={desk.redo_change()}
-        >
-          <Icon name={icons.redo_2}/>
-        </button>
-      </div>
+      <div class="row end commands"><Commands/></div>
     </header>
     <main><Workspace/></main>
     <StepEditor/>
     <MovePlanner/>
+    <dialog.ConfirmDialog/>
     <toasts.ToastList/>
     <tooltips.Tooltips/>
   </div>

@@ -22,6 +22,7 @@ live store =
 pub live docket = @store.value
 pub live rulebook = @docket.rulebook
 pub live calendar = @docket.calendar
+pub live is_unreadable = @store.is_unreadable
 pub live can_undo = @history.can_undo()
 pub live can_redo = @history.can_redo()
 
@@ -41,6 +42,11 @@ pub fn apply_or_warn(change: Change) -> ignorable Bool {
   }
 
   true
+}
+
+pub fn replace_docket(replacement: Docket) {
+  @history.record(@docket)
+  @store.set(replacement)
 }
 
 pub fn undo_change() {

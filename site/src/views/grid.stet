@@ -11,6 +11,7 @@ import ../rules/rulebook { Step }
 import ./grid_keys
 import ./hearing_cells { CaseCell, DateCell }
 import ./new_hearing { NewHearing }
+import ./notices { Notices }
 import ./step_cell { StepCell, StepHeading }
 import ./step_editor
 
@@ -25,6 +26,7 @@ pub view Grid() {
   live table = data_table.table(@rows, row => "{row.id}", @columns, is_paged: false)
 
   <section class="grid" aria-label="Grid">
+    <Notices/>
     <div class="row tools">
       <data_table.Search table={@table} label="Find a case"/>
       <small class="muted hint">

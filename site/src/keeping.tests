@@ -1,0 +1,66 @@
+import test_tabs { BrowserTab, css, open_tab, role }
+import ./pages { open_grid }
+
+with test_tabs
+
+fn open_file(tab: BrowserTab, bytes: [u8]) {
+  tab.add_file("grid.json", "application/json", bytes)
+  tab.type(css("input[type=file]"), "grid.json")
+}
+
+test "starting one's own grid leaves none of the example's rules or closures" {
+  tab = open_tab("/")
+  tab.click("Start my own grid")
+  tab.click("Cancel")
+  expect tab.count(css(".step-heading")) == 5
+  tab.click("Start my own grid")
+  tab.click("Clear it all")
+  tab.reload()
+  expect tab.count(css(".step-heading")) == 0 and tab.is_visible("Add the first step")
+  expect tab.is_visible("No hearings yet.") and tab.is_visible("Nothing else is due.")
+  tab.click("Closures")
+  expect tab.is_visible("No closures yet.")
+}
+
+test "the example stays labeled until the clerk adopts it" {
+  tab = open_tab("/")
+  tab.click("Remove Estate of Okafor")
+  tab.reload()
+  expect tab.is_visible("This is an example.")
+  tab.click("Keep this one")
+  expect not tab.is_visible("This is an example.") and tab.count(css(".step-cell")) == 25
+}
+
+test "a backup carries the grid to another browser" {
+  office = open_grid()
+  office.click("File")
+  office.click("Save a backup")
+  saved = office.downloads()[0]
+  expect saved.name == "deadlines-2027-03-01.json"
+
+  home = open_tab("/", browser: "home")
+  open_file(home, saved.body)
+  home.click("Replace")
+  expect home.texts(css(".step-cell")) == office.texts(css(".step-cell"))
+  home.click("Undo")
+  expect home.is_visible("This is an example.")
+}
+
+test "a file that isn't a backup changes nothing" {
+  tab = open_grid()
+  open_file(tab, "Case,Hearing")
+  expect tab.is_visible("That file isn't a backup from this page, so nothing was changed.")
+  expect tab.count(css(".step-cell")) == 8
+}
+
+test "the page says so when its saved grid can't be read" {
+  tab = open_tab("/")
+  tab.store(:unsent, "docket", "damaged")
+  tab.reload()
+  expect tab.has_text(role(:alert), "can't be read")
+}
+
+test "nothing that's clicked or typed at random breaks the page" {
+  set_time_limit(120s)
+  open_tab("/").run_random_steps(80)
+}

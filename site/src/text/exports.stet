@@ -1,0 +1,52 @@
+// The grid as files: a spreadsheet to hand around, and a backup to open again.
+import csv
+import json
+import ../rules/cell { Cell }
+import ../rules/days { Day, date_of }
+import ../rules/docket { Docket }
+import ./wording
+
+pub fn spreadsheet(docket: Docket, today: Day) -> Text {
+  var writer = csv.Writer.for_people(',')
+  writer.write_row(["Case", "Hearing", "Step", "Earliest allowed", "Deadline", "Done on", "Notes"])
+  for hearing in docket.hearings {
+    schedule = docket.schedule(hearing)
+    for step in docket.rulebook.steps {
+      cell = schedule.cell(step.id)
+      writer.write_row([
+        hearing.name,
+        iso(hearing.day),
+        step.name,
+        cell.earliest.map(limit => iso(limit.day())) else "",
+        iso(cell.deadline.day()),
+        cell.done.sorted().map(iso).join(" and "),
+        notes(cell, today),
+      ])
+    }
+  }
+
+  // Excel needs the byte order mark to read names that have accents.
+  "\u{feff}{writer.take_text()}"
+}
+
+fn iso(day: Day) -> Text { "{date_of(day)}" }
+
+fn notes(cell: Cell, today: Day) -> Text {
+  var labels = wording.flags(cell, today).map(flag => flag.label)
+  if cell.earliest?.is_projected == true { labels.push("Earliest date is projected") }
+  if cell.deadline.is_projected { labels.push("Deadline is projected") }
+  labels.join(". ")
+}
+
+pub fn backup(docket: Docket) -> Text { json.encode(docket) }
+
+pub fn read_backup(text: Str) -> Docket? {
+  docket = try json.try_decode<Docket>(text)
+
+  // A stray completion would attach itself to the next hearing or step that was given its id.
+  has_stray = docket.completions.any(
+    it => docket.hearing(it.hearing) is none or docket.rulebook.step(it.step) is none
+  )
+  if has_stray or Set.of(docket.completions).size < docket.completions.size { return none }
+  docket
+}

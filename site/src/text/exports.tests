@@ -1,0 +1,43 @@
+import ../rules/helpers { march, two_hearings }
+
+data Line {
+  case: Text,
+  hearing: Text,
+  step: Text,
+  earliest: Text,
+  deadline: Text,
+  done: Text,
+  notes: Text,
+}
+
+Line is csv.Csv {
+  case as "Case"
+  hearing as "Hearing"
+  step as "Step"
+  earliest as "Earliest allowed"
+  deadline as "Deadline"
+  done as "Done on"
+  notes as "Notes"
+}
+
+test "the spreadsheet has a line for each cell" {
+  var docket = two_hearings()
+  docket.hearings[0].day = march(30)
+  lines = csv.decode<Line>(spreadsheet(docket, march(1)), ',').map(it => {
+    [it.case, it.hearing, it.step, it.earliest, it.deadline, it.done, it.notes].join("|")
+  })
+
+  expect lines.size == 8
+  expect lines[0] == "Adams|2027-03-30|Notice|2027-03-02|2027-03-12|2027-02-25|Repeat: done Feb 25"
+  expect lines[1] == "Adams|2027-03-30|Reply||2027-03-17||Deadline is projected"
+  expect lines[6] == "Baker|2027-03-04|Booking|2027-02-22|2027-02-23||Overdue"
+}
+
+test "a backup reads back, unless it has been damaged" {
+  text = backup(two_hearings())
+  expect read_backup(text) == two_hearings()
+  expect read_backup(text[..text.size - 1]) is none
+  expect read_backup(text.replace(`"hearing":2`, `"hearing":3`)) is none
+  expect read_backup(text.replace(`"id":2,"name":"Baker"`, `"id":1,"name":"Baker"`)) is none
+  expect read_backup(`{}`) is none
+}

@@ -1,0 +1,94 @@
+// The buttons that act on the whole grid.
+import icons { Icon }
+import uploads
+import widgets/dialog
+import widgets/menus
+import widgets/toasts
+import ../desk
+import ../rules/days { date_of }
+import ../rules/docket { Docket }
+import ../text/exports
+
+pub view Commands() {
+  <button
+    class="ghost icon"
+    aria-label="Undo"
+    data-tip="Undo"
+    disabled={not desk.can_undo}
+    on.click={desk.undo_change()}
+  >
+    <Icon name={icons.undo_2}/>
+  </button>
+  <button
+    class="ghost icon"
+    aria-label="Redo"
+    data-tip="Redo"
+    disabled={not desk.can_redo}
+    on.click={desk.redo_change()}
+  >
+    <Icon name={icons.redo_2}/>
+  </button>
+  <uploads.FileButton
+    class="ghost icon"
+    aria-label="Open a backup"
+    data-tip="Open a backup"
+    accept=".json"
+    multiple={false}
+    on.files={for file in value { open_backup(file) }}
+  >
+    <Icon name={icons.folder_open}/>
+  </uploads.FileButton>
+  <menus.Menu class="ghost">
+    view label() { "File" <Icon name={icons.chevron_down}/> }
+    <menus.MenuItem on.click={download(exports.backup(desk.docket), "json", "application/json")}>
+      "Save a backup"
+    </menus.MenuItem>
+    <menus.MenuItem
+      on.click={download(exports.spreadsheet(desk.docket, desk.today), "csv", "text/csv")}
+    >
+      "Save as a spreadsheet"
+    </menus.MenuItem>
+    <menus.MenuItem on.click={Window.print()}>"Print"</menus.MenuItem>
+    <menus.MenuItem on.click={start_empty()}>"Clear the grid…"</menus.MenuItem>
+  </menus.Menu>
+}
+
+fn download(text: Str, extension: Str, content_type: Str) {
+  Files.download(
+    Files.from_bytes("deadlines-{date_of(desk.today)}.{extension}", content_type, text)
+  )
+}
+
+action open_backup(file: File) {
+  queue if running
+
+  text = await Files.read_text(file)
+  opened = exports.read_backup(text else "") else {
+    toasts.show("That file isn't a backup from this page, so nothing was changed.", kind: :error)
+    return
+  }
+
+  detail = "It has {opened.hearings.size.with_noun("hearing", "hearings")}, and its own rules and closures."
+  if await dialog.confirm(
+    "Replace this grid with the backup?",
+    detail: detail,
+    accept: "Replace",
+    is_destructive: true,
+  ) {
+    desk.replace_docket(opened)
+  }
+}
+
+pub action start_empty() {
+  skip if running
+
+  detail = "This removes every hearing, step and closure."
+  if await dialog.confirm(
+    "Start with an empty grid?",
+    detail: detail,
+    accept: "Clear it all",
+    is_destructive: true,
+  ) {
+    desk.replace_docket(Docket.empty())
+  }
+}
