@@ -1,6 +1,7 @@
 import test_tabs { css, open_tab, wait }
 import ./pages { cell_at, deadlines, open_grid }
-import ./rules/helpers { adams, baker, reply }
+import ./rules/docket { Completion, Hearing, HearingId }
+import ./rules/helpers { adams, march, notice, reply, two_hearings }
 
 with test_tabs
 
@@ -46,4 +47,31 @@ test "the to-do list has what's wrong and what's due, and opens each one" {
   tab.click("Mark done")
   tab.click("Close details")
   expect tab.texts(css("h2")) == ["Needs attention 0", "Due within 14 days 2"]
+}
+
+test "a printout has the whole grid, and none of the controls" {
+  tab = open_tab("/")
+  tab.resize(960, 700)
+  expect tab.is_visible("To do") and tab.is_visible("Add hearing")
+  tab.set_printing(true)
+  expect not tab.is_visible("To do") and not tab.is_visible("Add hearing")
+  expect tab.count(css(".step-cell")) == 30 and not tab.overflows_horizontally(css(".deadlines"))
+}
+
+test "the last of a thousand hearings can be reached and moved, on a desk or a phone" {
+  set_time_limit(120s)
+  var docket = two_hearings()
+  docket.hearings =
+    List.filled_by(1000, at => Hearing { id: HearingId(at), name: "Case {at}", day: march(23) })
+  docket.completions =
+    docket.hearings.map(it => Completion { hearing: it.id, step: notice, day: march(1) })
+  (width, scroller) = each((1440, ".deadlines"), (390, ".section"))
+  tab = open_grid(docket)
+  tab.resize(width, 800)
+  for _ in 0..3 { tab.scroll_by(css(scroller), 0.0, 1000000.0) }
+  tab.type("Date of Case 999", "3/24")
+  tab.press("enter")
+  tab.click("Close details")
+  expect deadlines(tab, HearingId(999))
+    == ["Fri, Mar 5", "Thu, Mar 4", "Mon, Mar 15", "Mon, Mar 22"]
 }

@@ -90,7 +90,19 @@ test "a circle is refused, and so is removing a step that another counts from" {
 test "a column takes its dates with it to a new place" {
   tab = open_grid()
   tab.click("Columns")
-  tab.press_in(css("[aria-label='Order of the columns'] li:first-of-type button"), "space")
+  tab.press_in(
+    css("[aria-label='Order of the columns'] li:first-of-type button:not(.end)"),
+    "space",
+  )
   for key in ["down", "down", "space"] { tab.press(key) }
   expect deadlines(tab, adams) == ["Tue, Mar 2", "Fri, Mar 12", "Fri, Mar 5", "Fri, Mar 19"]
+}
+
+test "a phone, which has no column headings, reaches the rules from the list of columns" {
+  tab = open_grid()
+  tab.resize(390, 800)
+  tab.click("Columns")
+  tab.click("Change the rules for Reply")
+  expect tab.value("Deadline: how many days") == "3"
+  expect not tab.overflows_horizontally(css("dialog"))
 }

@@ -1,7 +1,9 @@
 // The steps as a list, which the clerk can put in another order.
+import icons { Icon }
 import extra/sortable { Sortable }
 import ../desk
 import ../text/wording
+import ./step_editor
 
 pub view ColumnOrder() {
   <div class="stack">
@@ -15,11 +17,20 @@ pub view ColumnOrder() {
       on.move={desk.apply_or_warn(:place_step(value.id, value.to.index))}
     >
       view row(step) {
-        <div>
-          <b>{step.name}</b>
-          <div class="muted">
-            <small>"Due {wording.rule_text(step.deadline, desk.rulebook)}"</small>
+        <div class="step">
+          <div>
+            <b>{step.name}</b>
+            <div class="muted">
+              <small>"Due {wording.rule_text(step.deadline, desk.rulebook)}"</small>
+            </div>
           </div>
+          <button
+            class="ghost icon end"
+            aria-label="Change the rules for {step.name}"
+            on.click={step_editor.change_step(step)}
+          >
+            <Icon name={icons.pencil}/>
+          </button>
         </div>
       }
     </Sortable>

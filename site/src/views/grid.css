@@ -1,10 +1,4 @@
 .grid { display: flex; flex-direction: column; gap: 0.6rem; padding: 0.75rem 1rem }
-.grid :global(td) { height: 1px; padding: 0; vertical-align: top }
-.grid :global(th) { background: var(--secondary); vertical-align: top }
-.grid :global(th:not(.step)) { padding: 0.5rem 0.65rem; color: var(--foreground); font-size: 0.9rem; font-weight: 600 }
-.deadlines { margin: 0; padding: 0; border: 1px solid var(--border); border-radius: var(--radius); background: var(--card) }
-.grid :global(tbody tr) { --row-background: var(--card) }
-.grid :global(:is(td, th) + :is(td, th)) { border-inline-start: 1px solid var(--border) }
 .slot { height: 100% }
 .tools { flex-wrap: nowrap }
 .hint { flex: 1 }
@@ -13,7 +7,35 @@
   .hint { display: none }
 }
 
-@media screen {
+/* In a narrower window, the table makes each row a card. */
+@media (width > 40rem) {
+  .deadlines { margin: 0; padding: 0; border: 1px solid var(--border); border-radius: var(--radius) }
+  .grid :global(tbody tr) { --row-background: var(--card) }
+  .grid :global(:is(td, th) + :is(td, th)) { border-inline-start: 1px solid var(--border) }
+  .grid :global(th) { background: var(--secondary); vertical-align: top }
+
+  .grid :global(th:not(.step)) {
+    padding: 0.3rem 0.65rem;
+    color: var(--foreground);
+    font-size: 0.9rem;
+    font-weight: 600;
+  }
+
+  /* A cell needs some height of its own before its contents can fill the row's. */
+  .grid :global(td:has(.slot)) { height: 1px; padding: 0; vertical-align: top }
+}
+
+/* A window that's too short for the rules to stay in view scrolls as a whole. */
+@media screen and (width > 40rem) and (height > 34rem) {
   .grid { height: 100% }
   .deadlines { flex: 0 1 auto; min-height: 0; max-height: 100% }
+}
+
+@media print {
+  .grid { display: block; padding: 0 }
+  .tools, .grid :global(:is(form, svg, .move, .remove)) { display: none }
+
+  /* The columns share the paper's width, so that none is cut off. */
+  .grid :global(table) { width: 100% !important; min-width: 0 !important; table-layout: fixed; zoom: 0.8 }
+  .grid :global(col:not(:first-child)) { width: auto !important }
 }

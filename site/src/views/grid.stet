@@ -30,7 +30,7 @@ pub view Grid() {
     <div class="row tools">
       <data_table.Search table={@table} label="Find a case"/>
       <small class="muted hint">
-        "Click any deadline to see it counted day by day. ≈ marks one that waits on another step."
+        "Click a deadline to see how it's counted. ≈ means it waits on another step."
       </small>
       <button class="end" on.click={step_editor.add_step()}>
         <Icon name={icons.plus}/>"Add step"
@@ -40,7 +40,6 @@ pub view Grid() {
       table={@table}
       label="Deadlines"
       empty="No hearings yet."
-      cards={false}
       class="pin-first deadlines"
     >
       view header(index, column) {

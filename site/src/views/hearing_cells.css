@@ -28,3 +28,10 @@ input:not(:hover, :focus) { border-color: transparent; background: none; box-sha
 @media (hover: hover) {
   .hearing-cell:not(:hover, :focus-within) .remove { opacity: 0.35 }
 }
+
+/* On a phone, the case is the title of its hearing's card. */
+@media (width <= 40rem) {
+  .hearing-cell { margin-top: -0.3rem; padding: 0 }
+  .case { grid-template-columns: 1fr auto; margin-inline-start: -0.4rem }
+  .case input { font-family: var(--font-heading); font-size: 1.25rem }
+}

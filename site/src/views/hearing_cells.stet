@@ -24,7 +24,7 @@ pub view CaseCell(id: HtmlName, hearing: Hearing) {
     }
   }
 
-  <div class="hearing-cell">
+  <div class="hearing-cell case">
     <input
       id={id}
       autocomplete="off"

@@ -28,12 +28,24 @@ th.step { height: 1px; padding: 0 }
 .step-cell.stale { background: var(--warning-soft) }
 .step-cell.conflict { background: var(--destructive-soft) }
 
-.flags { display: flex; flex-wrap: wrap; gap: 0.2rem }
+.flags { display: flex; flex-wrap: wrap; gap: 0.2rem; max-width: 100% }
 .flags:empty { display: none }
 .step-cell .flags { margin-top: auto }
-.badge { height: auto; font-size: 0.72rem; white-space: normal }
+.badge { flex: 0 1 auto; min-width: 0; height: auto; font-size: 0.72rem; white-space: normal }
 .badge.warning, .badge.danger { box-shadow: inset 0 0 0 1px currentColor }
 
 button:hover { box-shadow: inset 0 0 0 1px var(--ring) }
 button[aria-current="true"] { box-shadow: inset 0 0 0 2px var(--ring) }
 button:focus-visible { outline-offset: -3px }
+
+/* On a phone, each cell is one line of its hearing's card. */
+@media (width <= 40rem) {
+  .step-cell {
+    flex-flow: row wrap;
+    align-items: baseline;
+    gap: 0.1rem 0.4rem;
+    min-height: 0;
+    padding: 0.15rem 0.35rem 0.3rem;
+    border-radius: 4px;
+  }
+}
