@@ -1,6 +1,6 @@
 import test_tabs { BrowserTab, css, role }
 import ./pages { cell_at, deadlines, open_grid }
-import ./rules/helpers { adams, baker, link_test, notice }
+import ./rules/helpers { adams, link_test }
 import ./rules/rulebook { StepId }
 
 with test_tabs

@@ -67,8 +67,9 @@ pub fn Cell.is_outstanding(self) -> Bool { @completed_on() is none }
 
 pub fn Cell.is_overdue(self, today: Day) -> Bool { @is_outstanding() and @deadline.day() < today }
 
+// A conflict stays flagged in the grid once its step is done, but leaves the clerk nothing to do.
 pub fn Cell.needs_attention(self, today: Day) -> Bool {
-  @has_conflict() or @needs_repeating() or @is_overdue(today)
+  (@has_conflict() and @is_outstanding()) or @needs_repeating() or @is_overdue(today)
 }
 
 spec fn Cell.allows(self, day: Day) -> Bool {

@@ -21,7 +21,13 @@ test "the best of several completions counts, in whatever order they were record
 test "a single allowed day isn't a conflict, and doing the step doesn't hide one" {
   expect not march_cell(12, 12, done: []).has_conflict()
   expect march_cell(15, 12, done: []).has_conflict()
-  expect march_cell(15, 12, done: [15]).needs_attention(march(1))
+  expect march_cell(15, 12, done: [15]).has_conflict()
+}
+
+test "a conflict or an old completion needs attention until the step is done" {
+  expect march_cell(15, 12, done: []).needs_attention(march(1))
+  expect march_cell(8, 12, done: [2]).needs_attention(march(3))
+  expect not march_cell(15, 12, done: [15]).needs_attention(march(16))
 }
 
 test "a step is overdue from the day after its deadline, until it's done or redone" {

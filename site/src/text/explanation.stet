@@ -59,6 +59,6 @@ pub fn remark(footprint: Footprint, limit: Limit, calendar: Calendar) -> Text {
   }
 }
 
-pub fn closed_for(day: Day, calendar: Calendar) -> Text? {
+fn closed_for(day: Day, calendar: Calendar) -> Text? {
   if is_weekend(day) { "Weekend" } else { calendar.closure_on(day)?.name }
 }

@@ -19,7 +19,7 @@ pub fn rule_text(rule: Rule, rulebook: Rulebook) -> Text {
   "{length_text(rule.period)} {side} {anchor}"
 }
 
-pub fn length_text(period: Period) -> Text {
+fn length_text(period: Period) -> Text {
   match period.unit {
     :court_days => period.length.with_noun("court day", "court days")
     :calendar_days => period.length.with_noun("calendar day", "calendar days")

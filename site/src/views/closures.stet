@@ -94,7 +94,7 @@ fn change_calendar(change: Change, news: Str) {
   toasts.show("{news} {moved.with_noun("deadline", "deadlines")} moved.")
 }
 
-pub fn span_text(closure: Closure) -> Text {
+fn span_text(closure: Closure) -> Text {
   first = dates.with_weekday(closure.first, desk.today)
   if closure.last == closure.first { return first }
   "{first} to {dates.with_weekday(closure.last, desk.today)}"

@@ -11,7 +11,7 @@ pub view ToDo() {
     <Items
       title="Needs attention"
       items={@waiting.troubled}
-      empty="Nothing is overdue, too old or impossible."
+      empty="No open step is overdue, too old or impossible."
     />
   </div>
   <div class="upcoming">
