@@ -1,4 +1,4 @@
-import test_tabs { css, open_tab, wait }
+import test_tabs { css, open_blank_tab, open_tab, wait }
 import ./pages { cell_at, deadlines, open_grid }
 import ./rules/docket { Completion, Hearing, HearingId }
 import ./rules/helpers { adams, march, notice, reply, two_hearings }
@@ -74,4 +74,11 @@ test "the last of a thousand hearings can be reached and moved, on a desk or a p
   tab.click("Close details")
   expect deadlines(tab, HearingId(999))
     == ["Fri, Mar 5", "Thu, Mar 4", "Mon, Mar 15", "Mon, Mar 22"]
+}
+
+test "today is the date where the clerk is" {
+  tab = open_blank_tab()
+  tab.set_time_zone("Pacific/Honolulu")
+  tab.visit("/")
+  expect tab.is_visible("Today is Sunday, Feb 28, 2027")
 }

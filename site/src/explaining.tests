@@ -21,6 +21,7 @@ test "a count of court days is explained day by day, in a list and on a calendar
   expect tab.texts(css(".square:has(.answer) .number")) == ["25"]
   expect tab.texts(css(".square.closed .number")) == ["26", "27", "28", "3", "4"]
 
+  expect tab.texts(css(".edge")) == ["Deadline Thu, Mar 25", "Earliest allowed Tue, Mar 23"]
   tab.click(css("[role=tab]", showing: "Earliest allowed"))
   expect tab.texts(css(".trail .answer")) == ["7 Tue, Mar 23 Earliest allowed"]
 }

@@ -1,4 +1,4 @@
-import test_tabs { css, open_tab, role }
+import test_tabs { css, open_blank_tab, open_tab, role }
 import ./pages { cell_at, deadlines, open_grid }
 import ./rules/docket { HearingId }
 import ./rules/helpers { adams, baker, notice, reply }
@@ -105,4 +105,12 @@ test "the arrows move among the cells, in the order that's showing" {
   expect tab.is_focused(cell_at(adams, reply))
   tab.press("enter")
   expect tab.is_visible("Adams, hearing on Tue, Mar 23")
+}
+
+test "a clerk who writes the day first is read that way" {
+  tab = open_blank_tab()
+  tab.set_language("en-GB")
+  tab.visit("/")
+  tab.type("New hearing date", "6/4")
+  expect tab.is_visible("Tuesday, Apr 6, 2027")
 }

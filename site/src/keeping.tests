@@ -46,6 +46,16 @@ test "a backup carries the grid to another browser" {
   expect home.is_visible("This is an example.")
 }
 
+test "the grid can be saved as a spreadsheet" {
+  tab = open_grid()
+  tab.click("File")
+  tab.click("Save as a spreadsheet")
+  saved = tab.downloads()[0]
+  expect saved.name == "deadlines-2027-03-01.csv"
+  expect saved.body.replace(`"`, "")
+    .contains("Baker,2027-03-04,Booking,2027-02-22,2027-02-23,,Overdue")
+}
+
 test "a file that isn't a backup changes nothing" {
   tab = open_grid()
   open_file(tab, "Case,Hearing")

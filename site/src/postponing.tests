@@ -94,3 +94,12 @@ test "the planner changes nothing until the hearing is moved" {
   expect tab.value("Date of Baker") == "Jun 7, 2027" and tab.count(css(".stale")) == 2
   expect tab.is_visible("Postponed from Mar 4 to Jun 7")
 }
+
+test "the planner warns of a day that would leave a step no room, though nothing is overdue" {
+  tab = open_grid()
+  tab.click("Move Adams")
+  tab.click("Earlier weeks")
+  expect tab.is_visible("Mar 12: nothing to repeat")
+  tab.click("Mar 11: nothing to repeat, 1 can't be on time")
+  expect findings(tab) == ["No completed step needs repeating.", "No possible day: Booking"]
+}
