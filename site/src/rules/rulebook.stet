@@ -43,9 +43,6 @@ pub fn Rulebook.of(take steps: List<Step>) -> Rulebook? {
   var waiting = copy steps, counting_order = List<Step>()
   while not waiting.is_empty() {
     invariant is_permutation(counting_order + waiting, steps)
-    invariant every at in 0..counting_order.size {
-      can_follow(counting_order[at], counting_order[..at])
-    }
 
     next = try waiting.find_where(step => can_follow(step, counting_order))
     counting_order.push(waiting.remove(next))

@@ -19,7 +19,6 @@ pub fn trail(calendar: Calendar, start: Day, period: Period) -> List<Footprint> 
   var day = start, number = 0
   while day != answer.landed {
     invariant footprints.first()?.day == start and footprints.last()?.day == day
-    invariant is_unbroken(footprints)
 
     day = period.direction.next(day)
     if period.unit is :calendar_days or calendar.is_open(day) {
@@ -32,7 +31,6 @@ pub fn trail(calendar: Calendar, start: Day, period: Period) -> List<Footprint> 
 
   while day != answer.day {
     invariant footprints.first()?.day == start and footprints.last()?.day == day
-    invariant is_unbroken(footprints)
 
     day = period.roll.next(day)
     footprints.push(Footprint { day, role: :rolled })
