@@ -31,6 +31,7 @@ test "closing the day on which a step was done doesn't move that date" {
 }
 
 test "a closure needs a name, and dates that make sense" {
+  set_time_limit(120s)
   tab = open_grid()
   for (name, first, last, problem) in [
     ("", "2027-03-18", "", "Say what the court is closed for."),
