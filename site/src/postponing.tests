@@ -44,6 +44,21 @@ test "a repeated step keeps its first date on record" {
   expect tab.texts(cell_at(baker, link_test)) == ["Thu, Mar 4 from Mon, Mar 1 Done Mar 1"]
 }
 
+test "a repeated step is reported again when a second postponement makes it too old" {
+  tab = open_grid()
+  retype(tab, "Baker", "3/8")
+  tab.click(cell_at(baker, link_test))
+  tab.click("Mark done again")
+
+  tab.click("Move Baker")
+  tab.click("Mar 11: 1 to repeat")
+  tab.click("Move hearing")
+  expect findings(tab) == ["Too old, and to be repeated: Link test"]
+  expect tab.texts(css(".stale")) == ["Tue, Mar 9 from Thu, Mar 4 Repeat: done Mar 1"]
+  tab.click("Close details")
+  expect tab.texts(css(".troubled .item")) == ["Link test Tue, Mar 9 Baker Repeat: done Mar 1"]
+}
+
 test "bringing a hearing forward can revive one step and squeeze out another" {
   tab = open_grid()
   retype(tab, "Baker", "3/11")

@@ -27,6 +27,8 @@ pub fn Cell.has_conflict(self) -> Bool {
 }
 
 pub fn Cell.is_too_early(self, day: Day) -> Bool {
+  claim result == (@earliest is some(earliest) and day < earliest.count.day)
+
   @earliest is some(earliest) and day < earliest.day()
 }
 
@@ -34,10 +36,7 @@ pub fn Cell.is_too_early(self, day: Day) -> Bool {
 // that was late.
 pub fn Cell.progress(self) -> Progress {
   claim (result is :not_done) == @done.is_empty()
-  claim (result is :too_old(_))
-    == (not @done.is_empty()
-      and @earliest is some(earliest)
-      and every day in @done { day < earliest.count.day })
+  claim (result is :too_old(_)) == @was_only_done_too_early()
 
   // Nobody is told to repeat a step, or that it was late, if they did it within its dates.
   claim (result is :on_time(_)) == any day in @done { @allows(day) }
@@ -45,6 +44,13 @@ pub fn Cell.progress(self) -> Progress {
 
   // The date that's shown is always one that the clerk recorded.
   claim if result is :on_time(day) | :late(day) | :too_old(day) { @done.has(day) }
+  claim match result {
+    :not_done => true
+    :on_time(day) => every other in @done { other <= day or not @allows(other) }
+    :late(day) => day > @deadline.count.day
+      and every other in @done { (other < day) == @is_too_early(other) }
+    :too_old(day) => every other in @done { other <= day }
+  }
 
   latest = @done.max() else return :not_done
   fresh = @done.filter(day => not @is_too_early(day))
@@ -55,22 +61,60 @@ pub fn Cell.progress(self) -> Progress {
 
 // Returns none if the step is still to be done, or has to be done again.
 pub fn Cell.completed_on(self) -> Day? {
+  claim (result is none) == @is_still_to_do()
+  claim if @progress() is :on_time(day) | :late(day) { result == day }
+
   match @progress() {
     :on_time(day) | :late(day) => day
     :not_done | :too_old(_) => none
   }
 }
 
-pub fn Cell.needs_repeating(self) -> Bool { @progress() is :too_old(_) }
+pub fn Cell.needs_repeating(self) -> Bool {
+  claim result == @was_only_done_too_early()
 
-pub fn Cell.is_outstanding(self) -> Bool { @completed_on() is none }
+  // Nobody is sent to repeat a step that they did within its dates.
+  claim if any day in @done { @allows(day) } { not result }
 
-pub fn Cell.is_overdue(self, today: Day) -> Bool { @is_outstanding() and @deadline.day() < today }
+  @progress() is :too_old(_)
+}
+
+pub fn Cell.is_outstanding(self) -> Bool {
+  claim result == @is_still_to_do()
+
+  @completed_on() is none
+}
+
+pub fn Cell.is_overdue(self, today: Day) -> Bool {
+  claim result == (@is_still_to_do() and today > @deadline.count.day)
+
+  @is_outstanding() and @deadline.day() < today
+}
 
 // A conflict stays flagged in the grid once its step is done, but leaves the clerk nothing to do.
 pub fn Cell.needs_attention(self, today: Day) -> Bool {
+  claim result
+    == if @done.is_empty() {
+      today > @deadline.count.day or not @allows(@deadline.count.day)
+    } else {
+      @was_only_done_too_early()
+    }
+
+  // Work that isn't pointed out can still be done on time.
+  claim if @is_still_to_do() and not result {
+    any day: Day { day >= today and @allows(day) }
+  }
+
   (@has_conflict() and @is_outstanding()) or @needs_repeating() or @is_overdue(today)
 }
+
+spec fn Cell.was_only_done_too_early(self) -> Bool {
+  not @done.is_empty()
+    and @earliest is some(earliest)
+    and every day in @done { day < earliest.count.day }
+}
+
+spec fn Cell.is_still_to_do(self) -> Bool { @done.is_empty() or @was_only_done_too_early() }
 
 spec fn Cell.allows(self, day: Day) -> Bool {
   day <= @deadline.count.day and not (@earliest is some(earliest) and day < earliest.count.day)

@@ -18,6 +18,14 @@ test "the best of several completions counts, in whatever order they were record
   expect march_cell(8, 12, done: [4, 2]).progress() == :too_old(march(4))
 }
 
+test "a step needs repeating until one of its completions is fresh, however many it has" {
+  expect not march_cell(8, 12, done: []).needs_repeating()
+  expect march_cell(8, 12, done: [2]).needs_repeating()
+  expect march_cell(8, 12, done: [2, 7]).needs_repeating()
+  expect not march_cell(8, 12, done: [2, 8, 7]).needs_repeating()
+  expect not march_cell(8, 12, done: [13, 2]).needs_repeating()
+}
+
 test "a single allowed day isn't a conflict, and doing the step doesn't hide one" {
   expect not march_cell(12, 12, done: []).has_conflict()
   expect march_cell(15, 12, done: []).has_conflict()
