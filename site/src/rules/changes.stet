@@ -36,6 +36,25 @@ pub fn apply(edit docket: Docket, change: Change, today: Day) {
   claim if succeeds and change is :record(completion) { docket.completions.has(completion) }
   claim if fails { identical(docket, old docket) }
 
+  // An edit does what it says, and leaves all else as it was.
+  claim if succeeds {
+    hearings_follow(change, old docket.hearings, docket.hearings)
+  }
+
+  claim if succeeds {
+    steps_follow(change, old docket.rulebook.steps, docket.rulebook.steps)
+  }
+
+  claim if succeeds {
+    closures_follow(change, old docket.calendar.closures, docket.calendar.closures)
+  }
+
+  claim if succeeds {
+    every found in docket.completions { not removes(change, found) }
+  }
+
+  claim docket.is_example == (old docket.is_example and change != :adopt_example)
+
   match change {
     :add_hearing(name, day) =>
       docket.hearings.push(Hearing { id: docket.new_hearing_id(), name, day })
@@ -66,6 +85,41 @@ spec fn removes(change: Change, completion: Completion) -> Bool {
   change == :erase(completion)
     or change == :remove_hearing(completion.hearing)
     or change == :remove_step(completion.step)
+}
+
+spec fn hearings_follow(change: Change, was: [Hearing], now: [Hearing]) -> Bool {
+  match change {
+    :add_hearing(name, day) =>
+      now.last() is some(added) and now == was + [Hearing { id: added.id, name, day }]
+    :rename_hearing(id, name) =>
+      now == was.map(it => if it.id == id { Hearing { ..it, name } } else { it })
+    :move_hearing(id, day) =>
+      now == was.map(it => if it.id == id { Hearing { ..it, day } } else { it })
+    :remove_hearing(id) => now == was.filter(it => it.id != id)
+    else => now == was
+  }
+}
+
+spec fn steps_follow(change: Change, was: [Step], now: [Step]) -> Bool {
+  match change {
+    :save_step(step) if was.all(it => it.id != step.id) => now == was + [step]
+    :save_step(step) => now == was.map(it => if it.id == step.id { step } else { it })
+    :place_step(id, column) => {
+      others = was.filter(it => it.id != id)
+      at = min(column, others.size)
+      now.get(at) is some(moved) and moved.id == id and was.has(moved) and now.without(at) == others
+    }
+    :remove_step(id) => now == was.filter(it => it.id != id)
+    else => now == was
+  }
+}
+
+spec fn closures_follow(change: Change, was: [Closure], now: [Closure]) -> Bool {
+  match change {
+    :add_closure(closure) if not was.has(closure) => now == was + [closure]
+    :remove_closure(closure) => now == was.filter(it => it != closure)
+    else => now == was
+  }
 }
 
 fn row_of(docket: Docket, id: HearingId) -> Size {

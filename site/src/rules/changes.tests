@@ -18,6 +18,19 @@ test "moving a hearing changes its day and nothing else" {
   expect after([:move_hearing(baker, march(18))]) == expected
 }
 
+test "removing a closure leaves those that share its name or its days" {
+  furlough = Closure { name: "Furlough day", first: march(5), last: march(5) }
+  next_furlough = Closure { ..furlough, first: march(12), last: march(12) }
+  storm = Closure { ..furlough, name: "Storm" }
+  docket = after([
+    :add_closure(furlough),
+    :add_closure(next_furlough),
+    :add_closure(storm),
+    :remove_closure(furlough),
+  ])
+  expect docket.calendar.closures == two_hearings().calendar.closures + [next_furlough, storm]
+}
+
 test "a new hearing doesn't inherit the completions of a removed one" {
   docket = after([:remove_hearing(baker), :add_hearing("Cruz", march(30))])
   expect docket.schedule(docket.hearings[1]).cells.all((_, cell) => cell.done.is_empty())
