@@ -1,7 +1,7 @@
 import test_tabs { css, open_blank_tab, open_tab, wait }
 import ./pages { cell_at, deadlines, open_grid }
 import ./rules/docket { Completion, Hearing, HearingId }
-import ./rules/helpers { adams, march, notice, reply, two_hearings }
+import ./rules/helpers { adams, docket_of, march, notice, reply, two_hearings }
 
 with test_tabs
 
@@ -60,13 +60,13 @@ test "a printout has the whole grid, and none of the controls" {
 
 test "the last of a thousand hearings can be reached and moved, on a desk or a phone" {
   set_time_limit(120s)
-  var docket = two_hearings()
-  docket.hearings =
+  var entries = two_hearings().entries()
+  entries.hearings =
     List.filled_by(1000, at => Hearing { id: HearingId(at), name: "Case {at}", day: march(23) })
-  docket.completions =
-    docket.hearings.map(it => Completion { hearing: it.id, step: notice, day: march(1) })
+  entries.completions =
+    entries.hearings.map(it => Completion { hearing: it.id, step: notice, day: march(1) })
   (width, scroller) = each((1440, ".deadlines"), (390, ".section"))
-  tab = open_grid(docket)
+  tab = open_grid(docket_of(entries))
   tab.resize(width, 800)
   for _ in 0..3 { tab.scroll_by(css(scroller), 0.0, 1000000.0) }
   tab.type("Date of Case 999", "3/24")

@@ -3,8 +3,8 @@
 import ./rules/calendar { Calendar, Closure }
 import ./rules/counting { Direction, Length, Period, Unit }
 import ./rules/days { Day, monday_of }
-import ./rules/docket { Completion, Docket, Hearing, HearingId }
-import ./rules/rulebook { Anchor, Rule, Rulebook, Step, StepId }
+import ./rules/docket { Completion, Docket, Entries, Hearing, HearingId }
+import ./rules/rulebook { Anchor, Rule, Step, StepId }
 
 const notice = StepId(1)
 const objections = StepId(2)
@@ -49,11 +49,12 @@ pub fn docket(today: Day) -> Docket {
     ],
   }
 
-  Docket { rulebook: rulebook(), calendar, hearings, completions, is_example: true }
+  Docket.of(Entries { steps: steps(), calendar, hearings, completions, is_example: true })
+    else panic("the example's parts don't fit together")
 }
 
-fn rulebook() -> Rulebook {
-  steps: List<Step> = [
+fn steps() -> List<Step> {
+  [
     Step {
       id: notice,
       name: "Notice",
@@ -79,8 +80,6 @@ fn rulebook() -> Rulebook {
       earliest: before(:hearing, 10, :calendar_days, roll: :forward),
     },
   ]
-
-  Rulebook.of(steps) else panic("the example counts in a circle")
 }
 
 fn before(anchor: Anchor, length: Length, unit: Unit, roll: Direction = :backward) -> Rule {

@@ -6,7 +6,7 @@ with test_tabs
 
 test "a count of court days is explained day by day, in a list and on a calendar" {
   var docket = two_hearings()
-  docket.hearings[0].day = march(30)
+  docket.move_hearing(0, march(30))
   tab = open_grid(docket)
   tab.click(cell_at(adams, link_test))
   expect tab.texts(css(".trail li")) == [

@@ -21,7 +21,6 @@ pub type Change =
 // `gone` means that the hearing or the step has been removed, perhaps in another tab.
 pub type Refusal = circle | too_many_steps | needed_by(step: Text) | in_future | gone
 
-// allow(slow-guard): The hearings' ids are compared once an edit, which redraws them all anyway.
 pub fn apply(edit docket: Docket, change: Change, today: Day) {
   // Dates of completed steps never move. One stays until the clerk removes it, its hearing or its
   // step, and none appears unless she records it.
@@ -56,29 +55,31 @@ pub fn apply(edit docket: Docket, change: Change, today: Day) {
   claim docket.is_example == (old docket.is_example and change != :adopt_example)
 
   match change {
-    :add_hearing(name, day) =>
-      docket.hearings.push(Hearing { id: docket.new_hearing_id(), name, day })
-    :rename_hearing(id, name) => docket.hearings[row_of(docket, id)].name = name
-    :move_hearing(id, day) => docket.hearings[row_of(docket, id)].day = day
-    :remove_hearing(id) => {
-      docket.hearings.retain(hearing => hearing.id != id)
-      docket.completions.retain(completion => completion.hearing != id)
+    :add_hearing(name, day) => docket.add_hearing(name, day)
+    :rename_hearing(id, name) => docket.rename_hearing(row_of(docket, id), name)
+    :move_hearing(id, day) => docket.move_hearing(row_of(docket, id), day)
+    :remove_hearing(id) => docket.remove_hearing(id)
+    :save_step(step) => docket.set_rulebook(with_step(docket.rulebook, step))
+    :place_step(id, column) => docket.set_rulebook(with_step_placed(docket.rulebook, id, column))
+    :remove_step(id) => docket.set_rulebook(without_step(docket.rulebook, id))
+    :add_closure(closure) => if not docket.calendar.closures.has(closure) {
+      docket.calendar.closures.push(closure)
     }
-    :save_step(step) => docket.rulebook = with_step(docket.rulebook, step)
-    :place_step(id, column) => docket.rulebook = with_step_placed(docket.rulebook, id, column)
-    :remove_step(id) => {
-      docket.rulebook = without_step(docket.rulebook, id)
-      docket.completions.retain(completion => completion.step != id)
-    }
-    :add_closure(closure) => add_once(edit docket.calendar.closures, closure)
     :remove_closure(closure) => docket.calendar.closures.retain(other => other != closure)
     :record(completion) => {
-      check_completion(docket, completion, today)
-      add_once(edit docket.completions, completion)
+      if completion.day > today { fail Refusal.in_future }
+      if not docket.record(completion) { fail Refusal.gone }
     }
-    :erase(completion) => docket.completions.retain(other => other != completion)
+    :erase(completion) => docket.erase(completion)
     :adopt_example => docket.is_example = false
   }
+}
+
+// The docket as a change would leave it, or none if that change would be refused.
+pub fn preview(docket: Docket, change: Change, today: Day) -> Docket? {
+  var changed = copy docket
+  apply(edit changed, change, today) catch _ { return none }
+  changed
 }
 
 spec fn removes(change: Change, completion: Completion) -> Bool {
@@ -124,16 +125,6 @@ spec fn closures_follow(change: Change, was: [Closure], now: [Closure]) -> Bool 
 
 fn row_of(docket: Docket, id: HearingId) -> Size {
   docket.hearings.find_where(hearing => hearing.id == id) else fail Refusal.gone
-}
-
-fn add_once<T: Equal + Copy + Owned>(edit items: List<T>, item: T) {
-  if not items.has(item) { items.push(item) }
-}
-
-fn check_completion(docket: Docket, completion: Completion, today: Day) {
-  if completion.day > today { fail Refusal.in_future }
-  if docket.hearing(completion.hearing) is none { fail Refusal.gone }
-  if docket.rulebook.step(completion.step) is none { fail Refusal.gone }
 }
 
 fn with_step(rulebook: Rulebook, step: Step) -> Rulebook {

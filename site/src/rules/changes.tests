@@ -13,9 +13,9 @@ fn after(changes: [Change]) -> Docket {
 }
 
 test "moving a hearing changes its day and nothing else" {
-  var expected = two_hearings()
+  var expected = two_hearings().entries()
   expected.hearings[1].day = march(18)
-  expect after([:move_hearing(baker, march(18))]) == expected
+  expect after([:move_hearing(baker, march(18))]).entries() == expected
 }
 
 test "removing a closure leaves those that share its name or its days" {

@@ -2,7 +2,7 @@
 import json { Json }
 import ./calendar { Calendar }
 import ./days { EnteredDay }
-import ./rulebook { Rulebook, StepId }
+import ./rulebook { Rulebook, Step, StepId }
 import ./schedule { Schedule }
 
 pub type HearingId = distinct Int
@@ -12,18 +12,92 @@ pub data Hearing { key id: HearingId, name: Text, day: EnteredDay }
 pub data Completion { hearing: HearingId, step: StepId, day: EnteredDay }
 
 // `is_example` stays true until the clerk says that the made-up rules are now hers.
-pub data Docket {
-  rulebook: Rulebook,
+pub type Docket {
+  pub readonly rulebook: Rulebook,
+  pub calendar: Calendar,
+  pub readonly hearings: List<Hearing>,
+  pub readonly completions: List<Completion>,
+  pub is_example: Bool = false,
+}
+  claim fit_together(@rulebook.steps, @hearings, @completions)
+
+// Nothing is listed twice, and each completion has its hearing and its step. A stray one would
+// attach itself to the next hearing or step that was given its id.
+spec fn fit_together(steps: [Step], hearings: [Hearing], completions: [Completion]) -> Bool {
+  hearings.all_distinct(it => it.id)
+    and completions.all_distinct(it => it)
+    and every completion in completions {
+      hearings.any(it => it.id == completion.hearing) and steps.any(it => it.id == completion.step)
+    }
+}
+
+// A docket's parts as they're saved, before they've been checked.
+pub data Entries {
+  steps: List<Step>,
   calendar: Calendar,
   hearings: List<Hearing>,
   completions: List<Completion>,
   is_example: Bool = false,
-} where Set.of(hearings.map(hearing => hearing.id)).size == hearings.size
+}
+
+pub Entries is Json { steps as "rulebook" }
+
+// Drops the completions that are stray or repeated.
+fn Entries.mended(take self) -> Entries {
+  claim every found in result.completions { @completions.has(found) }
+  claim if fit_together(@steps, @hearings, @completions) { result == self }
+
+  hearing_ids = Set.of(@hearings.map(hearing => hearing.id))
+  step_ids = Set.of(@steps.map(step => step.id))
+  attached = @completions.filter(it => hearing_ids.has(it.hearing) and step_ids.has(it.step))
+  Entries { ..self, completions: Set.of(attached).into_list() }
+}
 
 pub Docket is Json
 
+// What's saved in the browser may be the clerk's only copy, so it's mended rather than refused.
+pub Docket is StandIn {
+  fn stand_in(self) -> Entries { @entries() }
+
+  fn from_stand_in(take entries: Entries) -> Docket? { Docket.of(entries.mended()) }
+}
+
 pub fn Docket.empty() -> Docket {
+  claim result.rulebook.steps.is_empty() and result.calendar.closures.is_empty()
+  claim result.hearings.is_empty() and not result.is_example
+
   Docket { rulebook: Rulebook.empty(), calendar: Calendar {}, hearings: [], completions: [] }
+}
+
+pub fn Docket.of(take entries: Entries) -> Docket? {
+  claim match result {
+    some(docket) => docket.entries() == entries
+    none => Rulebook.of(entries.steps) is none
+      or not fit_together(entries.steps, entries.hearings, entries.completions)
+  }
+
+  Entries { steps, calendar, hearings, completions, is_example } = take entries
+  hearing_ids = Set.of(hearings.map(hearing => hearing.id))
+  step_ids = Set.of(steps.map(step => step.id))
+  if hearing_ids.size != hearings.size or Set.of(completions).size != completions.size {
+    return none
+  }
+
+  if not completions.all(it => hearing_ids.has(it.hearing) and step_ids.has(it.step)) {
+    return none
+  }
+
+  Docket { rulebook: try Rulebook.of(steps), calendar, hearings, completions, is_example }
+}
+
+pub fn Docket.entries(self) -> Entries {
+  Entries {
+    steps: @rulebook.steps,
+    calendar: @calendar,
+    hearings: @hearings,
+    completions: @completions,
+    is_example: @is_example,
+  }
 }
 
 pub fn Docket.hearing(self, id: HearingId) -> Hearing? {
@@ -48,12 +122,49 @@ fn Docket.done_for(self, hearing: HearingId) -> List<(StepId, Int)> {
   @completions.filter(it => it.hearing == hearing).map(it => (it.step, Int(it.day)))
 }
 
-pub fn Docket.new_hearing_id(self) -> HearingId {
+fn Docket.new_hearing_id(self) -> HearingId {
   claim every hearing in @hearings { hearing.id != result }
 
   HearingId((@hearings.map(hearing => Int(hearing.id)).max() else 0) + 1)
 }
 
 pub fn Docket.new_step_id(self) -> StepId {
+  claim every step in @rulebook.steps { step.id != result }
+
   StepId((@rulebook.steps.map(step => Int(step.id)).max() else 0) + 1)
+}
+
+// The edits below are the pieces of `changes.apply`, which has the claims about what they do.
+
+pub fn Docket.add_hearing(edit self, name: Str, day: EnteredDay) {
+  @hearings.push(Hearing { id: @new_hearing_id(), name, day })
+}
+
+pub fn Docket.rename_hearing(edit self, row: Size, name: Str) { @hearings[row].name = name }
+
+pub fn Docket.move_hearing(edit self, row: Size, day: EnteredDay) { @hearings[row].day = day }
+
+pub fn Docket.remove_hearing(edit self, id: HearingId) {
+  @hearings.retain(hearing => hearing.id != id)
+  @completions.retain(completion => completion.hearing != id)
+}
+
+// A step that's left out takes its completions with it.
+pub fn Docket.set_rulebook(edit self, take rulebook: Rulebook) {
+  @completions.retain(completion => rulebook.steps.any(step => step.id == completion.step))
+  @rulebook = rulebook
+}
+
+// Returns false if the completion's hearing or step is missing.
+pub fn Docket.record(edit self, completion: Completion) -> Bool {
+  if @hearing(completion.hearing) is none or @rulebook.step(completion.step) is none {
+    return false
+  }
+
+  if not @completions.has(completion) { @completions.push(completion) }
+  true
+}
+
+pub fn Docket.erase(edit self, completion: Completion) {
+  @completions.retain(other => other != completion)
 }

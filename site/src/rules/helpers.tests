@@ -3,7 +3,7 @@ import ./calendar { Calendar, Closure }
 import ./cell { Cell, Limit }
 import ./counting { Count, Direction, Period }
 import ./days { Day }
-import ./docket { Completion, Docket, Hearing, HearingId }
+import ./docket { Completion, Docket, Entries, Hearing, HearingId }
 import ./rulebook { Rule, Rulebook, Step, StepId }
 
 // Tests are set in March 2027, whose Mondays are the 1st, 8th, 15th, 22nd and 29th. A number
@@ -92,8 +92,8 @@ pub const baker = HearingId(2)
 
 // Adams is heard on March 23 and Baker on March 4, and the court is closed on March 26.
 pub fn two_hearings() -> Docket {
-  Docket {
-    rulebook: four_steps(),
+  docket_of(Entries {
+    steps: four_steps().steps,
     calendar: closed_in_march(26, 26),
     hearings: [
       Hearing { id: adams, name: "Adams", day: march(23) },
@@ -105,5 +105,9 @@ pub fn two_hearings() -> Docket {
       Completion { hearing: baker, step: reply, day: day_of("2027-02-18") },
       Completion { hearing: baker, step: link_test, day: day_of("2027-02-26") },
     ],
-  }
+  })
+}
+
+pub fn docket_of(entries: Entries) -> Docket {
+  Docket.of(entries) else panic("these entries don't fit together")
 }

@@ -43,7 +43,8 @@ pub fn outlook(docket: Docket, hearing: Hearing, to: EnteredDay, today: Day) -> 
 
 // Counts the deadlines in the whole grid that another calendar would move.
 pub fn deadlines_moved(docket: Docket, calendar: Calendar) -> Int {
-  changed = Docket { ..docket, calendar }
+  var changed = copy docket
+  changed.calendar = calendar
   docket.hearings.sum(hearing => {
     after = changed.schedule(hearing)
     docket.schedule(hearing).cells

@@ -3,7 +3,7 @@ import csv
 import json
 import ../rules/cell { Cell }
 import ../rules/days { Day, date_of }
-import ../rules/docket { Docket }
+import ../rules/docket { Docket, Entries }
 import ./wording
 
 pub fn spreadsheet(docket: Docket, today: Day) -> Text {
@@ -40,13 +40,4 @@ fn notes(cell: Cell, today: Day) -> Text {
 
 pub fn backup(docket: Docket) -> Text { json.encode(docket) }
 
-pub fn read_backup(text: Str) -> Docket? {
-  docket = try json.try_decode<Docket>(text)
-
-  // A stray completion would attach itself to the next hearing or step that was given its id.
-  has_stray = docket.completions.any(
-    it => docket.hearing(it.hearing) is none or docket.rulebook.step(it.step) is none
-  )
-  if has_stray or Set.of(docket.completions).size < docket.completions.size { return none }
-  docket
-}
+pub fn read_backup(text: Str) -> Docket? { Docket.of(try json.try_decode<Entries>(text)) }

@@ -1,5 +1,7 @@
 import ../rules/helpers { march, two_hearings }
 
+const first_release_backup: Str = embed "first_release_backup.json"
+
 data Line {
   case: Text,
   hearing: Text,
@@ -22,7 +24,7 @@ Line is csv.Csv {
 
 test "the spreadsheet has a line for each cell" {
   var docket = two_hearings()
-  docket.hearings[0].day = march(30)
+  docket.move_hearing(0, march(30))
   lines = csv.decode<Line>(spreadsheet(docket, march(1)), ',').map(it => {
     [it.case, it.hearing, it.step, it.earliest, it.deadline, it.done, it.notes].join("|")
   })
@@ -40,4 +42,8 @@ test "a backup reads back, unless it has been damaged" {
   expect read_backup(text.replace(`"hearing":2`, `"hearing":3`)) is none
   expect read_backup(text.replace(`"id":2,"name":"Baker"`, `"id":1,"name":"Baker"`)) is none
   expect read_backup(`{}`) is none
+}
+
+test "a backup from the first release still opens" {
+  expect read_backup(first_release_backup) == two_hearings()
 }

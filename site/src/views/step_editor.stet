@@ -4,7 +4,6 @@ import widgets/dialog
 import widgets/toasts
 import ../desk
 import ../rules/changes { Change }
-import ../rules/docket { Docket }
 import ../rules/rulebook { Anchor, Step }
 import ../text/dates
 import ../text/wording
@@ -123,8 +122,7 @@ view StepDialog(original: Step?) {
 
 // Tries the rules on the clerk's hearings before they're saved.
 view Trial(step: Step) {
-  rulebook = desk.rulebook.with_step(step) else return
-  docket = Docket { ..desk.docket, rulebook }
+  docket = changes.preview(desk.docket, :save_step(step), desk.today) else return
   hearing = docket.hearings.last() else return
   cell = docket.schedule(hearing).cell(step.id)
   conflicts = docket.hearings.count(other => docket.schedule(other).cell(step.id).has_conflict())

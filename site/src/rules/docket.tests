@@ -1,0 +1,21 @@
+import ./helpers { adams, march, notice, two_hearings }
+
+test "a stray or repeated completion is refused, or dropped if the browser has already saved it" {
+  var entries = two_hearings().entries()
+  expect Docket.of(entries) == two_hearings()
+  entries.completions.push(
+    each(
+      Completion { hearing: HearingId(3), step: notice, day: march(1) },
+      Completion { hearing: adams, step: StepId(5), day: march(1) },
+      entries.completions[0],
+    )
+  )
+  expect Docket.of(entries) is none
+  expect json.try_decode<Docket>(json.encode(entries)) == two_hearings()
+}
+
+test "a saved docket isn't read if two hearings share an id" {
+  var entries = two_hearings().entries()
+  entries.hearings.push(Hearing { id: adams, name: "Cruz", day: march(30) })
+  expect json.try_decode<Docket>(json.encode(entries)) is none
+}
