@@ -19,7 +19,13 @@ pub type Change =
   | adopt_example
 
 // `gone` means that the hearing or the step has been removed, perhaps in another tab.
-pub type Refusal = circle | too_many_steps | needed_by(step: Text) | in_future | gone
+pub type Refusal =
+  | circle
+  | too_many_steps
+  | name_taken(by: Text)
+  | needed_by(step: Text)
+  | in_future
+  | gone
 
 pub fn apply(edit docket: Docket, change: Change, today: Day) {
   // Dates of completed steps never move. One stays until the clerk removes it, its hearing or its
@@ -130,6 +136,7 @@ fn row_of(docket: Docket, id: HearingId) -> Size {
 fn with_step(rulebook: Rulebook, step: Step) -> Rulebook {
   is_new = rulebook.step(step.id) is none
   if is_new and rulebook.steps.size >= max_steps { fail Refusal.too_many_steps }
+  if rulebook.namesake(step.id, step.name) is some(other) { fail Refusal.name_taken(other.name) }
   for anchor in [some(step.deadline.anchor), step.earliest?.anchor] {
     if anchor?.step() is some(id) and id != step.id and rulebook.step(id) is none {
       fail Refusal.gone

@@ -49,6 +49,12 @@ test "a rule that closes a circle, or counts from a removed step, is refused" {
   expect after([:remove_step(booking), :save_step(step)]) fails :gone
 }
 
+test "a step can't take another's name, but can respell its own" {
+  step = Step { id: link_test, name: "NOTICE", deadline: Rule { period: court_days(-1) } }
+  expect after([:save_step(step)]) fails :name_taken("Notice")
+  expect after([:save_step(Step { ..step, id: notice })]).rulebook.steps[0].name == "NOTICE"
+}
+
 test "the order of the columns changes no date" {
   docket = after([:place_step(notice, 3)])
   expect docket.rulebook.steps.map(step => step.id) == [reply, booking, link_test, notice]

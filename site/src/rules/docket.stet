@@ -1,8 +1,9 @@
 // Everything that the clerk has entered. No deadline is kept here, so none can go out of date.
 import json { Json }
+import unicode
 import ./calendar { Calendar }
 import ./days { EnteredDay }
-import ./rulebook { Rulebook, Step, StepId }
+import ./rulebook { Rulebook, Step, StepId, have_distinct_names }
 import ./schedule { Schedule }
 
 pub type HearingId = distinct Int
@@ -42,15 +43,43 @@ pub data Entries {
 
 pub Entries is Json { steps as "rulebook" }
 
-// Drops the completions that are stray or repeated.
+// Drops the completions that are stray or repeated, and numbers the steps that share a name.
 fn Entries.mended(take self) -> Entries {
   claim every found in result.completions { @completions.has(found) }
-  claim if fit_together(@steps, @hearings, @completions) { result == self }
+  claim if fit_together(@steps, @hearings, @completions) and have_distinct_names(@steps) {
+    result == self
+  }
 
   hearing_ids = Set.of(@hearings.map(hearing => hearing.id))
   step_ids = Set.of(@steps.map(step => step.id))
   attached = @completions.filter(it => hearing_ids.has(it.hearing) and step_ids.has(it.step))
-  Entries { ..self, completions: Set.of(attached).into_list() }
+  Entries { ..self, steps: with_names_apart(@steps), completions: Set.of(attached).into_list() }
+}
+
+fn with_names_apart(steps: [Step]) -> List<Step> {
+  claim if have_distinct_names(steps) { result == steps }
+
+  var renamed = List<Step>(), taken = Set<Text>()
+  for at, step in steps {
+    invariant if have_distinct_names(steps) { renamed == steps[..at] }
+    invariant every key in taken { renamed.any(it => unicode.name_key(it.name) == key) }
+
+    name = free_name(step.name, taken)
+    taken.add(unicode.name_key(name))
+    renamed.push(Step { ..step, name })
+  }
+
+  renamed
+}
+
+fn free_name(wanted: Str, taken: Set<Text>) -> Text {
+  if not taken.has(unicode.name_key(wanted)) { return wanted }
+  var number = 2
+  loop {
+    name = "{wanted.trim()} ({number})"
+    if not taken.has(unicode.name_key(name)) { return name }
+    number += 1
+  }
 }
 
 pub Docket is Json

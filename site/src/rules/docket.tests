@@ -19,3 +19,11 @@ test "a saved docket isn't read if two hearings share an id" {
   entries.hearings.push(Hearing { id: adams, name: "Cruz", day: march(30) })
   expect json.try_decode<Docket>(json.encode(entries)) is none
 }
+
+test "steps that the browser has saved under one name are numbered, and keep their completions" {
+  var entries = two_hearings().entries()
+  for at, name in ["Notice", "Notice (2)", "notice ", "Link test"] { entries.steps[at].name = name }
+  docket = json.decode<Docket>(json.encode(entries))
+  entries.steps[2].name = "notice (3)"
+  expect docket.entries() == entries
+}

@@ -1,4 +1,5 @@
 // The clerk's steps, which are the grid's columns, and the rules that date them.
+import unicode
 import ./counting { Period }
 
 // Each step can count on from another, and this keeps the longest chain within the calendar.
@@ -32,14 +33,22 @@ pub type Rulebook { pub readonly steps: List<Step>, pub readonly counting_order:
   claim every at in 0..@counting_order.size {
     can_follow(@counting_order[at], @counting_order[..at])
   }
+  claim @steps.size <= max_steps
+  // The page refers to steps by name, so two with the same one couldn't be told apart.
+  claim have_distinct_names(@steps)
+
+pub spec fn have_distinct_names(steps: [Step]) -> Bool {
+  steps.all_distinct(step => unicode.name_key(step.name))
+}
 
 pub fn Rulebook.empty() -> Rulebook { Rulebook { steps: [], counting_order: [] } }
 
-// Returns none if there are too many steps, or if they can't be counted in any order.
+// Returns none if the steps are too many, share a name, or can't be counted in any order.
 pub fn Rulebook.of(take steps: List<Step>) -> Rulebook? {
   claim if result is some(rulebook) { rulebook.steps == steps }
 
   if steps.size > max_steps { return none }
+  if Set.of(steps.map(step => unicode.name_key(step.name))).size != steps.size { return none }
   var waiting = copy steps, counting_order = List<Step>()
   while not waiting.is_empty() {
     invariant is_permutation(counting_order + waiting, steps)
@@ -53,7 +62,14 @@ pub fn Rulebook.of(take steps: List<Step>) -> Rulebook? {
 
 pub fn Rulebook.step(self, id: StepId) -> Step? { @steps.first_where(step => step.id == id) }
 
-// Returns none if the step's rules would count in a circle. A new step becomes the last column.
+// Finds another step that already has this name, apart from its case and the spaces around it.
+pub fn Rulebook.namesake(self, id: StepId, name: Str) -> Step? {
+  @steps.first_where(
+    step => step.id != id and unicode.name_key(step.name) == unicode.name_key(name)
+  )
+}
+
+// Returns none if `Rulebook.of` refuses the result. A new step becomes the last column.
 pub fn Rulebook.with_step(self, step: Step) -> Rulebook? {
   var steps = copy @steps
   match steps.find_where(other => other.id == step.id) {
@@ -73,11 +89,4 @@ fn can_follow(step: Step, earlier: [Step]) -> Bool {
 fn can_count(rule: Rule, earlier: [Step]) -> Bool {
   id = rule.anchor.step() else return true
   earlier.any(step => step.id == id)
-}
-
-// Only the steps are saved, so a file whose rules count in a circle can't be loaded.
-pub Rulebook is StandIn {
-  fn stand_in(self) -> List<Step> { @steps }
-
-  fn from_stand_in(take steps: List<Step>) -> Rulebook? { Rulebook.of(steps) }
 }

@@ -24,6 +24,13 @@ test "circles, missing steps and repeated ids are refused" {
   expect Rulebook.of([step(1, 0), step(1, 0)]) is none
 }
 
+test "two names are the same if they differ only in case, spaces or how an accent was typed" {
+  (name, is_same) =
+    each(("Réunion", true), (" RÉUNION ", true), ("Re\u{301}union", true), ("Reunion", false))
+  steps: List<Step> = [Step { ..step(1, 0), name: "Réunion" }, Step { ..step(2, 0), name }]
+  expect (Rulebook.of(steps) is none) == is_same
+}
+
 test "steps are accepted whenever they all lead back to the hearing" {
   sources = [0, each(0..5), each(0..5), each(0..5), each(0..5)]
   ids = [1, 2, 3, 4]

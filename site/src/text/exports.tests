@@ -41,6 +41,8 @@ test "a backup reads back, unless it has been damaged" {
   expect read_backup(text[..text.size - 1]) is none
   expect read_backup(text.replace(`"hearing":2`, `"hearing":3`)) is none
   expect read_backup(text.replace(`"id":2,"name":"Baker"`, `"id":1,"name":"Baker"`)) is none
+  expect read_backup(text.replace(`"step":4`, `"step":5`)) is none
+  expect read_backup(text.replace(`"Reply"`, `"notice"`)) is none
   expect read_backup(`{}`) is none
 }
 

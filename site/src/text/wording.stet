@@ -73,6 +73,7 @@ pub fn refusal_text(refusal: Refusal) -> Text {
   match refusal {
     :circle => "These rules count in a circle. Count from the hearing, or from a step that doesn't depend on this one."
     :too_many_steps => "A grid can have up to {max_steps} steps."
+    :name_taken(name) => "There's already a step called {name}."
     :needed_by(name) => "{name} counts from this step, so change that rule first."
     :in_future => "A step can't be marked done on a day that hasn't come yet."
     :gone => "That hearing or step has been removed."

@@ -1,10 +1,9 @@
 // The dialog in which the clerk writes a step's rules.
-import unicode
 import widgets/dialog
 import widgets/toasts
 import ../desk
 import ../rules/changes { Change }
-import ../rules/rulebook { Anchor, Step }
+import ../rules/rulebook { Anchor, Step, StepId }
 import ../text/dates
 import ../text/wording
 import ./rule_fields { RuleDraft, RuleFields }
@@ -56,7 +55,7 @@ view StepDialog(original: Step?) {
   }
 
   fn save() {
-    @problem = name_problem(@name, @others)
+    @problem = name_problem(@id, @name)
     if @problem is not none { return }
     step = finished_step() catch unfinished {
       @problem = unfinished.message
@@ -149,9 +148,8 @@ fn anchors_among(steps: [Step]) -> List<Anchor> {
   anchors
 }
 
-// Rules refer to steps by name, so two with the same name couldn't be told apart.
-fn name_problem(name: Str, others: [Step]) -> Text? {
+fn name_problem(id: StepId, name: Str) -> Text? {
   if name.is_blank() { return "Give the step a name." }
-  twin = try others.first_where(step => unicode.lower(step.name) == unicode.lower(name.trim()))
-  "There's already a step called {twin.name}."
+  other = try desk.rulebook.namesake(id, name)
+  wording.refusal_text(:name_taken(other.name))
 }
