@@ -2,7 +2,7 @@
 import ./calendar { Closure }
 import ./days { Day, EnteredDay }
 import ./docket { Completion, Docket, Hearing, HearingId }
-import ./rulebook { Rulebook, Step, StepId, max_steps }
+import ./rulebook { Rulebook, Step, StepId, make_a_rulebook, max_steps, with_saved }
 
 pub type Change =
   | add_hearing(name: Text, day: EnteredDay)
@@ -39,6 +39,8 @@ pub fn apply(edit docket: Docket, change: Change, today: Day) {
   }
 
   claim if succeeds and change is :record(completion) { docket.completions.has(completion) }
+
+  claim succeeds == is_allowed(change, old docket, today)
   claim if fails { identical(docket, old docket) }
 
   // An edit does what it says, and leaves all else as it was.
@@ -88,6 +90,20 @@ pub fn preview(docket: Docket, change: Change, today: Day) -> Docket? {
   changed
 }
 
+spec fn is_allowed(change: Change, docket: Docket, today: Day) -> Bool {
+  steps = docket.rulebook.steps
+  match change {
+    :rename_hearing(id, _) | :move_hearing(id, _) => docket.hearings.any(it => it.id == id)
+    :save_step(step) => make_a_rulebook(with_saved(steps, step))
+    :place_step(id, _) => steps.any(it => it.id == id)
+    :remove_step(id) => steps.all(it => not it.counts_from(id))
+    :record(done) => done.day <= today
+      and docket.hearings.any(it => it.id == done.hearing)
+      and steps.any(it => it.id == done.step)
+    else => true
+  }
+}
+
 spec fn removes(change: Change, completion: Completion) -> Bool {
   change == :erase(completion)
     or change == :remove_hearing(completion.hearing)
@@ -109,8 +125,7 @@ spec fn hearings_follow(change: Change, was: [Hearing], now: [Hearing]) -> Bool 
 
 spec fn steps_follow(change: Change, was: [Step], now: [Step]) -> Bool {
   match change {
-    :save_step(step) if was.all(it => it.id != step.id) => now == was + [step]
-    :save_step(step) => now == was.map(it => if it.id == step.id { step } else { it })
+    :save_step(step) => now == with_saved(was, step)
     :place_step(id, column) => {
       others = was.filter(it => it.id != id)
       at = min(column, others.size)
@@ -134,16 +149,18 @@ fn row_of(docket: Docket, id: HearingId) -> Size {
 }
 
 fn with_step(rulebook: Rulebook, step: Step) -> Rulebook {
+  rulebook.with_step(step) else fail why_refused(rulebook, step)
+}
+
+fn why_refused(rulebook: Rulebook, step: Step) -> Refusal {
   is_new = rulebook.step(step.id) is none
-  if is_new and rulebook.steps.size >= max_steps { fail Refusal.too_many_steps }
-  if rulebook.namesake(step.id, step.name) is some(other) { fail Refusal.name_taken(other.name) }
+  if is_new and rulebook.steps.size >= max_steps { return :too_many_steps }
+  if rulebook.namesake(step.id, step.name) is some(other) { return :name_taken(other.name) }
   for anchor in [some(step.deadline.anchor), step.earliest?.anchor] {
-    if anchor?.step() is some(id) and id != step.id and rulebook.step(id) is none {
-      fail Refusal.gone
-    }
+    if anchor?.step() is some(id) and id != step.id and rulebook.step(id) is none { return :gone }
   }
 
-  rulebook.with_step(step) else fail Refusal.circle
+  :circle
 }
 
 fn with_step_placed(rulebook: Rulebook, id: StepId, column: Size) -> Rulebook {

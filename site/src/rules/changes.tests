@@ -55,6 +55,18 @@ test "a step can't take another's name, but can respell its own" {
   expect after([:save_step(Step { ..step, id: notice })]).rulebook.steps[0].name == "NOTICE"
 }
 
+test "a full grid refuses a new step, but lets its steps be changed" {
+  deadline = Rule { period: court_days(-1) }
+  saves = List.filled_by(97, at => Change.save_step(Step {
+    id: StepId(at + 5),
+    name: "Step {at}",
+    deadline,
+  }))
+
+  expect after(saves) fails :too_many_steps
+  expect after(saves[..96] + [saves[0]]).rulebook.steps.size == 100
+}
+
 test "the order of the columns changes no date" {
   docket = after([:place_step(notice, 3)])
   expect docket.rulebook.steps.map(step => step.id) == [reply, booking, link_test, notice]

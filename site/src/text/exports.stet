@@ -38,6 +38,10 @@ fn notes(cell: Cell, today: Day) -> Text {
   labels.join(". ")
 }
 
-pub fn backup(docket: Docket) -> Text { json.encode(docket) }
+pub fn backup(docket: Docket) -> Text { json.encode(docket.entries()) }
 
 pub fn read_backup(text: Str) -> Docket? { Docket.of(try json.try_decode<Entries>(text)) }
+
+pub proof fn a_backup_reads_back(docket: Docket) {
+  claim read_backup(backup(docket))?.entries() == docket.entries()
+}
