@@ -1,6 +1,6 @@
 import test_tabs { BrowserTab, css }
-import ./pages { cell_at, open_grid }
-import ./rules/helpers { baker, link_test }
+import ./pages { cell_at, deadlines, open_grid }
+import ./rules/helpers { adams, baker, link_test }
 
 with test_tabs
 
@@ -26,6 +26,23 @@ test "postponing reveals what's too old, and moves no completed date" {
 
   tab.click("Undo")
   expect findings(tab) == [] and tab.count(css(".stale")) == 0
+}
+
+test "the planner, the report and the grid agree on a move across a closure" {
+  tab = open_grid()
+  tab.click("Move Adams")
+  tab.type("New date", "3/30")
+  planned = tab.texts(css(".shifts li"))
+  expect planned == [
+    "Notice Repeat: done Feb 25 Due Fri, Mar 5 → Fri, Mar 12",
+    "Reply Due Tue, Mar 2 → ≈ Wed, Mar 17",
+    "Booking Due Fri, Mar 12 → Thu, Mar 18",
+    "Link test Due Fri, Mar 19 → Thu, Mar 25",
+  ]
+
+  tab.click("Move hearing")
+  expect tab.texts(css(".shifts li")) == planned
+  expect deadlines(tab, adams) == ["Fri, Mar 12", "≈ Wed, Mar 17", "Thu, Mar 18", "Thu, Mar 25"]
 }
 
 test "a step done on its earliest allowed day isn't too old" {

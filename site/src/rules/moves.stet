@@ -1,6 +1,7 @@
 // What moving a hearing, or changing the closures, does to the steps.
 import ./calendar { Calendar }
 import ./cell { Cell }
+import ./changes
 import ./days { Day, EnteredDay }
 import ./docket { Docket, Hearing }
 import ./rulebook { Step }
@@ -10,6 +11,10 @@ pub data Shift { step: Step, before: Cell, after: Cell }
 // Compares a hearing on its own day with the same hearing on another.
 pub fn shifts(docket: Docket, hearing: Hearing, to: EnteredDay) -> List<Shift> {
   claim result.map(shift => shift.step) == docket.rulebook.steps
+  claim every shift in result {
+    shift.before == docket.schedule(hearing).cell(shift.step.id)
+      and shift.after == docket.schedule(Hearing { ..hearing, day: to }).cell(shift.step.id)
+  }
 
   // However far the hearing goes, each step was still done when it was done.
   claim every shift in result { shift.after.done == shift.before.done }
@@ -23,10 +28,36 @@ pub fn shifts(docket: Docket, hearing: Hearing, to: EnteredDay) -> List<Shift> {
   })
 }
 
-pub fn Shift.moves_deadline(self) -> Bool { @before.deadline.day() != @after.deadline.day() }
+// The report has the very cells that the grid has before and after the move, whether it's asked for
+// beforehand, as the planner does, or afterward.
+pub proof fn a_report_matches_the_grid(
+  docket: Docket,
+  hearing: Hearing,
+  to: EnteredDay,
+  today: Day,
+) {
+  require docket.hearings.has(hearing)
+
+  claim changes.preview(docket, :move_hearing(hearing.id, to), today) is some(moved)
+    and moved.hearing(hearing.id) is some(row)
+    and every asked in [docket, moved] {
+      every shift in shifts(asked, hearing, to) {
+        shift.before == docket.schedule(hearing).cell(shift.step.id)
+          and shift.after == moved.schedule(row).cell(shift.step.id)
+      }
+    }
+}
+
+pub fn Shift.moves_deadline(self) -> Bool {
+  claim result == (@before.deadline.count.day != @after.deadline.count.day)
+
+  @before.deadline.day() != @after.deadline.day()
+}
 
 // Bringing a hearing forward can make an old completion good again.
 pub fn Shift.counts_again(self) -> Bool {
+  claim result == (@before.progress() is :too_old(_) and @after.progress() is not :too_old(_))
+
   @before.needs_repeating() and not @after.needs_repeating()
 }
 
@@ -34,6 +65,10 @@ pub fn Shift.counts_again(self) -> Bool {
 pub data Outlook { repeats: Int, missed: Int }
 
 pub fn outlook(docket: Docket, hearing: Hearing, to: EnteredDay, today: Day) -> Outlook {
+  spec row = docket.schedule(Hearing { ..hearing, day: to }).cells.values()
+  claim result.repeats == row.count(cell => cell.needs_repeating())
+  claim result.missed == row.count(cell => cell.has_conflict() or cell.is_overdue(today))
+
   cells = docket.schedule(Hearing { ..hearing, day: to }).cells
   Outlook {
     repeats: cells.count((_, cell) => cell.needs_repeating()),

@@ -16,6 +16,7 @@ pub fn Schedule.new(
 ) -> Schedule {
   claim result.hearing_day == hearing_day
   claim every step in rulebook.steps { result.follows(step, calendar, done) }
+  claim every id, _ in result.cells { rulebook.steps.any(step => step.id == id) }
 
   var schedule = Schedule { hearing_day }
   for at, step in rulebook.counting_order {
