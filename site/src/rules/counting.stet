@@ -76,6 +76,33 @@ pub spec fn is_counted(calendar: Calendar, period: Period, count: Count) -> Bool
     and calendar.is_court_day(count.day)
 }
 
+// A rule has only one right answer. So an explanation, which counts afresh, ends on its cell's
+// date.
+pub proof fn only_one_count_is_right(calendar: Calendar, period: Period, one: Count, other: Count) {
+  require is_counted(calendar, period, one) and is_counted(calendar, period, other)
+  require one.start == other.start
+
+  claim one == other
+
+  farther_passes_more(calendar, one.start, one.landed, other.landed)
+  farther_passes_more(calendar, one.start, other.landed, one.landed)
+}
+
+proof fn farther_passes_more(calendar: Calendar, start: Day, near: Day, far: Day) {
+  claim if calendar.is_court_day(far) and (start <= near < far or far < near <= start) {
+    court_days_passed(calendar, start, near) < court_days_passed(calendar, start, far)
+  }
+
+  prove if start <= near < far {
+    range_list(start + 1, far + 1)
+      == range_list(start + 1, near + 1) + range_list(near + 1, far + 1)
+  }
+
+  prove if far < near <= start {
+    range_list(far, start) == range_list(far, near) + range_list(near, start)
+  }
+}
+
 spec fn has_length(calendar: Calendar, period: Period, start: Day, landed: Day) -> Bool {
   if period.unit is :calendar_days or period.length == 0 {
     (landed - start).abs() == period.length
@@ -89,7 +116,7 @@ spec fn lies_toward(direction: Direction, from: Day, to: Day) -> Bool {
 }
 
 // This leaves out `from` and includes `to`, whichever of them comes first.
-spec fn court_days_passed(calendar: Calendar, from: Day, to: Day) -> Int {
+pub spec fn court_days_passed(calendar: Calendar, from: Day, to: Day) -> Int {
   passed = if from <= to { range_list(from + 1, to + 1) } else { range_list(to, from) }
   passed.count(day => calendar.is_court_day(day))
 }
