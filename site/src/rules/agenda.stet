@@ -12,6 +12,20 @@ pub data Item { hearing: Hearing, step: Step, cell: Cell }
 pub data Agenda { troubled: List<Item>, upcoming: List<Item> }
 
 pub fn Agenda.of(docket: Docket, today: Day) -> Agenda {
+  // No cell of the grid is left off a list that it belongs on.
+  claim every hearing in docket.hearings {
+    every step in docket.rulebook.steps {
+      is_listed(docket, hearing, step, today, result.troubled, result.upcoming)
+    }
+  }
+
+  claim every item in result.troubled {
+    is_in_grid(item, docket) and item.cell.needs_attention(today)
+  }
+
+  claim every item in result.upcoming { is_in_grid(item, docket) and is_upcoming(item.cell, today) }
+  claim is_by_deadline(result.troubled) and is_by_deadline(result.upcoming)
+
   var troubled = List<Item>(), upcoming = List<Item>()
   for hearing in docket.hearings {
     schedule = docket.schedule(hearing)
@@ -28,4 +42,35 @@ pub fn Agenda.of(docket: Docket, today: Day) -> Agenda {
   troubled.sort_by(item => item.cell.deadline.day())
   upcoming.sort_by(item => item.cell.deadline.day())
   Agenda { troubled, upcoming }
+}
+
+spec fn is_listed(
+  docket: Docket,
+  hearing: Hearing,
+  step: Step,
+  today: Day,
+  troubled: [Item],
+  upcoming: [Item],
+) -> Bool {
+  cell = docket.schedule(hearing).cells.get(step.id) else return false
+  if cell.needs_attention(today) { return troubled.has(Item { hearing, step, cell }) }
+  not is_upcoming(cell, today) or upcoming.has(Item { hearing, step, cell })
+}
+
+spec fn is_upcoming(cell: Cell, today: Day) -> Bool {
+  cell.done.is_empty()
+    and not cell.has_conflict()
+    and today <= cell.deadline.count.day <= today + 14
+}
+
+spec fn is_in_grid(item: Item, docket: Docket) -> Bool {
+  docket.hearings.has(item.hearing)
+    and docket.rulebook.steps.has(item.step)
+    and docket.schedule(item.hearing).cells.get(item.step.id) == item.cell
+}
+
+spec fn is_by_deadline(items: [Item]) -> Bool {
+  every at in 1..items.size {
+    items[at - 1].cell.deadline.count.day <= items[at].cell.deadline.count.day
+  }
 }

@@ -77,6 +77,15 @@ spec fn Schedule.obeys(self, limit: Limit, rule: Rule, calendar: Calendar) -> Bo
   limit.rule == rule
     and @day_at(rule.anchor) == limit.count.start
     and is_counted(calendar, rule.period, limit.count)
+    and limit.is_projected == @is_unsettled(rule.anchor)
+}
+
+spec fn Schedule.is_unsettled(self, anchor: Anchor) -> Bool {
+  match anchor {
+    :hearing => false
+    :deadline_of(id) => @cells.get(id) is some(other) and other.deadline.is_projected
+    :completion_of(id) => @cells.get(id) is some(other) and other.is_outstanding()
+  }
 }
 
 spec fn Schedule.day_at(self, anchor: Anchor) -> Day? {
