@@ -8,6 +8,7 @@ import ./example
 import ./rules/changes { Change }
 import ./rules/days { Day, EnteredDay }
 import ./rules/docket { Docket }
+import ./rules/writes { Write }
 import ./text/dates
 import ./text/wording
 
@@ -27,12 +28,7 @@ pub live can_undo = @history.can_undo()
 pub live can_redo = @history.can_redo()
 
 // Makes all of the changes as one step for Undo, or fails with a Refusal and makes none.
-pub fn apply(wanted: [Change]) {
-  day = @today
-  before = copy @store.value
-  @store.change(saved => for change in wanted { changes.apply(edit saved, change, day) })
-  if @store.value != before { @history.record(before) }
-}
+pub fn apply(wanted: [Change]) { save_as_step(:edits(copy wanted)) }
 
 // Makes a change that has no form to show its refusal in.
 pub fn apply_or_warn(change: Change) -> ignorable Bool {
@@ -44,19 +40,30 @@ pub fn apply_or_warn(change: Change) -> ignorable Bool {
   true
 }
 
-pub fn replace_docket(replacement: Docket) {
-  @history.record(@docket)
-  @store.set(replacement)
-}
+pub fn replace_docket(replacement: Docket) { save_as_step(:replace(replacement)) }
 
 pub fn undo_change() {
-  var restored = copy @docket
-  if @history.undo(edit restored) { @store.set(restored) }
+  var version = copy @docket
+  if @history.undo(edit version) { _ = save(:restore(@docket, version)) }
 }
 
 pub fn redo_change() {
-  var restored = copy @docket
-  if @history.redo(edit restored) { @store.set(restored) }
+  var version = copy @docket
+  if @history.redo(edit version) { _ = save(:restore(@docket, version)) }
+}
+
+fn save_as_step(write: Write) {
+  before = save(write)
+  if @docket != before { @history.record(before) }
+}
+
+// Returns what had been saved until now. A tab that was frozen may not have heard of that yet.
+fn save(write: Write) -> Docket {
+  day = @today
+  shown = copy @docket
+  before = @store.change(saved => writes.carry_out(edit saved, write, day))
+  if before != shown { @history.clear() }
+  before
 }
 
 pub fn read_date(text: Str) -> EnteredDay? { dates.parse(text, @today, locale.is_month_first()) }

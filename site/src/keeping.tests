@@ -1,5 +1,7 @@
+import json
 import test_tabs { BrowserTab, css, open_tab, role }
 import ./pages { open_grid }
+import ./rules/helpers { two_hearings }
 
 with test_tabs
 
@@ -68,6 +70,15 @@ test "the page says so when its saved grid can't be read" {
   tab.store(:unsent, "docket", "damaged")
   tab.reload()
   expect tab.has_text(role(:alert), "can't be read")
+}
+
+test "a backup can be opened in place of a grid that can't be read" {
+  tab = open_tab("/")
+  tab.store(:unsent, "docket", "damaged")
+  open_file(tab, json.encode(two_hearings()))
+  tab.click("Replace")
+  tab.reload()
+  expect tab.count(css(".step-cell")) == 8
 }
 
 test "nothing that's clicked or typed at random breaks the page" {

@@ -104,7 +104,7 @@ spec fn is_allowed(change: Change, docket: Docket, today: Day) -> Bool {
   }
 }
 
-spec fn removes(change: Change, completion: Completion) -> Bool {
+pub spec fn removes(change: Change, completion: Completion) -> Bool {
   change == :erase(completion)
     or change == :remove_hearing(completion.hearing)
     or change == :remove_step(completion.step)

@@ -1,0 +1,39 @@
+// Every way in which the saved docket can change.
+import ./changes { Change, removes }
+import ./days { Day }
+import ./docket { Docket }
+
+// `restore` is for Undo and Redo. `shown` is the docket that the clerk was looking at.
+pub type Write = edits(List<Change>) | restore(shown: Docket, version: Docket) | replace(Docket)
+
+// Returns the docket as it was, which is what Undo has to bring back.
+pub fn carry_out(edit docket: Docket, write: Write, today: Day) -> Docket {
+  claim if succeeds { result == old docket }
+  claim if write is :replace(replacement) { succeeds and docket == replacement }
+
+  // Undo and Redo never erase work that the clerk hasn't seen.
+  claim if write is :restore(shown, version) {
+    succeeds and docket == if shown == old docket { version } else { old docket }
+  }
+
+  claim if write is :edits(wanted) { account_for(wanted, old docket, docket) }
+
+  before = copy docket
+  match write {
+    :edits(wanted) => for change in wanted {
+      invariant account_for(wanted, before, docket)
+
+      changes.apply(edit docket, change, today)
+    }
+    :restore(shown, version) => if docket == shown { docket = version }
+    :replace(replacement) => docket = replacement
+  }
+
+  before
+}
+
+// Each completion that has come or gone was asked for.
+spec fn account_for(wanted: [Change], was: Docket, now: Docket) -> Bool {
+  was.completions.all(it => now.completions.has(it) or wanted.any(change => removes(change, it)))
+    and now.completions.all(it => was.completions.has(it) or wanted.has(:record(it)))
+}

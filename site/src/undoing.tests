@@ -1,0 +1,58 @@
+import json
+import test_tabs { BrowserTab }
+import ./pages { open_grid }
+import ./rules/docket { Completion, Docket }
+import ./rules/helpers { adams, baker, march, reply, two_hearings }
+
+with test_tabs
+
+fn saved(tab: BrowserTab) -> Docket? { json.try_decode<Docket>(try tab.stored(:unsent, "docket")) }
+
+// Another tab marks a step done while this one is frozen, and so doesn't hear of it.
+fn record_unheard(tab: BrowserTab) -> Docket {
+  var docket = saved(tab) else panic("nothing is saved")
+  expect docket.record(Completion { hearing: adams, step: reply, day: march(1) })
+  tab.store(:unsent, "docket", json.encode(docket), is_heard: false)
+  docket
+}
+
+test "Undo and Redo don't erase a completion that this tab hasn't heard of" {
+  button = each("Undo", "Redo")
+  tab = open_grid()
+  tab.click("Remove Baker")
+  if button == "Redo" { tab.click("Undo") }
+  theirs = record_unheard(tab)
+  tab.click(button)
+  expect saved(tab) == theirs
+  expect tab.is_visible("Done Mar 1") and tab.is_disabled("Undo") and tab.is_disabled("Redo")
+}
+
+test "undoing an edit keeps a completion that another tab made just before it" {
+  tab = open_grid()
+  theirs = record_unheard(tab)
+  tab.click("Remove Baker")
+  expect saved(tab)?.hearings.size == 1
+  tab.click("Undo")
+  expect saved(tab) == theirs
+}
+
+test "undoing a clear brings back a completion that another tab made just before it" {
+  tab = open_grid()
+  tab.click("File")
+  tab.click("Clear the grid…")
+  theirs = record_unheard(tab)
+  tab.click("Clear it all")
+  expect saved(tab) == Docket.empty()
+  tab.click("Undo")
+  expect saved(tab) == theirs
+}
+
+test "Undo works while the browser has no room to save" {
+  tab = open_grid()
+  tab.set_storage_full(true)
+  tab.click("Remove Baker")
+  tab.click("Remove Adams")
+  expect not tab.is_visible("Done Feb 25")
+  tab.click("Undo")
+  expect tab.is_visible("Done Feb 25") and not tab.is_visible("Done Feb 26")
+}
