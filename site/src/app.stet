@@ -1,9 +1,11 @@
 import icons { Icon }
+import extra/undo
 import widgets/dialog
 import widgets/shortcuts
 import widgets/toasts
 import widgets/tooltips
 import ./desk
+import ./rules/docket { Docket }
 import ./selection
 import ./text/dates
 import ./views/commands { Commands }
@@ -14,9 +16,34 @@ import ./views/workspace { Workspace }
 // The whole grid is cleared, or replaced by a backup, only after the clerk has agreed to it.
 claim before desk.replace_docket(_) { dialog.confirm returned true }
 
+// The saved grid is written only by `desk.save`, and the claims on `writes.carry_out` say how.
+claim never uses Storage.set except [desk.save]
+
+// Apart from her edits, it changes only by a replacement that she agreed to, or by Undo or Redo.
+claim before desk.save(write) {
+  match write {
+    :edits(_) => true
+    :replace(_) => dialog.confirm returned true
+    :restore(_, version) => came_from_history(version)
+  }
+}
+
+spec fn came_from_history(version: Docket) -> Bool {
+  (any undo.History<Docket>.undo(_, found) returned true { found == version })
+    or (any undo.History<Docket>.redo(_, found) returned true { found == version })
+}
+
+// What's kept for Undo is always a grid that a save has just replaced.
+claim never uses undo.History.record except [desk.keep_for_undo]
+
+claim before desk.keep_for_undo(version) {
+  any desk.save(_) returned was { was == version }
+}
+
 type Shortcut = undo | redo | close
 
-const keys: List<shortcuts.Command<Shortcut>> = [
+// As a const, this would need a proof that each is a valid shortcut before the claims above passed.
+live keys: List<shortcuts.Command<Shortcut>> = [
   shortcuts.Command { id: Shortcut.undo, label: "Undo", keys: "mod+z" },
   shortcuts.Command { id: Shortcut.redo, label: "Redo", keys: "mod+shift+z" },
   shortcuts.Command { id: Shortcut.close, label: "Close details", keys: "escape" },
@@ -26,7 +53,7 @@ view Page() {
   var listener = shortcuts.Listener()
 
   fn press(event: KeyEvent) {
-    shortcut = @listener.press(event, keys) else return
+    shortcut = @listener.press(event, @keys) else return
     match shortcut {
       :undo => desk.undo_change()
       :redo => desk.redo_change()

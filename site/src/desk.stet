@@ -54,11 +54,17 @@ pub fn redo_change() {
 
 fn save_as_step(write: Write) {
   before = save(write)
-  if @docket != before { @history.record(before) }
+  if @docket != before { keep_for_undo(before) }
 }
+
+fn keep_for_undo(take version: Docket) { @history.record(version) }
 
 // Returns what had been saved until now. A tab that was frozen may not have heard of that yet.
 fn save(write: Write) -> Docket {
+  claim if succeeds {
+    any writes.carry_out(_, asked, _) returned was { asked == write and was == result }
+  }
+
   day = @today
   shown = copy @docket
   before = @store.change(saved => writes.carry_out(edit saved, write, day))

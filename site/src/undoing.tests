@@ -1,8 +1,8 @@
 import json
 import test_tabs { BrowserTab }
-import ./pages { open_grid }
+import ./pages { cell_at, open_grid }
 import ./rules/docket { Completion, Docket }
-import ./rules/helpers { adams, baker, march, reply, two_hearings }
+import ./rules/helpers { adams, march, notice, reply, two_hearings }
 
 with test_tabs
 
@@ -55,4 +55,37 @@ test "Undo works while the browser has no room to save" {
   expect not tab.is_visible("Done Feb 25")
   tab.click("Undo")
   expect tab.is_visible("Done Feb 25") and not tab.is_visible("Done Feb 26")
+}
+
+test "Undo and Redo retrace each grid in turn, with its completions, and a new edit ends Redo" {
+  set_time_limit(120s)
+  tab = open_grid()
+  tab.click(cell_at(adams, notice))
+  var grids: List<Docket?> = [saved(tab)]
+  edits: List<List<Text>> = [
+    ["Mark done again"],
+    ["Remove the record of Feb 25, 2027"],
+    ["Remove Baker"],
+    ["File", "Clear the grid…", "Clear it all"],
+  ]
+  for clicks in edits {
+    for target in clicks { tab.click(target) }
+    grids.push(saved(tab))
+  }
+
+  expect grids.filter_map(grid => grid?.completions.size) == [4, 5, 4, 1, 0]
+  for at in reverse 0..4 {
+    tab.click("Undo")
+    expect saved(tab) == grids[at]
+  }
+
+  expect tab.is_disabled("Undo")
+  for at in 1..=4 {
+    tab.click("Redo")
+    expect saved(tab) == grids[at]
+  }
+
+  tab.click("Undo")
+  tab.click("Remove Adams")
+  expect tab.is_disabled("Redo")
 }

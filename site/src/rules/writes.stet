@@ -8,19 +8,19 @@ pub type Write = edits(List<Change>) | restore(shown: Docket, version: Docket) |
 
 // Returns the docket as it was, which is what Undo has to bring back.
 pub fn carry_out(edit docket: Docket, write: Write, today: Day) -> Docket {
-  claim if succeeds { result == old docket }
-  claim if write is :replace(replacement) { succeeds and docket == replacement }
-
-  // Undo and Redo never erase work that the clerk hasn't seen.
-  claim if write is :restore(shown, version) {
-    succeeds and docket == if shown == old docket { version } else { old docket }
+  claim if succeeds {
+    result == old docket and leads(write, old docket, docket, today)
   }
 
-  claim if write is :edits(wanted) { account_for(wanted, old docket, docket) }
+  claim if fails {
+    write is :edits(wanted) and account_for(wanted, old docket, docket)
+  }
 
   before = copy docket
   match write {
-    :edits(wanted) => for change in wanted {
+    :edits(wanted) => for at, change in wanted {
+      invariant if at == 0 { docket == before }
+      invariant if at == 1 { changes.preview(before, wanted[0], today) == docket }
       invariant account_for(wanted, before, docket)
 
       changes.apply(edit docket, change, today)
@@ -30,6 +30,16 @@ pub fn carry_out(edit docket: Docket, write: Write, today: Day) -> Docket {
   }
 
   before
+}
+
+pub spec fn leads(write: Write, from: Docket, to: Docket, today: Day) -> Bool {
+  match write {
+    :edits(wanted) => account_for(wanted, from, to)
+      and (wanted.size != 1 or changes.preview(from, wanted[0], today) == to)
+    // Undo and Redo never erase work that the clerk hasn't seen.
+    :restore(shown, version) => to == if shown == from { version } else { from }
+    :replace(replacement) => to == replacement
+  }
 }
 
 // Each completion that has come or gone was asked for.
