@@ -31,6 +31,9 @@ pub fn count(calendar: Calendar, start: Day, period: Period) -> Count {
   // A rule that rolls the way it counts never leaves anyone fewer days than it names.
   claim if period.roll == period.direction { (result.day - start).abs() >= period.length }
 
+  // A heading says which way its rule rolls only if it may, so no other rule can.
+  claim period.may_roll() or result.day == result.landed
+
   landed = match (period.unit, period.direction) {
     (:court_days, direction) => pass_court_days(calendar, start, period.length, direction)
     (:calendar_days, :forward) => start + period.length

@@ -1,4 +1,7 @@
-import ../rules/helpers { march, march_cell }
+import ../rules/counting { count }
+import ../rules/helpers { booking, calendar_days, closed_in_march, four_steps, march, march_cell }
+import ../rules/rulebook { Rule }
+import ../rules/trail { trail }
 
 test "a step that isn't done says how long is left" {
   cell = march_cell(8, 12)
@@ -22,4 +25,22 @@ test "a conflict names both dates" {
   expect conflict_text(march_cell(12, 12), march(1)) is none
   expect conflict_text(march_cell(15, 12), march(1))
     == "No day fits your rules. The earliest allowed date, Mar 15, is after the deadline, Mar 12."
+}
+
+test "each closed day that a roll passes says why" {
+  calendar = closed_in_march(8, 8)
+  period = calendar_days(1, roll: :forward)
+  limit = Limit { rule: Rule { period }, count: count(calendar, march(5), period) }
+  expect trail(calendar, march(5), period).map(footprint => remark(footprint, limit, calendar)) == [
+    "",
+    "Weekend, so it rolls later",
+    "Weekend, so it rolls later",
+    "Repairs, so it rolls later",
+    "",
+  ]
+}
+
+test "a count from another step's deadline says so" {
+  schedule = Schedule(four_steps(), Calendar {}, march(23), [])
+  expect start_text(schedule.cell(booking).deadline, schedule, four_steps()) == "Link test is due"
 }

@@ -1,4 +1,5 @@
-import ../rules/helpers { march, two_hearings }
+import ../rules/docket { Completion }
+import ../rules/helpers { adams, march, notice, two_hearings }
 
 const first_release_backup: Str = embed "first_release_backup.json"
 
@@ -32,7 +33,14 @@ test "the spreadsheet has a line for each cell" {
   expect lines.size == 8
   expect lines[0] == "Adams|2027-03-30|Notice|2027-03-02|2027-03-12|2027-02-25|Repeat: done Feb 25"
   expect lines[1] == "Adams|2027-03-30|Reply||2027-03-17||Deadline is projected"
+  expect lines[2] == "Adams|2027-03-30|Booking|2027-03-18|2027-03-18||Earliest date is projected"
   expect lines[6] == "Baker|2027-03-04|Booking|2027-02-22|2027-02-23||Overdue"
+}
+
+test "the spreadsheet has every day on which a step was done, in order" {
+  var docket = two_hearings()
+  expect docket.record(Completion { hearing: adams, step: notice, day: march(-10) })
+  expect csv.decode<Line>(spreadsheet(docket, march(1)), ',')[0].done == "2027-02-18 and 2027-02-25"
 }
 
 test "a backup reads back, unless it has been damaged" {

@@ -44,6 +44,10 @@ pub table roll_text(roll: Direction) -> Str {
 }
 
 pub fn flags(cell: Cell, today: Day) -> List<Flag> {
+  claim result.has(Flag { label: "No possible day", tone: :danger }) == cell.has_conflict()
+  claim result.has(Flag { label: "Overdue", tone: :danger }) == cell.is_overdue(today)
+  claim result.any(flag => flag.tone is :warning) == cell.needs_repeating()
+
   var found = List<Flag>()
   if cell.has_conflict() { found.push(Flag { label: "No possible day", tone: :danger }) }
   if progress_flag(cell, today) is some(flag) { found.push(flag) }

@@ -21,6 +21,7 @@ test "a cell gets every flag that applies to it" {
   expect labels(march_cell(8, 12), 12) == ["Due today"]
   expect labels(march_cell(8, 12, done: [9]), 12) == ["Done Mar 9"]
   expect labels(march_cell(8, 12, done: [15]), 20) == ["Done late, Mar 15"]
+  expect labels(march_cell(15, 12, done: [15]), 20) == ["No possible day", "Done late, Mar 15"]
   expect labels(march_cell(15, 12, done: [2]), 13)
     == ["No possible day", "Repeat: done Mar 2", "Overdue"]
 }
