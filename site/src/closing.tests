@@ -48,3 +48,11 @@ test "a closure needs a name, and dates that make sense" {
   add_closure(tab, "Storm", "0027-03-18")
   expect tab.is_disabled("Undo")
 }
+
+test "a closure can last 366 days, and no more" {
+  tab = open_grid()
+  add_closure(tab, "Rebuilding", "2028-01-01", "2029-01-01")
+  expect tab.is_visible("One closure can last up to a year.")
+  add_closure(tab, "Rebuilding", "2028-01-01", "2028-12-31")
+  expect tab.is_visible("Added Rebuilding. 0 deadlines moved.")
+}

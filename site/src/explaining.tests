@@ -53,6 +53,38 @@ test "marking a step done restarts the counts that follow from it" {
   expect deadlines(tab, adams)[1] == "Thu, Mar 4"
 }
 
+test "removing one of a step's completions leaves the other" {
+  (removed, kept) = each(("Feb 25", "Done Mon, Mar 1"), ("Mar 1", "Done Thu, Feb 25"))
+  tab = open_grid()
+  tab.click(cell_at(adams, notice))
+  tab.click("Mark done again")
+  tab.click("Remove the record of {removed}, 2027")
+  expect tab.texts(css(".completions li")) == [kept]
+}
+
+test "a step with no possible day stands out, and its details say why" {
+  var docket = two_hearings()
+  docket.move_hearing(0, march(11))
+  tab = open_grid(docket)
+  expect tab.texts(css(".conflict")) == ["Tue, Mar 2 from Wed, Mar 3 No possible day"]
+  tab.click(cell_at(adams, booking))
+  expect tab.has_text(
+    css(".details"),
+    "The earliest allowed date, Mar 3, is after the deadline, Mar 2.",
+  )
+}
+
+test "only a projected date is said to rest on an unfinished step" {
+  caveat = "≈ This date rests on a step that's still to be done, so it may change."
+  var docket = two_hearings()
+  docket.move_hearing(0, march(30))
+  tab = open_grid(docket)
+  tab.click(cell_at(adams, reply))
+  expect tab.is_visible(caveat)
+  tab.click(cell_at(baker, reply))
+  expect not tab.is_visible(caveat)
+}
+
 test "a step can't be done on a future or missing date, and the next cell starts afresh" {
   tab = open_grid()
   tab.click(cell_at(adams, reply))

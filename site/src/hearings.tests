@@ -53,6 +53,8 @@ test "retyping a date recalculates its row, and can be undone and redone" {
   expect deadlines(tab, adams) == adams_deadlines
   tab.press_in("Redo", "ctrl+shift+z")
   expect deadlines(tab, adams) == moved
+  tab.press_in("Undo", "ctrl+z")
+  expect deadlines(tab, adams) == adams_deadlines
 }
 
 test "a mistyped date or a blank name is put back" {

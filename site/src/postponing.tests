@@ -76,6 +76,13 @@ test "a repeated step is reported again when a second postponement makes it too 
   expect tab.texts(css(".troubled .item")) == ["Link test Tue, Mar 9 Baker Repeat: done Mar 1"]
 }
 
+test "a step that was already too old is still in the next move's report" {
+  tab = open_grid()
+  retype(tab, "Baker", "3/11")
+  retype(tab, "Baker", "3/12")
+  expect findings(tab) == ["Too old, and to be repeated: Link test"]
+}
+
 test "bringing a hearing forward can revive one step and squeeze out another" {
   tab = open_grid()
   retype(tab, "Baker", "3/11")

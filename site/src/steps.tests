@@ -1,6 +1,6 @@
 import test_tabs { BrowserTab, css, role }
 import ./pages { cell_at, deadlines, open_grid }
-import ./rules/helpers { adams, link_test }
+import ./rules/helpers { adams, link_test, march, two_hearings }
 import ./rules/rulebook { StepId }
 
 with test_tabs
@@ -18,6 +18,18 @@ test "a new step is tried out, and then fills its column" {
   expect tab.has_text(css(".trial"), "For Baker on Mar 4, this is due Mon, Mar 8")
   tab.click("Save step")
   expect tab.texts(cell_at(adams, StepId(5))) == ["Mon, Mar 29"]
+}
+
+test "a rule of no court days has a roll too, which its heading gives" {
+  var docket = two_hearings()
+  docket.move_hearing(0, march(26))
+  tab = open_grid(docket)
+  open_rules(tab, "Link test")
+  tab.type("Deadline: how many days", "0")
+  tab.type("Deadline: roll", "later, to the next court day")
+  tab.click("Save step")
+  expect tab.texts(css(".step-heading .rule")).has("Due the same day as the hearing, rolls later")
+  expect deadlines(tab, adams)[3] == "Mon, Mar 29"
 }
 
 test "saving a step as it was changes nothing" {
