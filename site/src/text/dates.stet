@@ -73,11 +73,11 @@ fn digits(word: Str) -> Int? { word.parse_digits(10) }
 
 fn upcoming(month: Int, day: Int, today: Day) -> time.Date? {
   since = date_of(today - recent_days)
-  year = if (month, day) >= (Int(since.month), Int(since.day)) {
-    since.year
-  } else {
-    since.year + 1
+
+  // The next February 29 can be eight years off.
+  for year in since.year..=since.year + 8 {
+    if time.Date.of(year, month, day) is some(date) and date >= since { return date }
   }
 
-  time.Date.of(year, month, day)
+  none
 }

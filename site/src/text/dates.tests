@@ -30,6 +30,13 @@ test "a date with no year is coming up, unless it was in the last sixty days" {
   expect parse("1/10", day_of("2027-12-20")) == day_of("2028-01-10")
 }
 
+test "February 29 with no year is the next leap day" {
+  expect parse("2/29", today) == day_of("2028-02-29")
+  expect parse("2/29", day_of("2028-04-29")) == day_of("2028-02-29")
+  expect parse("2/29", day_of("2096-04-30")) == day_of("2104-02-29")
+  expect parse("2/30", today) is none
+}
+
 test "what isn't a date is never guessed at" {
   text = each(
     "",
