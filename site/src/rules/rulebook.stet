@@ -88,8 +88,6 @@ proof fn some_step_can_follow(order: [Step], taken: [Step], waiting: [Step], upt
   claim order[..upto].all(step => taken.has(step)) or waiting.any(step => can_follow(step, taken))
   claim (taken + waiting).all_distinct(step => step.id)
 
-  prove order.all_distinct(step => step.id)
-
   permutation_distinct(order, taken + waiting, step => step.id)
   if upto > 0 { some_step_can_follow(order, taken, waiting, upto - 1) }
 }

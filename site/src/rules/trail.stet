@@ -34,7 +34,7 @@ pub fn trail(calendar: Calendar, start: Day, period: Period) -> List<Footprint> 
     day = period.direction.next(day)
     if period.unit is :calendar_days or calendar.is_open(day) {
       number += 1
-      prove number == number_reached(calendar, period, start, day)
+      prove if day < start { range_list(day, start) == [day] + range_list(day + 1, start) }
       footprints.push(Footprint { day, role: :counted(number) })
     } else {
       footprints.push(Footprint { day, role: :skipped })
