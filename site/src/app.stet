@@ -35,6 +35,7 @@ spec fn came_from_history(version: Docket) -> Bool {
 
 // What's kept for Undo is always a grid that a save has just replaced.
 claim never uses undo.History.record except [desk.keep_for_undo]
+claim never uses undo.History.change
 
 claim before desk.keep_for_undo(version) {
   any desk.save(_) returned was { was == version }
