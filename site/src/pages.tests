@@ -19,3 +19,9 @@ pub fn cell_at(hearing: HearingId, step: StepId) -> Text {
 pub fn deadlines(tab: BrowserTab, hearing: HearingId) -> List<Text> {
   tab.texts(css("[data-cell^='{Int(hearing)}-'] .deadline"))
 }
+
+pub fn open_rules(tab: BrowserTab, step: Str) { tab.click(css(".step-heading strong", text: step)) }
+
+pub fn saved(tab: BrowserTab) -> Docket? {
+  json.try_decode<Docket>(try tab.stored(:unsent, "docket"))
+}

@@ -1,11 +1,9 @@
-import test_tabs { BrowserTab, css, role }
-import ./pages { cell_at, deadlines, open_grid }
+import test_tabs { css, role }
+import ./pages { cell_at, deadlines, open_grid, open_rules }
 import ./rules/helpers { adams, link_test, march, two_hearings }
 import ./rules/rulebook { StepId }
 
 with test_tabs
-
-fn open_rules(tab: BrowserTab, step: Str) { tab.click(css(".step-heading strong", text: step)) }
 
 test "a new step is tried out, and then fills its column" {
   tab = open_grid()

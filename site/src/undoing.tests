@@ -1,12 +1,10 @@
 import json
 import test_tabs { BrowserTab }
-import ./pages { cell_at, open_grid }
+import ./pages { cell_at, open_grid, saved }
 import ./rules/docket { Completion, Docket }
 import ./rules/helpers { adams, march, notice, reply, two_hearings }
 
 with test_tabs
-
-fn saved(tab: BrowserTab) -> Docket? { json.try_decode<Docket>(try tab.stored(:unsent, "docket")) }
 
 // Another tab marks a step done while this one is frozen, and so doesn't hear of it.
 fn record_unheard(tab: BrowserTab) -> Docket {

@@ -1,0 +1,114 @@
+// Two tabs have one grid, and what one of them shows may be out of date.
+import json
+import test_tabs { BrowserTab, css, open_tab, role }
+import ./pages { cell_at, open_grid, open_rules, saved }
+import ./rules/docket { Docket }
+import ./rules/helpers { baker, booking }
+
+with test_tabs
+
+const out_of_date = "Another tab has changed or removed"
+
+fn draft_step(tab: BrowserTab, name: Str) {
+  tab.click("Add step")
+  tab.type("Name of the step", name)
+  tab.type("Deadline: how many days", "3")
+}
+
+fn add_step(tab: BrowserTab, name: Str) {
+  draft_step(tab, name)
+  tab.click("Save step")
+}
+
+fn remove_step(tab: BrowserTab, name: Str) {
+  open_rules(tab, name)
+  tab.click("Remove step")
+}
+
+fn step_names(tab: BrowserTab) -> List<Text>? { (try saved(tab)).rulebook.steps.map(it => it.name) }
+
+// Does some work in another tab, which the frozen one doesn't hear of.
+fn while_frozen(frozen: BrowserTab, work: fn(BrowserTab)) -> Docket {
+  other = open_tab("/", browser: "scratch")
+  other.store(:unsent, "docket", frozen.stored(:unsent, "docket"))
+  other.resize(1440, 900)
+  work(other)
+  theirs = saved(other) else panic("nothing is saved")
+  frozen.store(:unsent, "docket", json.encode(theirs), is_heard: false)
+  theirs
+}
+
+test "a step's open dialog doesn't bring it back after another tab has removed it" {
+  (mine, other) = (open_grid(), open_tab("/"))
+  open_rules(mine, "Booking")
+  remove_step(other, "Booking")
+  mine.click("Save step")
+  expect step_names(mine) == ["Notice", "Reply", "Link test"]
+  expect mine.has_text(role(:alert), out_of_date)
+}
+
+test "a step's open dialog doesn't put back the rules that another tab has changed" {
+  (mine, other) = (open_grid(), open_tab("/"))
+  open_rules(mine, "Notice")
+  mine.type("Name of the step", "Notice of hearing")
+  open_rules(other, "Notice")
+  other.type("Deadline: how many days", "21")
+  other.click("Save step")
+  mine.click("Save step")
+  expect saved(mine)?.rulebook.steps[0].deadline.period.length == 21
+  expect mine.has_text(role(:alert), out_of_date)
+}
+
+test "an open dialog doesn't act on a new step that has a removed one's id" {
+  set_time_limit(120s)
+  action = each("save it", "remove it", "count from it")
+  (mine, other) = (open_grid(), open_tab("/"))
+  add_step(mine, "Minutes")
+  if action == "count from it" {
+    draft_step(mine, "Order")
+    mine.type("Deadline: counted from", "Minutes is done")
+  } else {
+    open_rules(mine, "Minutes")
+  }
+
+  remove_step(other, "Minutes")
+  add_step(other, "Transcript")
+  theirs = saved(other)
+  mine.click(if action == "remove it" { "Remove step" } else { "Save step" })
+  expect saved(mine) == theirs and mine.has_text(role(:alert), out_of_date)
+}
+
+test "two tabs can each add a step, whether or not one has heard of the other's" {
+  is_frozen = each(false, true)
+  mine = open_grid()
+  draft_step(mine, "Minutes")
+  if is_frozen {
+    _ = while_frozen(mine, other => add_step(other, "Transcript"))
+  } else {
+    add_step(open_tab("/"), "Transcript")
+  }
+
+  mine.click("Save step")
+  expect step_names(mine) == ["Notice", "Reply", "Booking", "Link test", "Transcript", "Minutes"]
+}
+
+test "a frozen tab doesn't act on a new hearing that has a removed one's id" {
+  set_time_limit(120s)
+  action = each("Date of Baker", "Name of Baker", "Remove Baker", "Mark done")
+  mine = open_grid()
+  mine.click(cell_at(baker, booking))
+  theirs = while_frozen(mine, other => {
+    other.click("Remove Baker")
+    other.paste("New case", "Cruz\t3/30")
+  })
+
+  if action.ends_with("of Baker") {
+    mine.type(action, "4/6")
+    mine.press("enter")
+  } else {
+    mine.click(action)
+  }
+
+  expect saved(mine) == theirs and mine.has_text(css("body"), out_of_date)
+  expect mine.value("Date of Cruz") == "Mar 30, 2027"
+}
