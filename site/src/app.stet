@@ -22,7 +22,7 @@ claim never uses Storage.set except [desk.save]
 // Apart from her edits, it changes only by a replacement that she agreed to, or by Undo or Redo.
 claim before desk.save(write) {
   match write {
-    :edits(_) => true
+    :edits(_, _) => true
     :replace(_) => dialog.confirm returned true
     :restore(_, version) => came_from_history(version)
   }

@@ -4,7 +4,10 @@ import ./days { Day }
 import ./docket { Docket }
 
 // `restore` is for Undo and Redo. `shown` is the docket that the clerk was looking at.
-pub type Write = edits(List<Change>) | restore(shown: Docket, version: Docket) | replace(Docket)
+pub type Write =
+  | edits(shown: Docket, wanted: List<Change>)
+  | restore(shown: Docket, version: Docket)
+  | replace(Docket)
 
 // Returns the docket as it was, which is what Undo has to bring back.
 pub fn carry_out(edit docket: Docket, write: Write, today: Day) -> Docket {
@@ -13,15 +16,19 @@ pub fn carry_out(edit docket: Docket, write: Write, today: Day) -> Docket {
   }
 
   claim if fails {
-    write is :edits(wanted) and account_for(wanted, old docket, docket)
+    write is :edits(_, wanted) and account_for(wanted, old docket, docket)
   }
+
+  // An edit never lands on a hearing or a step that isn't as the clerk saw it.
+  claim if write is :edits(shown, _) { spares_the_unseen(shown, old docket, docket) }
 
   before = copy docket
   match write {
-    :edits(wanted) => for at, change in wanted {
+    :edits(shown, wanted) => for at, change in wanted {
       invariant if at == 0 { docket == before }
       invariant if at == 1 { changes.preview(before, wanted[0], today) == docket }
       invariant account_for(wanted, before, docket)
+      invariant spares_the_unseen(shown, before, docket)
 
       changes.apply(edit docket, change, today)
     }
@@ -34,7 +41,7 @@ pub fn carry_out(edit docket: Docket, write: Write, today: Day) -> Docket {
 
 pub spec fn leads(write: Write, from: Docket, to: Docket, today: Day) -> Bool {
   match write {
-    :edits(wanted) => account_for(wanted, from, to)
+    :edits(_, wanted) => account_for(wanted, from, to)
       and (wanted.size != 1 or changes.preview(from, wanted[0], today) == to)
     // Undo and Redo never erase work that the clerk hasn't seen.
     :restore(shown, version) => to == if shown == from { version } else { from }
@@ -46,4 +53,15 @@ pub spec fn leads(write: Write, from: Docket, to: Docket, today: Day) -> Bool {
 spec fn account_for(wanted: [Change], was: Docket, now: Docket) -> Bool {
   was.completions.all(it => now.completions.has(it) or wanted.any(change => removes(change, it)))
     and now.completions.all(it => was.completions.has(it) or wanted.has(:record(it)))
+}
+
+// What she hasn't seen stays as it is, and nothing is marked done on it.
+spec fn spares_the_unseen(shown: Docket, was: Docket, now: Docket) -> Bool {
+  was.hearings.all(it => shown.hearings.has(it) or now.hearings.has(it))
+    and was.rulebook.steps.all(it => shown.rulebook.steps.has(it) or now.rulebook.steps.has(it))
+    and every done in now.completions {
+      was.completions.has(done)
+        or (shown.hearing(done.hearing) == was.hearing(done.hearing)
+          and shown.rulebook.step(done.step) == was.rulebook.step(done.step))
+    }
 }
