@@ -28,7 +28,10 @@ pub live can_undo = @history.can_undo()
 pub live can_redo = @history.can_redo()
 
 // Makes all of the changes as one step for Undo, or fails with a Refusal and makes none.
-pub fn apply(wanted: [Change]) { save_as_step(:edits(@docket, copy wanted)) }
+pub fn apply(wanted: [Change]) { apply_as_of(@docket, wanted) }
+
+// The same, for a form that was filled in from `shown`, which another tab may since have changed.
+pub fn apply_as_of(shown: Docket, wanted: [Change]) { save_as_step(:edits(shown, copy wanted)) }
 
 // Makes a change that has no form to show its refusal in.
 pub fn apply_or_warn(change: Change) -> ignorable Bool {

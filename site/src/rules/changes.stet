@@ -2,13 +2,14 @@
 import ./calendar { Closure }
 import ./days { Day, EnteredDay }
 import ./docket { Completion, Docket, Hearing, HearingId }
-import ./rulebook { Rulebook, Step, StepId, make_a_rulebook, max_steps, with_saved }
+import ./rulebook { Rule, Rulebook, Step, StepId, make_a_rulebook, max_steps, with_saved }
 
 pub type Change =
   | add_hearing(name: Text, day: EnteredDay)
   | rename_hearing(HearingId, Text)
   | move_hearing(HearingId, EnteredDay)
   | remove_hearing(HearingId)
+  | add_step(name: Text, deadline: Rule, earliest: Rule?)
   | save_step(Step)
   | place_step(id: StepId, column: Size)
   | remove_step(StepId)
@@ -18,7 +19,8 @@ pub type Change =
   | erase(Completion)
   | adopt_example
 
-// `gone` means that the hearing or the step has been removed, perhaps in another tab.
+// `gone` means that the hearing or the step has been removed, and `out_of_date` that it's no longer
+// as the clerk saw it.
 pub type Refusal =
   | circle
   | too_many_steps
@@ -26,6 +28,35 @@ pub type Refusal =
   | needed_by(step: Text)
   | in_future
   | gone
+  | out_of_date
+
+// Whether the hearing and the steps that a change names are the same in both dockets. An id alone
+// won't do, since a new hearing or step can be given that of a removed one.
+pub fn Change.means_the_same(self, one: Docket, other: Docket) -> Bool {
+  match self {
+    :rename_hearing(id, _) | :move_hearing(id, _) | :remove_hearing(id) =>
+      one.hearing(id) == other.hearing(id)
+    :add_step(_, deadline, earliest) => share_anchors(one, other, deadline, earliest)
+    :save_step(step) =>
+      share_step(one, other, step.id) and share_anchors(one, other, step.deadline, step.earliest)
+    :place_step(id, _) | :remove_step(id) => share_step(one, other, id)
+    :record(done) | :erase(done) =>
+      one.hearing(done.hearing) == other.hearing(done.hearing) and share_step(one, other, done.step)
+    :add_hearing(_, _) | :add_closure(_) | :remove_closure(_) | :adopt_example => true
+  }
+}
+
+fn share_step(one: Docket, other: Docket, id: StepId) -> Bool {
+  one.rulebook.step(id) == other.rulebook.step(id)
+}
+
+fn share_anchors(one: Docket, other: Docket, deadline: Rule, earliest: Rule?) -> Bool {
+  [deadline.anchor.step(), earliest?.anchor.step()].all(anchor => if anchor is some(id) {
+    share_step(one, other, id)
+  } else {
+    true
+  })
+}
 
 pub fn apply(edit docket: Docket, change: Change, today: Day) {
   // Dates of completed steps never move. One stays until the clerk removes it, its hearing or its
@@ -67,7 +98,14 @@ pub fn apply(edit docket: Docket, change: Change, today: Day) {
     :rename_hearing(id, name) => docket.rename_hearing(row_of(docket, id), name)
     :move_hearing(id, day) => docket.move_hearing(row_of(docket, id), day)
     :remove_hearing(id) => docket.remove_hearing(id)
-    :save_step(step) => docket.set_rulebook(with_step(docket.rulebook, step))
+    :add_step(name, deadline, earliest) => {
+      step = Step { id: docket.new_step_id(), name, deadline, earliest }
+      docket.set_rulebook(with_step(docket.rulebook, step))
+    }
+    :save_step(step) => {
+      if docket.rulebook.step(step.id) is none { fail Refusal.gone }
+      docket.set_rulebook(with_step(docket.rulebook, step))
+    }
     :place_step(id, column) => docket.set_rulebook(with_step_placed(docket.rulebook, id, column))
     :remove_step(id) => docket.set_rulebook(without_step(docket.rulebook, id))
     :add_closure(closure) => if not docket.calendar.closures.has(closure) {
@@ -94,7 +132,10 @@ spec fn is_allowed(change: Change, docket: Docket, today: Day) -> Bool {
   steps = docket.rulebook.steps
   match change {
     :rename_hearing(id, _) | :move_hearing(id, _) => docket.hearings.any(it => it.id == id)
-    :save_step(step) => make_a_rulebook(with_saved(steps, step))
+    :add_step(name, deadline, earliest) =>
+      make_a_rulebook(steps + [Step { id: docket.new_step_id(), name, deadline, earliest }])
+    :save_step(step) =>
+      steps.any(it => it.id == step.id) and make_a_rulebook(with_saved(steps, step))
     :place_step(id, _) => steps.any(it => it.id == id)
     :remove_step(id) => steps.all(it => not it.counts_from(id))
     :record(done) => done.day <= today
@@ -125,7 +166,9 @@ spec fn hearings_follow(change: Change, was: [Hearing], now: [Hearing]) -> Bool 
 
 spec fn steps_follow(change: Change, was: [Step], now: [Step]) -> Bool {
   match change {
-    :save_step(step) => now == with_saved(was, step)
+    :add_step(name, deadline, earliest) =>
+      now.last() is some(added) and now == was + [Step { id: added.id, name, deadline, earliest }]
+    :save_step(step) => now == was.map(it => if it.id == step.id { step } else { it })
     :place_step(id, column) => {
       others = was.filter(it => it.id != id)
       at = min(column, others.size)

@@ -57,14 +57,15 @@ test "a step can't take another's name, but can respell its own" {
 
 test "a full grid refuses a new step, but lets its steps be changed" {
   deadline = Rule { period: court_days(-1) }
-  saves = List.filled_by(97, at => Change.save_step(Step {
-    id: StepId(at + 5),
-    name: "Step {at}",
-    deadline,
-  }))
+  adds = List.filled_by(97, at => Change.add_step("Step {at}", deadline, none))
+  expect after(adds) fails :too_many_steps
+  save = Change.save_step(Step { id: notice, name: "Summons", deadline })
+  expect after(adds[..96] + [save]).rulebook.steps.size == 100
+}
 
-  expect after(saves) fails :too_many_steps
-  expect after(saves[..96] + [saves[0]]).rulebook.steps.size == 100
+test "saving a step that has been removed doesn't add it back" {
+  step = Step { id: booking, name: "Booking", deadline: Rule { period: court_days(-1) } }
+  expect after([:remove_step(booking), :save_step(step)]) fails :gone
 }
 
 test "the order of the columns changes no date" {

@@ -92,6 +92,12 @@ proof fn some_step_can_follow(order: [Step], taken: [Step], waiting: [Step], upt
   if upto > 0 { some_step_can_follow(order, taken, waiting, upto - 1) }
 }
 
+pub proof fn has_distinct_ids(rulebook: Rulebook) {
+  claim rulebook.steps.all_distinct(step => step.id)
+
+  permutation_distinct(rulebook.counting_order, rulebook.steps, step => step.id)
+}
+
 pub fn Rulebook.step(self, id: StepId) -> Step? { @steps.first_where(step => step.id == id) }
 
 // Finds another step that already has this name, apart from its case and the spaces around it.

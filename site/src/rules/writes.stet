@@ -1,7 +1,8 @@
 // Every way in which the saved docket can change.
-import ./changes { Change, removes }
+import ./changes { Change, Refusal, removes }
 import ./days { Day }
 import ./docket { Docket }
+import ./rulebook { has_distinct_ids }
 
 // `restore` is for Undo and Redo. `shown` is the docket that the clerk was looking at.
 pub type Write =
@@ -23,6 +24,7 @@ pub fn carry_out(edit docket: Docket, write: Write, today: Day) -> Docket {
   claim if write is :edits(shown, _) { spares_the_unseen(shown, old docket, docket) }
 
   before = copy docket
+  proof has_distinct_ids(before.rulebook)
   match write {
     :edits(shown, wanted) => for at, change in wanted {
       invariant if at == 0 { docket == before }
@@ -30,6 +32,7 @@ pub fn carry_out(edit docket: Docket, write: Write, today: Day) -> Docket {
       invariant account_for(wanted, before, docket)
       invariant spares_the_unseen(shown, before, docket)
 
+      if not change.means_the_same(shown, before) { fail Refusal.out_of_date }
       changes.apply(edit docket, change, today)
     }
     :restore(shown, version) => if docket == shown { docket = version }

@@ -81,5 +81,6 @@ pub fn refusal_text(refusal: Refusal) -> Text {
     :needed_by(name) => "{name} counts from this step, so change that rule first."
     :in_future => "A step can't be marked done on a day that hasn't come yet."
     :gone => "That hearing or step has been removed."
+    :out_of_date => "Another tab has changed or removed that hearing or step, so nothing was saved. Start again from the grid as it is now."
   }
 }

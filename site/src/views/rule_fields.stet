@@ -1,7 +1,6 @@
 // The fields of one counting rule, laid out to read as a sentence.
-import ../desk
 import ../rules/counting { Direction, Length, Period, Unit }
-import ../rules/rulebook { Anchor, Rule }
+import ../rules/rulebook { Anchor, Rule, Rulebook }
 import ../text/wording
 
 // A rule as it's being typed, when its length may be blank.
@@ -24,7 +23,7 @@ pub fn RuleDraft.rule(self) -> Rule? {
 }
 
 // `label` begins the name of each field, and `anchors` are the dates that the rule may count from.
-pub view RuleFields(label: Str, anchors: [Anchor], edit draft: RuleDraft) {
+pub view RuleFields(label: Str, rulebook: Rulebook, anchors: [Anchor], edit draft: RuleDraft) {
   live anchor_index: Int = anchors.find(@draft.anchor) else anchors.size
 
   <div class="sentence">
@@ -50,7 +49,7 @@ pub view RuleFields(label: Str, anchors: [Anchor], edit draft: RuleDraft) {
       on.change={@draft.anchor = anchors[value]}
     >
       for at, anchor in anchors key at {
-        <option value="{at}">{wording.anchor_text(anchor, desk.rulebook)}</option>
+        <option value="{at}">{wording.anchor_text(anchor, rulebook)}</option>
       }
     </select>
   </div>

@@ -27,6 +27,8 @@ pub view StepEditor() {
 }
 
 view StepDialog(original: Step?) {
+  // The fields don't follow another tab's edits, so neither do the steps that they refer to.
+  var shown = desk.docket
   var name: Text = original?.name else ""
   var deadline = original.map(step => RuleDraft.of(step.deadline)) else RuleDraft {}
   var has_earliest = original?.earliest is not none
@@ -35,8 +37,7 @@ view StepDialog(original: Step?) {
   var problem: Text? = none
 
   live id = original?.id else desk.docket.new_step_id()
-  live others = desk.rulebook.steps.filter(step => step.id != @id)
-  live anchors = anchors_among(@others)
+  live anchors = anchors_among(@shown.rulebook.steps.filter(step => step.id != original?.id))
   live drafted: Step? = some(finished_step()) catch _ { none }
 
   fn finished_step() -> Step {
@@ -54,6 +55,14 @@ view StepDialog(original: Step?) {
     }
   }
 
+  fn change_for(step: Step) -> Change {
+    if original is none {
+      :add_step(step.name, step.deadline, step.earliest)
+    } else {
+      :save_step(step)
+    }
+  }
+
   fn save() {
     @problem = name_problem(@id, @name)
     if @problem is not none { return }
@@ -62,7 +71,7 @@ view StepDialog(original: Step?) {
       return
     }
 
-    close_after(:save_step(step))
+    close_after(change_for(step))
   }
 
   fn remove(step: Step) {
@@ -72,7 +81,7 @@ view StepDialog(original: Step?) {
   }
 
   fn close_after(change: Change) -> ignorable Bool {
-    desk.apply([change]) catch refusal {
+    desk.apply_as_of(@shown, [change]) catch refusal {
       @problem = wording.refusal_text(refusal)
       return false
     }
@@ -89,7 +98,12 @@ view StepDialog(original: Step?) {
       <label>"Name of the step" <input autofocus autocomplete="off" value={edit @name}/></label>
       <div class="rule-box">
         <b>"It's due"</b>
-        <RuleFields label="Deadline" anchors={@anchors} draft={edit @deadline}/>
+        <RuleFields
+          label="Deadline"
+          rulebook={@shown.rulebook}
+          anchors={@anchors}
+          draft={edit @deadline}
+        />
       </div>
       <div class="rule-box">
         <label>
@@ -97,14 +111,19 @@ view StepDialog(original: Step?) {
           <b>"It has an earliest allowed date"</b>
         </label>
         if @has_earliest {
-          <RuleFields label="Earliest date" anchors={@anchors} draft={edit @earliest}/>
+          <RuleFields
+            label="Earliest date"
+            rulebook={@shown.rulebook}
+            anchors={@anchors}
+            draft={edit @earliest}
+          />
         } else {
           <small class="muted">
             "Without one, this step never gets too old when a hearing is postponed."
           </small>
         }
       </div>
-      if @drafted is some(step) { <Trial step={step}/> }
+      if @drafted is some(step) { <Trial change={change_for(step)} step={step.id}/> }
       if @problem is some(message) { <p class="alert danger" role="alert">{message}</p> }
       <footer>
         if original is some(step) {
@@ -120,11 +139,11 @@ view StepDialog(original: Step?) {
 }
 
 // Tries the rules on the clerk's hearings before they're saved.
-view Trial(step: Step) {
-  docket = changes.preview(desk.docket, :save_step(step), desk.today) else return
+view Trial(change: Change, step: StepId) {
+  docket = changes.preview(desk.docket, change, desk.today) else return
   hearing = docket.hearings.last() else return
-  cell = docket.schedule(hearing).cell(step.id)
-  conflicts = docket.hearings.count(other => docket.schedule(other).cell(step.id).has_conflict())
+  cell = docket.schedule(hearing).cell(step)
+  conflicts = docket.hearings.count(other => docket.schedule(other).cell(step).has_conflict())
 
   <p class="trial">
     "For {hearing.name} on {dates.short(hearing.day, desk.today)}, this is due "
