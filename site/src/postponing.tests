@@ -142,3 +142,14 @@ test "the planner warns of a day that would leave a step no room, though nothing
   tab.click("Mar 11: nothing to repeat, 1 can't be on time")
   expect findings(tab) == ["No completed step needs repeating.", "No possible day: Booking"]
 }
+
+test "the planner warns of a day that would make a completed step late" {
+  tab = open_grid()
+  tab.click("Move Adams")
+  tab.click("Earlier weeks")
+
+  // The notice went out on February 25, and is due 17 days before the hearing.
+  expect tab.is_visible("Mar 15: nothing to repeat")
+  tab.click("Mar 12: nothing to repeat, 1 can't be on time")
+  expect findings(tab) == ["No completed step needs repeating.", "Done too late: Notice"]
+}
