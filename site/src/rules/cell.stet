@@ -108,6 +108,10 @@ pub fn Cell.needs_attention(self, today: Day) -> Bool {
   (@has_conflict() and @is_outstanding()) or @needs_repeating() or @is_overdue(today)
 }
 
+pub spec fn Cell.can_be_on_time(self, today: Day) -> Bool {
+  any day: Day { @allows(day) and (@done.has(day) or day >= today) }
+}
+
 spec fn Cell.was_only_done_too_early(self) -> Bool {
   not @done.is_empty()
     and @earliest is some(earliest)

@@ -67,7 +67,7 @@ pub data Outlook { repeats: Int, missed: Int }
 pub fn outlook(docket: Docket, hearing: Hearing, to: EnteredDay, today: Day) -> Outlook {
   spec row = docket.schedule(Hearing { ..hearing, day: to }).cells.values()
   claim result.repeats == row.count(cell => cell.needs_repeating())
-  claim result.missed == row.count(cell => cell.has_conflict() or cell.is_overdue(today))
+  claim result.missed == row.count(cell => not cell.can_be_on_time(today))
 
   cells = docket.schedule(Hearing { ..hearing, day: to }).cells
   Outlook {
