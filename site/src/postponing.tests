@@ -93,6 +93,7 @@ test "bringing a hearing forward can revive one step and squeeze out another" {
     "No longer too old: Link test",
     "No possible day: Booking",
     "Already overdue: Booking",
+    "Done too late: Notice",
   ]
 }
 
@@ -138,9 +139,10 @@ test "the planner warns of a day that would leave a step no room, though nothing
   tab = open_grid()
   tab.click("Move Adams")
   tab.click("Earlier weeks")
-  expect tab.is_visible("Mar 12: nothing to repeat")
-  tab.click("Mar 11: nothing to repeat, 1 can't be on time")
-  expect findings(tab) == ["No completed step needs repeating.", "No possible day: Booking"]
+  expect tab.is_visible("Mar 12: nothing to repeat, 1 can't be on time")
+  tab.click("Mar 11: nothing to repeat, 2 can't be on time")
+  expect findings(tab)
+    == ["No completed step needs repeating.", "No possible day: Booking", "Done too late: Notice"]
 }
 
 test "the planner warns of a day that would make a completed step late" {

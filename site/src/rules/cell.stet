@@ -91,6 +91,13 @@ pub fn Cell.is_overdue(self, today: Day) -> Bool {
   @is_outstanding() and @deadline.day() < today
 }
 
+// A step is missed if it has no possible day, is overdue, or was only done late.
+pub fn Cell.is_missed(self, today: Day) -> Bool {
+  claim result == not @can_be_on_time(today)
+
+  @progress() is not :on_time(_) and (@has_conflict() or @deadline.day() < today)
+}
+
 // A conflict stays flagged in the grid once its step is done, but leaves the clerk nothing to do.
 pub fn Cell.needs_attention(self, today: Day) -> Bool {
   claim result

@@ -61,7 +61,7 @@ pub fn Shift.counts_again(self) -> Bool {
   @before.needs_repeating() and not @after.needs_repeating()
 }
 
-// What a day would cost. A step is missed if it would have no possible day, or be overdue already.
+// What a day would cost.
 pub data Outlook { repeats: Int, missed: Int }
 
 pub fn outlook(docket: Docket, hearing: Hearing, to: EnteredDay, today: Day) -> Outlook {
@@ -72,7 +72,7 @@ pub fn outlook(docket: Docket, hearing: Hearing, to: EnteredDay, today: Day) -> 
   cells = docket.schedule(Hearing { ..hearing, day: to }).cells
   Outlook {
     repeats: cells.count((_, cell) => cell.needs_repeating()),
-    missed: cells.count((_, cell) => cell.has_conflict() or cell.is_overdue(today)),
+    missed: cells.count((_, cell) => cell.is_missed(today)),
   }
 }
 

@@ -9,6 +9,7 @@ pub view MoveReport(shifts: [Shift]) {
   live revived = names_where(shifts, shift => shift.counts_again())
   live impossible = names_where(shifts, shift => shift.after.has_conflict())
   live overdue = names_where(shifts, shift => shift.after.is_overdue(desk.today))
+  live late = names_where(shifts, shift => shift.after.progress() is :late(_))
 
   <div class="findings" role="status">
     if @stale is some(names) {
@@ -24,6 +25,9 @@ pub view MoveReport(shifts: [Shift]) {
     }
     if @overdue is some(names) {
       <p class="alert danger"><span>"Already overdue: " <b>{names}</b></span></p>
+    }
+    if @late is some(names) {
+      <p class="alert danger"><span>"Done too late: " <b>{names}</b></span></p>
     }
   </div>
   <ul class="shifts">
