@@ -1,6 +1,6 @@
 import json
-import test_tabs { BrowserTab, css, open_tab, role }
-import ./pages { open_grid }
+import test_tabs { BrowserTab, css, open_tab, role, wait }
+import ./pages { open_grid, saved }
 import ./rules/helpers { two_hearings }
 
 with test_tabs
@@ -37,11 +37,11 @@ test "a backup carries the grid to another browser" {
   office = open_grid()
   office.click("File")
   office.click("Save a backup")
-  saved = office.downloads()[0]
-  expect saved.name == "deadlines-2027-03-01.json"
+  file = office.downloads()[0]
+  expect file.name == "deadlines-2027-03-01.json"
 
   home = open_tab("/", browser: "home")
-  open_file(home, saved.body)
+  open_file(home, file.body)
   home.click("Replace")
   expect home.texts(css(".step-cell")) == office.texts(css(".step-cell"))
   home.click("Undo")
@@ -52,9 +52,9 @@ test "the grid can be saved as a spreadsheet" {
   tab = open_grid()
   tab.click("File")
   tab.click("Save as a spreadsheet")
-  saved = tab.downloads()[0]
-  expect saved.name == "deadlines-2027-03-01.csv"
-  expect saved.body.replace(`"`, "")
+  file = tab.downloads()[0]
+  expect file.name == "deadlines-2027-03-01.csv"
+  expect file.body.replace(`"`, "")
     .contains("Baker,2027-03-04,Booking,2027-02-22,2027-02-23,,Overdue")
 }
 
@@ -70,6 +70,23 @@ test "the page says so when its saved grid can't be read" {
   tab.store(:unsent, "docket", "damaged")
   tab.reload()
   expect tab.has_text(role(:alert), "can't be read")
+}
+
+test "a warning stays up for as long as the grid isn't saved" {
+  (width, height) = each((1440, 900), (390, 800))
+  tab = open_grid()
+  tab.resize(width, height)
+  tab.set_storage_full(true)
+  tab.click("Remove Baker")
+  wait(1m)
+  if tab.is_visible("Dismiss") { tab.click("Dismiss") }
+  tab.click("Remove Adams")
+  tab.click("Closures")
+  expect tab.has_text(css("body"), "couldn't be saved")
+
+  tab.set_storage_full(false)
+  tab.click("Undo")
+  expect not tab.has_text(css("body"), "couldn't be saved") and saved(tab)?.hearings.size == 1
 }
 
 test "a backup can be opened in place of a grid that can't be read" {
