@@ -71,6 +71,11 @@ view Page() {
       </p>
       <div class="row end commands"><Commands/></div>
     </header>
+    if desk.is_unsaved {
+      <p class="alert danger unsaved" role="alert">
+        "Your changes couldn't be saved in this browser, and will be lost when this tab closes. Save a backup from the File menu."
+      </p>
+    }
     <main><Workspace/></main>
     <StepEditor/>
     <MovePlanner/>

@@ -18,12 +18,13 @@ var history = undo.History<Docket>.new(max_steps: 100)
 
 // Undo would erase what another tab has just saved, so the history ends there.
 live store =
-  storage.slot("docket", example.docket(@today), area: :unsent, on.outside_change: @history.clear())
+  storage.slot("docket", example.docket(@today), area: :unsent, shows_notice: false, on.outside_change: @history.clear())
 
 pub live docket = @store.value
 pub live rulebook = @docket.rulebook
 pub live calendar = @docket.calendar
 pub live is_unreadable = @store.is_unreadable
+pub live is_unsaved = @store.has_failed
 pub live can_undo = @history.can_undo()
 pub live can_redo = @history.can_redo()
 
