@@ -112,3 +112,23 @@ test "a frozen tab doesn't act on a new hearing that has a removed one's id" {
   expect saved(mine) == theirs and mine.has_text(css("body"), out_of_date)
   expect mine.value("Date of Cruz") == "Mar 30, 2027"
 }
+
+test "a frozen tab catches up as it's shown again, and so does its backup" {
+  mine = open_grid()
+  mine.hide()
+  _ = while_frozen(mine, other => other.paste("New case", "Cruz\t3/30"))
+  mine.show()
+  expect mine.is_visible("Date of Cruz")
+  mine.click("File")
+  mine.click("Save a backup")
+  expect mine.downloads()[0].body.contains("Cruz")
+}
+
+test "coming back to a tab doesn't drop the edits that it couldn't save" {
+  tab = open_grid()
+  tab.set_storage_full(true)
+  tab.paste("New case", "Cruz\t3/30")
+  tab.hide()
+  tab.show()
+  expect tab.is_visible("Date of Cruz") and tab.is_enabled("Undo")
+}
