@@ -78,6 +78,14 @@ fn save(write: Write) -> Docket {
 
 pub fn read_date(text: Str) -> EnteredDay? { dates.parse(text, @today, locale.is_month_first()) }
 
+// A tab that's frozen, or in the browser's back/forward cache, misses the other tabs' saves.
+task catch_up {
+  loop {
+    await Window.wait_for(["visibilitychange", "pageshow"])
+    @store.read_again()
+  }
+}
+
 // The page may be left open overnight.
 task follow_the_date {
   loop {

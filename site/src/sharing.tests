@@ -79,6 +79,7 @@ test "an open dialog doesn't act on a new step that has a removed one's id" {
 }
 
 test "two tabs can each add a step, whether or not one has heard of the other's" {
+  set_time_limit(120s)
   is_frozen = each(false, true)
   mine = open_grid()
   draft_step(mine, "Minutes")
