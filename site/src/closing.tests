@@ -56,3 +56,10 @@ test "a closure can last 366 days, and no more" {
   add_closure(tab, "Rebuilding", "2028-01-01", "2028-12-31")
   expect tab.is_visible("Added Rebuilding. 0 deadlines moved.")
 }
+
+test "a double click removes one closure, and not the next as well" {
+  tab = open_grid()
+  add_closure(tab, "Storm", "2027-03-18")
+  tab.double_click("Remove Storm, Mar 18, 2027")
+  expect tab.texts(css(".closures li")) == ["Repairs Fri, Mar 26"]
+}
