@@ -1,0 +1,31 @@
+import test_tabs { css }
+import ./pages { cell_at, open_grid, saved }
+import ./rules/calendar { Closure }
+import ./rules/docket { Completion, Docket }
+import ./rules/helpers { adams, march, notice, two_hearings }
+
+with test_tabs
+
+fn with_two_of_each() -> Docket {
+  var docket = two_hearings()
+  docket.calendar.closures.push(Closure { name: "Storm", first: march(18), last: march(18) })
+  expect docket.record(Completion { hearing: adams, step: notice, day: march(1) })
+  docket
+}
+
+test "in every list, a double click removes just what one click does" {
+  set_time_limit(120s)
+  (opener, remove) = each(
+    ("To do", "Remove Adams"),
+    ("Closures", "Remove Storm, Mar 18, 2027"),
+    (cell_at(adams, notice), "Remove the record of Feb 25, 2027"),
+  )
+  tab = open_grid(with_two_of_each())
+  tab.click(opener)
+  tab.click(remove)
+  after_one_click = saved(tab)
+  tab.click("Undo")
+  expect saved(tab) != after_one_click
+  tab.double_click(remove)
+  expect saved(tab) == after_one_click
+}
