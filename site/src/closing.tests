@@ -1,6 +1,6 @@
 import test_tabs { BrowserTab, css }
 import ./pages { deadlines, open_grid }
-import ./rules/helpers { adams }
+import ./rules/helpers { adams, two_hearings }
 
 with test_tabs
 
@@ -61,5 +61,13 @@ test "a double click removes one closure, and not the next as well" {
   tab = open_grid()
   add_closure(tab, "Storm", "2027-03-18")
   tab.double_click("Remove Storm, Mar 18, 2027")
+  expect tab.texts(css(".closures li")) == ["Repairs Fri, Mar 26"]
+}
+
+test "a closure that a backup lists twice is shown once" {
+  var docket = two_hearings()
+  docket.calendar.closures.push(docket.calendar.closures[0])
+  tab = open_grid(docket)
+  tab.click("Closures")
   expect tab.texts(css(".closures li")) == ["Repairs Fri, Mar 26"]
 }

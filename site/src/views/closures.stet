@@ -12,7 +12,8 @@ import ../text/dates
 type Problem { message: Text }
 
 pub view Closures() {
-  live closures = desk.calendar.closures.sorted_by(closure => closure.first)
+  // A backup may list a closure twice, and each row needs a key of its own.
+  live closures = Set.of(desk.calendar.closures).into_list().sorted_by(closure => closure.first)
 
   <div class="stack">
     <p class="muted">
@@ -20,7 +21,7 @@ pub view Closures() {
     </p>
     if @closures.is_empty() { <p class="empty">"No closures yet."</p> }
     <ul class="list closures" tabindex="-1">
-      for at, closure in @closures key at {
+      for closure in @closures key closure {
         <li>
           <div><b>{closure.name}</b><small>{span_text(closure)}</small></div>
           <button
