@@ -1,8 +1,8 @@
-import test_tabs { css }
+import test_tabs { css, open_tab }
 import ./pages { cell_at, open_grid, saved }
 import ./rules/calendar { Closure }
 import ./rules/docket { Completion, Docket }
-import ./rules/helpers { adams, march, notice, two_hearings }
+import ./rules/helpers { adams, baker, march, notice, two_hearings }
 
 with test_tabs
 
@@ -28,4 +28,12 @@ test "in every list, a double click removes just what one click does" {
   expect saved(tab) != after_one_click
   tab.double_click(remove)
   expect saved(tab) == after_one_click
+}
+
+test "a removed hearing's details don't open again for the next hearing that's added" {
+  tab = open_grid()
+  tab.click(cell_at(baker, notice))
+  tab.click("Remove Baker")
+  tab.paste("New case", "Cruz\t3/30")
+  expect tab.texts(css(".details hgroup")) == []
 }
