@@ -37,3 +37,19 @@ test "a removed hearing's details don't open again for the next hearing that's a
   tab.paste("New case", "Cruz\t3/30")
   expect tab.texts(css(".details hgroup")) == []
 }
+
+test "whatever was open on a removed hearing stays closed when another takes its id" {
+  set_time_limit(120s)
+  opened = each("details", "planner", "report")
+  (mine, other) = (open_grid(), open_tab("/"))
+  mine.click(if opened == "details" { cell_at(baker, notice) } else { "Move Baker" })
+  if opened == "report" {
+    mine.type("New date", "3/30")
+    mine.click("Move hearing")
+  }
+
+  expect mine.count(css(".details, dialog[open]")) == 1
+  other.click("Remove Baker")
+  other.paste("New case", "Cruz\t3/30")
+  expect mine.is_visible("Date of Cruz") and mine.count(css(".details, dialog[open]")) == 0
+}
