@@ -17,6 +17,13 @@ pub live subject: Subject? = if @chosen is some(chosen) and still_exists(chosen)
   none
 }
 
+// Otherwise it would open again when a new hearing or step was given the same id.
+task forget_what_has_gone {
+  run while @chosen is not none and @subject is none
+
+  close()
+}
+
 pub fn open(wanted: Subject) { @chosen = wanted }
 
 pub fn close() { @chosen = none }

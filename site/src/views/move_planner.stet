@@ -18,6 +18,13 @@ var planned: HearingId? = none
 pub fn plan_move(hearing: HearingId) { @planned = hearing }
 
 pub view MovePlanner() {
+  // Otherwise it would open again when a new hearing was given the same id.
+  task forget_a_removed_hearing {
+    run while @planned is some(id) and desk.docket.hearing(id) is none
+
+    @planned = none
+  }
+
   if @planned is some(id) and desk.docket.hearing(id) is some(hearing) {
     <MoveDialog key={id} hearing={hearing}/>
   }
