@@ -71,3 +71,12 @@ test "a closure that a backup lists twice is shown once" {
   tab.click("Closures")
   expect tab.texts(css(".closures li")) == ["Repairs Fri, Mar 26"]
 }
+
+test "a half-filled closure is still there after a look at the to-do list" {
+  tab = open_grid()
+  tab.click("Closures")
+  tab.type("Closed for", "Storm")
+  tab.click("To do")
+  tab.click("Closures")
+  expect tab.value("Closed for") == "Storm"
+}
