@@ -38,28 +38,30 @@ pub view Closures() {
   </div>
 }
 
+// These outlast the form, which goes when another section or layout is shown.
+var typed_name = ""
+var typed_first: time.Date? = none
+var typed_last: time.Date? = none
+
 view NewClosure() {
-  var name = ""
-  var first: time.Date? = none
-  var last: time.Date? = none
   var problem: Text? = none
 
   fn submit() {
-    closure = read_closure(@name, @first, @last) catch found {
+    closure = read_closure(@typed_name, @typed_first, @typed_last) catch found {
       @problem = found.message
       return
     }
 
     change_calendar(:add_closure(closure), "Added {closure.name}.")
-    (@name, @first, @last, @problem) = ("", none, none, none)
+    (@typed_name, @typed_first, @typed_last, @problem) = ("", none, none, none)
     Window.focus("closure-name")
   }
 
   <form on.submit={submit()} on.input={@problem = none}>
-    <label>"Closed for" <input id="closure-name" autocomplete="off" value={edit @name}/></label>
+    <label>"Closed for" <input id="closure-name" autocomplete="off" value={edit @typed_name}/></label>
     <div class="span">
-      <label>"First day" <input type="date" value={edit @first}/></label>
-      <label>"Last day, if several" <input type="date" value={edit @last}/></label>
+      <label>"First day" <input type="date" value={edit @typed_first}/></label>
+      <label>"Last day, if several" <input type="date" value={edit @typed_last}/></label>
     </div>
     if @problem is some(message) { <small class="danger" role="alert">{message}</small> }
     <button class="primary">"Add closure"</button>

@@ -6,9 +6,11 @@ import ../text/dates
 import ../text/pasted
 import ../text/wording
 
+// These outlast the form, which goes when another section or layout is shown.
+var name = ""
+var date = ""
+
 pub view NewHearing(on.add) {
-  var name = ""
-  var date = ""
   var problem: Text? = none
 
   fn submit() {
