@@ -58,6 +58,18 @@ test "a printout has the whole grid, and none of the controls" {
   expect tab.count(css(".step-cell")) == 30 and not tab.overflows_horizontally(css(".deadlines"))
 }
 
+test "a printout says so if a search has left cases out" {
+  tab = open_grid()
+  tab.set_printing(true)
+  expect tab.count(css(".step-cell")) == 8 and not tab.has_text(css(".grid"), "left out")
+  tab.set_printing(false)
+  tab.type("Find a case", "Baker")
+  wait(1s)
+  tab.set_printing(true)
+  expect tab.count(css(".step-cell")) == 4
+  expect tab.is_visible("A search for “Baker” has left out 1 hearing.")
+}
+
 test "the last of a thousand hearings can be reached and moved, on a desk or a phone" {
   set_time_limit(120s)
   var entries = two_hearings().entries()
