@@ -70,6 +70,20 @@ test "a printout says so if a search has left cases out" {
   expect tab.is_visible("A search for “Baker” has left out 1 hearing.")
 }
 
+test "each hearing is on the printout, or is counted there as left out" {
+  set_time_limit(120s)
+  (search, width) = each(("", 1440), ("Case 7", 1440), ("Case 7", 390), ("nobody", 1440))
+  var docket = two_hearings()
+  for number in 3..=80 { docket.add_hearing("Case {number}", march(23)) }
+  tab = open_grid(docket)
+  tab.resize(width, 800)
+  tab.type("Find a case", search)
+  wait(1s)
+  tab.set_printing(true)
+  missing = 80 - tab.count(css(".case"))
+  expect missing == 0 or tab.has_text(css(".grid"), "has left out {missing} hearings.")
+}
+
 test "the last of a thousand hearings can be reached and moved, on a desk or a phone" {
   set_time_limit(120s)
   var entries = two_hearings().entries()
