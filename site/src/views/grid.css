@@ -31,6 +31,10 @@
   .deadlines { flex: 0 1 auto; min-height: 0; max-height: 100% }
 }
 
+@media screen {
+  .left-out { display: none }
+}
+
 @media print {
   .grid { display: block; padding: 0 }
   .tools, .grid :global(:is(form, svg, .move, .remove)) { display: none }

@@ -24,6 +24,7 @@ pub view Grid() {
     desk.docket.hearings.map(it => Row { id: Int(it.id), name: it.name, date: date_of(it.day) })
   live columns = columns_for(desk.rulebook.steps)
   live table = data_table.table(@rows, row => "{row.id}", @columns, is_paged: false)
+  live left_out = @rows.size - @table.positions.size
 
   <section class="grid" aria-label="Grid">
     <Notices/>
@@ -36,6 +37,12 @@ pub view Grid() {
         <Icon name={icons.plus}/>"Add step"
       </button>
     </div>
+    // A printout has no search box to show this.
+    if @left_out > 0 {
+      <p class="left-out">
+        "A search for “{@table.shown_query.search}” has left out {@left_out.with_noun("hearing", "hearings")}."
+      </p>
+    }
     <data_table.Table
       table={@table}
       label="Deadlines"
