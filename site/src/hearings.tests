@@ -116,3 +116,13 @@ test "a clerk who writes the day first is read that way" {
   tab.type("New hearing date", "6/4")
   expect tab.is_visible("Tuesday, Apr 6, 2027")
 }
+
+test "a clerk who writes the year first is read that way" {
+  tab = open_blank_tab()
+  tab.set_language("en-ZA")
+  tab.visit("/")
+  for typed in ["27/03/15", "15 Mar 27", "15/03/2027"] {
+    tab.type("New hearing date", typed)
+    expect tab.is_visible("Monday, Mar 15, 2027")
+  }
+}
