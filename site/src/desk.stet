@@ -76,7 +76,7 @@ fn save(write: Write) -> Docket {
   before
 }
 
-pub fn read_date(text: Str) -> EnteredDay? { dates.parse(text, @today, locale.is_month_first()) }
+pub fn read_date(text: Str) -> EnteredDay? { dates.parse(text, @today, is_month_first: locale.is_month_first(), is_year_first: locale.is_year_first(text)) }
 
 // A tab that's frozen, or in the browser's back/forward cache, misses the other tabs' saves.
 task catch_up {

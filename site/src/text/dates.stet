@@ -28,13 +28,20 @@ pub fn with_weekday(day: Day, today: Day) -> Text {
 }
 
 // Reads 3/15, 3/15/27, 2027-03-15, Mar 15 and 15 March 2027. `is_month_first` says whether 3/4 is
-// in March.
-pub fn parse(text: Str, today: Day, is_month_first: Bool = true) -> EnteredDay? {
+// in March, and `is_year_first` whether 27/03/15 is in 2027.
+pub fn parse(
+  text: Str,
+  today: Day,
+  is_month_first: Bool = true,
+  is_year_first: Bool = false,
+) -> EnteredDay? {
   spaced = text.replace("/", " ").replace("-", " ").replace(".", " ").replace(",", " ")
   words = spaced.words().list()
   date = try match words {
     [year, month, day] if year.size == 4 and digits(year) is not none =>
       time.Date.of(try digits(year), try digits(month), try digits(day))
+    [year, month, day] if is_year_first and words.all(word => word.size <= 2) =>
+      time.Date.of(try parse_year(year), try digits(month), try digits(day))
     [first, second, year] => {
       (month, day) = try parse_month_and_day(first, second, is_month_first)
       time.Date.of(try parse_year(year), month, day)

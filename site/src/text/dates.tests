@@ -54,8 +54,12 @@ test "what isn't a date is never guessed at" {
   expect parse(text, today) is none
 }
 
-test "a date that the page shows in a field reads back" (day: EnteredDay, is_month_first: Bool) {
-  expect parse(full(day), today, is_month_first) == day
+test "a date that the page shows in a field reads back" (
+  day: EnteredDay,
+  is_month_first: Bool,
+  is_year_first: Bool,
+) {
+  expect parse(full(day), today, is_month_first, is_year_first) == day
 }
 
 test "the year is shown when it isn't this one" {
