@@ -1,6 +1,6 @@
 import json
 import ./helpers {
-  adams, baker, booking, court_days, link_test, march, notice, reply, two_hearings,
+  adams, baker, booking, court_days, docket_of, link_test, march, notice, reply, two_hearings,
 }
 import ./rulebook { Rule }
 
@@ -34,6 +34,17 @@ test "removing a closure leaves those that share its name or its days" {
 test "a new hearing doesn't inherit the completions of a removed one" {
   docket = after([:remove_hearing(baker), :add_hearing("Cruz", march(30))])
   expect docket.schedule(docket.hearings[1]).cells.all((_, cell) => cell.done.is_empty())
+}
+
+test "a backup that has the largest ids there are still takes new hearings and steps" {
+  deadline = Rule { period: court_days(-1) }
+  var entries = two_hearings().entries()
+  entries.hearings.push(Hearing { id: HearingId(Int.max_value()), name: "Cruz", day: march(30) })
+  entries.steps.push(Step { id: StepId(Int.max_value()), name: "Minutes", deadline })
+  var docket = docket_of(entries)
+  apply(edit docket, :add_hearing("Diaz", march(31)), today)
+  apply(edit docket, :add_step("Order", deadline, none), today)
+  expect docket.hearings.size == 4 and docket.rulebook.steps.size == 6
 }
 
 test "a step can't be removed while another counts from it" {
