@@ -74,6 +74,9 @@ pub fn apply(edit docket: Docket, change: Change, today: Day) {
   claim succeeds == is_allowed(change, old docket, today)
   claim if fails { identical(docket, old docket) }
 
+  // No grid or edit can crash it. These two panic only if a sound rulebook has become unsound.
+  claim never panics except [with_step_placed, without_step]
+
   // An edit does what it says, and leaves all else as it was.
   claim if succeeds {
     hearings_follow(change, old docket.hearings, docket.hearings)
