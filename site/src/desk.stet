@@ -17,8 +17,13 @@ pub var today = local_today()
 var history = undo.History<Docket>.new(max_steps: 100)
 
 // Undo would erase what another tab has just saved, so the history ends there.
-live store =
-  storage.slot("docket", example.docket(@today), area: :unsent, shows_notice: false, on.outside_change: @history.clear())
+live store = storage.slot(
+  "docket",
+  example.docket(@today),
+  area: :unsent,
+  shows_notice: false,
+  on.outside_change: @history.clear(),
+)
 
 pub live docket = @store.value
 pub live rulebook = @docket.rulebook
@@ -76,7 +81,14 @@ fn save(write: Write) -> Docket {
   before
 }
 
-pub fn read_date(text: Str) -> EnteredDay? { dates.parse(text, @today, is_month_first: locale.is_month_first(), is_year_first: locale.is_year_first(text)) }
+pub fn read_date(text: Str) -> EnteredDay? {
+  dates.parse(
+    text,
+    @today,
+    is_month_first: locale.is_month_first(),
+    is_year_first: locale.is_year_first(text),
+  )
+}
 
 // A tab that's frozen, or in the browser's back/forward cache, misses the other tabs' saves.
 task catch_up {

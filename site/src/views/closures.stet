@@ -58,7 +58,9 @@ view NewClosure() {
   }
 
   <form on.submit={submit()} on.input={@problem = none}>
-    <label>"Closed for" <input id="closure-name" autocomplete="off" value={edit @typed_name}/></label>
+    <label>
+      "Closed for" <input id="closure-name" autocomplete="off" value={edit @typed_name}/>
+    </label>
     <div class="span">
       <label>"First day" <input type="date" value={edit @typed_first}/></label>
       <label>"Last day, if several" <input type="date" value={edit @typed_last}/></label>
