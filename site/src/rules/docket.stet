@@ -154,13 +154,28 @@ fn Docket.done_for(self, hearing: HearingId) -> List<(StepId, Int)> {
 fn Docket.new_hearing_id(self) -> HearingId {
   claim every hearing in @hearings { hearing.id != result }
 
-  HearingId((@hearings.map(hearing => Int(hearing.id)).max() else 0) + 1)
+  HearingId(first_unused(@hearings.map(hearing => Int(hearing.id))))
 }
 
 pub fn Docket.new_step_id(self) -> StepId {
   claim every step in @rulebook.steps { step.id != result }
 
-  StepId((@rulebook.steps.map(step => Int(step.id)).max() else 0) + 1)
+  StepId(first_unused(@rulebook.steps.map(step => Int(step.id))))
+}
+
+// A backup's ids can be any numbers, so there may be none above the largest.
+fn first_unused(ids: [Int]) -> Int {
+  claim not ids.has(result)
+
+  var unused = 1
+  sorted = ids.sorted()
+  for at, id in sorted {
+    invariant unused <= at + 1 and not sorted[..at].has(unused)
+
+    if id == unused { unused += 1 }
+  }
+
+  unused
 }
 
 // The edits below are the pieces of `changes.apply`, which has the claims about what they do.
@@ -169,9 +184,17 @@ pub fn Docket.add_hearing(edit self, name: Str, day: EnteredDay) {
   @hearings.push(Hearing { id: @new_hearing_id(), name, day })
 }
 
-pub fn Docket.rename_hearing(edit self, row: Size, name: Str) { @hearings[row].name = name }
+pub fn Docket.rename_hearing(edit self, row: Size, name: Str) {
+  require row < @hearings.size
 
-pub fn Docket.move_hearing(edit self, row: Size, day: EnteredDay) { @hearings[row].day = day }
+  @hearings[row].name = name
+}
+
+pub fn Docket.move_hearing(edit self, row: Size, day: EnteredDay) {
+  require row < @hearings.size
+
+  @hearings[row].day = day
+}
 
 pub fn Docket.remove_hearing(edit self, id: HearingId) {
   @hearings.retain(hearing => hearing.id != id)
