@@ -33,6 +33,9 @@ pub type Refusal =
 // Whether the hearing and the steps that a change names are the same in both dockets. An id alone
 // won't do, since a new hearing or step can be given that of a removed one.
 pub fn Change.means_the_same(self, one: Docket, other: Docket) -> Bool {
+  // So no edit is out of date if it's made from the grid that's saved.
+  claim if one == other { result }
+
   match self {
     :rename_hearing(id, _) | :move_hearing(id, _) | :remove_hearing(id) =>
       one.hearing(id) == other.hearing(id)

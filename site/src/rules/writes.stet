@@ -16,9 +16,13 @@ pub fn carry_out(edit docket: Docket, write: Write, today: Day) -> Docket {
     result == old docket and leads(write, old docket, docket, today)
   }
 
-  claim if fails {
-    write is :edits(_, wanted) and account_for(wanted, old docket, docket)
-  }
+  claim if fails { identical(docket, old docket) }
+
+  // Edits are refused only if one of them is out of date, or would be refused in its turn.
+  claim fails
+    == (write is :edits(shown, wanted)
+      and (wanted.any(change => not change.means_the_same(shown, old docket))
+        or after_each(wanted, old docket, today) is none))
 
   // An edit never lands on a hearing or a step that isn't as the clerk saw it.
   claim if write is :edits(shown, _) { spares_the_unseen(shown, old docket, docket) }
@@ -26,14 +30,17 @@ pub fn carry_out(edit docket: Docket, write: Write, today: Day) -> Docket {
   before = copy docket
   proof has_distinct_ids(before.rulebook)
   match write {
-    :edits(shown, wanted) => for at, change in wanted {
-      invariant if at == 0 { docket == before }
-      invariant if at == 1 { changes.preview(before, wanted[0], today) == docket }
-      invariant account_for(wanted, before, docket)
-      invariant spares_the_unseen(shown, before, docket)
+    :edits(shown, wanted) => {
+      if wanted.any(change => not change.means_the_same(shown, docket)) { fail Refusal.out_of_date }
+      var edited = copy docket
+      for at, change in wanted {
+        invariant after_each(wanted[at..], edited, today) == after_each(wanted, before, today)
+        invariant account_for(wanted, before, edited) and spares_the_unseen(shown, before, edited)
 
-      if not change.means_the_same(shown, before) { fail Refusal.out_of_date }
-      changes.apply(edit docket, change, today)
+        changes.apply(edit edited, change, today)
+      }
+
+      docket = edited
     }
     :restore(shown, version) => if docket == shown { docket = version }
     :replace(replacement) => docket = replacement
@@ -44,12 +51,17 @@ pub fn carry_out(edit docket: Docket, write: Write, today: Day) -> Docket {
 
 pub spec fn leads(write: Write, from: Docket, to: Docket, today: Day) -> Bool {
   match write {
-    :edits(_, wanted) => account_for(wanted, from, to)
-      and (wanted.size != 1 or changes.preview(from, wanted[0], today) == to)
+    :edits(_, wanted) => after_each(wanted, from, today) == to and account_for(wanted, from, to)
     // Undo and Redo never erase work that the clerk hasn't seen.
     :restore(shown, version) => to == if shown == from { version } else { from }
     :replace(replacement) => to == replacement
   }
+}
+
+// The docket once each change has been made in turn, or none if one of them is refused.
+spec fn after_each(wanted: [Change], docket: Docket, today: Day) -> Docket? {
+  first = wanted.first() else return docket
+  after_each(wanted[1..], try changes.preview(docket, first, today), today)
 }
 
 // Each completion that has come or gone was asked for.
