@@ -46,6 +46,15 @@ pub Entries is Json { steps as "rulebook" }
 // Drops the completions that are stray or repeated, and numbers the steps that share a name.
 fn Entries.mended(take self) -> Entries {
   claim every found in result.completions { @completions.has(found) }
+  claim every kept in @completions {
+    result.completions.has(kept)
+      or @hearings.all(it => it.id != kept.hearing)
+      or @steps.all(it => it.id != kept.step)
+  }
+
+  // No hearing, closure or rule is lost on the way.
+  claim result.hearings == @hearings and result.calendar == @calendar
+  claim differ_only_in_name(result.steps, @steps)
   claim if fit_together(@steps, @hearings, @completions) and have_distinct_names(@steps) {
     result == self
   }
@@ -56,11 +65,18 @@ fn Entries.mended(take self) -> Entries {
   Entries { ..self, steps: with_names_apart(@steps), completions: Set.of(attached).into_list() }
 }
 
+spec fn differ_only_in_name(some_steps: [Step], others: [Step]) -> Bool {
+  some_steps.size == others.size
+    and every at, step in some_steps { Step { ..step, name: others[at].name } == others[at] }
+}
+
 fn with_names_apart(steps: [Step]) -> List<Step> {
+  claim differ_only_in_name(result, steps)
   claim if have_distinct_names(steps) { result == steps }
 
   var renamed = List<Step>(), taken = Set<Text>()
   for at, step in steps {
+    invariant differ_only_in_name(renamed, steps[..at])
     invariant if have_distinct_names(steps) { renamed == steps[..at] }
     invariant every key in taken { renamed.any(it => unicode.name_key(it.name) == key) }
 
