@@ -1,5 +1,7 @@
+import ../rules/changes
 import ../rules/docket { Completion }
-import ../rules/helpers { adams, march, notice, two_hearings }
+import ../rules/helpers { adams, court_days, day_of, march, notice, two_hearings }
+import ../rules/rulebook { Anchor, Rule, StepId }
 
 const first_release_backup: Str = embed "first_release_backup.json"
 
@@ -41,6 +43,20 @@ test "the spreadsheet has every day on which a step was done, in order" {
   var docket = two_hearings()
   expect docket.record(Completion { hearing: adams, step: notice, day: march(-10) })
   expect csv.decode<Line>(spreadsheet(docket, march(1)), ',')[0].done == "2027-02-18 and 2027-02-25"
+}
+
+test "the longest chain of rules gives real dates, from the first day or the last" {
+  (hearing, length, expected) =
+    each(("1900-01-01", -999, "1517-01-29"), ("2199-12-31", 999, "2582-12-03"))
+  var docket = Docket.empty()
+  docket.add_hearing("Adams", day_of(hearing))
+  for at in 0..100 {
+    anchor: Anchor = if at == 0 { :hearing } else { :deadline_of(StepId(at)) }
+    rule = Rule { period: court_days(length), anchor }
+    changes.apply(edit docket, :add_step("Step {at}", rule, none), march(1))
+  }
+
+  expect csv.decode<Line>(spreadsheet(docket, march(1)), ',').last()?.deadline == expected
 }
 
 test "a backup reads back, unless it has been damaged" {
