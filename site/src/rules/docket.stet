@@ -76,7 +76,6 @@ fn with_names_apart(steps: [Step]) -> List<Step> {
 
   var renamed = List<Step>(), taken = Set<Text>()
   for at, step in steps {
-    invariant differ_only_in_name(renamed, steps[..at])
     invariant if have_distinct_names(steps) { renamed == steps[..at] }
     invariant every key in taken { renamed.any(it => unicode.name_key(it.name) == key) }
 

@@ -88,14 +88,11 @@ proof fn some_step_can_follow(order: [Step], taken: [Step], waiting: [Step], upt
   claim order[..upto].all(step => taken.has(step)) or waiting.any(step => can_follow(step, taken))
   claim (taken + waiting).all_distinct(step => step.id)
 
-  permutation_distinct(order, taken + waiting, step => step.id)
   if upto > 0 { some_step_can_follow(order, taken, waiting, upto - 1) }
 }
 
 pub proof fn has_distinct_ids(rulebook: Rulebook) {
   claim rulebook.steps.all_distinct(step => step.id)
-
-  permutation_distinct(rulebook.counting_order, rulebook.steps, step => step.id)
 }
 
 pub fn Rulebook.step(self, id: StepId) -> Step? { @steps.first_where(step => step.id == id) }
