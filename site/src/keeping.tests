@@ -1,14 +1,9 @@
 import json
-import test_tabs { BrowserTab, css, open_tab, role, wait }
-import ./pages { open_grid, saved }
+import test_tabs { css, open_tab, role, wait }
+import ./pages { open_file, open_grid, saved }
 import ./rules/helpers { two_hearings }
 
 with test_tabs
-
-fn open_file(tab: BrowserTab, bytes: [u8]) {
-  tab.add_file("grid.json", "application/json", bytes)
-  tab.type(css("input[type=file]"), "grid.json")
-}
 
 test "starting one's own grid leaves none of the example's rules or closures" {
   tab = open_tab("/")

@@ -25,3 +25,8 @@ pub fn open_rules(tab: BrowserTab, step: Str) { tab.click(css(".step-heading str
 pub fn saved(tab: BrowserTab) -> Docket? {
   json.try_decode<Docket>(try tab.stored(:unsent, "docket"))
 }
+
+pub fn open_file(tab: BrowserTab, bytes: [u8]) {
+  tab.add_file("grid.json", "application/json", bytes)
+  tab.type(css("input[type=file]"), "grid.json")
+}

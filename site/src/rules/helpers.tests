@@ -111,3 +111,29 @@ pub fn two_hearings() -> Docket {
 pub fn docket_of(entries: Entries) -> Docket {
   Docket.of(entries) else panic("these entries don't fit together")
 }
+
+pub const test_call = StepId(2)
+
+// Adams is heard on March 4 with both steps done, and Baker on March 22 with neither.
+pub fn two_steps() -> Docket {
+  docket_of(Entries {
+    steps: [
+      Step { id: notice, name: "Notice", deadline: Rule { period: court_days(-10) } },
+      Step {
+        id: test_call,
+        name: "Test call",
+        deadline: Rule { period: court_days(-2) },
+        earliest: Rule { period: calendar_days(-7, roll: :forward) },
+      },
+    ],
+    calendar: Calendar {},
+    hearings: [
+      Hearing { id: adams, name: "Adams", day: march(4) },
+      Hearing { id: baker, name: "Baker", day: march(22) },
+    ],
+    completions: [
+      Completion { hearing: adams, step: notice, day: day_of("2027-02-16") },
+      Completion { hearing: adams, step: test_call, day: day_of("2027-02-26") },
+    ],
+  })
+}
