@@ -14,7 +14,8 @@ import ./views/step_editor { StepEditor }
 import ./views/workspace { Workspace }
 
 // The whole grid is cleared, or replaced by a backup, only after the clerk has agreed to it.
-claim before desk.replace_docket(_) { dialog.confirm returned true }
+claim before desk.clear() { dialog.confirm returned true }
+claim before desk.open_backup(_, _) { dialog.confirm returned true }
 
 // The saved grid is written only by `desk.save`, and the claims on `writes.carry_out` say how.
 claim never uses Storage.set except [desk.save]
@@ -23,7 +24,7 @@ claim never uses Storage.set except [desk.save]
 claim before desk.save(write) {
   match write {
     :edits(_, _) => true
-    :replace(_) => dialog.confirm returned true
+    :clear | :open_backup(_, _) => dialog.confirm returned true
     :restore(_, version) => came_from_history(version)
   }
 }

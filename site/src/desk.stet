@@ -8,6 +8,7 @@ import ./example
 import ./rules/changes { Change }
 import ./rules/days { Day, EnteredDay }
 import ./rules/docket { Docket }
+import ./rules/losses { NamedCompletion }
 import ./rules/writes { Write }
 import ./text/dates
 import ./text/wording
@@ -49,7 +50,11 @@ pub fn apply_or_warn(change: Change) -> ignorable Bool {
   true
 }
 
-pub fn replace_docket(replacement: Docket) { save_as_step(:replace(replacement)) }
+pub fn clear() { save_as_step(:clear) }
+
+pub fn open_backup(backup: Docket, counted: [NamedCompletion]) {
+  save_as_step(:open_backup(backup, copy counted))
+}
 
 pub fn undo_change() {
   var version = copy @docket

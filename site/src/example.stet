@@ -53,6 +53,9 @@ pub fn docket(today: Day) -> Docket {
     else panic("the example's parts don't fit together")
 }
 
+// Whether a grid has nothing of the clerk's own in it.
+pub fn is_untouched(grid: Docket, today: Day) -> Bool { grid.is_example and grid == docket(today) }
+
 fn steps() -> List<Step> {
   [
     Step {

@@ -1,14 +1,18 @@
 // Every way in which the saved docket can change.
+import ../example
 import ./changes { Change, Refusal, removes }
 import ./days { Day }
 import ./docket { Docket }
+import ./losses { NamedCompletion, counts_every_loss }
 import ./rulebook { has_distinct_ids }
 
-// `restore` is for Undo and Redo. `shown` is the docket that the clerk was looking at.
+// `restore` is for Undo and Redo. `shown` is the docket that the clerk was looking at, and
+// `counted` has the completions that she was told a backup would lose.
 pub type Write =
   | edits(shown: Docket, wanted: List<Change>)
   | restore(shown: Docket, version: Docket)
-  | replace(Docket)
+  | clear
+  | open_backup(backup: Docket, counted: List<NamedCompletion>)
 
 // Returns the docket as it was, which is what Undo has to bring back.
 pub fn carry_out(edit docket: Docket, write: Write, today: Day) -> Docket {
@@ -27,6 +31,11 @@ pub fn carry_out(edit docket: Docket, write: Write, today: Day) -> Docket {
   // An edit never lands on a hearing or a step that isn't as the clerk saw it.
   claim if write is :edits(shown, _) { spares_the_unseen(shown, old docket, docket) }
 
+  // Opening a backup never drops a completion of hers that the question didn't count.
+  claim if write is :open_backup(_, counted) and not example.is_untouched(old docket, today) {
+    counts_every_loss(counted, old docket, docket)
+  }
+
   before = copy docket
   proof has_distinct_ids(before.rulebook)
   match write {
@@ -43,7 +52,8 @@ pub fn carry_out(edit docket: Docket, write: Write, today: Day) -> Docket {
       docket = edited
     }
     :restore(shown, version) => if docket == shown { docket = version }
-    :replace(replacement) => docket = replacement
+    :clear => docket = Docket.empty()
+    :open_backup(backup, _) => docket = backup
   }
 
   before
@@ -54,7 +64,8 @@ pub spec fn leads(write: Write, from: Docket, to: Docket, today: Day) -> Bool {
     :edits(_, wanted) => after_each(wanted, from, today) == to and account_for(wanted, from, to)
     // Undo and Redo never erase work that the clerk hasn't seen.
     :restore(shown, version) => to == if shown == from { version } else { from }
-    :replace(replacement) => to == replacement
+    :clear => to == Docket.empty()
+    :open_backup(backup, _) => to == backup
   }
 }
 

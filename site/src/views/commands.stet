@@ -6,7 +6,6 @@ import widgets/menus
 import widgets/toasts
 import ../desk
 import ../rules/days { date_of }
-import ../rules/docket { Docket }
 import ../text/exports
 
 pub view Commands() {
@@ -75,7 +74,7 @@ action open_backup(file: File) {
     accept: "Replace",
     is_destructive: true,
   ) {
-    desk.replace_docket(opened)
+    desk.open_backup(opened, [])
   }
 }
 
@@ -89,6 +88,6 @@ pub action start_empty() {
     accept: "Clear it all",
     is_destructive: true,
   ) {
-    desk.replace_docket(Docket.empty())
+    desk.clear()
   }
 }
