@@ -6,8 +6,10 @@ import widgets/toasts
 import widgets/tooltips
 import ./desk
 import ./rules/docket { Docket }
+import ./rules/losses { NamedCompletion }
 import ./selection
 import ./text/dates
+import ./views/backup_question { BackupQuestion }
 import ./views/commands { Commands }
 import ./views/move_planner { MovePlanner }
 import ./views/step_editor { StepEditor }
@@ -15,7 +17,7 @@ import ./views/workspace { Workspace }
 
 // The whole grid is cleared, or replaced by a backup, only after the clerk has agreed to it.
 claim before desk.clear() { dialog.confirm returned true }
-claim before desk.open_backup(_, _) { dialog.confirm returned true }
+claim before desk.open_backup(backup, counted) { agreed_to(backup, counted) }
 
 // The saved grid is written only by `desk.save`, and the claims on `writes.carry_out` say how.
 claim never uses Storage.set except [desk.save]
@@ -24,9 +26,14 @@ claim never uses Storage.set except [desk.save]
 claim before desk.save(write) {
   match write {
     :edits(_, _) => true
-    :clear | :open_backup(_, _) => dialog.confirm returned true
+    :clear => dialog.confirm returned true
+    :open_backup(backup, counted) => agreed_to(backup, counted)
     :restore(_, version) => came_from_history(version)
   }
+}
+
+spec fn agreed_to(backup: Docket, counted: [NamedCompletion]) -> Bool {
+  any backup_question.ask(asked, _) returned some(agreed) { asked == backup and agreed == counted }
 }
 
 spec fn came_from_history(version: Docket) -> Bool {
@@ -80,6 +87,7 @@ view Page() {
     <main><Workspace/></main>
     <StepEditor/>
     <MovePlanner/>
+    <BackupQuestion/>
     <dialog.ConfirmDialog/>
     <toasts.ToastList/>
     <tooltips.Tooltips/>

@@ -52,6 +52,7 @@ pub fn apply_or_warn(change: Change) -> ignorable Bool {
 
 pub fn clear() { save_as_step(:clear) }
 
+// Fails with a Refusal, and changes nothing, unless `counted` is just what would be lost.
 pub fn open_backup(backup: Docket, counted: [NamedCompletion]) {
   save_as_step(:open_backup(backup, copy counted))
 }

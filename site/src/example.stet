@@ -54,7 +54,7 @@ pub fn docket(today: Day) -> Docket {
 }
 
 // Whether a grid has nothing of the clerk's own in it.
-pub fn is_untouched(grid: Docket, today: Day) -> Bool { grid.is_example and grid == docket(today) }
+pub fn is_untouched(grid: Docket, today: Day) -> Bool { grid == docket(today) }
 
 fn steps() -> List<Step> {
   [

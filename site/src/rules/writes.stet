@@ -22,11 +22,14 @@ pub fn carry_out(edit docket: Docket, write: Write, today: Day) -> Docket {
 
   claim if fails { identical(docket, old docket) }
 
-  // Edits are refused only if one of them is out of date, or would be refused in its turn.
-  claim fails
-    == (write is :edits(shown, wanted)
-      and (wanted.any(change => not change.means_the_same(shown, old docket))
-        or after_each(wanted, old docket, today) is none))
+  // Edits are refused only if one of them is out of date, or would be refused in its turn, and a
+  // backup only if she was told of other losses.
+  claim fails == match write {
+    :edits(shown, wanted) => wanted.any(change => not change.means_the_same(shown, old docket))
+      or after_each(wanted, old docket, today) is none
+    :open_backup(backup, counted) => counted != losses.lost_to(backup, old docket, today)
+    :restore(_, _) | :clear => false
+  }
 
   // An edit never lands on a hearing or a step that isn't as the clerk saw it.
   claim if write is :edits(shown, _) { spares_the_unseen(shown, old docket, docket) }
@@ -53,7 +56,10 @@ pub fn carry_out(edit docket: Docket, write: Write, today: Day) -> Docket {
     }
     :restore(shown, version) => if docket == shown { docket = version }
     :clear => docket = Docket.empty()
-    :open_backup(backup, _) => docket = backup
+    :open_backup(backup, counted) => {
+      if losses.lost_to(backup, docket, today) != counted { fail Refusal.out_of_date }
+      docket = backup
+    }
   }
 
   before

@@ -6,7 +6,9 @@ import widgets/menus
 import widgets/toasts
 import ../desk
 import ../rules/days { date_of }
+import ../rules/losses
 import ../text/exports
+import ./backup_question
 
 pub view Commands() {
   <button
@@ -39,9 +41,7 @@ pub view Commands() {
   </uploads.FileButton>
   <menus.Menu class="ghost">
     view label() { "File" <Icon name={icons.chevron_down}/> }
-    <menus.MenuItem on.click={download(exports.backup(desk.docket), "json", "application/json")}>
-      "Save a backup"
-    </menus.MenuItem>
+    <menus.MenuItem on.click={save_backup()}>"Save a backup"</menus.MenuItem>
     <menus.MenuItem
       on.click={download(exports.spreadsheet(desk.docket, desk.today), "csv", "text/csv")}
     >
@@ -50,6 +50,10 @@ pub view Commands() {
     <menus.MenuItem on.click={Window.print()}>"Print"</menus.MenuItem>
     <menus.MenuItem on.click={start_empty()}>"Clear the grid…"</menus.MenuItem>
   </menus.Menu>
+}
+
+pub fn save_backup() {
+  download(exports.backup(desk.docket), "json", "application/json")
 }
 
 fn download(text: Str, extension: Str, content_type: Str) {
@@ -67,14 +71,13 @@ action open_backup(file: File) {
     return
   }
 
-  detail = "It has {opened.hearings.size.with_noun("hearing", "hearings")}, and its own rules and closures."
-  if await dialog.confirm(
-    "Replace this grid with the backup?",
-    detail: detail,
-    accept: "Replace",
-    is_destructive: true,
-  ) {
-    desk.open_backup(opened, [])
+  at_first = losses.lost_to(opened, desk.docket, desk.today)
+  loop {
+    counted = await backup_question.ask(opened, at_first) else return
+
+    // It's refused if another tab has changed what would be lost, and this one hadn't heard.
+    desk.open_backup(opened, counted) catch _ { continue }
+    return
   }
 }
 
