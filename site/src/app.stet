@@ -13,6 +13,7 @@ import ./views/backup_question { BackupQuestion }
 import ./views/commands { Commands }
 import ./views/move_planner { MovePlanner }
 import ./views/step_editor { StepEditor }
+import ./views/unreadable_warning { UnreadableWarning }
 import ./views/workspace { Workspace }
 
 // The whole grid is cleared, or replaced by a backup, only after the clerk has agreed to it.
@@ -84,6 +85,7 @@ view Page() {
         "Your changes couldn't be saved in this browser, and will be lost when this tab closes. Save a backup from the File menu."
       </p>
     }
+    <UnreadableWarning/>
     <main><Workspace/></main>
     <StepEditor/>
     <MovePlanner/>

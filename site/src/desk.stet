@@ -12,6 +12,7 @@ import ./rules/losses { NamedCompletion }
 import ./rules/writes { Write }
 import ./text/dates
 import ./text/wording
+import ./unreadable
 
 pub var today = local_today()
 
@@ -29,7 +30,6 @@ live store = storage.slot(
 pub live docket = @store.value
 pub live rulebook = @docket.rulebook
 pub live calendar = @docket.calendar
-pub live is_unreadable = @store.is_unreadable
 pub live is_unsaved = @store.has_failed
 pub live can_undo = @history.can_undo()
 pub live can_redo = @history.can_redo()
@@ -84,6 +84,7 @@ fn save(write: Write) -> Docket {
   shown = copy @docket
   before = @store.change(saved => writes.carry_out(edit saved, write, day))
   if before != shown { @history.clear() }
+  unreadable.look_again()
   before
 }
 
@@ -101,6 +102,7 @@ task catch_up {
   loop {
     await Window.wait_for(["visibilitychange", "pageshow"])
     @store.read_again()
+    unreadable.look_again()
   }
 }
 

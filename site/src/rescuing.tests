@@ -1,7 +1,8 @@
 // A saved grid that can't be read is kept within the clerk's reach.
 import json
+import random
 import test_tabs { BrowserTab, css, open_tab, wait }
-import ./pages { open_file }
+import ./pages { open_file, open_grid }
 import ./rules/helpers { two_steps }
 
 with test_tabs
@@ -34,9 +35,9 @@ fn all_stored(tab: BrowserTab) -> List<(Text, Text?)> {
 }
 
 fn rescued(tab: BrowserTab) -> List<u8>? {
+  wait(200ms)  // A browser begins only ten downloads in 1.2 seconds.
   before = (all_stored(tab), tab.screen(), tab.downloads().size + 1)
   tab.click(save_text)
-  wait(2s)
   expect (all_stored(tab), tab.screen(), tab.downloads().size) == before
   tab.downloads().last()?.body
 }
@@ -63,14 +64,61 @@ fn carry_on(tab: BrowserTab, doing: Doing) {
   }
 }
 
-test "whatever else she does, the text can be saved exactly, and saving it changes nothing" (
-  text: Text,
-  doings: [Doing; 4],
-) {
+test "whatever else she does, the text can be saved exactly, and saving it changes nothing" {
   set_time_limit(120s)
+  first = each(Doing.all)
+  var rng = random.new(Int(first))
+  text = List.filled_by(rng.below(60), _ => u8(rng.below(256))).utf8_lossy()
   tab = open_damaged(text)
-  for doing in doings {
+  for doing in [first] + rng.sample(Doing.all, Doing.all.size) {
     carry_on(tab, doing)
     expect is_warned(tab) and rescued(tab) == text.bytes
+  }
+}
+
+test "the file has every byte, even those that an editor would tidy" {
+  text = "\u{feff} \{\"name\": \"Mun\u{303}oz 😀\u{0}\r\n\t\n"
+  tab = open_damaged(text)
+  expect rescued(tab) == text.bytes
+  carry_on(tab, :add)
+  expect rescued(tab) == text.bytes
+  expect tab.downloads()[0].name == "unreadable-grid-2027-03-01.txt"
+}
+
+test "the warning shows in every section of a phone, and doesn't print" {
+  tab = open_damaged()
+  tab.resize(390, 800)
+  tab.click("Closures")
+  expect is_warned(tab) and not tab.overflows_horizontally(css("html"))
+  tab.set_printing(true)
+  expect not is_warned(tab)
+}
+
+test "damage is noticed while the page is open, even by a frozen tab that saves over it" {
+  set_time_limit(120s)
+  noticed = each("at once", "when it's shown", "when it saves")
+  tab = open_grid(two_steps())
+  expect not is_warned(tab)
+  if noticed == "when it's shown" { tab.hide() }
+  tab.store(:unsent, "docket", cut_text(), is_heard: noticed == "at once")
+  if noticed == "when it's shown" { tab.show() }
+  if noticed == "when it saves" { carry_on(tab, :add) }
+  expect rescued(tab) == cut_text().bytes
+}
+
+test "a text that the last release put aside is within reach" {
+  tab = open_grid(two_steps())
+  tab.store(:unsent, "docket.unread", cut_text())
+  tab.reload()
+  expect rescued(tab) == cut_text().bytes
+}
+
+test "of several unreadable grids, the latest is offered" {
+  set_time_limit(120s)
+  tab = open_tab("/")
+  for number in 1..=11 {
+    tab.store(:unsent, "docket", "damage {number}")
+    carry_on(tab, :add)
+    expect rescued(tab) == "damage {number}".bytes
   }
 }

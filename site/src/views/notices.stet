@@ -4,11 +4,6 @@ import ./commands
 import ./step_editor
 
 pub view Notices() {
-  if desk.is_unreadable {
-    <p class="alert danger" role="alert">
-      "The grid that was saved in this browser can't be read. Open a backup, if you have one."
-    </p>
-  }
   if desk.docket.is_example {
     <div class="notice">
       <p>
