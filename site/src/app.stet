@@ -20,8 +20,11 @@ import ./views/workspace { Workspace }
 claim before desk.clear() { dialog.confirm returned true }
 claim before desk.open_backup(backup, counted) { agreed_to(backup, counted) }
 
-// The saved grid is written only by `desk.save`, and the claims on `writes.carry_out` say how.
-claim never uses Storage.set except [desk.save]
+// The saved grid is changed only by `desk.save`, and the claims on `writes.carry_out` say how.
+claim never uses Storage.set except [desk.save, desk.discard_unreadable]
+
+// The text of a grid that can't be read is discarded only after she has agreed to it.
+claim before desk.discard_unreadable(_) { dialog.confirm returned true }
 
 // Apart from her edits, it changes only by a replacement that she agreed to, or by Undo or Redo.
 claim before desk.save(write) {

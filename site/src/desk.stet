@@ -14,13 +14,15 @@ import ./text/dates
 import ./text/wording
 import ./unreadable
 
+pub const grid_key = "docket"
+
 pub var today = local_today()
 
 var history = undo.History<Docket>.new(max_steps: 100)
 
 // Undo would erase what another tab has just saved, so the history ends there.
 live store = storage.slot(
-  "docket",
+  grid_key,
   example.docket(@today),
   area: :unsent,
   shows_notice: false,
@@ -55,6 +57,14 @@ pub fn clear() { save_as_step(:clear) }
 // Fails with a Refusal, and changes nothing, unless `counted` is just what would be lost.
 pub fn open_backup(backup: Docket, counted: [NamedCompletion]) {
   save_as_step(:open_backup(backup, copy counted))
+}
+
+pub fn discard_unreadable(text: Str) {
+  shown = copy @store.found
+  unreadable.erase(text)
+
+  // If the text was in the grid's place, the grid that's showing has to take it.
+  if shown is some(docket) and Storage.get(:unsent, grid_key) is none { @store.set(docket) }
 }
 
 pub fn undo_change() {

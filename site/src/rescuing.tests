@@ -2,12 +2,14 @@
 import json
 import random
 import test_tabs { BrowserTab, css, open_tab, wait }
-import ./pages { open_file, open_grid }
+import ./pages { open_file, open_grid, saved }
+import ./rules/docket { Docket }
 import ./rules/helpers { two_steps }
 
 with test_tabs
 
 const save_text = "Save its text as a file"
+const discard_text = "Discard its text…"
 
 fn cut_text() -> Text {
   whole = json.encode(two_steps())
@@ -121,4 +123,88 @@ test "of several unreadable grids, the latest is offered" {
     carry_on(tab, :add)
     expect rescued(tab) == "damage {number}".bytes
   }
+}
+
+fn discard(tab: BrowserTab) {
+  tab.click(discard_text)
+  tab.click("Discard")
+}
+
+test "the warning stays until she agrees to discard the text, and then stays gone" {
+  set_time_limit(120s)
+  tab = open_damaged()
+  tab.click("Keep this one")
+  for doing in [Doing.reload, :clear, :reload] {
+    carry_on(tab, doing)
+    expect is_warned(tab) and rescued(tab) == cut_text().bytes
+  }
+
+  tab.click(discard_text)
+  tab.click("Cancel")
+  expect rescued(tab) == cut_text().bytes
+  other = open_tab("/")
+  discard(tab)
+  expect not is_warned(tab) and not is_warned(other) and tab.is_visible("No hearings yet.")
+  tab.reload()
+  expect not is_warned(tab) and saved(tab) == Docket.empty()
+  expect tab.stored_keys(:unsent) == ["docket"]
+}
+
+test "discarding before any edit leaves the untouched example" {
+  tab = open_damaged()
+  cells = tab.texts(css(".step-cell"))
+  discard(tab)
+  expect not is_warned(tab) and tab.texts(css(".step-cell")) == cells
+  tab.reload()
+  expect not is_warned(tab) and tab.stored_keys(:unsent) == []
+}
+
+test "discarding keeps a grid that's still showing from before the damage" {
+  tab = open_grid(two_steps())
+  tab.store(:unsent, "docket", cut_text())
+  expect tab.count(css(".step-cell")) == 4
+  discard(tab)
+  expect not is_warned(tab) and tab.count(css(".step-cell")) == 4 and saved(tab) == two_steps()
+}
+
+test "discarding a text that left no room saves the edits that were waiting" {
+  set_time_limit(120s)
+  tab = open_damaged("x".repeat(3_000_000))
+  carry_on(tab, :add)
+  expect tab.has_text(css("body"), "couldn't be saved")
+  discard(tab)
+  expect not is_warned(tab) and not tab.has_text(css("body"), "couldn't be saved")
+  expect saved(tab)?.hearings.last()?.name == "Cruz" and tab.is_enabled("Undo")
+}
+
+test "discarding with storage full keeps the edits that were waiting" {
+  tab = open_damaged()
+  tab.set_storage_full(true)
+  tab.click("Keep this one")
+  discard(tab)
+  expect not is_warned(tab) and not tab.is_visible("This is an example.")
+  tab.set_storage_full(false)
+  carry_on(tab, :add)
+  expect saved(tab)?.is_example == false
+}
+
+test "discarding spares whatever another tab has stored since she was asked" {
+  set_time_limit(120s)
+  theirs = each(json.encode(two_steps()), "later damage")
+  tab = open_damaged()
+  tab.click(discard_text)
+  tab.store(:unsent, "docket.unread", cut_text(), is_heard: false)
+  tab.store(:unsent, "docket", theirs, is_heard: each(true, false))
+  tab.click("Discard")
+  expect all_stored(tab) == [("docket", theirs)]
+  expect is_warned(tab) == (theirs == "later damage")
+}
+
+test "an earlier text is offered once the later is discarded" {
+  tab = open_damaged()
+  carry_on(tab, :add)
+  tab.store(:unsent, "docket", "later damage")
+  expect tab.has_text(css(".unreadable"), "An earlier one is kept too")
+  discard(tab)
+  expect rescued(tab) == cut_text().bytes and not tab.has_text(css(".unreadable"), "earlier")
 }
