@@ -46,3 +46,23 @@ test "the keyboard goes back to a to-do item, or to the list once the item has l
   expect tab.texts(cell_at(baker, notice)) == ["Mon, Mar 8 Done Mar 1"]
   expect tab.count(item("Baker")) == 0 and tab.is_focused(css("#to-do"))
 }
+
+test "every way in and out of the details takes the keyboard along, and records nothing" {
+  set_time_limit(120s)
+  (width, is_item) = (each(1440, 390), each(false, true))
+  tab = open_grid(two_steps())
+  tab.resize(width, 800)
+  if is_item { tab.click("To do") }
+  opener = if is_item { item("Baker") } else { cell_at(baker, notice) }
+  tab.focus(opener)
+  for key in ["enter", "space"] {
+    for way_out in ["escape", "enter", "space", "click"] {
+      hold(tab, key)
+      expect tab.is_focused("Done on")
+      if way_out is "enter" | "space" { tab.focus("Close details") }
+      if way_out == "click" { tab.click("Close details") } else { hold(tab, way_out) }
+      expect not tab.is_visible("Close details") and tab.is_focused(opener)
+      expect saved(tab) == two_steps()
+    }
+  }
+}
