@@ -1,5 +1,7 @@
 // What the clerk has opened to look at more closely.
+import page
 import ./desk
+import ./keyboard { Opener }
 import ./rules/days { EnteredDay }
 import ./rules/docket { Hearing, HearingId }
 import ./rules/rulebook { StepId }
@@ -9,6 +11,7 @@ pub type Subject =
   | move(hearing: HearingId, from: EnteredDay, to: EnteredDay)
 
 var chosen: Subject? = none
+var opener = Opener.deadline
 
 // What was chosen may since have been removed or undone.
 pub live subject: Subject? = if @chosen is some(chosen) and still_exists(chosen) {
@@ -21,17 +24,31 @@ pub live subject: Subject? = if @chosen is some(chosen) and still_exists(chosen)
 task forget_what_has_gone {
   run while @chosen is not none and @subject is none
 
-  close()
+  if page.exists(".details :focus") { close() } else { close_in_place() }
 }
 
-pub fn open(wanted: Subject) { @chosen = wanted }
+pub fn open_cell(hearing: HearingId, step: StepId, from: Opener, click: PointerEvent) {
+  claim never uses Storage.set
 
-pub fn close() { @chosen = none }
+  @chosen = :cell(hearing, step)
+  @opener = from
+  keyboard.enter_details(from, click)
+}
+
+pub fn close() {
+  claim never uses Storage.set
+
+  if @chosen is some(:cell(hearing, step)) { keyboard.return_to(@opener, hearing, step) }
+  close_in_place()
+}
+
+// Leaves the keyboard where it is.
+pub fn close_in_place() { @chosen = none }
 
 // Moves a hearing, and opens the report of what that did.
 pub fn move_and_report(hearing: Hearing, to: EnteredDay) {
   report = Subject.move(hearing.id, hearing.day, to)
-  if to != hearing.day and desk.apply_or_warn(:move_hearing(hearing.id, to)) { open(report) }
+  if to != hearing.day and desk.apply_or_warn(:move_hearing(hearing.id, to)) { @chosen = report }
 }
 
 fn still_exists(wanted: Subject) -> Bool {

@@ -85,7 +85,7 @@ view Completions(hearing: Hearing, step: Step, cell: Cell) {
   }
 
   <form class="mark-done" on.submit={record()} on.input={@problem = none}>
-    <input type="date" aria-label="Done on" value={edit @date}/>
+    <input id="done-on" type="date" aria-label="Done on" value={edit @date}/>
     <button class.primary={cell.is_outstanding()}>
       if cell.done.is_empty() { "Mark done" } else { "Mark done again" }
     </button>

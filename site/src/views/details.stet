@@ -38,7 +38,12 @@ view Frame(title: Str, subtitle: Str, children: view()) {
   <section class="details" aria-label="Details">
     <header>
       <hgroup><h2>{title}</h2><p>{subtitle}</p></hgroup>
-      <button class="ghost icon" aria-label="Close details" on.click={selection.close()}>
+      <button
+        id="close-details"
+        class="ghost icon"
+        aria-label="Close details"
+        on.click={selection.close()}
+      >
         <Icon name={icons.x}/>
       </button>
     </header>

@@ -26,7 +26,7 @@ pub view Grid() {
   live table = data_table.table(@rows, row => "{row.id}", @columns, is_paged: false)
   live left_out = @rows.size - @table.positions.size
 
-  <section class="grid" aria-label="Grid">
+  <section id="grid" tabindex="-1" class="grid" aria-label="Grid">
     <Notices/>
     <div class="row tools">
       <data_table.Search table={@table} label="Find a case"/>

@@ -32,6 +32,7 @@ pub view CaseCell(id: HtmlName, hearing: Hearing) {
       title={hearing.name}
       value={hearing.name}
       on.change={rename(value)}
+      on.keydown.escape={stay_if_typing(value, hearing.name)}
     />
     <button class="ghost icon small remove" aria-label="Remove {hearing.name}" on.click={remove()}>
       <Icon name={icons.trash_2}/>
@@ -53,6 +54,7 @@ pub view DateCell(id: HtmlName, hearing: Hearing) {
       value={dates.full(hearing.day)}
       on.focus={grid_keys.select_text(event.handle)}
       on.change={retype(value)}
+      on.keydown.escape={stay_if_typing(value, dates.full(hearing.day))}
     />
     <div class="under">
       <small>{dates.weekday_name(hearing.day)}</small>
@@ -68,4 +70,9 @@ pub view DateCell(id: HtmlName, hearing: Hearing) {
       }
     </div>
   </div>
+}
+
+// Escape would take the keyboard back to a deadline, and leaving a field saves what's half typed.
+fn stay_if_typing(typed: Str, saved: Str) {
+  if typed != saved { selection.close_in_place() }
 }

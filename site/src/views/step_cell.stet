@@ -1,6 +1,7 @@
 // A step's column: its rules at the top, and a cell for each hearing.
 import icons { Icon }
 import ../desk
+import ../keyboard
 import ../rules/cell { Cell, Limit }
 import ../rules/docket { Hearing }
 import ../rules/rulebook { Rule, Step }
@@ -40,9 +41,9 @@ pub view StepCell(id: HtmlName, hearing: Hearing, step: Step, cell: Cell) {
     class.settled={not cell.is_outstanding()}
     class.stale={cell.needs_repeating()}
     class.conflict={cell.has_conflict()}
-    data-cell="{Int(hearing.id)}-{Int(step.id)}"
+    data-cell={keyboard.cell_key(hearing.id, step.id)}
     aria-current={selection.subject == @subject}
-    on.click={selection.open(@subject)}
+    on.click={selection.open_cell(hearing.id, step.id, :deadline, event)}
   >
     <span class="deadline">{limit_text(cell.deadline)}</span>
     if cell.earliest is some(earliest) { <small>"from {limit_text(earliest)}"</small> }

@@ -1,0 +1,38 @@
+// Takes the keyboard into a cell's details, and back to whatever opened them.
+import ./rules/docket { HearingId }
+import ./rules/rulebook { StepId }
+
+pub type Opener = deadline | to_do_item
+
+// What a cell is called in the grid and on the to-do list.
+pub fn cell_key(hearing: HearingId, step: StepId) -> HtmlName { "{Int(hearing)}-{Int(step)}" }
+
+pub fn enter_details(opener: Opener, click: PointerEvent) {
+  // Enter and Space press a button with no click.
+  if click.click_count == 0 {
+    Window.focus("done-on")
+  } else if opener is :to_do_item {
+    // The details take the list's place, so the keyboard can't stay there.
+    Window.focus("close-details")
+  }
+}
+
+// The opener may have gone, so the keyboard goes to the last of these that's drawn. A long list
+// draws only the rows in view, so the row is revealed first.
+pub fn return_to(opener: Opener, hearing: HearingId, step: StepId) {
+  key = cell_key(hearing, step)
+  focus_if_drawn("#grid")
+  match opener {
+    :deadline => {
+      Window.reveal_row("grid", "{Int(hearing)}")
+      focus_if_drawn("[data-cell='{key}']")
+    }
+    :to_do_item => {
+      focus_if_drawn("#to-do")
+      Window.reveal_row("to-do", key)
+      focus_if_drawn("#item-{key}")
+    }
+  }
+}
+
+fn focus_if_drawn(selector: Str) { Window.focus_match(selector, 0) }
