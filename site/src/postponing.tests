@@ -1,6 +1,6 @@
 import test_tabs { BrowserTab, css }
 import ./pages { cell_at, deadlines, open_grid }
-import ./rules/helpers { adams, baker, link_test }
+import ./rules/helpers { adams, baker, link_test, notice, two_steps }
 
 with test_tabs
 
@@ -154,4 +154,17 @@ test "the planner warns of a day that would make a completed step late" {
   expect tab.is_visible("Mar 15: nothing to repeat")
   tab.click("Mar 12: nothing to repeat, 1 can't be on time")
   expect findings(tab) == ["No completed step needs repeating.", "Done too late: Notice"]
+}
+
+test "a step that a move has made late is red, in the grid and its details, and isn't to do" {
+  tab = open_grid(two_steps())
+  tab.type("Date of Adams", "3/1")
+  tab.press("enter")
+  tab.click("Close details")
+  expect deadlines(tab, adams) == ["Mon, Feb 15", "Thu, Feb 25"]
+  expect tab.texts(css(".step-cell .badge.danger")) == ["Done late, Feb 16", "Done late, Feb 26"]
+  expect tab.texts(css(".troubled h2")) == ["Needs attention 0"]
+  expect tab.count(css(".item", showing: "Adams")) == 0
+  tab.click(cell_at(adams, notice))
+  expect tab.count(css(".progress.danger")) == 1 and tab.count(css(".progress.success")) == 0
 }
