@@ -48,6 +48,11 @@ pub fn flags(cell: Cell, today: Day) -> List<Flag> {
   claim result.has(Flag { label: "Overdue", tone: :danger }) == cell.is_overdue(today)
   claim result.any(flag => flag.tone is :warning) == cell.needs_repeating()
 
+  // A step that was done late has a red flag, and no calm one.
+  claim if cell.progress() is :late(_) {
+    not result.is_empty() and result.all(flag => flag.tone is :danger)
+  }
+
   var found = List<Flag>()
   if cell.has_conflict() { found.push(Flag { label: "No possible day", tone: :danger }) }
   if progress_flag(cell, today) is some(flag) { found.push(flag) }
