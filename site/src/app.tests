@@ -108,3 +108,9 @@ test "today is the date where the clerk is" {
   tab.visit("/")
   expect tab.is_visible("Today is Sunday, Feb 28, 2027")
 }
+
+test "Done late and Overdue are both red, and are drawn differently" {
+  tab = open_grid()
+  expect tab.texts(css(".step-cell .danger.done-late")) == ["Done late, Feb 16"]
+  expect tab.texts(css(".step-cell .danger:not(.done-late)")) == ["Overdue"]
+}

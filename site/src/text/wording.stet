@@ -9,7 +9,7 @@ import ./dates
 // Each tone is also the name of a class in Stet's look.
 pub type Tone = primary | success | warning | danger
 
-pub data Flag { key label: Text, tone: Tone }
+pub data Flag { key label: Text, tone: Tone, is_done_late: Bool = false }
 
 // Gives "5 court days before the hearing".
 pub fn rule_text(rule: Rule, rulebook: Rulebook) -> Text {
@@ -68,7 +68,11 @@ fn progress_flag(cell: Cell, today: Day) -> Flag? {
   match cell.progress() {
     :not_done => none
     :on_time(day) => Flag { label: "Done {dates.short(day, today)}", tone: :success }
-    :late(day) => Flag { label: "Done late, {dates.short(day, today)}", tone: :primary }
+    :late(day) => Flag {
+      label: "Done late, {dates.short(day, today)}",
+      tone: :danger,
+      is_done_late: true,
+    }
     :too_old(day) => Flag { label: "Repeat: done {dates.short(day, today)}", tone: :warning }
   }
 }

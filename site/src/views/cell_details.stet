@@ -37,9 +37,9 @@ pub view CellDetails(hearing: Hearing, step: Step) {
     }
     <p
       class="alert progress"
-      class.success={not @cell.is_outstanding()}
+      class.success={@cell.progress() is :on_time(_)}
       class.warning={@cell.needs_repeating()}
-      class.danger={@cell.is_overdue(desk.today)}
+      class.danger={@cell.is_overdue(desk.today) or @cell.progress() is :late(_)}
       role="status"
     >
       {explanation.progress_text(@cell, desk.today)}

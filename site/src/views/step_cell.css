@@ -34,6 +34,9 @@ th.step { height: 1px; padding: 0 }
 .badge { flex: 0 1 auto; min-width: 0; height: auto; font-size: 0.72rem; white-space: normal }
 .badge.warning, .badge.danger { box-shadow: inset 0 0 0 1px currentColor }
 
+/* It's red, but hollow and dashed, since unlike an overdue step it leaves nothing to do. */
+.badge.done-late { outline: 1px dashed; outline-offset: -1px; background: none; box-shadow: none }
+
 button:hover { box-shadow: inset 0 0 0 1px var(--ring) }
 button[aria-current="true"] { box-shadow: inset 0 0 0 2px var(--ring) }
 button:focus-visible { outline-offset: -3px }

@@ -54,7 +54,7 @@ pub view StepCell(id: HtmlName, hearing: Hearing, step: Step, cell: Cell) {
 pub view Flags(cell: Cell) {
   <span class="flags">
     for flag in wording.flags(cell, desk.today) {
-      <span class="badge {flag.tone.name}">{flag.label}</span>
+      <span class="badge {flag.tone.name}" class.done-late={flag.is_done_late}>{flag.label}</span>
     }
   </span>
 }
