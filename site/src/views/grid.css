@@ -1,4 +1,5 @@
 .grid { display: flex; flex-direction: column; gap: 0.6rem; padding: 0.75rem 1rem }
+.grid:focus-visible { outline: 2px solid var(--ring); outline-offset: -0.35rem }
 .slot { height: 100% }
 .tools { flex-wrap: nowrap }
 .hint { flex: 1 }

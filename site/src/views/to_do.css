@@ -1,3 +1,4 @@
+section:focus-visible { outline: 2px solid var(--ring); outline-offset: 0.35rem; border-radius: var(--radius) }
 .upcoming { margin-top: 1.25rem }
 h2 { margin: 0.25rem 0; font-family: var(--font-heading); font-size: 1.2rem }
 h2 .badge { font-family: var(--font-sans); vertical-align: middle }
