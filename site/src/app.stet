@@ -20,7 +20,8 @@ import ./views/workspace { Workspace }
 claim before desk.clear() { dialog.confirm returned true }
 claim before desk.open_backup(backup, counted) { agreed_to(backup, counted) }
 
-// The saved grid is changed only by `desk.save`, and the claims on `writes.carry_out` say how.
+// The saved grid is written by `desk.save`, and the claims on `writes.carry_out` say how. Otherwise
+// it's only put back in the place of a discarded text.
 claim never uses Storage.set except [desk.save, desk.discard_unreadable]
 
 // The text of a grid that can't be read is discarded only after she has agreed to it.
