@@ -1,6 +1,6 @@
 import test_tabs { css, open_blank_tab, open_tab, wait }
 import ./pages { cell_at, deadlines, open_grid }
-import ./rules/docket { Completion, Hearing, HearingId }
+import ./rules/docket { Hearing, HearingId }
 import ./rules/helpers { adams, docket_of, march, notice, reply, two_hearings }
 
 with test_tabs
@@ -89,8 +89,7 @@ test "the last of a thousand hearings can be reached and moved, on a desk or a p
   var entries = two_hearings().entries()
   entries.hearings =
     List.filled_by(1000, at => Hearing { id: HearingId(at), name: "Case {at}", day: march(23) })
-  entries.completions =
-    entries.hearings.map(it => Completion { hearing: it.id, step: notice, day: march(1) })
+  entries.completions = entries.hearings.map(it => it.completion(notice, march(1)))
   (width, scroller) = each((1440, ".deadlines"), (390, ".section"))
   tab = open_grid(docket_of(entries))
   tab.resize(width, 800)

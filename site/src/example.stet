@@ -35,11 +35,9 @@ pub fn docket(today: Day) -> Docket {
   monday = monday_of(today)
   var hearings = List<Hearing>(), completions = List<Completion>()
   for at, case in cases {
-    id = HearingId(at + 1)
-    hearings.push(Hearing { id, name: case.name, day: monday + case.day })
-    for (step, day) in case.done {
-      completions.push(Completion { hearing: id, step, day: monday + day })
-    }
+    hearing = Hearing { id: HearingId(at + 1), name: case.name, day: monday + case.day }
+    for (step, day) in case.done { completions.push(hearing.completion(step, monday + day)) }
+    hearings.push(hearing)
   }
 
   calendar = Calendar {

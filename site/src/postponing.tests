@@ -1,6 +1,6 @@
 import test_tabs { BrowserTab, css }
-import ./pages { cell_at, deadlines, open_grid }
-import ./rules/helpers { adams, baker, link_test, notice, two_steps }
+import ./pages { cell_at, deadlines, open_grid, saved }
+import ./rules/helpers { adams, baker, link_test, march, notice, two_steps }
 
 with test_tabs
 
@@ -167,4 +167,16 @@ test "a step that a move has made late is red, in the grid and its details, and 
   expect tab.count(css(".item", showing: "Adams")) == 0
   tab.click(cell_at(adams, notice))
   expect tab.count(css(".progress.danger")) == 1 and tab.count(css(".progress.success")) == 0
+}
+
+test "a day that's recorded again after a move is a second completion, and each says its date" {
+  tab = open_grid(two_steps())
+  retype(tab, "Adams", "3/5")
+  tab.click(cell_at(adams, notice))
+  tab.type("Done on", "2027-02-16")
+  tab.click("Mark done again")
+  expect tab.texts(css(".completions li"))
+    == ["Done Tue, Feb 16, for the hearing on Mar 4", "Done Tue, Feb 16, for the hearing on Mar 5"]
+  tab.click("Remove the record of Feb 16, 2027, for the hearing on Mar 4")
+  expect saved(tab)?.completions.map(it => it.hearing_day) == [march(4), march(5)]
 }

@@ -1,15 +1,15 @@
 import test_tabs { css, open_tab }
 import ./pages { cell_at, open_grid, saved }
 import ./rules/calendar { Closure }
-import ./rules/docket { Completion, Docket }
-import ./rules/helpers { adams, baker, march, notice, two_hearings }
+import ./rules/docket { Docket }
+import ./rules/helpers { adams, baker, march, mark_done, notice, two_hearings }
 
 with test_tabs
 
 fn with_two_of_each() -> Docket {
   var docket = two_hearings()
   docket.calendar.closures.push(Closure { name: "Storm", first: march(18), last: march(18) })
-  expect docket.record(Completion { hearing: adams, step: notice, day: march(1) })
+  mark_done(edit docket, adams, notice, march(1))
   docket
 }
 

@@ -2,8 +2,8 @@
 import json
 import test_tabs { BrowserTab, css, open_tab, wait }
 import ./pages { cell_at, open_file, open_grid, saved }
-import ./rules/docket { Completion, Docket, HearingId }
-import ./rules/helpers { adams, baker, march, notice, test_call, two_steps }
+import ./rules/docket { Docket, HearingId }
+import ./rules/helpers { adams, baker, march, mark_done, notice, test_call, two_steps }
 import ./text/exports
 
 with test_tabs
@@ -19,7 +19,7 @@ fn without_the_test_call() -> Docket {
 
 fn with_bakers_notice(day: Int = 1) -> Docket {
   var docket = two_steps()
-  expect docket.record(Completion { hearing: baker, step: notice, day: march(day) })
+  mark_done(edit docket, baker, notice, march(day))
   docket
 }
 
@@ -92,7 +92,7 @@ test "the latest ten are listed, and the rest are counted" {
   (count, rest): (Int, List<Text>) = each((10, []), (11, ["and 1 more."]), (25, ["and 15 more."]))
   var docket = two_steps()
   for at in 0..count {
-    expect docket.record(Completion { hearing: baker, step: notice, day: march(-(at * 7 % count)) })
+    mark_done(edit docket, baker, notice, march(-(at * 7 % count)))
   }
 
   tab = open_grid(docket)

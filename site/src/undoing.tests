@@ -1,15 +1,15 @@
 import json
 import test_tabs { BrowserTab }
 import ./pages { cell_at, open_grid, saved }
-import ./rules/docket { Completion, Docket }
-import ./rules/helpers { adams, march, notice, reply, two_hearings }
+import ./rules/docket { Docket }
+import ./rules/helpers { adams, march, mark_done, notice, reply, two_hearings }
 
 with test_tabs
 
 // Another tab marks a step done while this one is frozen, and so doesn't hear of it.
 fn record_unheard(tab: BrowserTab) -> Docket {
   var docket = saved(tab) else panic("nothing is saved")
-  expect docket.record(Completion { hearing: adams, step: reply, day: march(1) })
+  mark_done(edit docket, adams, reply, march(1))
   tab.store(:unsent, "docket", json.encode(docket), is_heard: false)
   docket
 }

@@ -72,7 +72,11 @@ pub fn apply(edit docket: Docket, change: Change, today: Day) {
     (old docket.completions).has(found) or (change == :record(found) and found.day <= today)
   }
 
-  claim if succeeds and change is :record(completion) { docket.completions.has(completion) }
+  // A new one remembers the date that its hearing has now.
+  claim if succeeds and change is :record(completion) {
+    docket.completions.has(completion)
+      and docket.hearing(completion.hearing)?.day == completion.hearing_day
+  }
 
   claim succeeds == is_allowed(change, old docket, today)
   claim if fails { identical(docket, old docket) }
@@ -120,6 +124,8 @@ pub fn apply(edit docket: Docket, change: Change, today: Day) {
     :remove_closure(closure) => docket.calendar.closures.retain(other => other != closure)
     :record(completion) => {
       if completion.day > today { fail Refusal.in_future }
+      hearing = docket.hearing(completion.hearing) else fail Refusal.gone
+      if hearing.day != completion.hearing_day { fail Refusal.out_of_date }
       if not docket.record(completion) { fail Refusal.gone }
     }
     :erase(completion) => docket.erase(completion)
@@ -145,7 +151,7 @@ spec fn is_allowed(change: Change, docket: Docket, today: Day) -> Bool {
     :place_step(id, _) => steps.any(it => it.id == id)
     :remove_step(id) => steps.all(it => not it.counts_from(id))
     :record(done) => done.day <= today
-      and docket.hearings.any(it => it.id == done.hearing)
+      and docket.hearings.any(it => it.id == done.hearing and it.day == done.hearing_day)
       and steps.any(it => it.id == done.step)
     else => true
   }

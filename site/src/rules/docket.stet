@@ -5,12 +5,19 @@ import ./calendar { Calendar }
 import ./days { EnteredDay }
 import ./rulebook { Rulebook, Step, StepId, have_distinct_names }
 import ./schedule { Schedule }
+import ./stored { Stored }
 
 pub type HearingId = distinct Int
 
 pub data Hearing { key id: HearingId, name: Text, day: EnteredDay }
 
-pub data Completion { hearing: HearingId, step: StepId, day: EnteredDay }
+// `day` is when the step was done, and `hearing_day` is the date that the hearing had when that was
+// recorded.
+pub data Completion { hearing: HearingId, step: StepId, day: EnteredDay, hearing_day: EnteredDay }
+
+pub fn Hearing.completion(self, step: StepId, day: EnteredDay) -> Completion {
+  Completion { hearing: @id, step, day, hearing_day: @day }
+}
 
 // `is_example` stays true until the clerk says that the made-up rules are now hers.
 pub type Docket {
@@ -32,7 +39,7 @@ spec fn fit_together(steps: [Step], hearings: [Hearing], completions: [Completio
     }
 }
 
-// A docket's parts as they're saved, before they've been checked.
+// A docket's parts, before they've been checked.
 pub data Entries {
   steps: List<Step>,
   calendar: Calendar,
@@ -40,8 +47,6 @@ pub data Entries {
   completions: List<Completion>,
   is_example: Bool = false,
 }
-
-pub Entries is Json { steps as "rulebook" }
 
 // Drops the completions that are stray or repeated, and numbers the steps that share a name.
 fn Entries.mended(take self) -> Entries {
@@ -101,9 +106,9 @@ pub Docket is Json
 
 // What's saved in the browser may be the clerk's only copy, so it's mended rather than refused.
 pub Docket is StandIn {
-  fn stand_in(self) -> Entries { @entries() }
+  fn stand_in(self) -> Stored { Stored.of(@entries()) }
 
-  fn from_stand_in(take entries: Entries) -> Docket? { Docket.of(entries.mended()) }
+  fn from_stand_in(take stored: Stored) -> Docket? { Docket.of(stored.entries().mended()) }
 }
 
 pub fn Docket.empty() -> Docket {
@@ -159,7 +164,8 @@ pub fn Docket.schedule(self, hearing: Hearing) -> Schedule {
 fn Docket.done_for(self, hearing: HearingId) -> List<(StepId, Int)> {
   claim every step: StepId {
     every day: EnteredDay {
-      result.has((step, day)) == @completions.has(Completion { hearing, step, day })
+      result.has((step, day))
+        == @completions.any(it => it.hearing == hearing and it.step == step and it.day == day)
     }
   }
 

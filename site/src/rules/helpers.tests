@@ -3,7 +3,7 @@ import ./calendar { Calendar, Closure }
 import ./cell { Cell, Limit }
 import ./counting { Count, Direction, Period }
 import ./days { Day }
-import ./docket { Completion, Docket, Entries, Hearing, HearingId }
+import ./docket { Docket, Entries, Hearing, HearingId }
 import ./rulebook { Rule, Rulebook, Step, StepId }
 
 // Tests are set in March 2027, whose Mondays are the 1st, 8th, 15th, 22nd and 29th. A number
@@ -92,18 +92,17 @@ pub const baker = HearingId(2)
 
 // Adams is heard on March 23 and Baker on March 4, and the court is closed on March 26.
 pub fn two_hearings() -> Docket {
+  first = Hearing { id: adams, name: "Adams", day: march(23) }
+  second = Hearing { id: baker, name: "Baker", day: march(4) }
   docket_of(Entries {
     steps: four_steps().steps,
     calendar: closed_in_march(26, 26),
-    hearings: [
-      Hearing { id: adams, name: "Adams", day: march(23) },
-      Hearing { id: baker, name: "Baker", day: march(4) },
-    ],
+    hearings: [first, second],
     completions: [
-      Completion { hearing: adams, step: notice, day: day_of("2027-02-25") },
-      Completion { hearing: baker, step: notice, day: day_of("2027-02-16") },
-      Completion { hearing: baker, step: reply, day: day_of("2027-02-18") },
-      Completion { hearing: baker, step: link_test, day: day_of("2027-02-26") },
+      first.completion(notice, day_of("2027-02-25")),
+      second.completion(notice, day_of("2027-02-16")),
+      second.completion(reply, day_of("2027-02-18")),
+      second.completion(link_test, day_of("2027-02-26")),
     ],
   })
 }
@@ -112,10 +111,16 @@ pub fn docket_of(entries: Entries) -> Docket {
   Docket.of(entries) else panic("these entries don't fit together")
 }
 
+pub fn mark_done(edit docket: Docket, hearing: HearingId, step: StepId, day: Day) {
+  found = docket.hearing(hearing) else panic("there's no such hearing")
+  expect docket.record(found.completion(step, day))
+}
+
 pub const test_call = StepId(2)
 
 // Adams is heard on March 4 with both steps done, and Baker on March 22 with neither.
 pub fn two_steps() -> Docket {
+  first = Hearing { id: adams, name: "Adams", day: march(4) }
   docket_of(Entries {
     steps: [
       Step { id: notice, name: "Notice", deadline: Rule { period: court_days(-10) } },
@@ -127,13 +132,51 @@ pub fn two_steps() -> Docket {
       },
     ],
     calendar: Calendar {},
-    hearings: [
-      Hearing { id: adams, name: "Adams", day: march(4) },
-      Hearing { id: baker, name: "Baker", day: march(22) },
-    ],
+    hearings: [first, Hearing { id: baker, name: "Baker", day: march(22) }],
     completions: [
-      Completion { hearing: adams, step: notice, day: day_of("2027-02-16") },
-      Completion { hearing: adams, step: test_call, day: day_of("2027-02-26") },
+      first.completion(notice, day_of("2027-02-16")),
+      first.completion(test_call, day_of("2027-02-26")),
     ],
   })
 }
+
+pub const cruz = HearingId(3)
+pub const objection = StepId(2)
+pub const interpreter = StepId(3)
+pub const call = StepId(4)
+
+// Adams is heard on March 4 with every step done, and Baker on March 22 with none. Cruz was set for
+// February 24, with only its notice done.
+pub fn three_hearings() -> Docket {
+  first = Hearing { id: adams, name: "Adams", day: march(4) }
+  third = Hearing { id: cruz, name: "Cruz", day: day_of("2027-02-24") }
+  docket_of(Entries {
+    steps: [
+      Step { id: notice, name: "Notice", deadline: Rule { period: court_days(-10) } },
+      Step {
+        id: objection,
+        name: "Objection",
+        deadline: Rule { period: court_days(3), anchor: :completion_of(notice) },
+      },
+      Step { id: interpreter, name: "Interpreter", deadline: Rule { period: court_days(-5) } },
+      Step {
+        id: call,
+        name: "Test call",
+        deadline: Rule { period: court_days(-2) },
+        earliest: Rule { period: calendar_days(-7, roll: :forward) },
+      },
+    ],
+    calendar: Calendar {},
+    hearings: [first, Hearing { id: baker, name: "Baker", day: march(22) }, third],
+    completions: [
+      first.completion(notice, day_of("2027-02-16")),
+      first.completion(objection, day_of("2027-02-18")),
+      first.completion(interpreter, day_of("2027-02-22")),
+      first.completion(call, day_of("2027-02-26")),
+      third.completion(notice, day_of("2027-02-09")),
+    ],
+  })
+}
+
+// The same grid, as it was saved when steps had no settings and completions no hearing date.
+pub const grid_without_settings: Str = embed "grid_without_settings.json"

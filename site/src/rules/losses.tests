@@ -26,13 +26,20 @@ test "a completion is kept only by one with exactly its case, its step and its d
 }
 
 test "a completion is kept though its hearing has another id or another date" {
-  done = two_steps().completions.map(it => Change.record(Completion { ..it, hearing: baker }))
+  done = two_steps().completions
+    .map(it => Change.record(Completion { ..it, hearing: baker, hearing_day: march(22) }))
   swapped = after([:rename_hearing(baker, "Adams"), :remove_hearing(adams)])
   expect lost_to(after(done, swapped), two_steps(), today) == []
 }
 
 test "each completion in the backup stands for only one" {
-  again = Completion { hearing: HearingId(3), step: notice, day: adams_notice.day }
+  again = Completion {
+    hearing: HearingId(3),
+    step: notice,
+    day: adams_notice.day,
+    hearing_day: march(5),
+  }
+
   twins = after([:add_hearing("Adams", march(5)), :record(again)])
   expect lost_to(two_steps(), twins, today) == [adams_notice]
   expect lost_to(twins, two_steps(), today) == []
@@ -41,7 +48,7 @@ test "each completion in the backup stands for only one" {
 
 test "the example has nothing to lose until it's touched" {
   untouched = example.docket(today)
-  done = Completion { hearing: HearingId(5), step: StepId(1), day: today }
+  done = untouched.hearings[4].completion(StepId(1), today)
   expect lost_to(Docket.empty(), untouched, today) == []
   expect lost_to(untouched, after([:record(done)], untouched), today)
     == [NamedCompletion { case: "Pruitt v. Hale Transit", step: "Notice", day: today }]

@@ -3,7 +3,8 @@ import csv
 import json
 import ../rules/cell { Cell }
 import ../rules/days { Day, date_of }
-import ../rules/docket { Docket, Entries }
+import ../rules/docket { Docket }
+import ../rules/stored { Stored }
 import ./wording
 
 pub fn spreadsheet(docket: Docket, today: Day) -> Text {
@@ -19,7 +20,7 @@ pub fn spreadsheet(docket: Docket, today: Day) -> Text {
         step.name,
         cell.earliest.map(limit => iso(limit.day())) else "",
         iso(cell.deadline.day()),
-        cell.done.sorted().map(iso).join(" and "),
+        Set.of(cell.done).into_list().sorted().map(iso).join(" and "),
         notes(cell, today),
       ])
     }
@@ -38,9 +39,11 @@ fn notes(cell: Cell, today: Day) -> Text {
   labels.join(". ")
 }
 
-pub fn backup(docket: Docket) -> Text { json.encode(docket.entries()) }
+pub fn backup(docket: Docket) -> Text { json.encode(Stored.of(docket.entries())) }
 
-pub fn read_backup(text: Str) -> Docket? { Docket.of(try json.try_decode<Entries>(text)) }
+pub fn read_backup(text: Str) -> Docket? {
+  Docket.of((try json.try_decode<Stored>(text)).entries())
+}
 
 pub proof fn a_backup_reads_back(docket: Docket) {
   claim read_backup(backup(docket))?.entries() == docket.entries()

@@ -1,6 +1,5 @@
 import ../rules/changes
-import ../rules/docket { Completion }
-import ../rules/helpers { adams, court_days, day_of, march, notice, two_hearings }
+import ../rules/helpers { adams, court_days, day_of, march, mark_done, notice, two_hearings }
 import ../rules/rulebook { Anchor, Rule, StepId }
 
 const first_release_backup: Str = embed "first_release_backup.json"
@@ -41,7 +40,7 @@ test "the spreadsheet has a line for each cell" {
 
 test "the spreadsheet has every day on which a step was done, in order" {
   var docket = two_hearings()
-  expect docket.record(Completion { hearing: adams, step: notice, day: march(-10) })
+  mark_done(edit docket, adams, notice, march(-10))
   expect csv.decode<Line>(spreadsheet(docket, march(1)), ',')[0].done == "2027-02-18 and 2027-02-25"
 }
 

@@ -77,6 +77,11 @@ fn progress_flag(cell: Cell, today: Day) -> Flag? {
   }
 }
 
+// Says which date a completion was for.
+pub fn purpose_text(hearing_day: Day, today: Day) -> Text {
+  "for the hearing on {dates.short(hearing_day, today)}"
+}
+
 pub fn not_a_date(typed: Str) -> Text {
   if typed.is_blank() { return "Type a date, such as Mar 15." }
   "“{typed.trim()}” isn't a date. Try one like Mar 15 or 2027-03-15."

@@ -5,7 +5,7 @@ import widgets/tabs
 import ../desk
 import ../rules/cell { Cell, Limit }
 import ../rules/days { EnteredDay, date_of }
-import ../rules/docket { Completion, Hearing }
+import ../rules/docket { Hearing }
 import ../rules/rulebook { Step }
 import ../text/dates
 import ../text/explanation
@@ -73,10 +73,14 @@ view Completions(hearing: Hearing, step: Step, cell: Cell) {
   var date: time.Date? = date_of(desk.today)
   var problem: Text? = none
 
+  live recorded = desk.docket.completions
+    .filter(it => it.hearing == hearing.id and it.step == step.id)
+    .sorted_by(it => (it.day, it.hearing_day))
+
   fn record() {
     @problem = none
     if @date is some(date) and EnteredDay.of(date.day_number()) is some(day) {
-      desk.apply([:record(Completion { hearing: hearing.id, step: step.id, day })]) catch refusal {
+      desk.apply([:record(hearing.completion(step.id, day))]) catch refusal {
         @problem = wording.refusal_text(refusal)
       }
     } else {
@@ -93,19 +97,22 @@ view Completions(hearing: Hearing, step: Step, cell: Cell) {
   if @problem is some(message) { <small class="danger" role="alert">{message}</small> }
   if not cell.done.is_empty() {
     <ul class="completions" aria-label="Days on which it was done">
-      for day in cell.done.sorted() {
+      for done in @recorded key done {
+        // The hearing's date tells apart two that were done on the same day.
+        is_dated = @recorded.count(it => it.day == done.day) > 1
+        purpose = if is_dated {
+          ", {wording.purpose_text(done.hearing_day, desk.today)}"
+        } else {
+          ""
+        }
         <li>
-          <span>"Done {dates.with_weekday(day, desk.today)}"</span>
-          if cell.is_too_early(day) { <span class="badge warning">"Too old"</span> }
+          <span>"Done {dates.with_weekday(done.day, desk.today)}{purpose}"</span>
+          if cell.is_too_early(done.day) { <span class="badge warning">"Too old"</span> }
           <button
             class="ghost icon small end"
-            aria-label="Remove the record of {dates.full(day)}"
+            aria-label="Remove the record of {dates.full(done.day)}{purpose}"
             data-tip="Remove, if it was a mistake"
-            on.click={desk.apply_or_warn(:erase(Completion {
-              hearing: hearing.id,
-              step: step.id,
-              day,
-            }))}
+            on.click={desk.apply_or_warn(:erase(done))}
           >
             <Icon name={icons.trash_2}/>
           </button>

@@ -1,0 +1,21 @@
+import ./docket { Docket }
+import ./helpers { adams, day_of, grid_without_settings, march, mark_done, notice, three_hearings }
+
+test "an older grid's completions take their hearing's date there" {
+  docket = json.decode<Docket>(grid_without_settings)
+  expect docket.completions.map(it => it.hearing_day)
+    == [march(4), march(4), march(4), march(4), day_of("2027-02-24")]
+  expect docket == three_hearings()
+}
+
+test "an older grid's completion is still dropped if it has no hearing" {
+  text = grid_without_settings.replace(`"hearing":3`, `"hearing":4`)
+  expect json.decode<Docket>(text).completions == three_hearings().completions[..4]
+}
+
+test "a completion is saved with the date that it remembers, and not its hearing's new one" {
+  var docket = three_hearings()
+  docket.move_hearing(0, march(32))
+  mark_done(edit docket, adams, notice, day_of("2027-02-16"))
+  expect docket.completions.size == 6 and json.decode<Docket>(json.encode(docket)) == docket
+}
