@@ -1,6 +1,6 @@
 // What the page tests share. Their clock starts on Monday, March 1, 2027.
 import json
-import test_tabs { BrowserTab, css, open_tab }
+import test_tabs { BrowserTab, css, open_tab, role }
 import ./rules/docket { Docket, HearingId }
 import ./rules/helpers { two_hearings }
 import ./rules/rulebook { StepId }
@@ -29,4 +29,28 @@ pub fn saved(tab: BrowserTab) -> Docket? {
 pub fn open_file(tab: BrowserTab, bytes: [u8]) {
   tab.add_file("grid.json", "application/json", bytes)
   tab.type(css("input[type=file]"), "grid.json")
+}
+
+pub fn row(tab: BrowserTab, hearing: HearingId) -> List<Text> {
+  tab.texts(css("[data-cell^='{Int(hearing)}-']"))
+}
+
+pub fn retype(tab: BrowserTab, case: Str, date: Str) {
+  tab.type("Date of {case}", date)
+  tab.press("enter")
+}
+
+pub fn findings(tab: BrowserTab) -> List<Text> { tab.texts(css(".findings p")) }
+
+// Closes any details, and says how many items need attention and how many are due soon.
+pub fn list_sizes(tab: BrowserTab) -> List<Int> {
+  if tab.is_visible("Close details") { tab.click("Close details") }
+  tab.texts(css("#to-do h2 .badge")).filter_map(size => size.to_int())
+}
+
+// Turns one of a step's settings on or off.
+pub fn switch_setting(tab: BrowserTab, step: Str, setting: Str) {
+  open_rules(tab, step)
+  tab.click(role(:checkbox, setting))
+  tab.click("Save step")
 }

@@ -1,15 +1,8 @@
-import test_tabs { BrowserTab, css }
-import ./pages { cell_at, deadlines, open_grid, saved }
+import test_tabs { css }
+import ./pages { cell_at, deadlines, findings, open_grid, retype, saved }
 import ./rules/helpers { adams, baker, link_test, march, notice, two_steps }
 
 with test_tabs
-
-fn retype(tab: BrowserTab, case: Str, date: Str) {
-  tab.type("Date of {case}", date)
-  tab.press("enter")
-}
-
-fn findings(tab: BrowserTab) -> List<Text> { tab.texts(css(".findings p")) }
 
 test "postponing reveals what's too old, and moves no completed date" {
   tab = open_grid()

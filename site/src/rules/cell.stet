@@ -1,13 +1,17 @@
 // One step of one hearing: when it may be done, when it was done, and what follows from those.
 import ./counting { Count }
-import ./days { Day }
+import ./days { Day, EnteredDay }
 import ./rulebook { Rule }
 
 // A date that a rule has given. It's projected if it rests on a step that's still to be done.
 pub data Limit { rule: Rule, count: Count, is_projected: Bool = false }
 
-// `done` has every day on which the step was done, since it may have been repeated.
-pub data Cell { deadline: Limit, earliest: Limit?, done: List<Day> }
+// One time that a step was done, and the hearing date that it was for.
+pub data Work { day: EnteredDay, hearing_day: EnteredDay }
+
+// `done` has every time that the step was done, since it may have been repeated. If it has to be
+// repeated whenever the hearing moves, `only_for` is the hearing's date.
+pub data Cell { deadline: Limit, earliest: Limit?, done: List<Work>, only_for: Day? = none }
 
 pub type Progress = not_done | on_time(Day) | late(Day) | too_old(Day)
 
@@ -32,28 +36,49 @@ pub fn Cell.is_too_early(self, day: Day) -> Bool {
   @earliest is some(earliest) and day < earliest.day()
 }
 
+pub fn Cell.is_for_another_date(self, work: Work) -> Bool {
+  claim result == not @accepts_date_of(work)
+
+  @only_for is some(hearing_day) and work.hearing_day != hearing_day
+}
+
+pub fn Cell.is_too_old(self, work: Work) -> Bool {
+  claim result == not @is_fresh(work)
+
+  @is_for_another_date(work) or @is_too_early(work.day)
+}
+
+// The days on which the step was done, in order and each once.
+pub fn Cell.days_done(self) -> List<Day> {
+  Set.of(@done.map(work => Int(work.day))).into_list().sorted()
+}
+
 // Of several completions, the one that counts is the latest that was on time, or else the first
 // that was late.
 pub fn Cell.progress(self) -> Progress {
   claim (result is :not_done) == @done.is_empty()
-  claim (result is :too_old(_)) == @was_only_done_too_early()
+  claim (result is :too_old(_)) == @has_only_old_work()
 
   // Nobody is told to repeat a step, or that it was late, if they did it within its dates.
-  claim (result is :on_time(_)) == any day in @done { @allows(day) }
+  claim (result is :on_time(_)) == any work in @done { @is_timely(work) }
   claim if result is :on_time(day) { @allows(day) }
 
   // The date that's shown is always one that the clerk recorded.
-  claim if result is :on_time(day) | :late(day) | :too_old(day) { @done.has(day) }
-  claim match result {
-    :not_done => true
-    :on_time(day) => every other in @done { other <= day or not @allows(other) }
-    :late(day) => day > @deadline.count.day
-      and every other in @done { (other < day) == @is_too_early(other) }
-    :too_old(day) => every other in @done { other <= day }
+  claim if result is :too_old(day) { @done.any(work => work.day == day) }
+  claim if result is :on_time(day) | :late(day) {
+    any work in @done { work.day == day and @is_fresh(work) }
   }
 
-  latest = @done.max() else return :not_done
-  fresh = @done.filter(day => not @is_too_early(day))
+  claim match result {
+    :not_done => true
+    :on_time(day) => every other in @done { other.day <= day or not @is_timely(other) }
+    :late(day) => day > @deadline.count.day
+      and every other in @done { other.day >= day or not @is_fresh(other) }
+    :too_old(day) => every other in @done { other.day <= day }
+  }
+
+  latest = @done.map(work => Int(work.day)).max() else return :not_done
+  fresh = @done.filter(work => not @is_too_old(work)).map(work => Int(work.day))
   first_fresh = fresh.min() else return :too_old(latest)
   last_on_time = fresh.filter(day => day <= @deadline.day()).max() else return :late(first_fresh)
   :on_time(last_on_time)
@@ -71,10 +96,10 @@ pub fn Cell.completed_on(self) -> Day? {
 }
 
 pub fn Cell.needs_repeating(self) -> Bool {
-  claim result == @was_only_done_too_early()
+  claim result == @has_only_old_work()
 
   // Nobody is sent to repeat a step that they did within its dates.
-  claim if any day in @done { @allows(day) } { not result }
+  claim if any work in @done { @is_timely(work) } { not result }
 
   @progress() is :too_old(_)
 }
@@ -104,7 +129,7 @@ pub fn Cell.needs_attention(self, today: Day) -> Bool {
     == if @done.is_empty() {
       today > @deadline.count.day or not @allows(@deadline.count.day)
     } else {
-      @was_only_done_too_early()
+      @has_only_old_work()
     }
 
   // Work that isn't pointed out can still be done on time.
@@ -116,16 +141,24 @@ pub fn Cell.needs_attention(self, today: Day) -> Bool {
 }
 
 pub spec fn Cell.can_be_on_time(self, today: Day) -> Bool {
-  any day: Day { @allows(day) and (@done.has(day) or day >= today) }
+  (any work in @done { @is_timely(work) }) or any day: Day { @allows(day) and day >= today }
 }
 
-spec fn Cell.was_only_done_too_early(self) -> Bool {
-  not @done.is_empty()
-    and @earliest is some(earliest)
-    and every day in @done { day < earliest.count.day }
+spec fn Cell.has_only_old_work(self) -> Bool {
+  not @done.is_empty() and every work in @done { not @is_fresh(work) }
 }
 
-spec fn Cell.is_still_to_do(self) -> Bool { @done.is_empty() or @was_only_done_too_early() }
+spec fn Cell.accepts_date_of(self, work: Work) -> Bool {
+  @only_for is none or @only_for == Int(work.hearing_day)
+}
+
+spec fn Cell.is_fresh(self, work: Work) -> Bool {
+  @accepts_date_of(work) and not (@earliest is some(earliest) and work.day < earliest.count.day)
+}
+
+spec fn Cell.is_timely(self, work: Work) -> Bool { @accepts_date_of(work) and @allows(work.day) }
+
+spec fn Cell.is_still_to_do(self) -> Bool { @done.is_empty() or @has_only_old_work() }
 
 spec fn Cell.allows(self, day: Day) -> Bool {
   day <= @deadline.count.day and not (@earliest is some(earliest) and day < earliest.count.day)

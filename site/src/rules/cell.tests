@@ -1,4 +1,4 @@
-import ./helpers { march, march_cell }
+import ./helpers { march, march_cell, march_work }
 
 test "both ends of the allowed dates are on time" {
   expect march_cell(8, 12, done: []).progress() == :not_done
@@ -43,4 +43,21 @@ test "a step is overdue from the day after its deadline, until it's done or redo
   expect march_cell(8, 12, done: []).is_overdue(march(13))
   expect march_cell(8, 12, done: [2]).is_overdue(march(13))
   expect not march_cell(8, 12, done: [13]).is_overdue(march(13))
+}
+
+// How a step stands that repeats on a move, when its hearing is on March 23.
+fn progress_of(done: List<Work>) -> Progress {
+  Cell { ..march_cell(8, 12), done, only_for: march(23) }.progress()
+}
+
+test "in a step that repeats on a move, only work for the hearing's own date counts" {
+  expect progress_of([march_work(9)]) == :on_time(march(9))
+  expect progress_of([march_work(9, hearing: 22)]) == :too_old(march(9))
+  expect progress_of([march_work(9, hearing: 24)]) == :too_old(march(9))
+  expect progress_of([march_work(11, hearing: 22), march_work(9)]) == :on_time(march(9))
+  expect progress_of([march_work(9, hearing: 22), march_work(15)]) == :late(march(15))
+}
+
+test "a step that repeats on a move still has its earliest date" {
+  expect progress_of([march_work(7)]) == :too_old(march(7))
 }

@@ -2,14 +2,15 @@
 import ./calendar { Closure }
 import ./days { Day, EnteredDay }
 import ./docket { Completion, Docket, Hearing, HearingId }
-import ./rulebook { Rule, Rulebook, Step, StepId, make_a_rulebook, max_steps, with_saved }
+import ./rulebook { Rulebook, Step, StepId, make_a_rulebook, max_steps, with_saved }
 
+// A step that's added gets an id of its own, in place of the one that it comes with.
 pub type Change =
   | add_hearing(name: Text, day: EnteredDay)
   | rename_hearing(HearingId, Text)
   | move_hearing(HearingId, EnteredDay)
   | remove_hearing(HearingId)
-  | add_step(name: Text, deadline: Rule, earliest: Rule?)
+  | add_step(Step)
   | save_step(Step)
   | place_step(id: StepId, column: Size)
   | remove_step(StepId)
@@ -39,9 +40,8 @@ pub fn Change.means_the_same(self, one: Docket, other: Docket) -> Bool {
   match self {
     :rename_hearing(id, _) | :move_hearing(id, _) | :remove_hearing(id) =>
       one.hearing(id) == other.hearing(id)
-    :add_step(_, deadline, earliest) => share_anchors(one, other, deadline, earliest)
-    :save_step(step) =>
-      share_step(one, other, step.id) and share_anchors(one, other, step.deadline, step.earliest)
+    :add_step(step) => share_anchors(one, other, step)
+    :save_step(step) => share_step(one, other, step.id) and share_anchors(one, other, step)
     :place_step(id, _) | :remove_step(id) => share_step(one, other, id)
     :record(done) | :erase(done) =>
       one.hearing(done.hearing) == other.hearing(done.hearing) and share_step(one, other, done.step)
@@ -53,8 +53,8 @@ fn share_step(one: Docket, other: Docket, id: StepId) -> Bool {
   one.rulebook.step(id) == other.rulebook.step(id)
 }
 
-fn share_anchors(one: Docket, other: Docket, deadline: Rule, earliest: Rule?) -> Bool {
-  [deadline.anchor.step(), earliest?.anchor.step()].all(anchor => if anchor is some(id) {
+fn share_anchors(one: Docket, other: Docket, step: Step) -> Bool {
+  [step.deadline.anchor.step(), step.earliest?.anchor.step()].all(anchor => if anchor is some(id) {
     share_step(one, other, id)
   } else {
     true
@@ -108,8 +108,8 @@ pub fn apply(edit docket: Docket, change: Change, today: Day) {
     :rename_hearing(id, name) => docket.rename_hearing(row_of(docket, id), name)
     :move_hearing(id, day) => docket.move_hearing(row_of(docket, id), day)
     :remove_hearing(id) => docket.remove_hearing(id)
-    :add_step(name, deadline, earliest) => {
-      step = Step { id: docket.new_step_id(), name, deadline, earliest }
+    :add_step(draft) => {
+      step = Step { ..draft, id: docket.new_step_id() }
       docket.set_rulebook(with_step(docket.rulebook, step))
     }
     :save_step(step) => {
@@ -144,8 +144,7 @@ spec fn is_allowed(change: Change, docket: Docket, today: Day) -> Bool {
   steps = docket.rulebook.steps
   match change {
     :rename_hearing(id, _) | :move_hearing(id, _) => docket.hearings.any(it => it.id == id)
-    :add_step(name, deadline, earliest) =>
-      make_a_rulebook(steps + [Step { id: docket.new_step_id(), name, deadline, earliest }])
+    :add_step(step) => make_a_rulebook(steps + [Step { ..step, id: docket.new_step_id() }])
     :save_step(step) =>
       steps.any(it => it.id == step.id) and make_a_rulebook(with_saved(steps, step))
     :place_step(id, _) => steps.any(it => it.id == id)
@@ -178,8 +177,7 @@ spec fn hearings_follow(change: Change, was: [Hearing], now: [Hearing]) -> Bool 
 
 spec fn steps_follow(change: Change, was: [Step], now: [Step]) -> Bool {
   match change {
-    :add_step(name, deadline, earliest) =>
-      now.last() is some(added) and now == was + [Step { id: added.id, name, deadline, earliest }]
+    :add_step(step) => now.last() is some(added) and now == was + [Step { ..step, id: added.id }]
     :save_step(step) => now == was.map(it => if it.id == step.id { step } else { it })
     :place_step(id, column) => {
       others = was.filter(it => it.id != id)

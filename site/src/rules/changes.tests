@@ -43,7 +43,7 @@ test "a backup that has the largest ids there are still takes new hearings and s
   entries.steps.push(Step { id: StepId(Int.max_value()), name: "Minutes", deadline })
   var docket = docket_of(entries)
   apply(edit docket, :add_hearing("Diaz", march(31)), today)
-  apply(edit docket, :add_step("Order", deadline, none), today)
+  apply(edit docket, :add_step(Step { id: notice, name: "Order", deadline }), today)
   expect docket.hearings.size == 4 and docket.rulebook.steps.size == 6
 }
 
@@ -68,7 +68,7 @@ test "a step can't take another's name, but can respell its own" {
 
 test "a full grid refuses a new step, but lets its steps be changed" {
   deadline = Rule { period: court_days(-1) }
-  adds = List.filled_by(97, at => Change.add_step("Step {at}", deadline, none))
+  adds = List.filled_by(97, at => Change.add_step(Step { id: notice, name: "Step {at}", deadline }))
   expect after(adds) fails :too_many_steps
   save = Change.save_step(Step { id: notice, name: "Summons", deadline })
   expect after(adds[..96] + [save]).rulebook.steps.size == 100

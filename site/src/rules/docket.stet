@@ -2,6 +2,7 @@
 import json { Json }
 import unicode
 import ./calendar { Calendar }
+import ./cell { Work }
 import ./days { EnteredDay }
 import ./rulebook { Rulebook, Step, StepId, have_distinct_names }
 import ./schedule { Schedule }
@@ -161,15 +162,27 @@ pub fn Docket.schedule(self, hearing: Hearing) -> Schedule {
   Schedule(@rulebook, @calendar, hearing.day, @done_for(hearing.id))
 }
 
-fn Docket.done_for(self, hearing: HearingId) -> List<(StepId, Int)> {
+// In a step that repeats on a move, work done for one hearing date never counts for another.
+pub proof fn work_counts_for_one_date(docket: Docket, hearing: Hearing, step: Step) {
+  require docket.rulebook.steps.has(step) and step.repeats_on_move
+
+  claim docket.schedule(hearing).cells.get(step.id) is some(cell)
+    and if cell.progress() is :on_time(day) | :late(day) {
+      any it in docket.completions {
+        it.hearing == hearing.id and it.step == step.id and it.day == day and it.hearing_day == hearing.day
+      }
+    }
+}
+
+fn Docket.done_for(self, hearing: HearingId) -> List<(StepId, Work)> {
   claim every step: StepId {
-    every day: EnteredDay {
-      result.has((step, day))
-        == @completions.any(it => it.hearing == hearing and it.step == step and it.day == day)
+    every work: Work {
+      result.has((step, work))
+        == @completions.has(Completion { hearing, step, day: work.day, hearing_day: work.hearing_day })
     }
   }
 
-  @completions.filter(it => it.hearing == hearing).map(it => (it.step, Int(it.day)))
+  @completions.filter(it => it.hearing == hearing).map(it => (it.step, Work { day: it.day, hearing_day: it.hearing_day }))
 }
 
 fn Docket.new_hearing_id(self) -> HearingId {

@@ -1,6 +1,6 @@
 import time
 import ./calendar { Calendar, Closure }
-import ./cell { Cell, Limit }
+import ./cell { Cell, Limit, Work }
 import ./counting { Count, Direction, Period }
 import ./days { Day }
 import ./docket { Docket, Entries, Hearing, HearingId }
@@ -42,8 +42,12 @@ pub fn march_cell(earliest: Int?, deadline: Int, done: List<Int> = []) -> Cell {
   Cell {
     deadline: march_limit(deadline),
     earliest: earliest.map(march_limit),
-    done: done.map(march),
+    done: done.map(day => march_work(day)),
   }
+}
+
+pub fn march_work(day: Int, hearing: Int = 23) -> Work {
+  Work { day: march(day), hearing_day: march(hearing) }
 }
 
 fn march_limit(day: Int) -> Limit {
@@ -152,7 +156,7 @@ pub fn three_hearings() -> Docket {
   third = Hearing { id: cruz, name: "Cruz", day: day_of("2027-02-24") }
   docket_of(Entries {
     steps: [
-      Step { id: notice, name: "Notice", deadline: Rule { period: court_days(-10) } },
+      Step { id: notice, name: "Notice", deadline: Rule { period: court_days(-10) }, repeats_on_move: true },
       Step {
         id: objection,
         name: "Objection",

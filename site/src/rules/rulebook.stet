@@ -12,8 +12,15 @@ pub type Anchor = hearing | deadline_of(StepId) | completion_of(StepId)
 
 pub data Rule { period: Period, anchor: Anchor = :hearing }
 
-// A step that has no `earliest` rule can be done at any time before its deadline.
-pub data Step { key id: StepId, name: Text, deadline: Rule, earliest: Rule? = none }
+// A step that has no `earliest` rule can be done at any time before its deadline. If it
+// `repeats_on_move`, work counts only for the date that its hearing had when it was recorded.
+pub data Step {
+  key id: StepId,
+  name: Text,
+  deadline: Rule,
+  earliest: Rule? = none,
+  repeats_on_move: Bool = false,
+}
 
 pub fn Anchor.step(self) -> StepId? {
   match self {

@@ -1,6 +1,6 @@
 // Works out one row of the grid.
 import ./calendar { Calendar }
-import ./cell { Cell, Limit }
+import ./cell { Cell, Limit, Work }
 import ./counting { count, is_counted }
 import ./days { Day }
 import ./rulebook { Anchor, Rule, Rulebook, Step, StepId }
@@ -12,7 +12,7 @@ pub fn Schedule.new(
   rulebook: Rulebook,
   calendar: Calendar,
   hearing_day: Day,
-  done: [(StepId, Day)],
+  done: [(StepId, Work)],
 ) -> Schedule {
   claim result.hearing_day == hearing_day
   claim every step in rulebook.steps { result.follows(step, calendar, done) }
@@ -28,7 +28,8 @@ pub fn Schedule.new(
     schedule.cells[step.id] = Cell {
       deadline: schedule.limit_by(step.deadline, calendar),
       earliest: step.earliest.map(rule => schedule.limit_by(rule, calendar)),
-      done: days_done(done, step.id),
+      done: work_on(done, step.id),
+      only_for: if step.repeats_on_move { hearing_day } else { none },
     }
   }
 
@@ -52,15 +53,15 @@ fn Schedule.limit_by(self, rule: Rule, calendar: Calendar) -> Limit {
   Limit { rule, count: count(calendar, start, rule.period), is_projected }
 }
 
-fn days_done(done: [(StepId, Day)], step: StepId) -> List<Day> {
-  claim every day: Day { result.has(day) == done.has((step, day)) }
+fn work_on(done: [(StepId, Work)], step: StepId) -> List<Work> {
+  claim every work: Work { result.has(work) == done.has((step, work)) }
 
   done.filter(entry => entry.0 == step).map(entry => entry.1)
 }
 
 // The step's cell has the dates that its own rules give and no others, and its completions are as
 // they were recorded.
-pub spec fn Schedule.follows(self, step: Step, calendar: Calendar, done: [(StepId, Day)]) -> Bool {
+pub spec fn Schedule.follows(self, step: Step, calendar: Calendar, done: [(StepId, Work)]) -> Bool {
   cell = @cells.get(step.id) else return false
   has_right_earliest = match (step.earliest, cell.earliest) {
     (some(rule), some(limit)) => @obeys(limit, rule, calendar)
@@ -70,7 +71,8 @@ pub spec fn Schedule.follows(self, step: Step, calendar: Calendar, done: [(StepI
 
   has_right_earliest
     and @obeys(cell.deadline, step.deadline, calendar)
-    and cell.done == days_done(done, step.id)
+    and cell.done == work_on(done, step.id)
+    and cell.only_for == if step.repeats_on_move { some(@hearing_day) } else { none }
 }
 
 spec fn Schedule.obeys(self, limit: Limit, rule: Rule, calendar: Calendar) -> Bool {

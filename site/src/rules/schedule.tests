@@ -1,4 +1,6 @@
-import ./helpers { booking, closed_in_march, four_steps, link_test, march, notice, reply }
+import ./helpers {
+  booking, closed_in_march, four_steps, link_test, march, march_work, notice, reply,
+}
 
 const columns = [notice, reply, booking, link_test]
 
@@ -15,24 +17,24 @@ test "until a step is done, what counts from it is projected from its deadline" 
 }
 
 test "once a step is done, the count starts on that day" {
-  schedule = Schedule(four_steps(), Calendar {}, march(23), [(notice, march(1))])
+  schedule = Schedule(four_steps(), Calendar {}, march(23), [(notice, march_work(1))])
   expect deadlines(schedule) == [5, 4, 12, 19]
   expect schedule.cell(booking).earliest?.is_projected == false
 }
 
 test "a count from a step's deadline ignores when that step was done" {
-  schedule = Schedule(four_steps(), Calendar {}, march(23), [(link_test, march(17))])
+  schedule = Schedule(four_steps(), Calendar {}, march(23), [(link_test, march_work(17))])
   expect deadlines(schedule) == [5, 10, 12, 19]
 }
 
 test "a step that has become too old no longer starts a count" {
-  schedule = Schedule(four_steps(), Calendar {}, march(30), [(notice, march(1))])
+  schedule = Schedule(four_steps(), Calendar {}, march(30), [(notice, march_work(1))])
   expect schedule.cell(notice).progress() == :too_old(march(1))
   expect deadlines(schedule) == [12, 17, 19, 26]
 }
 
 test "a late step or a closure can leave no day for a later step" {
-  late = Schedule(four_steps(), Calendar {}, march(23), [(notice, march(9))])
+  late = Schedule(four_steps(), Calendar {}, march(23), [(notice, march_work(9))])
   expect columns.filter(step => late.cell(step).has_conflict()) == [booking]
 
   squeezed = Schedule(four_steps(), closed_in_march(15, 16), march(23), [])

@@ -5,7 +5,9 @@ test "an older grid's completions take their hearing's date there" {
   docket = json.decode<Docket>(grid_without_settings)
   expect docket.completions.map(it => it.hearing_day)
     == [march(4), march(4), march(4), march(4), day_of("2027-02-24")]
-  expect docket == three_hearings()
+  expect docket.completions == three_hearings().completions
+  expect docket.hearings == three_hearings().hearings
+  expect docket.rulebook.steps.all(step => not step.repeats_on_move)
 }
 
 test "an older grid's completion is still dropped if it has no hearing" {

@@ -22,14 +22,25 @@ pub fn progress_text(cell: Cell, today: Day) -> Text {
     :on_time(day) => "Done on time, on {dates.short(day, today)}."
     :late(day) =>
       "Done on {dates.short(day, today)}, {span(day - cell.deadline.day())} after the deadline."
-    :too_old(day) =>
-      "Done on {dates.short(day, today)}, which is too old. Repeat it on or after {earliest}."
+    :too_old(day) => too_old_text(cell, day, today)
     :not_done if days_left < 0 => "Overdue by {span(-days_left)}."
     :not_done if days_left == 0 => "Due today."
     :not_done if cell.is_too_early(today) =>
       "Due in {span(days_left)}, and not allowed before {earliest}."
     :not_done => "Due in {span(days_left)}."
   }
+}
+
+fn too_old_text(cell: Cell, day: Day, today: Day) -> Text {
+  when = cell.earliest.map(limit => "on or after {dates.short(limit.day(), today)}")
+    else "for the new date"
+  purpose = match cell.done.last_where(work => work.day == day) {
+    some(work) if cell.is_for_another_date(work) =>
+      " {wording.purpose_text(work.hearing_day, today)}"
+    else => ""
+  }
+
+  "Done on {dates.short(day, today)}{purpose}, which is too old. Repeat it {when}."
 }
 
 fn span(length: Int) -> Text { length.with_noun("calendar day", "calendar days") }

@@ -44,3 +44,11 @@ test "a count from another step's deadline says so" {
   schedule = Schedule(four_steps(), Calendar {}, march(23), [])
   expect start_text(schedule.cell(booking).deadline, schedule, four_steps()) == "Link test is due"
 }
+
+test "work for another hearing date says which, and gives any earliest date" {
+  cell = Cell { ..march_cell(8, 12, done: [9]), only_for: march(24) }
+  expect progress_text(cell, march(10))
+    == "Done on Mar 9 for the hearing on Mar 23, which is too old. Repeat it on or after Mar 8."
+  expect progress_text(Cell { ..cell, earliest: none }, march(10))
+    == "Done on Mar 9 for the hearing on Mar 23, which is too old. Repeat it for the new date."
+}

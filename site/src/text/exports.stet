@@ -20,7 +20,7 @@ pub fn spreadsheet(docket: Docket, today: Day) -> Text {
         step.name,
         cell.earliest.map(limit => iso(limit.day())) else "",
         iso(cell.deadline.day()),
-        Set.of(cell.done).into_list().sorted().map(iso).join(" and "),
+        cell.days_done().map(iso).join(" and "),
         notes(cell, today),
       ])
     }

@@ -1,6 +1,6 @@
 import ../rules/changes
 import ../rules/helpers { adams, court_days, day_of, march, mark_done, notice, two_hearings }
-import ../rules/rulebook { Anchor, Rule, StepId }
+import ../rules/rulebook { Anchor, Rule, Step, StepId }
 
 const first_release_backup: Str = embed "first_release_backup.json"
 
@@ -52,7 +52,11 @@ test "the longest chain of rules gives real dates, from the first day or the las
   for at in 0..100 {
     anchor: Anchor = if at == 0 { :hearing } else { :deadline_of(StepId(at)) }
     rule = Rule { period: court_days(length), anchor }
-    changes.apply(edit docket, :add_step("Step {at}", rule, none), march(1))
+    changes.apply(
+      edit docket,
+      :add_step(Step { id: StepId(0), name: "Step {at}", deadline: rule }),
+      march(1),
+    )
   }
 
   expect csv.decode<Line>(spreadsheet(docket, march(1)), ',').last()?.deadline == expected

@@ -3,7 +3,7 @@ import ../rules/cell { Cell }
 import ../rules/changes { Refusal }
 import ../rules/counting { Direction, Period }
 import ../rules/days { Day }
-import ../rules/rulebook { Anchor, Rule, Rulebook, StepId, max_steps }
+import ../rules/rulebook { Anchor, Rule, Rulebook, Step, StepId, max_steps }
 import ./dates
 
 // Each tone is also the name of a class in Stet's look.
@@ -36,6 +36,13 @@ pub fn anchor_text(anchor: Anchor, rulebook: Rulebook) -> Text {
 
 pub fn step_name(id: StepId, rulebook: Rulebook) -> Text {
   rulebook.step(id)?.name else "a removed step"
+}
+
+pub const repeats_label = "Repeat whenever the hearing moves"
+
+// The settings that are on.
+pub fn settings(step: Step) -> List<Text> {
+  if step.repeats_on_move { [repeats_label] } else { [] }
 }
 
 pub table roll_text(roll: Direction) -> Str {

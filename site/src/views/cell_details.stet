@@ -3,7 +3,7 @@ import icons { Icon }
 import time
 import widgets/tabs
 import ../desk
-import ../rules/cell { Cell, Limit }
+import ../rules/cell { Cell, Limit, Work }
 import ../rules/days { EnteredDay, date_of }
 import ../rules/docket { Hearing }
 import ../rules/rulebook { Step }
@@ -25,10 +25,12 @@ pub view CellDetails(hearing: Hearing, step: Step) {
   live cell = @schedule.cell(step.id)
   live edges = Edge.all.filter(edge => edge is :deadline or @cell.earliest is not none)
 
-  // It's the earliest date that explains why a step is too old.
+  // It's the earliest date that explains why a step was done too early.
+  live was_too_early =
+    @cell.needs_repeating() and @cell.done.any(work => @cell.is_too_early(work.day))
   live edge: Edge = match @chosen_edge {
     some(chosen) if @edges.has(chosen) => chosen
-    else => if @cell.needs_repeating() { :earliest } else { :deadline }
+    else => if @was_too_early { :earliest } else { :deadline }
   }
 
   <div class="stack">
@@ -98,8 +100,8 @@ view Completions(hearing: Hearing, step: Step, cell: Cell) {
   if not cell.done.is_empty() {
     <ul class="completions" aria-label="Days on which it was done">
       for done in @recorded key done {
-        // The hearing's date tells apart two that were done on the same day.
-        is_dated = @recorded.count(it => it.day == done.day) > 1
+        // The hearing's date also tells apart two that were done on the same day.
+        is_dated = step.repeats_on_move or @recorded.count(it => it.day == done.day) > 1
         purpose = if is_dated {
           ", {wording.purpose_text(done.hearing_day, desk.today)}"
         } else {
@@ -107,7 +109,7 @@ view Completions(hearing: Hearing, step: Step, cell: Cell) {
         }
         <li>
           <span>"Done {dates.with_weekday(done.day, desk.today)}{purpose}"</span>
-          if cell.is_too_early(done.day) { <span class="badge warning">"Too old"</span> }
+          if cell.is_too_old(Work { day: done.day, hearing_day: done.hearing_day }) { <span class="badge warning">"Too old"</span> }
           <button
             class="ghost icon small end"
             aria-label="Remove the record of {dates.full(done.day)}{purpose}"

@@ -23,6 +23,9 @@ pub view ColumnOrder() {
             <div class="muted">
               <small>"Due {wording.rule_text(step.deadline, desk.rulebook)}"</small>
             </div>
+            for setting in wording.settings(step) {
+              <div class="muted setting"><small>{setting}</small></div>
+            }
           </div>
           <button
             class="ghost icon end"

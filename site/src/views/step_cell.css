@@ -19,6 +19,7 @@ th.step { height: 1px; padding: 0 }
 .step-heading { position: relative }
 .step-heading :global(svg) { position: absolute; inset: 0.7rem 0.35rem auto auto; width: 0.7rem; height: 0.7rem }
 .rule { color: var(--muted-foreground); font-size: 0.73rem; font-weight: 400; line-height: 1.3 }
+.setting { font-weight: 600 }
 .rule b { color: var(--primary-text) }
 
 .step-cell { min-height: 4.6rem; line-height: 1.25 }

@@ -20,6 +20,7 @@ pub view StepHeading(step: Step) {
       <strong>{step.name} <Icon name={icons.pencil}/></strong>
       <RuleLine label="Due" rule={step.deadline}/>
       if step.earliest is some(rule) { <RuleLine label="From" rule={rule}/> }
+      for setting in wording.settings(step) { <span class="rule setting">{setting}</span> }
     </button>
   </th>
 }

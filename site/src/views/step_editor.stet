@@ -34,6 +34,7 @@ view StepDialog(original: Step?) {
   var has_earliest = original?.earliest is not none
   var earliest = (original?.earliest).map(rule => RuleDraft.of(rule))
     else RuleDraft { roll: :forward }
+  var repeats_on_move = original?.repeats_on_move else false
   var problem: Text? = none
 
   live id = original?.id else desk.docket.new_step_id()
@@ -52,15 +53,12 @@ view StepDialog(original: Step?) {
       name: @name.trim(),
       deadline: due,
       earliest: if @has_earliest { @earliest.rule() } else { none },
+      repeats_on_move: @repeats_on_move,
     }
   }
 
   fn change_for(step: Step) -> Change {
-    if original is none {
-      :add_step(step.name, step.deadline, step.earliest)
-    } else {
-      :save_step(step)
-    }
+    if original is none { :add_step(step) } else { :save_step(step) }
   }
 
   fn save() {
@@ -117,11 +115,17 @@ view StepDialog(original: Step?) {
             anchors={@anchors}
             draft={edit @earliest}
           />
-        } else {
+        } else if not @repeats_on_move {
           <small class="muted">
             "Without one, this step never gets too old when a hearing is postponed."
           </small>
         }
+      </div>
+      <div class="rule-box">
+        <label>
+          <input type="checkbox" checked={edit @repeats_on_move}/>
+          <b>{wording.repeats_label}</b>
+        </label>
       </div>
       if @drafted is some(step) { <Trial change={change_for(step)} step={step.id}/> }
       if @problem is some(message) { <p class="alert danger" role="alert">{message}</p> }
