@@ -54,3 +54,8 @@ pub fn switch_setting(tab: BrowserTab, step: Str, setting: Str) {
   tab.click(role(:checkbox, setting))
   tab.click("Save step")
 }
+
+pub fn choose(tab: BrowserTab, hearing: HearingId, step: StepId, choice: Str) {
+  tab.click(cell_at(hearing, step))
+  tab.click(role(:button, choice))
+}

@@ -95,7 +95,7 @@ test "two tabs can each add a step, whether or not one has heard of the other's"
 
 test "a frozen tab doesn't act on a new hearing that has a removed one's id" {
   set_time_limit(120s)
-  action = each("Date of Baker", "Name of Baker", "Remove Baker", "Mark done")
+  action = each("Date of Baker", "Name of Baker", "Remove Baker", "Mark done", "Not needed")
   mine = open_grid()
   mine.click(cell_at(baker, booking))
   theirs = while_frozen(mine, other => {

@@ -58,7 +58,8 @@ spec fn is_listed(
 }
 
 spec fn is_upcoming(cell: Cell, today: Day) -> Bool {
-  cell.done.is_empty()
+  cell.is_needed
+    and cell.done.is_empty()
     and not cell.has_conflict()
     and today <= cell.deadline.count.day <= today + 14
 }

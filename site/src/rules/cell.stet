@@ -11,7 +11,13 @@ pub data Work { day: EnteredDay, hearing_day: EnteredDay }
 
 // `done` has every time that the step was done, since it may have been repeated. If it has to be
 // repeated whenever the hearing moves, `only_for` is the hearing's date.
-pub data Cell { deadline: Limit, earliest: Limit?, done: List<Work>, only_for: Day? = none }
+pub data Cell {
+  deadline: Limit,
+  earliest: Limit?,
+  done: List<Work>,
+  only_for: Day? = none,
+  is_needed: Bool = true,
+}
 
 pub type Progress = not_done | on_time(Day) | late(Day) | too_old(Day)
 
@@ -84,9 +90,9 @@ pub fn Cell.progress(self) -> Progress {
   :on_time(last_on_time)
 }
 
-// Returns none if the step is still to be done, or has to be done again.
+// Returns none if the step has no completion that counts.
 pub fn Cell.completed_on(self) -> Day? {
-  claim (result is none) == @is_still_to_do()
+  claim (result is none) == @has_no_fresh_work()
   claim if @progress() is :on_time(day) | :late(day) { result == day }
 
   match @progress() {
@@ -96,18 +102,18 @@ pub fn Cell.completed_on(self) -> Day? {
 }
 
 pub fn Cell.needs_repeating(self) -> Bool {
-  claim result == @has_only_old_work()
+  claim result == (@is_needed and @has_only_old_work())
 
   // Nobody is sent to repeat a step that they did within its dates.
   claim if any work in @done { @is_timely(work) } { not result }
 
-  @progress() is :too_old(_)
+  @is_needed and @progress() is :too_old(_)
 }
 
 pub fn Cell.is_outstanding(self) -> Bool {
   claim result == @is_still_to_do()
 
-  @completed_on() is none
+  @is_needed and @completed_on() is none
 }
 
 pub fn Cell.is_overdue(self, today: Day) -> Bool {
@@ -116,17 +122,19 @@ pub fn Cell.is_overdue(self, today: Day) -> Bool {
   @is_outstanding() and @deadline.day() < today
 }
 
-// A step is missed if it has no possible day, is overdue, or was only done late.
+// A step that's needed is missed if it has no possible day, is overdue, or was only done late.
 pub fn Cell.is_missed(self, today: Day) -> Bool {
-  claim result == not @can_be_on_time(today)
+  claim result == (@is_needed and not @can_be_on_time(today))
 
-  @progress() is not :on_time(_) and (@has_conflict() or @deadline.day() < today)
+  @is_needed and @progress() is not :on_time(_) and (@has_conflict() or @deadline.day() < today)
 }
 
 // A conflict stays flagged in the grid once its step is done, but leaves the clerk nothing to do.
 pub fn Cell.needs_attention(self, today: Day) -> Bool {
   claim result
-    == if @done.is_empty() {
+    == if not @is_needed {
+      false
+    } else if @done.is_empty() {
       today > @deadline.count.day or not @allows(@deadline.count.day)
     } else {
       @has_only_old_work()
@@ -158,7 +166,9 @@ spec fn Cell.is_fresh(self, work: Work) -> Bool {
 
 spec fn Cell.is_timely(self, work: Work) -> Bool { @accepts_date_of(work) and @allows(work.day) }
 
-spec fn Cell.is_still_to_do(self) -> Bool { @done.is_empty() or @has_only_old_work() }
+spec fn Cell.has_no_fresh_work(self) -> Bool { @done.is_empty() or @has_only_old_work() }
+
+spec fn Cell.is_still_to_do(self) -> Bool { @is_needed and @has_no_fresh_work() }
 
 spec fn Cell.allows(self, day: Day) -> Bool {
   day <= @deadline.count.day and not (@earliest is some(earliest) and day < earliest.count.day)

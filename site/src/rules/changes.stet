@@ -1,7 +1,7 @@
 // Every edit that the clerk can make to a docket.
 import ./calendar { Closure }
 import ./days { Day, EnteredDay }
-import ./docket { Completion, Docket, Hearing, HearingId }
+import ./docket { Choices, Completion, Docket, Hearing, HearingId }
 import ./rulebook { Rulebook, Step, StepId, make_a_rulebook, max_steps, with_saved }
 
 // A step that's added gets an id of its own, in place of the one that it comes with.
@@ -18,6 +18,7 @@ pub type Change =
   | remove_closure(Closure)
   | record(Completion)
   | erase(Completion)
+  | choose(hearing: HearingId, step: StepId, is_needed: Bool)
   | adopt_example
 
 // `gone` means that the hearing or the step has been removed, and `out_of_date` that it's no longer
@@ -45,6 +46,8 @@ pub fn Change.means_the_same(self, one: Docket, other: Docket) -> Bool {
     :place_step(id, _) | :remove_step(id) => share_step(one, other, id)
     :record(done) | :erase(done) =>
       one.hearing(done.hearing) == other.hearing(done.hearing) and share_step(one, other, done.step)
+    :choose(hearing, step, _) =>
+      one.hearing(hearing) == other.hearing(hearing) and share_step(one, other, step)
     :add_hearing(_, _) | :add_closure(_) | :remove_closure(_) | :adopt_example => true
   }
 }
@@ -101,6 +104,15 @@ pub fn apply(edit docket: Docket, change: Change, today: Day) {
     every found in docket.completions { not removes(change, found) }
   }
 
+  claim if succeeds {
+    every hearing: HearingId {
+      every step: StepId {
+        docket.choices.get((hearing, step))
+          == choice_after(change, old docket.choices, hearing, step)
+      }
+    }
+  }
+
   claim docket.is_example == (old docket.is_example and change != :adopt_example)
 
   match change {
@@ -129,6 +141,9 @@ pub fn apply(edit docket: Docket, change: Change, today: Day) {
       if not docket.record(completion) { fail Refusal.gone }
     }
     :erase(completion) => docket.erase(completion)
+    :choose(hearing, step, is_needed) => if not docket.choose(hearing, step, is_needed) {
+      fail Refusal.gone
+    }
     :adopt_example => docket.is_example = false
   }
 }
@@ -152,6 +167,8 @@ spec fn is_allowed(change: Change, docket: Docket, today: Day) -> Bool {
     :record(done) => done.day <= today
       and docket.hearings.any(it => it.id == done.hearing and it.day == done.hearing_day)
       and steps.any(it => it.id == done.step)
+    :choose(hearing, step, _) =>
+      docket.hearings.any(it => it.id == hearing) and steps.any(it => it.id == step)
     else => true
   }
 }
@@ -194,6 +211,17 @@ spec fn closures_follow(change: Change, was: [Closure], now: [Closure]) -> Bool 
     :add_closure(closure) if not was.has(closure) => now == was + [closure]
     :remove_closure(closure) => now == was.filter(it => it != closure)
     else => now == was
+  }
+}
+
+// A choice lasts until she makes another, marks the step done, or removes its hearing or its step.
+spec fn choice_after(change: Change, was: Choices, hearing: HearingId, step: StepId) -> Bool? {
+  match change {
+    :choose(row, column, is_needed) if row == hearing and column == step => is_needed
+    :record(done) if done.hearing == hearing and done.step == step => true
+    :remove_hearing(id) if id == hearing => none
+    :remove_step(id) if id == step => none
+    else => was.get((hearing, step))
   }
 }
 

@@ -88,7 +88,7 @@ test "the order of the columns changes no date" {
 test "a completion is recorded once, and never ahead of time or for something that's gone" {
   completion = Completion { hearing: adams, step: booking, day: today, hearing_day: march(23) }
   expect after([:record(completion), :record(completion)]).completions.size == 5
-  expect after([:record(completion), :erase(completion)]) == two_hearings()
+  expect after([:record(completion), :erase(completion)]) == after([:choose(adams, booking, true)])
   expect after([:record(Completion { ..completion, day: march(2) })]) fails :in_future
   expect after([:remove_hearing(adams), :record(completion)]) fails :gone
   expect after([:remove_step(booking), :record(completion)]) fails :gone
@@ -97,6 +97,17 @@ test "a completion is recorded once, and never ahead of time or for something th
 test "a completion is recorded only for the date that its hearing has" {
   completion = two_hearings().hearings[0].completion(booking, today)
   expect after([:move_hearing(adams, march(30)), :record(completion)]) fails :out_of_date
+}
+
+test "a choice is refused for something that's gone, and a new hearing or step doesn't inherit one" {
+  choose = Change.choose(baker, booking, false)
+  step = Step { id: booking, name: "Minutes", deadline: Rule { period: court_days(-1) } }
+  (remove, add): (Change, Change) = each(
+    (:remove_hearing(baker), :add_hearing("Cruz", march(30))),
+    (:remove_step(booking), :add_step(step)),
+  )
+  expect after([remove, choose]) fails :gone
+  expect after([choose, remove, add]) == after([remove, add])
 }
 
 test "after any changes, a docket can be worked out, saved and read back" (changes: List<Change>) {

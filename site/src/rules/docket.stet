@@ -20,15 +20,20 @@ pub fn Hearing.completion(self, step: StepId, day: EnteredDay) -> Completion {
   Completion { hearing: @id, step, day, hearing_day: @day }
 }
 
+// Whether a cell is needed, for each one that the clerk has chosen for.
+pub type Choices = Map<(HearingId, StepId), Bool>
+
 // `is_example` stays true until the clerk says that the made-up rules are now hers.
 pub type Docket {
   pub readonly rulebook: Rulebook,
   pub calendar: Calendar,
   pub readonly hearings: List<Hearing>,
   pub readonly completions: List<Completion>,
+  pub readonly choices: Choices = Map(),
   pub is_example: Bool = false,
 }
   claim fit_together(@rulebook.steps, @hearings, @completions)
+  claim choices_fit(@rulebook.steps, @hearings, @choices)
 
 // Nothing is listed twice, and each completion has its hearing and its step. A stray one would
 // attach itself to the next hearing or step that was given its id.
@@ -40,16 +45,24 @@ spec fn fit_together(steps: [Step], hearings: [Hearing], completions: [Completio
     }
 }
 
+// The same goes for a stray choice.
+spec fn choices_fit(steps: [Step], hearings: [Hearing], choices: Choices) -> Bool {
+  every cell, _ in choices {
+    hearings.any(it => it.id == cell.0) and steps.any(it => it.id == cell.1)
+  }
+}
+
 // A docket's parts, before they've been checked.
 pub data Entries {
   steps: List<Step>,
   calendar: Calendar,
   hearings: List<Hearing>,
   completions: List<Completion>,
+  choices: Choices = Map(),
   is_example: Bool = false,
 }
 
-// Drops the completions that are stray or repeated, and numbers the steps that share a name.
+// Drops what's stray or repeated, and numbers the steps that share a name.
 fn Entries.mended(take self) -> Entries {
   claim every found in result.completions { @completions.has(found) }
   claim every kept in @completions {
@@ -58,17 +71,33 @@ fn Entries.mended(take self) -> Entries {
       or @steps.all(it => it.id != kept.step)
   }
 
+  claim every cell, is_needed in result.choices { @choices.get(cell) == is_needed }
+  claim every cell, is_needed in @choices {
+    result.choices.get(cell) == is_needed
+      or @hearings.all(it => it.id != cell.0)
+      or @steps.all(it => it.id != cell.1)
+  }
+
   // No hearing, closure or rule is lost on the way.
   claim result.hearings == @hearings and result.calendar == @calendar
   claim differ_only_in_name(result.steps, @steps)
-  claim if fit_together(@steps, @hearings, @completions) and have_distinct_names(@steps) {
+  claim if fit_together(@steps, @hearings, @completions)
+      and choices_fit(@steps, @hearings, @choices)
+      and have_distinct_names(@steps) {
     result == self
   }
 
   hearing_ids = Set.of(@hearings.map(hearing => hearing.id))
   step_ids = Set.of(@steps.map(step => step.id))
   attached = @completions.filter(it => hearing_ids.has(it.hearing) and step_ids.has(it.step))
-  Entries { ..self, steps: with_names_apart(@steps), completions: Set.of(attached).into_list() }
+  var choices = copy @choices
+  choices.retain((cell, _) => hearing_ids.has(cell.0) and step_ids.has(cell.1))
+  Entries {
+    ..self,
+    steps: with_names_apart(@steps),
+    completions: Set.of(attached).into_list(),
+    choices,
+  }
 }
 
 spec fn differ_only_in_name(some_steps: [Step], others: [Step]) -> Bool {
@@ -124,9 +153,10 @@ pub fn Docket.of(take entries: Entries) -> Docket? {
     some(docket) => docket.entries() == entries
     none => Rulebook.of(entries.steps) is none
       or not fit_together(entries.steps, entries.hearings, entries.completions)
+      or not choices_fit(entries.steps, entries.hearings, entries.choices)
   }
 
-  Entries { steps, calendar, hearings, completions, is_example } = take entries
+  Entries { steps, calendar, hearings, completions, choices, is_example } = take entries
   hearing_ids = Set.of(hearings.map(hearing => hearing.id))
   step_ids = Set.of(steps.map(step => step.id))
   if hearing_ids.size != hearings.size or Set.of(completions).size != completions.size {
@@ -137,7 +167,8 @@ pub fn Docket.of(take entries: Entries) -> Docket? {
     return none
   }
 
-  Docket { rulebook: try Rulebook.of(steps), calendar, hearings, completions, is_example }
+  if not choices.all((cell, _) => hearing_ids.has(cell.0) and step_ids.has(cell.1)) { return none }
+  Docket { rulebook: try Rulebook.of(steps), calendar, hearings, completions, choices, is_example }
 }
 
 pub fn Docket.entries(self) -> Entries {
@@ -146,6 +177,7 @@ pub fn Docket.entries(self) -> Entries {
     calendar: @calendar,
     hearings: @hearings,
     completions: @completions,
+    choices: @choices,
     is_example: @is_example,
   }
 }
@@ -158,8 +190,22 @@ pub fn Docket.schedule(self, hearing: Hearing) -> Schedule {
   // Every cell has the dates that its rules give, and this hearing's own completions.
   claim result.hearing_day == hearing.day
   claim every step in @rulebook.steps { result.follows(step, @calendar, @done_for(hearing.id)) }
+  claim every step in @rulebook.steps {
+    result.cells.get(step.id)?.is_needed == @needs(hearing.id, step)
+  }
 
-  Schedule(@rulebook, @calendar, hearing.day, @done_for(hearing.id))
+  unneeded = @rulebook.steps.filter(step => @choices.get((hearing.id, step.id)) == false)
+  Schedule(
+    @rulebook,
+    @calendar,
+    hearing.day,
+    @done_for(hearing.id),
+    unneeded: unneeded.map(it => it.id),
+  )
+}
+
+pub spec fn Docket.needs(self, hearing: HearingId, step: Step) -> Bool {
+  @choices.get((hearing, step.id)) else true
 }
 
 // In a step that repeats on a move, work done for one hearing date never counts for another.
@@ -169,7 +215,10 @@ pub proof fn work_counts_for_one_date(docket: Docket, hearing: Hearing, step: St
   claim docket.schedule(hearing).cells.get(step.id) is some(cell)
     and if cell.progress() is :on_time(day) | :late(day) {
       any it in docket.completions {
-        it.hearing == hearing.id and it.step == step.id and it.day == day and it.hearing_day == hearing.day
+        it.hearing == hearing.id
+          and it.step == step.id
+          and it.day == day
+          and it.hearing_day == hearing.day
       }
     }
 }
@@ -177,12 +226,18 @@ pub proof fn work_counts_for_one_date(docket: Docket, hearing: Hearing, step: St
 fn Docket.done_for(self, hearing: HearingId) -> List<(StepId, Work)> {
   claim every step: StepId {
     every work: Work {
-      result.has((step, work))
-        == @completions.has(Completion { hearing, step, day: work.day, hearing_day: work.hearing_day })
+      result.has((step, work)) == @completions.has(Completion {
+        hearing,
+        step,
+        day: work.day,
+        hearing_day: work.hearing_day,
+      })
     }
   }
 
-  @completions.filter(it => it.hearing == hearing).map(it => (it.step, Work { day: it.day, hearing_day: it.hearing_day }))
+  @completions
+    .filter(it => it.hearing == hearing)
+    .map(it => (it.step, Work { day: it.day, hearing_day: it.hearing_day }))
 }
 
 fn Docket.new_hearing_id(self) -> HearingId {
@@ -233,20 +288,27 @@ pub fn Docket.move_hearing(edit self, row: Size, day: EnteredDay) {
 pub fn Docket.remove_hearing(edit self, id: HearingId) {
   @hearings.retain(hearing => hearing.id != id)
   @completions.retain(completion => completion.hearing != id)
+  @choices.retain((cell, _) => cell.0 != id)
 }
 
-// A step that's left out takes its completions with it.
+// A step that's left out takes its completions and choices with it.
 pub fn Docket.set_rulebook(edit self, take rulebook: Rulebook) {
   @completions.retain(completion => rulebook.steps.any(step => step.id == completion.step))
+  @choices.retain((cell, _) => rulebook.steps.any(step => step.id == cell.1))
   @rulebook = rulebook
 }
 
-// Returns false if the completion's hearing or step is missing.
-pub fn Docket.record(edit self, completion: Completion) -> Bool {
-  if @hearing(completion.hearing) is none or @rulebook.step(completion.step) is none {
-    return false
-  }
+// Returns false if the hearing or the step is missing.
+pub fn Docket.choose(edit self, hearing: HearingId, step: StepId, is_needed: Bool) -> Bool {
+  if @hearing(hearing) is none or @rulebook.step(step) is none { return false }
+  @choices[(hearing, step)] = is_needed
+  true
+}
 
+// Marking a step done chooses that it's needed. Returns false if the completion's hearing or step
+// is missing.
+pub fn Docket.record(edit self, completion: Completion) -> Bool {
+  if not @choose(completion.hearing, completion.step, true) { return false }
   if not @completions.has(completion) { @completions.push(completion) }
   true
 }

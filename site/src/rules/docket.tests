@@ -27,3 +27,12 @@ test "steps that the browser has saved under one name are numbered, and keep the
   entries.steps[2].name = "notice (3)"
   expect docket.entries() == entries
 }
+
+test "a stray choice is refused, or dropped if the browser has already saved it" {
+  var docket = two_hearings()
+  expect docket.choose(adams, notice, false)
+  var entries = docket.entries()
+  entries.choices[each((HearingId(3), notice), (adams, StepId(5)))] = false
+  expect Docket.of(entries) is none
+  expect json.try_decode<Docket>(json.encode(Stored.of(entries))) == docket
+}

@@ -156,7 +156,12 @@ pub fn three_hearings() -> Docket {
   third = Hearing { id: cruz, name: "Cruz", day: day_of("2027-02-24") }
   docket_of(Entries {
     steps: [
-      Step { id: notice, name: "Notice", deadline: Rule { period: court_days(-10) }, repeats_on_move: true },
+      Step {
+        id: notice,
+        name: "Notice",
+        deadline: Rule { period: court_days(-10) },
+        repeats_on_move: true,
+      },
       Step {
         id: objection,
         name: "Objection",

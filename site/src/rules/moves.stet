@@ -18,6 +18,7 @@ pub fn shifts(docket: Docket, hearing: Hearing, to: EnteredDay) -> List<Shift> {
 
   // However far the hearing goes, each step was still done when it was done.
   claim every shift in result { shift.after.done == shift.before.done }
+  claim every shift in result { shift.after.is_needed == shift.before.is_needed }
 
   before = docket.schedule(hearing)
   after = docket.schedule(Hearing { ..hearing, day: to })
@@ -56,9 +57,12 @@ pub fn Shift.moves_deadline(self) -> Bool {
 
 // Bringing a hearing forward can make an old completion good again.
 pub fn Shift.counts_again(self) -> Bool {
-  claim result == (@before.progress() is :too_old(_) and @after.progress() is not :too_old(_))
+  claim result
+    == (@before.is_needed
+      and @before.progress() is :too_old(_)
+      and @after.progress() is not :too_old(_))
 
-  @before.needs_repeating() and not @after.needs_repeating()
+  @before.needs_repeating() and @after.progress() is not :too_old(_)
 }
 
 // What a day would cost.
@@ -67,7 +71,7 @@ pub data Outlook { repeats: Int, missed: Int }
 pub fn outlook(docket: Docket, hearing: Hearing, to: EnteredDay, today: Day) -> Outlook {
   spec row = docket.schedule(Hearing { ..hearing, day: to }).cells.values()
   claim result.repeats == row.count(cell => cell.needs_repeating())
-  claim result.missed == row.count(cell => not cell.can_be_on_time(today))
+  claim result.missed == row.count(cell => cell.is_needed and not cell.can_be_on_time(today))
 
   cells = docket.schedule(Hearing { ..hearing, day: to }).cells
   Outlook {

@@ -7,16 +7,19 @@ import ./rulebook { Anchor, Rule, Rulebook, Step, StepId }
 
 pub data Schedule { hearing_day: Day, cells: Map<StepId, Cell> = Map() }
 
-// `done` has the steps that have been done for this hearing, and when.
+// `done` has the steps that have been done for this hearing, and when. `unneeded` has those that it
+// doesn't need.
 pub fn Schedule.new(
   rulebook: Rulebook,
   calendar: Calendar,
   hearing_day: Day,
   done: [(StepId, Work)],
+  unneeded: [StepId] = [],
 ) -> Schedule {
   claim result.hearing_day == hearing_day
   claim every step in rulebook.steps { result.follows(step, calendar, done) }
   claim every id, _ in result.cells { rulebook.steps.any(step => step.id == id) }
+  claim every id, cell in result.cells { cell.is_needed == not unneeded.has(id) }
 
   var schedule = Schedule { hearing_day }
   for at, step in rulebook.counting_order {
@@ -30,6 +33,7 @@ pub fn Schedule.new(
       earliest: step.earliest.map(rule => schedule.limit_by(rule, calendar)),
       done: work_on(done, step.id),
       only_for: if step.repeats_on_move { hearing_day } else { none },
+      is_needed: not unneeded.has(step.id),
     }
   }
 
@@ -46,7 +50,7 @@ fn Schedule.limit_by(self, rule: Rule, calendar: Calendar) -> Limit {
     :deadline_of(id) => (@cell(id).deadline.day(), @cell(id).deadline.is_projected)
     :completion_of(id) => match @cell(id).completed_on() {
       some(day) => (day, false)
-      none => (@cell(id).deadline.day(), true)
+      none => (@cell(id).deadline.day(), @cell(id).is_needed or @cell(id).deadline.is_projected)
     }
   }
 
@@ -86,7 +90,9 @@ spec fn Schedule.is_unsettled(self, anchor: Anchor) -> Bool {
   match anchor {
     :hearing => false
     :deadline_of(id) => @cells.get(id) is some(other) and other.deadline.is_projected
-    :completion_of(id) => @cells.get(id) is some(other) and other.is_outstanding()
+    :completion_of(id) => @cells.get(id) is some(other)
+      and other.progress() is :not_done | :too_old(_)
+      and (other.is_needed or other.deadline.is_projected)
   }
 }
 

@@ -1,5 +1,5 @@
 import ./helpers {
-  booking, closed_in_march, four_steps, link_test, march, march_work, notice, reply,
+  booking, closed_in_march, court_days, four_steps, link_test, march, march_work, notice, reply,
 }
 
 const columns = [notice, reply, booking, link_test]
@@ -40,4 +40,21 @@ test "a late step or a closure can leave no day for a later step" {
   squeezed = Schedule(four_steps(), closed_in_march(15, 16), march(23), [])
   expect deadlines(squeezed) == [5, 10, 10, 19]
   expect columns.filter(step => squeezed.cell(step).has_conflict()) == [booking]
+}
+
+test "a count from a step that isn't needed uses its deadline, unless it has work that counts" {
+  (done, expected): (List<(StepId, Work)>, Int) =
+    each(([], 10), ([(notice, march_work(-20))], 10), ([(notice, march_work(1))], 4))
+  schedule = Schedule(four_steps(), Calendar {}, march(23), done, unneeded: [notice])
+  expect deadlines(schedule)[1] == expected and not schedule.cell(reply).deadline.is_projected
+}
+
+test "a count from a step that isn't needed is projected if that step's deadline is" {
+  deadline = Rule { period: court_days(1), anchor: :completion_of(reply) }
+  answer = Step { id: StepId(5), name: "Answer", deadline }
+  rulebook = four_steps().with_step(answer) else panic("that makes no circle")
+  (unneeded, is_projected): (List<StepId>, Bool) = each(([reply], true), ([notice, reply], false))
+  limit =
+    Schedule(rulebook, Calendar {}, march(23), [], unneeded: unneeded).cell(answer.id).deadline
+  expect limit.day() == march(11) and limit.is_projected == is_projected
 }

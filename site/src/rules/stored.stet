@@ -3,7 +3,7 @@
 import json { Json }
 import ./calendar { Calendar }
 import ./days { EnteredDay }
-import ./docket { Completion, Entries, Hearing, HearingId }
+import ./docket { Choices, Completion, Entries, Hearing, HearingId }
 import ./rulebook { Step, StepId }
 
 pub data Stored {
@@ -11,6 +11,7 @@ pub data Stored {
   calendar: Calendar,
   hearings: List<Hearing>,
   completions: List<StoredCompletion>,
+  choices: Choices = Map(),
   is_example: Bool = false,
 }
 
@@ -27,7 +28,7 @@ pub data StoredCompletion {
 pub fn Stored.of(take entries: Entries) -> Stored {
   claim result.entries() == entries
 
-  Entries { steps, calendar, hearings, completions, is_example } = take entries
+  Entries { steps, calendar, hearings, completions, choices, is_example } = take entries
   Stored {
     steps,
     calendar,
@@ -38,6 +39,7 @@ pub fn Stored.of(take entries: Entries) -> Stored {
       day: it.day,
       hearing_day: it.hearing_day,
     }),
+    choices,
     is_example,
   }
 }
@@ -55,7 +57,7 @@ pub fn Stored.entries(take self) -> Entries {
       }
   }
 
-  Stored { steps, calendar, hearings, completions, is_example } = take self
+  Stored { steps, calendar, hearings, completions, choices, is_example } = take self
   hearing_days = Map.of(hearings, it => (it.id, it.day))
 
   // One that has no hearing is dropped or refused next, whatever date it's given.
@@ -66,5 +68,5 @@ pub fn Stored.entries(take self) -> Entries {
     hearing_day: it.hearing_day else (hearing_days.get(it.hearing) else it.day),
   })
 
-  Entries { steps, calendar, hearings, completions: dated, is_example }
+  Entries { steps, calendar, hearings, completions: dated, choices, is_example }
 }

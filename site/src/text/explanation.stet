@@ -16,6 +16,7 @@ pub fn conflict_text(cell: Cell, today: Day) -> Text? {
 }
 
 pub fn progress_text(cell: Cell, today: Day) -> Text {
+  if not cell.is_needed { return "Not needed for this hearing." }
   earliest = cell.earliest.map(limit => dates.short(limit.day(), today)) else ""
   days_left = cell.deadline.day() - today
   match cell.progress() {
@@ -52,6 +53,8 @@ pub fn start_text(limit: Limit, schedule: Schedule, rulebook: Rulebook) -> Text 
     :deadline_of(id) => "{step_name(id, rulebook)} is due"
     :completion_of(id) if schedule.cell(id).is_outstanding() =>
       "{step_name(id, rulebook)}, if done on its deadline"
+    :completion_of(id) if schedule.cell(id).completed_on() is none =>
+      "{step_name(id, rulebook)} isn't needed, so its deadline is used"
     :completion_of(id) => "{step_name(id, rulebook)} was done"
   }
 }

@@ -7,7 +7,7 @@ import ../rules/rulebook { Anchor, Rule, Rulebook, Step, StepId, max_steps }
 import ./dates
 
 // Each tone is also the name of a class in Stet's look.
-pub type Tone = primary | success | warning | danger
+pub type Tone = primary | success | warning | danger | muted
 
 pub data Flag { key label: Text, tone: Tone, is_done_late: Bool = false }
 
@@ -56,8 +56,14 @@ pub fn flags(cell: Cell, today: Day) -> List<Flag> {
   claim result.any(flag => flag.tone is :warning) == cell.needs_repeating()
 
   // A step that was done late has a red flag, and no calm one.
-  claim if cell.progress() is :late(_) {
+  claim if cell.is_needed and cell.progress() is :late(_) {
     not result.is_empty() and result.all(flag => flag.tone is :danger)
+  }
+
+  // A step that isn't needed says so, and nothing else unless it has no possible day.
+  claim result.has(Flag { label: "Not needed", tone: :muted }) == not cell.is_needed
+  claim if not cell.is_needed {
+    result.size == if cell.has_conflict() { 2 } else { 1 }
   }
 
   var found = List<Flag>()
@@ -72,6 +78,7 @@ pub fn flags(cell: Cell, today: Day) -> List<Flag> {
 }
 
 fn progress_flag(cell: Cell, today: Day) -> Flag? {
+  if not cell.is_needed { return Flag { label: "Not needed", tone: :muted } }
   match cell.progress() {
     :not_done => none
     :on_time(day) => Flag { label: "Done {dates.short(day, today)}", tone: :success }

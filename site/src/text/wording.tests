@@ -25,3 +25,10 @@ test "a cell gets every flag that applies to it" {
   expect labels(march_cell(15, 12, done: [2]), 13)
     == ["No possible day", "Repeat: done Mar 2", "Overdue"]
 }
+
+test "a cell that isn't needed has no other flag, unless it has no possible day" {
+  (done, today): (List<Int>, Int) = (each([], [2], [9], [15]), each(11, 12, 20))
+  expect labels(Cell { ..march_cell(8, 12, done: done), is_needed: false }, today) == ["Not needed"]
+  expect labels(Cell { ..march_cell(15, 12, done: done), is_needed: false }, today)
+    == ["No possible day", "Not needed"]
+}

@@ -1,5 +1,7 @@
 .stack { --gap: 0.6rem }
 .alert { margin: 0 }
+.need { display: flex }
+.need button { flex: 1 }
 .mark-done { display: flex; flex-direction: row; gap: 0.5rem }
 .mark-done input { flex: 1; min-width: 0 }
 .completions { margin: 0; padding: 0; list-style: none }

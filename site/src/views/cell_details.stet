@@ -39,13 +39,25 @@ pub view CellDetails(hearing: Hearing, step: Step) {
     }
     <p
       class="alert progress"
-      class.success={@cell.progress() is :on_time(_)}
+      class.success={@cell.is_needed and @cell.progress() is :on_time(_)}
       class.warning={@cell.needs_repeating()}
-      class.danger={@cell.is_overdue(desk.today) or @cell.progress() is :late(_)}
+      class.danger={
+        @cell.is_overdue(desk.today) or (@cell.is_needed and @cell.progress() is :late(_))
+      }
       role="status"
     >
       {explanation.progress_text(@cell, desk.today)}
     </p>
+    <div class="segmented need" role="group" aria-label="Whether it's needed">
+      for is_needed in [true, false] {
+        <button
+          aria-pressed={is_needed == @cell.is_needed}
+          on.click={desk.apply_or_warn(:choose(hearing.id, step.id, is_needed))}
+        >
+          if is_needed { "Needed" } else { "Not needed" }
+        </button>
+      }
+    </div>
     <Completions hearing={hearing} step={step} cell={@cell}/>
     <tabs.Tabs
       id="edges"
@@ -98,7 +110,7 @@ view Completions(hearing: Hearing, step: Step, cell: Cell) {
   </form>
   if @problem is some(message) { <small class="danger" role="alert">{message}</small> }
   if not cell.done.is_empty() {
-    <ul class="completions" aria-label="Days on which it was done">
+    <ul class="completions" class.muted={not cell.is_needed} aria-label="Days on which it was done">
       for done in @recorded key done {
         // The hearing's date also tells apart two that were done on the same day.
         is_dated = step.repeats_on_move or @recorded.count(it => it.day == done.day) > 1
@@ -109,7 +121,10 @@ view Completions(hearing: Hearing, step: Step, cell: Cell) {
         }
         <li>
           <span>"Done {dates.with_weekday(done.day, desk.today)}{purpose}"</span>
-          if cell.is_too_old(Work { day: done.day, hearing_day: done.hearing_day }) { <span class="badge warning">"Too old"</span> }
+          if cell.is_needed
+              and cell.is_too_old(Work { day: done.day, hearing_day: done.hearing_day }) {
+            <span class="badge warning">"Too old"</span>
+          }
           <button
             class="ghost icon small end"
             aria-label="Remove the record of {dates.full(done.day)}{purpose}"

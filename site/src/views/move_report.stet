@@ -48,7 +48,9 @@ pub view MoveReport(shifts: [Shift]) {
   </ul>
 }
 
+// A step that isn't needed is left out of the findings.
 fn names_where(shifts: [Shift], is_wanted: fn(Shift) -> Bool) -> Text? {
-  names = shifts.filter(is_wanted).map(shift => shift.step.name)
+  names =
+    shifts.filter(shift => shift.after.is_needed and is_wanted(shift)).map(shift => shift.step.name)
   if names.is_empty() { none } else { locale.list(names) }
 }

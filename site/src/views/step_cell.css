@@ -25,6 +25,7 @@ th.step { height: 1px; padding: 0 }
 .step-cell { min-height: 4.6rem; line-height: 1.25 }
 .deadline { font-weight: 600 }
 .settled .deadline { color: var(--muted-foreground); font-weight: 400 }
+.unneeded :is(.deadline, small) { font-style: italic; opacity: 0.85 }
 .step-cell small { color: var(--muted-foreground); font-size: 0.75rem }
 .step-cell.stale { background: var(--warning-soft) }
 .step-cell.conflict { background: var(--destructive-soft) }

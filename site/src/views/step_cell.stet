@@ -41,7 +41,8 @@ pub view StepCell(id: HtmlName, hearing: Hearing, step: Step, cell: Cell) {
     class="plain step-cell"
     class.settled={not cell.is_outstanding()}
     class.stale={cell.needs_repeating()}
-    class.conflict={cell.has_conflict()}
+    class.conflict={cell.is_needed and cell.has_conflict()}
+    class.unneeded={not cell.is_needed}
     data-cell={keyboard.cell_key(hearing.id, step.id)}
     aria-current={selection.subject == @subject}
     on.click={selection.open_cell(hearing.id, step.id, :deadline, event)}
