@@ -1,8 +1,10 @@
 // Steps that a hearing doesn't need.
 import test_tabs { css, role }
-import ./pages { cell_at, choose, findings, list_sizes, open_grid, open_rules, retype, row, saved }
+import ./pages {
+  cell_at, choose, findings, list_sizes, open_grid, open_rules, retype, row, saved, switch_setting,
+}
 import ./rules/helpers {
-  adams, baker, booking, call, cruz, notice, objection, three_hearings, two_hearings,
+  adams, baker, booking, call, cruz, interpreter, notice, objection, three_hearings, two_hearings,
 }
 
 with test_tabs
@@ -11,7 +13,7 @@ test "a cell that isn't needed keeps its dates through a move, until it's marked
   tab = open_grid(three_hearings())
   choose(tab, baker, notice, "Not needed")
   expect row(tab, baker)[..2] == ["Mon, Mar 8 Not needed", "Thu, Mar 11"]
-  expect tab.texts(css(".unneeded .deadline")) == ["Mon, Mar 8"]
+  expect tab.texts(css(".unneeded .deadline")) == ["Mon, Mar 8", "Mon, Mar 15", "Wed, Feb 17"]
   tab.click(cell_at(baker, objection))
   expect tab.texts(css(".trail li"))[0] == "Mon, Mar 8 Notice isn't needed, so its deadline is used"
   retype(tab, "Baker", "3/29")
@@ -55,10 +57,10 @@ test "a step with no possible day stays flagged when it isn't needed, but leaves
   tab.type("Earliest date: how many days", "1")
   tab.click("Save step")
   expect row(tab, baker)[3] == "Thu, Mar 18 from Mon, Mar 22 No possible day"
-  expect list_sizes(tab)[0] == 5
+  expect list_sizes(tab)[0] == 4
   choose(tab, baker, call, "Not needed")
   expect row(tab, baker)[3] == "Thu, Mar 18 from Mon, Mar 22 No possible day Not needed"
-  expect list_sizes(tab)[0] == 4
+  expect list_sizes(tab)[0] == 3
 }
 
 test "a to-do item is made not needed with the keys, on a desk or a phone" {
@@ -73,4 +75,36 @@ test "a to-do item is made not needed with the keys, on a desk or a phone" {
   tab.press("escape")
   expect tab.count(item) == 0 and tab.is_focused(css("#to-do"))
   expect saved(tab)?.choices.get((cruz, objection)) == false
+}
+
+test "a step that's only when asked for needs a completion or her choice, which outlasts the setting" {
+  set_time_limit(120s)
+  setting = "Only when asked for"
+  tab = open_grid(three_hearings())
+  expect tab.texts(css(".step-heading"))[2]
+    == "Interpreter Due 5 court days before the hearing {setting}"
+  expect tab.texts(css(".troubled .item"))
+    == ["Objection Fri, Feb 12 Cruz Overdue", "Test call Mon, Feb 22 Cruz Overdue"]
+  expect tab.texts(css(".upcoming .item"))
+    == ["Notice Mon, Mar 8 Baker", "Objection ≈ Thu, Mar 11 Baker"]
+  expect row(tab, baker)[2] == "Mon, Mar 15 Not needed"
+  expect row(tab, adams)[2] == "Thu, Feb 25 Done Feb 22"
+  choose(tab, baker, interpreter, "Needed")
+  expect list_sizes(tab) == [2, 3]
+
+  switch_setting(tab, "Interpreter", setting)
+  expect row(tab, cruz)[2] == "Wed, Feb 17 Overdue" and list_sizes(tab) == [3, 3]
+  switch_setting(tab, "Interpreter", setting)
+  tab.reload()
+  expect row(tab, cruz)[2] == "Wed, Feb 17 Not needed" and row(tab, baker)[2] == "Mon, Mar 15"
+  expect list_sizes(tab) == [2, 3]
+}
+
+test "her choice wins over a completion, and can be made before the setting is on" {
+  tab = open_grid(three_hearings())
+  choose(tab, adams, interpreter, "Not needed")
+  choose(tab, baker, call, "Needed")
+  switch_setting(tab, "Test call", "Only when asked for")
+  expect tab.texts(css(".unneeded .deadline"))
+    == ["Thu, Feb 25", "Mon, Mar 15", "Wed, Feb 17", "Mon, Feb 22"]
 }

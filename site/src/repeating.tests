@@ -26,7 +26,7 @@ test "a notice for the old date is too old, until the hearing moves back" {
   tab.click(cell_at(adams, notice))
   expect tab.texts(css(".completions li")) == ["Done Tue, Feb 16, for the hearing on Mar 4 Too old"]
   expect tab.texts(css(".trail .answer")) == ["10 Thu, Mar 18 Deadline"]
-  expect list_sizes(tab)[0] == 5
+  expect list_sizes(tab)[0] == 4
 
   tab.reload()
   retype(tab, "Adams", "3/4")

@@ -194,18 +194,25 @@ pub fn Docket.schedule(self, hearing: Hearing) -> Schedule {
     result.cells.get(step.id)?.is_needed == @needs(hearing.id, step)
   }
 
-  unneeded = @rulebook.steps.filter(step => @choices.get((hearing.id, step.id)) == false)
-  Schedule(
-    @rulebook,
-    @calendar,
-    hearing.day,
-    @done_for(hearing.id),
-    unneeded: unneeded.map(it => it.id),
-  )
+  done = @done_for(hearing.id)
+  Schedule(@rulebook, @calendar, hearing.day, done, unneeded: @unneeded_for(hearing.id, done))
 }
 
+fn Docket.unneeded_for(self, hearing: HearingId, done: [(StepId, Work)]) -> List<StepId> {
+  var unneeded = List<StepId>()
+  for step in @rulebook.steps {
+    is_needed = @choices.get((hearing, step.id))
+      else (not step.is_on_request or done.any(entry => entry.0 == step.id))
+    if not is_needed { unneeded.push(step.id) }
+  }
+
+  unneeded
+}
+
+// The clerk's choice for a cell wins over its step's setting.
 pub spec fn Docket.needs(self, hearing: HearingId, step: Step) -> Bool {
-  @choices.get((hearing, step.id)) else true
+  if @choices.get((hearing, step.id)) is some(chosen) { return chosen }
+  not step.is_on_request or @completions.any(it => it.hearing == hearing and it.step == step.id)
 }
 
 // In a step that repeats on a move, work done for one hearing date never counts for another.

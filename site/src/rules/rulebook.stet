@@ -13,13 +13,15 @@ pub type Anchor = hearing | deadline_of(StepId) | completion_of(StepId)
 pub data Rule { period: Period, anchor: Anchor = :hearing }
 
 // A step that has no `earliest` rule can be done at any time before its deadline. If it
-// `repeats_on_move`, work counts only for the date that its hearing had when it was recorded.
+// `repeats_on_move`, work counts only for the date that its hearing had when it was recorded. One
+// that `is_on_request` isn't needed in a hearing until the clerk says so, or it has a completion.
 pub data Step {
   key id: StepId,
   name: Text,
   deadline: Rule,
   earliest: Rule? = none,
   repeats_on_move: Bool = false,
+  is_on_request: Bool = false,
 }
 
 pub fn Anchor.step(self) -> StepId? {

@@ -7,7 +7,7 @@ test "an older grid's completions take their hearing's date there" {
     == [march(4), march(4), march(4), march(4), day_of("2027-02-24")]
   expect docket.completions == three_hearings().completions
   expect docket.hearings == three_hearings().hearings
-  expect docket.rulebook.steps.all(step => not step.repeats_on_move)
+  expect docket.rulebook.steps.all(step => not step.repeats_on_move and not step.is_on_request)
 }
 
 test "an older grid's completion is still dropped if it has no hearing" {

@@ -38,11 +38,15 @@ pub fn step_name(id: StepId, rulebook: Rulebook) -> Text {
   rulebook.step(id)?.name else "a removed step"
 }
 
+pub const on_request_label = "Only when asked for"
 pub const repeats_label = "Repeat whenever the hearing moves"
 
 // The settings that are on.
 pub fn settings(step: Step) -> List<Text> {
-  if step.repeats_on_move { [repeats_label] } else { [] }
+  var labels = List<Text>()
+  if step.is_on_request { labels.push(on_request_label) }
+  if step.repeats_on_move { labels.push(repeats_label) }
+  labels
 }
 
 pub table roll_text(roll: Direction) -> Str {

@@ -34,6 +34,7 @@ view StepDialog(original: Step?) {
   var has_earliest = original?.earliest is not none
   var earliest = (original?.earliest).map(rule => RuleDraft.of(rule))
     else RuleDraft { roll: :forward }
+  var is_on_request = original?.is_on_request else false
   var repeats_on_move = original?.repeats_on_move else false
   var problem: Text? = none
 
@@ -54,6 +55,7 @@ view StepDialog(original: Step?) {
       deadline: due,
       earliest: if @has_earliest { @earliest.rule() } else { none },
       repeats_on_move: @repeats_on_move,
+      is_on_request: @is_on_request,
     }
   }
 
@@ -122,6 +124,10 @@ view StepDialog(original: Step?) {
         }
       </div>
       <div class="rule-box">
+        <label>
+          <input type="checkbox" checked={edit @is_on_request}/>
+          <b>{wording.on_request_label}</b>
+        </label>
         <label>
           <input type="checkbox" checked={edit @repeats_on_move}/>
           <b>{wording.repeats_label}</b>
