@@ -116,3 +116,14 @@ test "a phone, which has no column headings, reaches the rules from the list of 
   expect tab.value("Deadline: how many days") == "3"
   expect not tab.overflows_horizontally(css("dialog"))
 }
+
+test "rules are tried out only on the open hearings" {
+  var docket = two_hearings()
+  docket.set_outcome(1, :vacated)
+  tab = open_grid(docket)
+  open_rules(tab, "Link test")
+  tab.type("Earliest date: how many days", "1")
+  expect tab.texts(css(".trial")) == [
+    "For Adams on Mar 23, this is due Fri, Mar 19 and allowed from Mon, Mar 22. It has no possible day in 1 hearing.",
+  ]
+}

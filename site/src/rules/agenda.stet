@@ -1,4 +1,4 @@
-// The work that's waiting, across all of the hearings.
+// The work that's waiting, across all of the open hearings.
 import ./cell { Cell }
 import ./days { Day }
 import ./docket { Docket, Hearing }
@@ -15,7 +15,8 @@ pub fn Agenda.of(docket: Docket, today: Day) -> Agenda {
   // No cell of the grid is left off a list that it belongs on.
   claim every hearing in docket.hearings {
     every step in docket.rulebook.steps {
-      is_listed(docket, hearing, step, today, result.troubled, result.upcoming)
+      hearing.outcome is not none
+        or is_listed(docket, hearing, step, today, result.troubled, result.upcoming)
     }
   }
 
@@ -24,10 +25,17 @@ pub fn Agenda.of(docket: Docket, today: Day) -> Agenda {
   }
 
   claim every item in result.upcoming { is_in_grid(item, docket) and is_upcoming(item.cell, today) }
+
+  // Nobody is sent to work on a finished hearing, or on a step that it doesn't need.
+  claim every item in result.troubled + result.upcoming {
+    item.hearing.outcome is none and docket.needs(item.hearing.id, item.step)
+  }
+
   claim is_by_deadline(result.troubled) and is_by_deadline(result.upcoming)
 
   var troubled = List<Item>(), upcoming = List<Item>()
   for hearing in docket.hearings {
+    if not hearing.is_open() { continue }
     schedule = docket.schedule(hearing)
     for step in docket.rulebook.steps {
       cell = schedule.cell(step.id)

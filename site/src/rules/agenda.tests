@@ -10,3 +10,10 @@ test "a deadline comes onto the agenda fourteen days ahead" {
 test "the oldest trouble comes first" {
   expect names(Agenda.of(two_hearings(), march(4)).troubled) == ["Baker Booking", "Adams Reply"]
 }
+
+test "a finished hearing is on neither list" {
+  var docket = two_hearings()
+  docket.set_outcome(0, each(:held, :vacated))
+  agenda = Agenda.of(docket, march(4))
+  expect names(agenda.troubled) == ["Baker Booking"] and agenda.upcoming.is_empty()
+}

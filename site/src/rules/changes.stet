@@ -1,7 +1,7 @@
 // Every edit that the clerk can make to a docket.
 import ./calendar { Closure }
 import ./days { Day, EnteredDay }
-import ./docket { Choices, Completion, Docket, Hearing, HearingId }
+import ./docket { Choices, Completion, Docket, Hearing, HearingId, Outcome }
 import ./rulebook { Rulebook, Step, StepId, make_a_rulebook, max_steps, with_saved }
 
 // A step that's added gets an id of its own, in place of the one that it comes with.
@@ -10,6 +10,8 @@ pub type Change =
   | rename_hearing(HearingId, Text)
   | move_hearing(HearingId, EnteredDay)
   | remove_hearing(HearingId)
+  | finish_hearing(HearingId, Outcome)
+  | reopen_hearing(HearingId)
   | add_step(Step)
   | save_step(Step)
   | place_step(id: StepId, column: Size)
@@ -29,6 +31,8 @@ pub type Refusal =
   | name_taken(by: Text)
   | needed_by(step: Text)
   | in_future
+  | held_too_soon
+  | finished
   | gone
   | out_of_date
 
@@ -39,8 +43,11 @@ pub fn Change.means_the_same(self, one: Docket, other: Docket) -> Bool {
   claim if one == other { result }
 
   match self {
-    :rename_hearing(id, _) | :move_hearing(id, _) | :remove_hearing(id) =>
-      one.hearing(id) == other.hearing(id)
+    :rename_hearing(id, _)
+      | :move_hearing(id, _)
+      | :remove_hearing(id)
+      | :finish_hearing(id, _)
+      | :reopen_hearing(id) => one.hearing(id) == other.hearing(id)
     :add_step(step) => share_anchors(one, other, step)
     :save_step(step) => share_step(one, other, step.id) and share_anchors(one, other, step)
     :place_step(id, _) | :remove_step(id) => share_step(one, other, id)
@@ -49,6 +56,14 @@ pub fn Change.means_the_same(self, one: Docket, other: Docket) -> Bool {
     :choose(hearing, step, _) =>
       one.hearing(hearing) == other.hearing(hearing) and share_step(one, other, step)
     :add_hearing(_, _) | :add_closure(_) | :remove_closure(_) | :adopt_example => true
+  }
+}
+
+fn Change.hearing_to_be_open(self) -> HearingId? {
+  match self {
+    :move_hearing(id, _) | :remove_hearing(id) | :finish_hearing(id, _) | :choose(id, _, _) => id
+    :record(done) | :erase(done) => done.hearing
+    else => none
   }
 }
 
@@ -81,7 +96,18 @@ pub fn apply(edit docket: Docket, change: Change, today: Day) {
       and docket.hearing(completion.hearing)?.day == completion.hearing_day
   }
 
-  claim succeeds == is_allowed(change, old docket, today)
+  // No choice, setting, finishing or reopening changes or drops a completion.
+  claim if change is :choose(_, _, _) | :save_step(_) | :finish_hearing(_, _) | :reopen_hearing(_) {
+    docket.completions == old docket.completions
+  }
+
+  // A finished hearing keeps its date, its choices and its record, but for a step that's removed.
+  claim every hearing in old docket.hearings {
+    hearing.outcome is none or is_left_alone(hearing, change, old docket, docket)
+  }
+
+  claim succeeds
+    == (is_allowed(change, old docket, today) and not needs_reopening(change, old docket))
   claim if fails { identical(docket, old docket) }
 
   // No grid or edit can crash it. These two panic only if a sound rulebook has become unsound.
@@ -115,11 +141,21 @@ pub fn apply(edit docket: Docket, change: Change, today: Day) {
 
   claim docket.is_example == (old docket.is_example and change != :adopt_example)
 
+  if change.hearing_to_be_open() is some(id) and docket.hearing(id)?.outcome is not none {
+    fail Refusal.finished
+  }
+
   match change {
     :add_hearing(name, day) => docket.add_hearing(name, day)
     :rename_hearing(id, name) => docket.rename_hearing(row_of(docket, id), name)
     :move_hearing(id, day) => docket.move_hearing(row_of(docket, id), day)
     :remove_hearing(id) => docket.remove_hearing(id)
+    :finish_hearing(id, outcome) => {
+      row = row_of(docket, id)
+      if outcome is :held and today < docket.hearings[row].day { fail Refusal.held_too_soon }
+      docket.set_outcome(row, outcome)
+    }
+    :reopen_hearing(id) => docket.set_outcome(row_of(docket, id), none)
     :add_step(draft) => {
       step = Step { ..draft, id: docket.new_step_id() }
       docket.set_rulebook(with_step(docket.rulebook, step))
@@ -158,7 +194,10 @@ pub fn preview(docket: Docket, change: Change, today: Day) -> Docket? {
 spec fn is_allowed(change: Change, docket: Docket, today: Day) -> Bool {
   steps = docket.rulebook.steps
   match change {
-    :rename_hearing(id, _) | :move_hearing(id, _) => docket.hearings.any(it => it.id == id)
+    :rename_hearing(id, _) | :move_hearing(id, _) | :reopen_hearing(id) =>
+      docket.hearings.any(it => it.id == id)
+    :finish_hearing(id, outcome) =>
+      docket.hearings.any(it => it.id == id and (outcome is :vacated or it.day <= today))
     :add_step(step) => make_a_rulebook(steps + [Step { ..step, id: docket.new_step_id() }])
     :save_step(step) =>
       steps.any(it => it.id == step.id) and make_a_rulebook(with_saved(steps, step))
@@ -172,6 +211,31 @@ spec fn is_allowed(change: Change, docket: Docket, today: Day) -> Bool {
     else => true
   }
 }
+
+spec fn needs_reopening(change: Change, docket: Docket) -> Bool {
+  docket.hearings.any(
+    it => it.outcome is not none and match change {
+      :move_hearing(id, _) | :remove_hearing(id) | :finish_hearing(id, _) | :choose(id, _, _) =>
+        id == it.id
+      :record(done) | :erase(done) => done.hearing == it.id
+      else => false
+    }
+  )
+}
+
+spec fn is_left_alone(hearing: Hearing, change: Change, was: Docket, now: Docket) -> Bool {
+  now.hearings.any(it => it.id == hearing.id and it.day == hearing.day)
+    and now.completions.all(it => it.hearing != hearing.id or was.completions.has(it))
+    and was.completions.all(
+      it => it.hearing != hearing.id or now.completions.has(it) or removes_step(change, it.step)
+    )
+    and every step: StepId {
+      now.choices.get((hearing.id, step)) == was.choices.get((hearing.id, step))
+        or removes_step(change, step)
+    }
+}
+
+spec fn removes_step(change: Change, step: StepId) -> Bool { change == :remove_step(step) }
 
 pub spec fn removes(change: Change, completion: Completion) -> Bool {
   change == :erase(completion)
@@ -188,6 +252,10 @@ spec fn hearings_follow(change: Change, was: [Hearing], now: [Hearing]) -> Bool 
     :move_hearing(id, day) =>
       now == was.map(it => if it.id == id { Hearing { ..it, day } } else { it })
     :remove_hearing(id) => now == was.filter(it => it.id != id)
+    :finish_hearing(id, outcome) =>
+      now == was.map(it => if it.id == id { Hearing { ..it, outcome } } else { it })
+    :reopen_hearing(id) =>
+      now == was.map(it => if it.id == id { Hearing { ..it, outcome: none } } else { it })
     else => now == was
   }
 }

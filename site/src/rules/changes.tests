@@ -110,6 +110,27 @@ test "a choice is refused for something that's gone, and a new hearing or step d
   expect after([choose, remove, add]) == after([remove, add])
 }
 
+test "a hearing can be held from its own day on, and vacated at any time" {
+  hold = Change.finish_hearing(baker, :held)
+  expect after([:move_hearing(baker, march(2)), hold]) fails :held_too_soon
+  expect after([:move_hearing(baker, today), hold]).hearing(baker)?.outcome == :held
+  expect after([:finish_hearing(baker, :vacated)]).hearing(baker)?.outcome == :vacated
+}
+
+test "a finished hearing can't be moved, removed or have its cells edited until it's reopened" {
+  finish = Change.finish_hearing(baker, :vacated)
+  change: Change = each(
+    :move_hearing(baker, march(18)),
+    :remove_hearing(baker),
+    :record(two_hearings().hearings[1].completion(booking, today)),
+    :erase(two_hearings().completions[1]),
+    :choose(baker, booking, false),
+    finish,
+  )
+  expect after([finish, change]) fails :finished
+  expect after([finish, :reopen_hearing(baker), change]) == after([change])
+}
+
 test "after any changes, a docket can be worked out, saved and read back" (changes: List<Change>) {
   var docket = two_hearings()
   for change in changes {

@@ -10,7 +10,15 @@ import ./stored { Stored }
 
 pub type HearingId = distinct Int
 
-pub data Hearing { key id: HearingId, name: Text, day: EnteredDay }
+pub table Outcome | label: Str {
+  held | "Held"
+  vacated | "Vacated"
+}
+
+// A hearing is open until the clerk finishes it, by giving it an outcome.
+pub data Hearing { key id: HearingId, name: Text, day: EnteredDay, outcome: Outcome? = none }
+
+pub fn Hearing.is_open(self) -> Bool { @outcome is none }
 
 // `day` is when the step was done, and `hearing_day` is the date that the hearing had when that was
 // recorded.
@@ -186,6 +194,9 @@ pub fn Docket.hearing(self, id: HearingId) -> Hearing? {
   @hearings.first_where(hearing => hearing.id == id)
 }
 
+// Only these have deadlines.
+pub fn Docket.open_hearings(self) -> List<Hearing> { @hearings.filter(hearing => hearing.is_open()) }
+
 pub fn Docket.schedule(self, hearing: Hearing) -> Schedule {
   // Every cell has the dates that its rules give, and this hearing's own completions.
   claim result.hearing_day == hearing.day
@@ -290,6 +301,12 @@ pub fn Docket.move_hearing(edit self, row: Size, day: EnteredDay) {
   require row < @hearings.size
 
   @hearings[row].day = day
+}
+
+pub fn Docket.set_outcome(edit self, row: Size, outcome: Outcome?) {
+  require row < @hearings.size
+
+  @hearings[row].outcome = outcome
 }
 
 pub fn Docket.remove_hearing(edit self, id: HearingId) {

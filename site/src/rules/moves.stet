@@ -37,7 +37,7 @@ pub proof fn a_report_matches_the_grid(
   to: EnteredDay,
   today: Day,
 ) {
-  require docket.hearings.has(hearing)
+  require docket.hearings.has(hearing) and hearing.is_open()
 
   claim changes.preview(docket, :move_hearing(hearing.id, to), today) is some(moved)
     and moved.hearing(hearing.id) is some(row)
@@ -80,11 +80,11 @@ pub fn outlook(docket: Docket, hearing: Hearing, to: EnteredDay, today: Day) -> 
   }
 }
 
-// Counts the deadlines in the whole grid that another calendar would move.
+// Counts the deadlines of the open hearings that another calendar would move.
 pub fn deadlines_moved(docket: Docket, calendar: Calendar) -> Int {
   var changed = copy docket
   changed.calendar = calendar
-  docket.hearings.sum(hearing => {
+  docket.open_hearings().sum(hearing => {
     after = changed.schedule(hearing)
     docket.schedule(hearing).cells
       .count((id, cell) => cell.deadline.day() != after.cell(id).deadline.day())

@@ -25,3 +25,9 @@ test "moved deadlines are counted in every hearing, whichever way they go" {
   docket.calendar = closed
   expect deadlines_moved(docket, Calendar {}) == 3
 }
+
+test "a finished hearing has no deadline for a closure to move" {
+  var docket = two_hearings()
+  docket.set_outcome(1, :vacated)
+  expect deadlines_moved(docket, closed_in_march(2, 2)) == 1
+}

@@ -14,15 +14,17 @@ pub fn spreadsheet(docket: Docket, today: Day) -> Text {
     schedule = docket.schedule(hearing)
     for step in docket.rulebook.steps {
       cell = schedule.cell(step.id)
-      writer.write_row([
-        hearing.name,
-        iso(hearing.day),
-        step.name,
-        cell.earliest.map(limit => iso(limit.day())) else "",
-        iso(cell.deadline.day()),
-        cell.days_done().map(iso).join(" and "),
-        notes(cell, today),
-      ])
+      (earliest, deadline, note) = match hearing.outcome {
+        some(outcome) => ("", "", "{outcome.label}")
+        none => (
+          cell.earliest.map(limit => iso(limit.day())) else "",
+          iso(cell.deadline.day()),
+          notes(cell, today),
+        )
+      }
+
+      done = cell.days_done().map(iso).join(" and ")
+      writer.write_row([hearing.name, iso(hearing.day), step.name, earliest, deadline, done, note])
     }
   }
 

@@ -1,5 +1,7 @@
 import ../rules/changes
-import ../rules/helpers { adams, court_days, day_of, march, mark_done, notice, two_hearings }
+import ../rules/helpers {
+  adams, court_days, day_of, march, mark_done, notice, three_hearings, two_hearings,
+}
 import ../rules/rulebook { Anchor, Rule, Step, StepId }
 
 const first_release_backup: Str = embed "first_release_backup.json"
@@ -24,13 +26,16 @@ Line is csv.Csv {
   notes as "Notes"
 }
 
+fn lines_of(docket: Docket) -> List<Text> {
+  csv.decode<Line>(spreadsheet(docket, march(1)), ',').map(it => {
+    [it.case, it.hearing, it.step, it.earliest, it.deadline, it.done, it.notes].join("|")
+  })
+}
+
 test "the spreadsheet has a line for each cell" {
   var docket = two_hearings()
   docket.move_hearing(0, march(30))
-  lines = csv.decode<Line>(spreadsheet(docket, march(1)), ',').map(it => {
-    [it.case, it.hearing, it.step, it.earliest, it.deadline, it.done, it.notes].join("|")
-  })
-
+  lines = lines_of(docket)
   expect lines.size == 8
   expect lines[0] == "Adams|2027-03-30|Notice|2027-03-02|2027-03-12|2027-02-25|Repeat: done Feb 25"
   expect lines[1] == "Adams|2027-03-30|Reply||2027-03-17||Deadline is projected"
@@ -42,6 +47,32 @@ test "the spreadsheet has every day on which a step was done, in order" {
   var docket = two_hearings()
   mark_done(edit docket, adams, notice, march(-10))
   expect csv.decode<Line>(spreadsheet(docket, march(1)), ',')[0].done == "2027-02-18 and 2027-02-25"
+}
+
+test "a finished hearing's lines have only what was done, and how it ended" {
+  var docket = three_hearings()
+  docket.set_outcome(1, :vacated)
+  docket.set_outcome(2, :held)
+  lines = lines_of(docket)
+  expect lines.size == 12 and lines[7] == "Baker|2027-03-22|Test call||||Vacated"
+  expect lines[8] == "Cruz|2027-02-24|Notice|||2027-02-09|Held"
+}
+
+test "the spreadsheet gives the grid's notes for work that's not needed, or was for another date" {
+  var docket = three_hearings()
+  docket.move_hearing(0, march(32))
+  expect lines_of(docket)[0] == "Adams|2027-04-01|Notice||2027-03-18|2027-02-16|Repeat: done Feb 16"
+  mark_done(edit docket, adams, notice, day_of("2027-02-16"))
+  expect lines_of(docket)[0] == "Adams|2027-04-01|Notice||2027-03-18|2027-02-16|Done Feb 16"
+  expect lines_of(docket)[6] == "Baker|2027-03-22|Interpreter||2027-03-15||Not needed"
+}
+
+test "a backup keeps the settings, the choices, the outcomes and the remembered dates" {
+  var docket = three_hearings()
+  docket.move_hearing(0, march(32))
+  docket.set_outcome(2, :held)
+  expect docket.choose(adams, notice, false)
+  expect read_backup(backup(docket)) == docket
 }
 
 test "the longest chain of rules gives real dates, from the first day or the last" {

@@ -112,6 +112,8 @@ pub fn refusal_text(refusal: Refusal) -> Text {
     :name_taken(name) => "There's already a step called {name}."
     :needed_by(name) => "{name} counts from this step, so change that rule first."
     :in_future => "A step can't be marked done on a day that hasn't come yet."
+    :held_too_soon => "A hearing can't be marked held before its day."
+    :finished => "That hearing is finished, so reopen it first."
     :gone => "That hearing or step has been removed."
     :out_of_date => "Another tab has changed or removed that hearing or step, so nothing was saved. Start again from the grid as it is now."
   }

@@ -148,12 +148,13 @@ view StepDialog(original: Step?) {
   </dialog.AlertDialog>
 }
 
-// Tries the rules on the clerk's hearings before they're saved.
+// Tries the rules on the clerk's open hearings before they're saved.
 view Trial(change: Change, step: StepId) {
   docket = changes.preview(desk.docket, change, desk.today) else return
-  hearing = docket.hearings.last() else return
+  hearings = docket.open_hearings()
+  hearing = hearings.last() else return
   cell = docket.schedule(hearing).cell(step)
-  conflicts = docket.hearings.count(other => docket.schedule(other).cell(step).has_conflict())
+  conflicts = hearings.count(other => docket.schedule(other).cell(step).has_conflict())
 
   <p class="trial">
     "For {hearing.name} on {dates.short(hearing.day, desk.today)}, this is due "
