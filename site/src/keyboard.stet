@@ -1,4 +1,5 @@
-// Takes the keyboard into a cell's details, and back to whatever opened them.
+// Takes the keyboard into a cell's details, and back to whatever opened them. It also keeps it
+// from being lost when a hearing is finished or reopened.
 import ./rules/docket { HearingId }
 import ./rules/rulebook { StepId }
 
@@ -33,6 +34,15 @@ pub fn return_to(opener: Opener, hearing: HearingId, step: StepId) {
       focus_if_drawn("#item-{key}")
     }
   }
+}
+
+// The id of the button that finishes a hearing, or reopens it.
+pub fn outcome_id(hearing: HearingId) -> HtmlName { "outcome-{Int(hearing)}" }
+
+// One of those buttons has just taken the other's place, unless the whole row has left the grid.
+pub fn follow_outcome(hearing: HearingId) {
+  focus_if_drawn("#grid")
+  focus_if_drawn("#{outcome_id(hearing)}")
 }
 
 fn focus_if_drawn(selector: Str) { Window.focus_match(selector, 0) }

@@ -59,3 +59,19 @@ pub fn choose(tab: BrowserTab, hearing: HearingId, step: StepId, choice: Str) {
   tab.click(cell_at(hearing, step))
   tab.click(role(:button, choice))
 }
+
+// Does some work in another tab, which the frozen one doesn't hear of.
+pub fn while_frozen(frozen: BrowserTab, work: fn(BrowserTab)) -> Docket {
+  other = open_tab("/", browser: "scratch")
+  other.store(:unsent, "docket", frozen.stored(:unsent, "docket"))
+  other.resize(1440, 900)
+  work(other)
+  theirs = saved(other) else panic("nothing is saved")
+  frozen.store(:unsent, "docket", json.encode(theirs), is_heard: false)
+  theirs
+}
+
+pub fn finish(tab: BrowserTab, case: Str, outcome: Str) {
+  tab.click("Finish {case}")
+  tab.click(role(:menuitem, outcome))
+}

@@ -13,7 +13,7 @@ pub type Subject =
 var chosen: Subject? = none
 var opener = Opener.deadline
 
-// What was chosen may since have been removed or undone.
+// What was chosen may since have been removed, finished or undone.
 pub live subject: Subject? = if @chosen is some(chosen) and still_exists(chosen) {
   chosen
 } else {
@@ -54,7 +54,7 @@ pub fn move_and_report(hearing: Hearing, to: EnteredDay) {
 fn still_exists(wanted: Subject) -> Bool {
   match wanted {
     :cell(hearing, step) =>
-      desk.docket.hearing(hearing) is not none and desk.rulebook.step(step) is not none
-    :move(hearing, _, to) => desk.docket.hearing(hearing)?.day == to
+      desk.docket.open_hearing(hearing) is not none and desk.rulebook.step(step) is not none
+    :move(hearing, _, to) => desk.docket.open_hearing(hearing)?.day == to
   }
 }

@@ -1,8 +1,6 @@
 // Two tabs have one grid, and what one of them shows may be out of date.
-import json
 import test_tabs { BrowserTab, css, open_tab, role }
-import ./pages { cell_at, open_grid, open_rules, saved }
-import ./rules/docket { Docket }
+import ./pages { cell_at, open_grid, open_rules, saved, while_frozen }
 import ./rules/helpers { baker, booking }
 
 with test_tabs
@@ -26,17 +24,6 @@ fn remove_step(tab: BrowserTab, name: Str) {
 }
 
 fn step_names(tab: BrowserTab) -> List<Text>? { (try saved(tab)).rulebook.steps.map(it => it.name) }
-
-// Does some work in another tab, which the frozen one doesn't hear of.
-fn while_frozen(frozen: BrowserTab, work: fn(BrowserTab)) -> Docket {
-  other = open_tab("/", browser: "scratch")
-  other.store(:unsent, "docket", frozen.stored(:unsent, "docket"))
-  other.resize(1440, 900)
-  work(other)
-  theirs = saved(other) else panic("nothing is saved")
-  frozen.store(:unsent, "docket", json.encode(theirs), is_heard: false)
-  theirs
-}
 
 test "a step's open dialog doesn't bring it back after another tab has removed it" {
   (mine, other) = (open_grid(), open_tab("/"))

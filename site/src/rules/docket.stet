@@ -194,6 +194,10 @@ pub fn Docket.hearing(self, id: HearingId) -> Hearing? {
   @hearings.first_where(hearing => hearing.id == id)
 }
 
+pub fn Docket.open_hearing(self, id: HearingId) -> Hearing? {
+  @hearings.first_where(hearing => hearing.id == id and hearing.is_open())
+}
+
 // Only these have deadlines.
 pub fn Docket.open_hearings(self) -> List<Hearing> { @hearings.filter(hearing => hearing.is_open()) }
 

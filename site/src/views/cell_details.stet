@@ -2,6 +2,7 @@
 import icons { Icon }
 import time
 import widgets/tabs
+import widgets/toasts
 import ../desk
 import ../rules/cell { Cell, Limit, Work }
 import ../rules/days { EnteredDay, date_of }
@@ -96,6 +97,11 @@ view Completions(hearing: Hearing, step: Step, cell: Cell) {
     if @date is some(date) and EnteredDay.of(date.day_number()) is some(day) {
       desk.apply([:record(hearing.completion(step.id, day))]) catch refusal {
         @problem = wording.refusal_text(refusal)
+
+        // This form goes with its hearing, if another tab has finished or removed that.
+        if desk.docket.open_hearing(hearing.id) is none {
+          toasts.show(wording.refusal_text(refusal), kind: :error)
+        }
       }
     } else {
       @problem = "Give the date on which it was done."

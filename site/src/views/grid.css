@@ -3,6 +3,7 @@
 .slot { height: 100% }
 .tools { flex-wrap: nowrap }
 .hint { flex: 1 }
+.finished label { display: flex; align-items: center; gap: 0.5rem; margin: 0; white-space: nowrap }
 
 @media (width < 1100px) {
   .hint { display: none }
@@ -38,7 +39,7 @@
 
 @media print {
   .grid { display: block; padding: 0 }
-  .tools, .grid :global(:is(form, svg, .move, .remove)) { display: none }
+  .tools, .grid :global(:is(form, svg, .move, .actions)) { display: none }
 
   /* The columns share the paper's width, so that none is cut off. */
   .grid :global(table) { width: 100% !important; min-width: 0 !important; table-layout: fixed; zoom: 0.8 }

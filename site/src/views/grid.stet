@@ -2,28 +2,37 @@
 import fields
 import icons { Icon }
 import time
-import extra/data_table { Column }
+import extra/data_table { Column, Query }
 import extra/data_table/cells
 import ../desk
 import ../rules/days { date_of }
-import ../rules/docket { Hearing, HearingId }
+import ../rules/docket { Hearing, HearingId, Outcome }
 import ../rules/rulebook { Step }
 import ./grid_keys
 import ./hearing_cells { CaseCell, DateCell }
 import ./new_hearing { NewHearing }
 import ./notices { Notices }
-import ./step_cell { StepCell, StepHeading }
+import ./step_cell { RecordCell, StepCell, StepHeading }
 import ./step_editor
 
 // A hearing as the table sorts and searches it.
-pub data Row { id: Int, name: Text, date: time.Date }
+pub data Row { id: Int, name: Text, date: time.Date, outcome: Outcome? }
 pub Row is fields.Fields
 
+// This outlasts the grid, which goes when another section or layout is shown.
+var shows_finished = false
+
 pub view Grid() {
-  live rows =
-    desk.docket.hearings.map(it => Row { id: Int(it.id), name: it.name, date: date_of(it.day) })
+  var query = Query {}
+
+  // A search looks through the finished hearings too.
+  live offers_finished = @shows_finished or not @query.search_words().is_empty()
+  live rows = desk.docket.hearings
+    .filter(it => @offers_finished or it.is_open())
+    .map(it => Row { id: Int(it.id), name: it.name, date: date_of(it.day), outcome: it.outcome })
+  live finished = desk.docket.hearings.count(it => not it.is_open())
   live columns = columns_for(desk.rulebook.steps)
-  live table = data_table.table(@rows, row => "{row.id}", @columns, is_paged: false)
+  live table = data_table.table(@rows, row => "{row.id}", @columns, @query, is_paged: false, on.query: @query = value)
   live left_out = @rows.size - @table.positions.size
 
   <section id="grid" tabindex="-1" class="grid" aria-label="Grid">
@@ -37,7 +46,13 @@ pub view Grid() {
         <Icon name={icons.plus}/>"Add step"
       </button>
     </div>
-    // A printout has no search box to show this.
+    <div class="row tools finished">
+      <label><input type="checkbox" checked={edit @shows_finished}/>"Show finished ({@finished})"</label>
+    </div>
+    // A printout has no controls to show these.
+    if @finished > 0 and not @offers_finished {
+      <p class="left-out">"This leaves out {@finished.with_noun("finished hearing", "finished hearings")}."</p>
+    }
     if @left_out > 0 {
       <p class="left-out">
         "A search for “{@table.shown_query.search}” has left out {@left_out.with_noun("hearing", "hearings")}."
@@ -46,7 +61,7 @@ pub view Grid() {
     <data_table.Table
       table={@table}
       label="Deadlines"
-      empty="No hearings yet."
+      empty={if @finished > 0 { "No open hearings." } else { "No hearings yet." }}
       class="pin-first deadlines"
     >
       view header(index, column) {
@@ -68,6 +83,7 @@ view HearingRow(table: data_table.table<Row>, index: Size, row: data_table.Row<R
     id: HearingId(row.record.id),
     name: row.record.name,
     day: row.record.date.day_number(),
+    outcome: row.record.outcome,
   }
 
   live schedule = desk.docket.schedule(@hearing)
@@ -91,7 +107,12 @@ view HearingRow(table: data_table.table<Row>, index: Size, row: data_table.Row<R
           "name" => <CaseCell id={id} hearing={@hearing}/>
           "date" => <DateCell id={id} hearing={@hearing}/>
           else => if step_in(field) is some(step) {
-            <StepCell id={id} hearing={@hearing} step={step} cell={@schedule.cell(step.id)}/>
+            cell = @schedule.cell(step.id)
+            if @hearing.is_open() {
+              <StepCell id={id} hearing={@hearing} step={step} cell={cell}/>
+            } else {
+              <RecordCell id={id} hearing={@hearing} step={step} days={cell.days_done()}/>
+            }
           }
         }
       </div>

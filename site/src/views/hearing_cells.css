@@ -22,7 +22,9 @@ input:not(:hover, :focus) { border-color: transparent; background: none; box-sha
 }
 
 .under small { color: var(--muted-foreground); font-size: 0.75rem }
-.move { padding-inline: 0.4rem; color: var(--primary-text) }
+.actions { display: flex; align-items: center; justify-content: space-between; width: 100% }
+.finish { margin-inline-start: auto }
+.move, .finish { padding-inline: 0.4rem; color: var(--primary-text) }
 .remove { color: var(--muted-foreground) }
 
 @media (hover: hover) {

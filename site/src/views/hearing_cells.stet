@@ -1,8 +1,10 @@
 // The first two cells of a row, where the clerk types a hearing's case and its date.
 import icons { Icon }
+import widgets/menus
 import widgets/toasts
 import ../desk
-import ../rules/docket { Hearing }
+import ../keyboard
+import ../rules/docket { Hearing, Outcome }
 import ../selection
 import ../text/dates
 import ../text/wording
@@ -24,6 +26,17 @@ pub view CaseCell(id: HtmlName, hearing: Hearing) {
     }
   }
 
+  fn finish(outcome: Outcome) {
+    if desk.apply_or_warn(:finish_hearing(hearing.id, outcome)) {
+      toasts.show("{outcome.label}: {hearing.name}. Undo reopens it.")
+      keyboard.follow_outcome(hearing.id)
+    }
+  }
+
+  fn reopen() {
+    if desk.apply_or_warn(:reopen_hearing(hearing.id)) { keyboard.follow_outcome(hearing.id) }
+  }
+
   <div class="hearing-cell case">
     <input
       id={id}
@@ -34,9 +47,23 @@ pub view CaseCell(id: HtmlName, hearing: Hearing) {
       on.change={rename(value)}
       on.keydown.escape={stay_if_typing(value, hearing.name)}
     />
-    <button class="ghost icon small remove" aria-label="Remove {hearing.name}" on.click={remove()}>
-      <Icon name={icons.trash_2}/>
-    </button>
+    <div class="actions">
+      if hearing.is_open() {
+        <button class="ghost icon small remove" aria-label="Remove {hearing.name}" on.click={remove()}>
+          <Icon name={icons.trash_2}/>
+        </button>
+        <menus.Menu id={keyboard.outcome_id(hearing.id)} class="ghost small finish" aria-label="Finish {hearing.name}">
+          view label() { "Finish…" }
+          for outcome in Outcome.all {
+            <menus.MenuItem on.click={finish(outcome)}>{outcome.label}</menus.MenuItem>
+          }
+        </menus.Menu>
+      } else {
+        <button id={keyboard.outcome_id(hearing.id)} class="ghost small finish" aria-label="Reopen {hearing.name}" on.click={reopen()}>
+          "Reopen"
+        </button>
+      }
+    </div>
   </div>
 }
 
@@ -52,21 +79,26 @@ pub view DateCell(id: HtmlName, hearing: Hearing) {
       autocomplete="off"
       aria-label="Date of {hearing.name}"
       value={dates.full(hearing.day)}
+      readonly={not hearing.is_open()}
       on.focus={grid_keys.select_text(event.handle)}
       on.change={retype(value)}
       on.keydown.escape={stay_if_typing(value, dates.full(hearing.day))}
     />
     <div class="under">
       <small>{dates.weekday_name(hearing.day)}</small>
-      <button
-        class="ghost small move"
-        aria-label="Move {hearing.name}"
-        on.click={plan_move(hearing.id)}
-      >
-        "Move…"
-      </button>
-      if not desk.calendar.is_open(hearing.day) {
-        <span class="badge warning">"Court is closed"</span>
+      if hearing.outcome is some(outcome) {
+        <span class="badge outcome">{outcome.label}</span>
+      } else {
+        <button
+          class="ghost small move"
+          aria-label="Move {hearing.name}"
+          on.click={plan_move(hearing.id)}
+        >
+          "Move…"
+        </button>
+        if not desk.calendar.is_open(hearing.day) {
+          <span class="badge warning">"Court is closed"</span>
+        }
       }
     </div>
   </div>

@@ -18,14 +18,14 @@ var planned: HearingId? = none
 pub fn plan_move(hearing: HearingId) { @planned = hearing }
 
 pub view MovePlanner() {
-  // Otherwise it would open again when a new hearing was given the same id.
-  task forget_a_removed_hearing {
-    run while @planned is some(id) and desk.docket.hearing(id) is none
+  // Otherwise it would open again when the hearing was reopened, or a new one was given its id.
+  task forget_what_has_gone {
+    run while @planned is some(id) and desk.docket.open_hearing(id) is none
 
     @planned = none
   }
 
-  if @planned is some(id) and desk.docket.hearing(id) is some(hearing) {
+  if @planned is some(id) and desk.docket.open_hearing(id) is some(hearing) {
     <MoveDialog key={id} hearing={hearing}/>
   }
 }

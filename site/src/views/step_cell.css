@@ -41,7 +41,8 @@ th.step { height: 1px; padding: 0 }
 
 button:hover { box-shadow: inset 0 0 0 1px var(--ring) }
 button[aria-current="true"] { box-shadow: inset 0 0 0 2px var(--ring) }
-button:focus-visible { outline-offset: -3px }
+.record:focus-visible { outline: 2px solid var(--ring) }
+button:focus-visible, .record:focus-visible { outline-offset: -3px }
 
 /* On a phone, each cell is one line of its hearing's card. */
 @media (width <= 40rem) {

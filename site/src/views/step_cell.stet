@@ -3,6 +3,7 @@ import icons { Icon }
 import ../desk
 import ../keyboard
 import ../rules/cell { Cell, Limit }
+import ../rules/days { Day }
 import ../rules/docket { Hearing }
 import ../rules/rulebook { Rule, Step }
 import ../selection
@@ -51,6 +52,13 @@ pub view StepCell(id: HtmlName, hearing: Hearing, step: Step, cell: Cell) {
     if cell.earliest is some(earliest) { <small>"from {limit_text(earliest)}"</small> }
     <Flags cell={cell}/>
   </button>
+}
+
+// A finished hearing's cell. It's given no deadline, so no change of rule can make it look late.
+pub view RecordCell(id: HtmlName, hearing: Hearing, step: Step, days: [Day]) {
+  <div id={id} class="step-cell record" tabindex="0" data-cell={keyboard.cell_key(hearing.id, step.id)}>
+    for day in days { <div>"Done {dates.short(day, desk.today)}"</div> }
+  </div>
 }
 
 pub view Flags(cell: Cell) {
