@@ -8,6 +8,7 @@ import ./rules/helpers { adams, baker, cruz, march, mark_done, notice, objection
 
 with test_tabs
 
+const hold_past = "Mark past hearings held…"
 const out_of_date = "Another tab has changed or removed"
 
 fn cases(tab: BrowserTab) -> List<Text> {
@@ -31,7 +32,9 @@ test "a finished hearing leaves the lists and the grid, until it's searched for 
   finish(tab, "Baker", "Held")
   expect tab.is_visible("A hearing can't be marked held before its day.")
     and tab.is_disabled("Undo")
-  finish(tab, "Cruz", "Held")
+  tab.click(hold_past)
+  expect tab.is_visible("Mark 1 past hearing as held?")
+  tab.click("Mark held")
   expect cases(tab) == ["Adams", "Baker"] and list_sizes(tab) == [0, 2]
   expect tab.is_visible("Show finished (1)")
   finish(tab, "Baker", "Vacated")
@@ -152,4 +155,45 @@ test "Down on the Finish button opens its menu, and the arrows then stay in it" 
   expect tab.is_focused(role(:menuitem, "Vacated"))
   tab.press("escape")
   expect tab.is_focused("Finish Adams") and saved(tab) == three_hearings()
+}
+
+test "one command holds the open hearings before today, once she agrees, as one step for Undo" {
+  var docket = three_hearings()
+  for (case, day) in [("Diaz", 0), ("Egan", 1), ("Fox", -9)] {
+    docket.add_hearing(case, march(day))
+  }
+
+  docket.set_outcome(5, :vacated)
+  tab = open_grid(docket)
+  tab.click(hold_past)
+  expect tab.is_visible("Mark 2 past hearings as held?")
+  tab.click("Cancel")
+  expect saved(tab) == docket
+  tab.click(hold_past)
+  tab.click("Mark held")
+  expect saved(tab)?.hearings.map(it => it.outcome) == [none, none, :held, :held, none, :vacated]
+  tab.click(hold_past)
+  expect tab.is_visible("No open hearing is dated before today.") and tab.count(css("dialog")) == 0
+  tab.click("Undo")
+  expect saved(tab) == docket and tab.is_disabled("Undo")
+}
+
+test "the command holds no hearing that another tab has moved or added since it asked" {
+  set_time_limit(120s)
+  (mine, other) = (open_grid(three_hearings()), open_tab("/"))
+  mine.click(hold_past)
+  retype(other, "Cruz", "2/25")
+  mine.click("Mark held")
+  expect mine.has_text(css("body"), out_of_date) and mine.is_visible("Show finished (0)")
+  mine.click(hold_past)
+  other.paste("New case", "Diaz\t2/26")
+  mine.click("Mark held")
+  expect saved(mine)?.open_hearings().map(it => it.name) == ["Adams", "Baker", "Diaz"]
+}
+
+test "a grid whose hearings are all finished doesn't say that it has none" {
+  var docket = three_hearings()
+  for at in 0..3 { docket.set_outcome(at, :vacated) }
+  tab = open_grid(docket)
+  expect tab.is_visible("No open hearings.") and tab.is_visible("Show finished (3)")
 }

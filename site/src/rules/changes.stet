@@ -184,6 +184,25 @@ pub fn apply(edit docket: Docket, change: Change, today: Day) {
   }
 }
 
+// Marks as held every open hearing that's dated before today.
+pub fn holding_the_past(docket: Docket, today: Day) -> List<Change> {
+  claim every change in result {
+    any it in docket.hearings {
+      change == :finish_hearing(it.id, :held) and it.outcome is none and it.day < today
+    }
+  }
+
+  claim every it in docket.hearings {
+    result.has(:finish_hearing(it.id, :held)) == (it.outcome is none and it.day < today)
+  }
+
+  claim result.size == docket.hearings.count(it => it.outcome is none and it.day < today)
+
+  docket.hearings
+    .filter(hearing => hearing.is_open() and hearing.day < today)
+    .map(hearing => Change.finish_hearing(hearing.id, :held))
+}
+
 // The docket as a change would leave it, or none if that change would be refused.
 pub fn preview(docket: Docket, change: Change, today: Day) -> Docket? {
   var changed = copy docket

@@ -5,9 +5,11 @@ import widgets/dialog
 import widgets/menus
 import widgets/toasts
 import ../desk
+import ../rules/changes
 import ../rules/days { date_of }
 import ../rules/losses
 import ../text/exports
+import ../text/wording
 import ./backup_question
 
 pub view Commands() {
@@ -78,6 +80,24 @@ action open_backup(file: File) {
     // It's refused if another tab has changed what would be lost, and this one hadn't heard.
     desk.open_backup(opened, counted) catch _ { continue }
     return
+  }
+}
+
+pub action hold_past_hearings() {
+  skip if running
+
+  // Only the hearings that she's told of are marked, whatever another tab does meanwhile.
+  shown = copy desk.docket
+  wanted = changes.holding_the_past(shown, desk.today)
+  if wanted.is_empty() { return toasts.show("No open hearing is dated before today.") }
+  if await dialog.confirm(
+    "Mark {wanted.size.with_noun("past hearing", "past hearings")} as held?",
+    detail: "That's every open hearing dated before today. Any of them can be reopened.",
+    accept: "Mark held",
+  ) {
+    desk.apply_as_of(shown, wanted) catch refusal {
+      toasts.show(wording.refusal_text(refusal), kind: :error)
+    }
   }
 }
 

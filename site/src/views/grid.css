@@ -3,6 +3,8 @@
 .slot { height: 100% }
 .tools { flex-wrap: nowrap }
 .hint { flex: 1 }
+.finished { flex-wrap: wrap }
+.finished button { color: var(--primary-text) }
 .finished label { display: flex; align-items: center; gap: 0.5rem; margin: 0; white-space: nowrap }
 
 @media (width < 1100px) {

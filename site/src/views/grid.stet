@@ -8,6 +8,7 @@ import ../desk
 import ../rules/days { date_of }
 import ../rules/docket { Hearing, HearingId, Outcome }
 import ../rules/rulebook { Step }
+import ./commands
 import ./grid_keys
 import ./hearing_cells { CaseCell, DateCell }
 import ./new_hearing { NewHearing }
@@ -48,6 +49,7 @@ pub view Grid() {
     </div>
     <div class="row tools finished">
       <label><input type="checkbox" checked={edit @shows_finished}/>"Show finished ({@finished})"</label>
+      <button class="ghost small end" on.click={commands.hold_past_hearings()}>"Mark past hearings held…"</button>
     </div>
     // A printout has no controls to show these.
     if @finished > 0 and not @offers_finished {
