@@ -5,6 +5,7 @@ import widgets/shortcuts
 import widgets/toasts
 import widgets/tooltips
 import ./desk
+import ./rules/changes { Change }
 import ./rules/docket { Docket }
 import ./rules/losses { NamedCompletion }
 import ./selection
@@ -17,7 +18,7 @@ import ./views/unreadable_warning { UnreadableWarning }
 import ./views/workspace { Workspace }
 
 // The whole grid is cleared, or replaced by a backup, only after the clerk has agreed to it.
-claim before desk.clear() { dialog.confirm returned true }
+claim before desk.clear(_) { dialog.confirm returned true }
 claim before desk.open_backup(backup, counted) { agreed_to(backup, counted) }
 
 // The saved grid is written by `desk.save`, and the claims on `writes.carry_out` say how. Otherwise
@@ -28,13 +29,18 @@ claim never uses Storage.set except [desk.save, desk.discard_unreadable]
 claim before desk.discard_unreadable(_) { dialog.confirm returned true }
 
 // Apart from her edits, it changes only by a replacement that she agreed to, or by Undo or Redo.
+// She also has to agree before a step is removed with completions.
 claim before desk.save(write) {
   match write {
-    :edits(_, _) => true
-    :clear => dialog.confirm returned true
+    :edits(_, wanted) => wanted.all(change => needs_no_question(change)) or dialog.confirm returned true
+    :clear(_) => dialog.confirm returned true
     :open_backup(backup, counted) => agreed_to(backup, counted)
     :restore(_, version) => came_from_history(version)
   }
+}
+
+spec fn needs_no_question(change: Change) -> Bool {
+  not (change is :remove_step(_, counted) and counted != 0)
 }
 
 spec fn agreed_to(backup: Docket, counted: [NamedCompletion]) -> Bool {

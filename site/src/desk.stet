@@ -5,7 +5,7 @@ import storage
 import extra/undo
 import widgets/toasts
 import ./example
-import ./rules/changes { Change }
+import ./rules/changes { Change, Refusal }
 import ./rules/days { Day, EnteredDay }
 import ./rules/docket { Docket }
 import ./rules/losses { NamedCompletion }
@@ -42,6 +42,13 @@ pub fn apply(wanted: [Change]) { apply_as_of(@docket, wanted) }
 // The same, for a form that was filled in from `shown`, which another tab may since have changed.
 pub fn apply_as_of(shown: Docket, wanted: [Change]) { save_as_step(:edits(shown, copy wanted)) }
 
+// Says why a change would be refused, as far as this tab knows, without making it.
+pub fn refusal_as_of(shown: Docket, change: Change) -> Refusal? {
+  var trial = copy @docket
+  _ = writes.carry_out(edit trial, :edits(shown, [change]), @today) catch refusal { return refusal }
+  none
+}
+
 // Makes a change that has no form to show its refusal in.
 pub fn apply_or_warn(change: Change) -> ignorable Bool {
   apply([change]) catch refusal {
@@ -52,7 +59,8 @@ pub fn apply_or_warn(change: Change) -> ignorable Bool {
   true
 }
 
-pub fn clear() { save_as_step(:clear) }
+// Fails with a Refusal, and changes nothing, unless the grid has just `counted` completions.
+pub fn clear(counted: Int) { save_as_step(:clear(counted)) }
 
 // Fails with a Refusal, and changes nothing, unless `counted` is just what would be lost.
 pub fn open_backup(backup: Docket, counted: [NamedCompletion]) {

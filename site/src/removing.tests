@@ -1,8 +1,11 @@
-import test_tabs { css, open_tab }
-import ./pages { cell_at, open_grid, saved }
+import json
+import test_tabs { BrowserTab, css, open_tab, wait }
+import ./pages { cell_at, open_grid, open_rules, saved }
 import ./rules/calendar { Closure }
 import ./rules/docket { Docket }
-import ./rules/helpers { adams, baker, march, mark_done, notice, two_hearings }
+import ./rules/helpers {
+  adams, baker, booking, call, cruz, march, mark_done, notice, three_hearings, two_hearings,
+}
 
 with test_tabs
 
@@ -52,4 +55,66 @@ test "whatever was open on a removed hearing stays closed when another takes its
   other.click("Remove Baker")
   other.paste("New case", "Cruz\t3/30")
   expect mine.is_visible("Date of Cruz") and mine.count(css(".details, dialog[open]")) == 0
+}
+
+const recount = "Another tab has changed how many completions would go."
+
+fn ask_to_remove(tab: BrowserTab, step: Str) {
+  open_rules(tab, step)
+  tab.click("Remove step")
+}
+
+fn says_would_go(tab: BrowserTab, number: Str) -> Bool {
+  tab.texts(css("dialog p")).any(text => " {text}".contains(" {number} would go"))
+}
+
+test "clearing the grid or removing a step counts the completions that are out of sight too" {
+  set_time_limit(120s)
+  var docket = three_hearings()
+  docket.set_outcome(2, :held)
+  if each(false, true) { docket.set_outcome(0, :vacated) }
+  tab = open_grid(docket)
+  for target in ["File", "Clear the grid…"] { tab.click(target) }
+  expect says_would_go(tab, "5 completions")
+  tab.click("Cancel")
+  ask_to_remove(tab, "Test call")
+  expect says_would_go(tab, "1 completion")
+  tab.press("escape")
+  expect saved(tab) == docket and tab.is_focused("Remove step")
+
+  tab.press("enter")
+  tab.click("Remove it")
+  expect saved(tab)?.completions == docket.completions.filter(it => it.step != call)
+  expect tab.count(css("dialog")) == 0 and tab.count(css(".step-heading")) == 3
+  tab.click("Undo")
+  expect saved(tab) == docket
+}
+
+test "she's asked again if another tab changes how many would go, and a double click doesn't agree" {
+  set_time_limit(120s)
+  (accept, number) = each(("Clear it all", "6 completions"), ("Remove it", "2 completions"))
+  tab = open_grid(three_hearings())
+  if accept == "Remove it" {
+    ask_to_remove(tab, "Test call")
+  } else {
+    for target in ["File", "Clear the grid…"] { tab.click(target) }
+  }
+
+  var theirs = three_hearings()
+  mark_done(edit theirs, cruz, call, march(1))
+  tab.store(:unsent, "docket", json.encode(theirs), is_heard: each(false, true))
+  tab.double_click(accept)
+  expect saved(tab) == theirs and says_would_go(tab, number) and tab.has_text(css("body"), recount)
+  wait(1s)
+  tab.click(accept)
+  expect saved(tab)?.times_done(call) == 0
+}
+
+test "a frozen tab that knows of no completion still asks before it removes one with its step" {
+  tab = open_grid()
+  var theirs = two_hearings()
+  mark_done(edit theirs, baker, booking, march(1))
+  tab.store(:unsent, "docket", json.encode(theirs), is_heard: false)
+  ask_to_remove(tab, "Booking")
+  expect saved(tab) == theirs and says_would_go(tab, "1 completion")
 }

@@ -1,5 +1,5 @@
 import json
-import test_tabs { BrowserTab }
+import test_tabs { BrowserTab, css, wait }
 import ./pages { cell_at, open_grid, saved }
 import ./rules/docket { Docket }
 import ./rules/helpers { adams, march, mark_done, notice, reply, two_hearings }
@@ -39,6 +39,9 @@ test "undoing a clear brings back a completion that another tab made just before
   tab.click("File")
   tab.click("Clear the grid…")
   theirs = record_unheard(tab)
+  tab.click("Clear it all")
+  expect saved(tab) == theirs and tab.has_text(css("dialog"), "5 completions would go")
+  wait(1s)
   tab.click("Clear it all")
   expect saved(tab) == Docket.empty()
   tab.click("Undo")

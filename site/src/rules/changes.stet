@@ -4,7 +4,8 @@ import ./days { Day, EnteredDay }
 import ./docket { Choices, Completion, Docket, Hearing, HearingId, Outcome }
 import ./rulebook { Rulebook, Step, StepId, make_a_rulebook, max_steps, with_saved }
 
-// A step that's added gets an id of its own, in place of the one that it comes with.
+// A step that's added gets an id of its own, in place of the one that it comes with. `counted`
+// is how many completions the clerk was told that a step would take with it.
 pub type Change =
   | add_hearing(name: Text, day: EnteredDay)
   | rename_hearing(HearingId, Text)
@@ -15,7 +16,7 @@ pub type Change =
   | add_step(Step)
   | save_step(Step)
   | place_step(id: StepId, column: Size)
-  | remove_step(StepId)
+  | remove_step(id: StepId, counted: Int)
   | add_closure(Closure)
   | remove_closure(Closure)
   | record(Completion)
@@ -24,7 +25,7 @@ pub type Change =
   | adopt_example
 
 // `gone` means that the hearing or the step has been removed, and `out_of_date` that it's no longer
-// as the clerk saw it.
+// as the clerk saw it. `miscounted` means that she was told the wrong number of completions.
 pub type Refusal =
   | circle
   | too_many_steps
@@ -35,6 +36,7 @@ pub type Refusal =
   | finished
   | gone
   | out_of_date
+  | miscounted
 
 // Whether the hearing and the steps that a change names are the same in both dockets. An id alone
 // won't do, since a new hearing or step can be given that of a removed one.
@@ -50,7 +52,7 @@ pub fn Change.means_the_same(self, one: Docket, other: Docket) -> Bool {
       | :reopen_hearing(id) => one.hearing(id) == other.hearing(id)
     :add_step(step) => share_anchors(one, other, step)
     :save_step(step) => share_step(one, other, step.id) and share_anchors(one, other, step)
-    :place_step(id, _) | :remove_step(id) => share_step(one, other, id)
+    :place_step(id, _) | :remove_step(id, _) => share_step(one, other, id)
     :record(done) | :erase(done) =>
       one.hearing(done.hearing) == other.hearing(done.hearing) and share_step(one, other, done.step)
     :choose(hearing, step, _) =>
@@ -94,6 +96,11 @@ pub fn apply(edit docket: Docket, change: Change, today: Day) {
   claim if succeeds and change is :record(completion) {
     docket.completions.has(completion)
       and docket.hearing(completion.hearing)?.day == completion.hearing_day
+  }
+
+  // Removing a step takes just as many completions as she was told.
+  claim if succeeds and change is :remove_step(_, counted) {
+    docket.completions.size == old docket.completions.size - counted
   }
 
   // No choice, setting, finishing or reopening changes or drops a completion.
@@ -165,7 +172,11 @@ pub fn apply(edit docket: Docket, change: Change, today: Day) {
       docket.set_rulebook(with_step(docket.rulebook, step))
     }
     :place_step(id, column) => docket.set_rulebook(with_step_placed(docket.rulebook, id, column))
-    :remove_step(id) => docket.set_rulebook(without_step(docket.rulebook, id))
+    :remove_step(id, counted) => {
+      rulebook = without_step(docket.rulebook, id)
+      if docket.times_done(id) != counted { fail Refusal.miscounted }
+      docket.set_rulebook(rulebook)
+    }
     :add_closure(closure) => if not docket.calendar.closures.has(closure) {
       docket.calendar.closures.push(closure)
     }
@@ -221,7 +232,8 @@ spec fn is_allowed(change: Change, docket: Docket, today: Day) -> Bool {
     :save_step(step) =>
       steps.any(it => it.id == step.id) and make_a_rulebook(with_saved(steps, step))
     :place_step(id, _) => steps.any(it => it.id == id)
-    :remove_step(id) => steps.all(it => not it.counts_from(id))
+    :remove_step(id, counted) => steps.all(it => not it.counts_from(id))
+      and counted == docket.completions.count(it => it.step == id)
     :record(done) => done.day <= today
       and docket.hearings.any(it => it.id == done.hearing and it.day == done.hearing_day)
       and steps.any(it => it.id == done.step)
@@ -254,12 +266,14 @@ spec fn is_left_alone(hearing: Hearing, change: Change, was: Docket, now: Docket
     }
 }
 
-spec fn removes_step(change: Change, step: StepId) -> Bool { change == :remove_step(step) }
+spec fn removes_step(change: Change, step: StepId) -> Bool {
+  change is :remove_step(id, _) and id == step
+}
 
 pub spec fn removes(change: Change, completion: Completion) -> Bool {
   change == :erase(completion)
     or change == :remove_hearing(completion.hearing)
-    or change == :remove_step(completion.step)
+    or removes_step(change, completion.step)
 }
 
 spec fn hearings_follow(change: Change, was: [Hearing], now: [Hearing]) -> Bool {
@@ -288,7 +302,7 @@ spec fn steps_follow(change: Change, was: [Step], now: [Step]) -> Bool {
       at = min(column, others.size)
       now.get(at) is some(moved) and moved.id == id and was.has(moved) and now.without(at) == others
     }
-    :remove_step(id) => now == was.filter(it => it.id != id)
+    :remove_step(id, _) => now == was.filter(it => it.id != id)
     else => now == was
   }
 }
@@ -307,7 +321,7 @@ spec fn choice_after(change: Change, was: Choices, hearing: HearingId, step: Ste
     :choose(row, column, is_needed) if row == hearing and column == step => is_needed
     :record(done) if done.hearing == hearing and done.step == step => true
     :remove_hearing(id) if id == hearing => none
-    :remove_step(id) if id == step => none
+    :remove_step(id, _) if id == step => none
     else => was.get((hearing, step))
   }
 }

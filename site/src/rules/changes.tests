@@ -48,8 +48,8 @@ test "a backup that has the largest ids there are still takes new hearings and s
 }
 
 test "a step can't be removed while another counts from it" {
-  expect after([:remove_step(reply)]) fails :needed_by("Booking")
-  docket = after([:remove_step(booking), :remove_step(reply)])
+  expect after([:remove_step(reply, 1)]) fails :needed_by("Booking")
+  docket = after([:remove_step(booking, 0), :remove_step(reply, 1)])
   expect docket.completions.map(it => it.step) == [notice, notice, link_test]
 }
 
@@ -57,7 +57,7 @@ test "a rule that closes a circle, or counts from a removed step, is refused" {
   deadline = Rule { period: court_days(1), anchor: :deadline_of(booking) }
   step = Step { id: notice, name: "Notice", deadline }
   expect after([:save_step(step)]) fails :circle
-  expect after([:remove_step(booking), :save_step(step)]) fails :gone
+  expect after([:remove_step(booking, 0), :save_step(step)]) fails :gone
 }
 
 test "a step can't take another's name, but can respell its own" {
@@ -76,7 +76,7 @@ test "a full grid refuses a new step, but lets its steps be changed" {
 
 test "saving a step that has been removed doesn't add it back" {
   step = Step { id: booking, name: "Booking", deadline: Rule { period: court_days(-1) } }
-  expect after([:remove_step(booking), :save_step(step)]) fails :gone
+  expect after([:remove_step(booking, 0), :save_step(step)]) fails :gone
 }
 
 test "the order of the columns changes no date" {
@@ -91,7 +91,7 @@ test "a completion is recorded once, and never ahead of time or for something th
   expect after([:record(completion), :erase(completion)]) == after([:choose(adams, booking, true)])
   expect after([:record(Completion { ..completion, day: march(2) })]) fails :in_future
   expect after([:remove_hearing(adams), :record(completion)]) fails :gone
-  expect after([:remove_step(booking), :record(completion)]) fails :gone
+  expect after([:remove_step(booking, 0), :record(completion)]) fails :gone
 }
 
 test "a completion is recorded only for the date that its hearing has" {
@@ -104,7 +104,7 @@ test "a choice is refused for something that's gone, and a new hearing or step d
   step = Step { id: booking, name: "Minutes", deadline: Rule { period: court_days(-1) } }
   (remove, add): (Change, Change) = each(
     (:remove_hearing(baker), :add_hearing("Cruz", march(30))),
-    (:remove_step(booking), :add_step(step)),
+    (:remove_step(booking, 0), :add_step(step)),
   )
   expect after([remove, choose]) fails :gone
   expect after([choose, remove, add]) == after([remove, add])
@@ -129,6 +129,13 @@ test "a finished hearing can't be moved, removed or have its cells edited until 
   )
   expect after([finish, change]) fails :finished
   expect after([finish, :reopen_hearing(baker), change]) == after([change])
+}
+
+test "a step is removed only with the right count of its completions, in finished hearings too" {
+  finish = Change.finish_hearing(baker, :vacated)
+  before: List<Change> = [finish, :remove_step(booking, 0)]
+  expect after(before + [:remove_step(link_test, each(0, 2))]) fails :miscounted
+  expect after(before + [:remove_step(link_test, 1)]).completions.size == 3
 }
 
 test "after any changes, a docket can be worked out, saved and read back" (changes: List<Change>) {

@@ -201,6 +201,9 @@ pub fn Docket.open_hearing(self, id: HearingId) -> Hearing? {
 // Only these have deadlines.
 pub fn Docket.open_hearings(self) -> List<Hearing> { @hearings.filter(hearing => hearing.is_open()) }
 
+// Counts a step's completions in every hearing, open or finished.
+pub fn Docket.times_done(self, step: StepId) -> Size { @completions.count(it => it.step == step) }
+
 pub fn Docket.schedule(self, hearing: Hearing) -> Schedule {
   // Every cell has the dates that its rules give, and this hearing's own completions.
   claim result.hearing_day == hearing.day

@@ -7,11 +7,11 @@ import ./losses { NamedCompletion, counts_every_loss }
 import ./rulebook { has_distinct_ids }
 
 // `restore` is for Undo and Redo. `shown` is the docket that the clerk was looking at, and
-// `counted` has the completions that she was told a backup would lose.
+// `counted` has the completions that she was told a backup would lose, or how many a clear would.
 pub type Write =
   | edits(shown: Docket, wanted: List<Change>)
   | restore(shown: Docket, version: Docket)
-  | clear
+  | clear(counted: Int)
   | open_backup(backup: Docket, counted: List<NamedCompletion>)
 
 // Returns the docket as it was, which is what Undo has to bring back.
@@ -23,12 +23,13 @@ pub fn carry_out(edit docket: Docket, write: Write, today: Day) -> Docket {
   claim if fails { identical(docket, old docket) }
 
   // Edits are refused only if one of them is out of date, or would be refused in its turn, and a
-  // backup only if she was told of other losses.
+  // backup or a clear only if she was told of other losses.
   claim fails == match write {
     :edits(shown, wanted) => wanted.any(change => not change.means_the_same(shown, old docket))
       or after_each(wanted, old docket, today) is none
     :open_backup(backup, counted) => counted != losses.lost_to(backup, old docket, today)
-    :restore(_, _) | :clear => false
+    :clear(counted) => counted != old docket.completions.size
+    :restore(_, _) => false
   }
 
   // An edit never lands on a hearing or a step that isn't as the clerk saw it.
@@ -55,7 +56,10 @@ pub fn carry_out(edit docket: Docket, write: Write, today: Day) -> Docket {
       docket = edited
     }
     :restore(shown, version) => if docket == shown { docket = version }
-    :clear => docket = Docket.empty()
+    :clear(counted) => {
+      if docket.completions.size != counted { fail Refusal.miscounted }
+      docket = Docket.empty()
+    }
     :open_backup(backup, counted) => {
       if losses.lost_to(backup, docket, today) != counted { fail Refusal.out_of_date }
       docket = backup
@@ -70,7 +74,7 @@ pub spec fn leads(write: Write, from: Docket, to: Docket, today: Day) -> Bool {
     :edits(_, wanted) => after_each(wanted, from, today) == to and account_for(wanted, from, to)
     // Undo and Redo never erase work that the clerk hasn't seen.
     :restore(shown, version) => to == if shown == from { version } else { from }
-    :clear => to == Docket.empty()
+    :clear(_) => to == Docket.empty()
     :open_backup(backup, _) => to == backup
   }
 }

@@ -100,6 +100,13 @@ pub fn purpose_text(hearing_day: Day, today: Day) -> Text {
   "for the hearing on {dates.short(hearing_day, today)}"
 }
 
+// `is_recount` says that another tab has changed the number since she was last asked.
+pub fn loss_text(completions: Int, is_recount: Bool) -> Text {
+  news = if is_recount { "{refusal_text(:miscounted)} " } else { "" }
+  if completions == 0 { return "{news}No completion would go." }
+  "{news}{completions.with_noun("completion", "completions")} would go in all, counting any in finished hearings."
+}
+
 pub fn not_a_date(typed: Str) -> Text {
   if typed.is_blank() { return "Type a date, such as Mar 15." }
   "“{typed.trim()}” isn't a date. Try one like Mar 15 or 2027-03-15."
@@ -114,6 +121,7 @@ pub fn refusal_text(refusal: Refusal) -> Text {
     :in_future => "A step can't be marked done on a day that hasn't come yet."
     :held_too_soon => "A hearing can't be marked held before its day."
     :finished => "That hearing is finished, so reopen it first."
+    :miscounted => "Another tab has changed how many completions would go."
     :gone => "That hearing or step has been removed."
     :out_of_date => "Another tab has changed or removed that hearing or step, so nothing was saved. Start again from the grid as it is now."
   }

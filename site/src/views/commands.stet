@@ -104,13 +104,21 @@ pub action hold_past_hearings() {
 pub action start_empty() {
   skip if running
 
-  detail = "This removes every hearing, step and closure."
-  if await dialog.confirm(
-    "Start with an empty grid?",
-    detail: detail,
-    accept: "Clear it all",
-    is_destructive: true,
-  ) {
-    desk.clear()
+  var is_recount = false
+  loop {
+    counted = desk.docket.completions.size
+    is_agreed = await dialog.confirm(
+      "Start with an empty grid?",
+      detail: "This removes every hearing, step and closure. {wording.loss_text(counted, is_recount)}",
+      accept: "Clear it all",
+      is_destructive: true,
+    )
+    if not is_agreed { return }
+    desk.clear(counted) catch _ {
+      is_recount = true
+      continue
+    }
+
+    return
   }
 }

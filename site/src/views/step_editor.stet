@@ -71,23 +71,47 @@ view StepDialog(original: Step?) {
       return
     }
 
-    close_after(change_for(step))
+    close_after(change_for(step)) catch refusal { @problem = wording.refusal_text(refusal) }
   }
 
-  fn remove(step: Step) {
-    if close_after(:remove_step(step.id)) {
-      toasts.show("Removed {step.name} and its completed dates. Undo brings them back.")
+  action remove(step: Step) {
+    skip if running
+
+    var is_recount = false
+    loop {
+      counted = desk.docket.times_done(step.id)
+      removal = Change.remove_step(step.id, counted)
+
+      // She isn't asked about a removal that would only be refused.
+      if desk.refusal_as_of(@shown, removal) is some(refusal) {
+        @problem = wording.refusal_text(refusal)
+        return
+      }
+
+      if counted > 0 {
+        is_agreed = await dialog.confirm(
+          "Remove {step.name}?",
+          detail: wording.loss_text(counted, is_recount),
+          accept: "Remove it",
+          is_destructive: true,
+        )
+        if not is_agreed { return }
+      }
+
+      close_after(removal) catch refusal {
+        is_recount = refusal is :miscounted
+        if is_recount { continue }
+        @problem = wording.refusal_text(refusal)
+        return
+      }
+
+      return toasts.show("Removed {step.name} and its completed dates. Undo brings them back.")
     }
   }
 
-  fn close_after(change: Change) -> ignorable Bool {
-    desk.apply_as_of(@shown, [change]) catch refusal {
-      @problem = wording.refusal_text(refusal)
-      return false
-    }
-
+  fn close_after(change: Change) {
+    desk.apply_as_of(@shown, [change])
     @job = none
-    true
   }
 
   <dialog.AlertDialog class="step-dialog" aria-label="Rules for a step" on.close={@job = none}>
