@@ -32,7 +32,8 @@ claim before desk.discard_unreadable(_) { dialog.confirm returned true }
 // She also has to agree before a step is removed with completions.
 claim before desk.save(write) {
   match write {
-    :edits(_, wanted) => wanted.all(change => needs_no_question(change)) or dialog.confirm returned true
+    :edits(_, wanted) =>
+      wanted.all(change => needs_no_question(change)) or dialog.confirm returned true
     :clear(_) => dialog.confirm returned true
     :open_backup(backup, counted) => agreed_to(backup, counted)
     :restore(_, version) => came_from_history(version)

@@ -1,7 +1,7 @@
 // The work that's waiting, across all of the open hearings.
 import ./cell { Cell }
 import ./days { Day }
-import ./docket { Docket, Hearing }
+import ./docket { Docket, Hearing, is_needed_as_she_says }
 import ./rulebook { Step }
 
 pub const days_ahead = 14
@@ -12,32 +12,41 @@ pub data Item { hearing: Hearing, step: Step, cell: Cell }
 pub data Agenda { troubled: List<Item>, upcoming: List<Item> }
 
 pub fn Agenda.of(docket: Docket, today: Day) -> Agenda {
-  // No cell of the grid is left off a list that it belongs on.
-  claim every hearing in docket.hearings {
-    every step in docket.rulebook.steps {
-      hearing.outcome is not none
-        or is_listed(docket, hearing, step, today, result.troubled, result.upcoming)
-    }
-  }
+  // No cell of an open hearing is left off a list that it belongs on.
+  claim are_listed(docket, docket.hearings, today, result.troubled, result.upcoming)
 
   claim every item in result.troubled {
     is_in_grid(item, docket) and item.cell.needs_attention(today)
   }
 
   claim every item in result.upcoming { is_in_grid(item, docket) and is_upcoming(item.cell, today) }
-
-  // Nobody is sent to work on a finished hearing, or on a step that it doesn't need.
-  claim every item in result.troubled + result.upcoming {
-    item.hearing.outcome is none and docket.needs(item.hearing.id, item.step)
-  }
-
   claim is_by_deadline(result.troubled) and is_by_deadline(result.upcoming)
 
   var troubled = List<Item>(), upcoming = List<Item>()
-  for hearing in docket.hearings {
+  for row, hearing in docket.hearings {
+    invariant are_listed(docket, docket.hearings[..row], today, troubled, upcoming)
+    invariant every item in troubled {
+      is_in_grid(item, docket) and item.cell.needs_attention(today)
+    }
+
+    invariant every item in upcoming { is_in_grid(item, docket) and is_upcoming(item.cell, today) }
+
     if not hearing.is_open() { continue }
     schedule = docket.schedule(hearing)
-    for step in docket.rulebook.steps {
+    for column, step in docket.rulebook.steps {
+      invariant are_listed(docket, docket.hearings[..row], today, troubled, upcoming)
+      invariant every earlier in docket.rulebook.steps[..column] {
+        is_listed(docket, hearing, earlier, today, troubled, upcoming)
+      }
+
+      invariant every item in troubled {
+        is_in_grid(item, docket) and item.cell.needs_attention(today)
+      }
+
+      invariant every item in upcoming {
+        is_in_grid(item, docket) and is_upcoming(item.cell, today)
+      }
+
       cell = schedule.cell(step.id)
       if cell.needs_attention(today) {
         troubled.push(Item { hearing, step, cell })
@@ -50,6 +59,30 @@ pub fn Agenda.of(docket: Docket, today: Day) -> Agenda {
   troubled.sort_by(item => item.cell.deadline.day())
   upcoming.sort_by(item => item.cell.deadline.day())
   Agenda { troubled, upcoming }
+}
+
+// Nobody is sent to work on a finished hearing, or on a step that it doesn't need.
+pub proof fn lists_only_needed_work(docket: Docket, today: Day, item: Item) {
+  require Agenda.of(docket, today).troubled.has(item) or Agenda.of(docket, today).upcoming.has(item)
+
+  claim item.hearing.outcome is none
+  claim if docket.schedule(item.hearing) returns _ { docket.needs(item.hearing.id, item.step) }
+
+  is_needed_as_she_says(docket, item.hearing, item.step)
+}
+
+spec fn are_listed(
+  docket: Docket,
+  hearings: [Hearing],
+  today: Day,
+  troubled: [Item],
+  upcoming: [Item],
+) -> Bool {
+  every hearing in hearings {
+    every step in docket.rulebook.steps {
+      hearing.outcome is not none or is_listed(docket, hearing, step, today, troubled, upcoming)
+    }
+  }
 }
 
 spec fn is_listed(
@@ -74,6 +107,7 @@ spec fn is_upcoming(cell: Cell, today: Day) -> Bool {
 
 spec fn is_in_grid(item: Item, docket: Docket) -> Bool {
   docket.hearings.has(item.hearing)
+    and item.hearing.outcome is none
     and docket.rulebook.steps.has(item.step)
     and docket.schedule(item.hearing).cells.get(item.step.id) == item.cell
 }

@@ -175,7 +175,10 @@ pub fn apply(edit docket: Docket, change: Change, today: Day) {
     :remove_step(id, counted) => {
       rulebook = without_step(docket.rulebook, id)
       if docket.times_done(id) != counted { fail Refusal.miscounted }
+      spec before = docket.completions
       docket.set_rulebook(rulebook)
+      prove docket.completions == before.filter(it => it.step != id)
+      proof counts_add_up(before, id)
     }
     :add_closure(closure) => if not docket.calendar.closures.has(closure) {
       docket.calendar.closures.push(closure)
@@ -324,6 +327,13 @@ spec fn choice_after(change: Change, was: Choices, hearing: HearingId, step: Ste
     :remove_step(id, _) if id == step => none
     else => was.get((hearing, step))
   }
+}
+
+proof fn counts_add_up(completions: [Completion], id: StepId) {
+  claim completions.filter(it => it.step != id).size
+    == completions.size - completions.count(it => it.step == id)
+
+  if not completions.is_empty() { counts_add_up(completions[..completions.size - 1], id) }
 }
 
 fn row_of(docket: Docket, id: HearingId) -> Size {

@@ -11,8 +11,8 @@ import ./stored { Stored }
 pub type HearingId = distinct Int
 
 pub table Outcome | label: Str {
-  held | "Held"
-  vacated | "Vacated"
+  held            | "Held"
+  vacated         | "Vacated"
 }
 
 // A hearing is open until the clerk finishes it, by giving it an outcome.
@@ -199,32 +199,34 @@ pub fn Docket.open_hearing(self, id: HearingId) -> Hearing? {
 }
 
 // Only these have deadlines.
-pub fn Docket.open_hearings(self) -> List<Hearing> { @hearings.filter(hearing => hearing.is_open()) }
+pub fn Docket.open_hearings(self) -> List<Hearing> {
+  @hearings.filter(hearing => hearing.is_open())
+}
 
 // Counts a step's completions in every hearing, open or finished.
 pub fn Docket.times_done(self, step: StepId) -> Size { @completions.count(it => it.step == step) }
 
 pub fn Docket.schedule(self, hearing: Hearing) -> Schedule {
-  // Every cell has the dates that its rules give, and this hearing's own completions.
+  // Every cell has the dates that its rules give, and this hearing's own completions and choices.
   claim result.hearing_day == hearing.day
-  claim every step in @rulebook.steps { result.follows(step, @calendar, @done_for(hearing.id)) }
   claim every step in @rulebook.steps {
-    result.cells.get(step.id)?.is_needed == @needs(hearing.id, step)
+    result.follows(step, @calendar, @done_for(hearing.id), @chosen_for(hearing.id))
   }
 
-  done = @done_for(hearing.id)
-  Schedule(@rulebook, @calendar, hearing.day, done, unneeded: @unneeded_for(hearing.id, done))
+  Schedule(
+    @rulebook,
+    @calendar,
+    hearing.day,
+    @done_for(hearing.id),
+    chosen: @chosen_for(hearing.id),
+  )
 }
 
-fn Docket.unneeded_for(self, hearing: HearingId, done: [(StepId, Work)]) -> List<StepId> {
-  var unneeded = List<StepId>()
-  for step in @rulebook.steps {
-    is_needed = @choices.get((hearing, step.id))
-      else (not step.is_on_request or done.any(entry => entry.0 == step.id))
-    if not is_needed { unneeded.push(step.id) }
-  }
+pub proof fn is_needed_as_she_says(docket: Docket, hearing: Hearing, step: Step) {
+  require docket.rulebook.steps.has(step)
 
-  unneeded
+  claim docket.schedule(hearing).cells.get(step.id) is some(cell)
+    and cell.is_needed == docket.needs(hearing.id, step)
 }
 
 // The clerk's choice for a cell wins over its step's setting.
@@ -263,6 +265,17 @@ fn Docket.done_for(self, hearing: HearingId) -> List<(StepId, Work)> {
   @completions
     .filter(it => it.hearing == hearing)
     .map(it => (it.step, Work { day: it.day, hearing_day: it.hearing_day }))
+}
+
+fn Docket.chosen_for(self, hearing: HearingId) -> Map<StepId, Bool> {
+  claim every step in @rulebook.steps { result.get(step.id) == @choices.get((hearing, step.id)) }
+
+  var chosen = Map<StepId, Bool>()
+  for step in @rulebook.steps {
+    if @choices.get((hearing, step.id)) is some(is_needed) { chosen[step.id] = is_needed }
+  }
+
+  chosen
 }
 
 fn Docket.new_hearing_id(self) -> HearingId {

@@ -167,7 +167,12 @@ pub fn three_hearings() -> Docket {
         name: "Objection",
         deadline: Rule { period: court_days(3), anchor: :completion_of(notice) },
       },
-      Step { id: interpreter, name: "Interpreter", deadline: Rule { period: court_days(-5) }, is_on_request: true },
+      Step {
+        id: interpreter,
+        name: "Interpreter",
+        deadline: Rule { period: court_days(-5) },
+        is_on_request: true,
+      },
       Step {
         id: call,
         name: "Test call",

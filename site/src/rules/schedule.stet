@@ -7,33 +7,34 @@ import ./rulebook { Anchor, Rule, Rulebook, Step, StepId }
 
 pub data Schedule { hearing_day: Day, cells: Map<StepId, Cell> = Map() }
 
-// `done` has the steps that have been done for this hearing, and when. `unneeded` has those that it
-// doesn't need.
+// `done` has the steps that have been done for this hearing, and when. `chosen` says whether it
+// needs a step, where the clerk has chosen.
 pub fn Schedule.new(
   rulebook: Rulebook,
   calendar: Calendar,
   hearing_day: Day,
   done: [(StepId, Work)],
-  unneeded: [StepId] = [],
+  chosen: Map<StepId, Bool> = Map(),
 ) -> Schedule {
   claim result.hearing_day == hearing_day
-  claim every step in rulebook.steps { result.follows(step, calendar, done) }
+  claim every step in rulebook.steps { result.follows(step, calendar, done, chosen) }
   claim every id, _ in result.cells { rulebook.steps.any(step => step.id == id) }
-  claim every id, cell in result.cells { cell.is_needed == not unneeded.has(id) }
 
   var schedule = Schedule { hearing_day }
   for at, step in rulebook.counting_order {
     invariant schedule.hearing_day == hearing_day
     invariant every earlier in rulebook.counting_order[..at] {
-      schedule.follows(earlier, calendar, done)
+      schedule.follows(earlier, calendar, done, chosen)
     }
 
+    work = work_on(done, step.id)
+    is_needed = chosen.get(step.id) else (not step.is_on_request or not work.is_empty())
     schedule.cells[step.id] = Cell {
       deadline: schedule.limit_by(step.deadline, calendar),
       earliest: step.earliest.map(rule => schedule.limit_by(rule, calendar)),
-      done: work_on(done, step.id),
+      done: work,
       only_for: if step.repeats_on_move { hearing_day } else { none },
-      is_needed: not unneeded.has(step.id),
+      is_needed,
     }
   }
 
@@ -65,7 +66,13 @@ fn work_on(done: [(StepId, Work)], step: StepId) -> List<Work> {
 
 // The step's cell has the dates that its own rules give and no others, and its completions are as
 // they were recorded.
-pub spec fn Schedule.follows(self, step: Step, calendar: Calendar, done: [(StepId, Work)]) -> Bool {
+pub spec fn Schedule.follows(
+  self,
+  step: Step,
+  calendar: Calendar,
+  done: [(StepId, Work)],
+  chosen: Map<StepId, Bool>,
+) -> Bool {
   cell = @cells.get(step.id) else return false
   has_right_earliest = match (step.earliest, cell.earliest) {
     (some(rule), some(limit)) => @obeys(limit, rule, calendar)
@@ -76,6 +83,7 @@ pub spec fn Schedule.follows(self, step: Step, calendar: Calendar, done: [(StepI
   has_right_earliest
     and @obeys(cell.deadline, step.deadline, calendar)
     and cell.done == work_on(done, step.id)
+    and cell.is_needed == (chosen.get(step.id) else (not step.is_on_request or cell.done.size > 0))
     and cell.only_for == if step.repeats_on_move { some(@hearing_day) } else { none }
 }
 

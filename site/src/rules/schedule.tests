@@ -42,10 +42,12 @@ test "a late step or a closure can leave no day for a later step" {
   expect columns.filter(step => squeezed.cell(step).has_conflict()) == [booking]
 }
 
+fn not_needing(steps: [StepId]) -> Map<StepId, Bool> { Map.of(steps, step => (step, false)) }
+
 test "a count from a step that isn't needed uses its deadline, unless it has work that counts" {
   (done, expected): (List<(StepId, Work)>, Int) =
     each(([], 10), ([(notice, march_work(-20))], 10), ([(notice, march_work(1))], 4))
-  schedule = Schedule(four_steps(), Calendar {}, march(23), done, unneeded: [notice])
+  schedule = Schedule(four_steps(), Calendar {}, march(23), done, chosen: not_needing([notice]))
   expect deadlines(schedule)[1] == expected and not schedule.cell(reply).deadline.is_projected
 }
 
@@ -54,7 +56,7 @@ test "a count from a step that isn't needed is projected if that step's deadline
   answer = Step { id: StepId(5), name: "Answer", deadline }
   rulebook = four_steps().with_step(answer) else panic("that makes no circle")
   (unneeded, is_projected): (List<StepId>, Bool) = each(([reply], true), ([notice, reply], false))
-  limit =
-    Schedule(rulebook, Calendar {}, march(23), [], unneeded: unneeded).cell(answer.id).deadline
+  limit = Schedule(rulebook, Calendar {}, march(23), [], chosen: not_needing(unneeded))
+    .cell(answer.id).deadline
   expect limit.day() == march(11) and limit.is_projected == is_projected
 }

@@ -7,6 +7,8 @@ pub data UnreadableRow { number: Int }
 
 // One bad row fails the whole paste, so that no hearing is left out unnoticed.
 pub fn hearings(text: Str, read_date: fn(Str) -> EnteredDay?) -> List<Change> {
+  claim if succeeds { result.all(change => change is :add_hearing(_, _)) }
+
   var found = List<Change>()
   for at, row in clipboard_text.read(text) {
     match row.filter(cell => not cell.is_blank()) {

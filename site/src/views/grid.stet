@@ -33,7 +33,14 @@ pub view Grid() {
     .map(it => Row { id: Int(it.id), name: it.name, date: date_of(it.day), outcome: it.outcome })
   live finished = desk.docket.hearings.count(it => not it.is_open())
   live columns = columns_for(desk.rulebook.steps)
-  live table = data_table.table(@rows, row => "{row.id}", @columns, @query, is_paged: false, on.query: @query = value)
+  live table = data_table.table(
+    @rows,
+    row => "{row.id}",
+    @columns,
+    @query,
+    is_paged: false,
+    on.query: @query = value,
+  )
   live left_out = @rows.size - @table.positions.size
 
   <section id="grid" tabindex="-1" class="grid" aria-label="Grid">
@@ -48,12 +55,18 @@ pub view Grid() {
       </button>
     </div>
     <div class="row tools finished">
-      <label><input type="checkbox" checked={edit @shows_finished}/>"Show finished ({@finished})"</label>
-      <button class="ghost small end" on.click={commands.hold_past_hearings()}>"Mark past hearings held…"</button>
+      <label>
+        <input type="checkbox" checked={edit @shows_finished}/>"Show finished ({@finished})"
+      </label>
+      <button class="ghost small end" on.click={commands.hold_past_hearings()}>
+        "Mark past hearings held…"
+      </button>
     </div>
     // A printout has no controls to show these.
     if @finished > 0 and not @offers_finished {
-      <p class="left-out">"This leaves out {@finished.with_noun("finished hearing", "finished hearings")}."</p>
+      <p class="left-out">
+        "This leaves out {@finished.with_noun("finished hearing", "finished hearings")}."
+      </p>
     }
     if @left_out > 0 {
       <p class="left-out">

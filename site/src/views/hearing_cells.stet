@@ -49,17 +49,30 @@ pub view CaseCell(id: HtmlName, hearing: Hearing) {
     />
     <div class="actions">
       if hearing.is_open() {
-        <button class="ghost icon small remove" aria-label="Remove {hearing.name}" on.click={remove()}>
+        <button
+          class="ghost icon small remove"
+          aria-label="Remove {hearing.name}"
+          on.click={remove()}
+        >
           <Icon name={icons.trash_2}/>
         </button>
-        <menus.Menu id={keyboard.outcome_id(hearing.id)} class="ghost small finish" aria-label="Finish {hearing.name}">
+        <menus.Menu
+          id={keyboard.outcome_id(hearing.id)}
+          class="ghost small finish"
+          aria-label="Finish {hearing.name}"
+        >
           view label() { "Finish…" }
           for outcome in Outcome.all {
             <menus.MenuItem on.click={finish(outcome)}>{outcome.label}</menus.MenuItem>
           }
         </menus.Menu>
       } else {
-        <button id={keyboard.outcome_id(hearing.id)} class="ghost small finish" aria-label="Reopen {hearing.name}" on.click={reopen()}>
+        <button
+          id={keyboard.outcome_id(hearing.id)}
+          class="ghost small finish"
+          aria-label="Reopen {hearing.name}"
+          on.click={reopen()}
+        >
           "Reopen"
         </button>
       }

@@ -56,7 +56,12 @@ pub view StepCell(id: HtmlName, hearing: Hearing, step: Step, cell: Cell) {
 
 // A finished hearing's cell. It's given no deadline, so no change of rule can make it look late.
 pub view RecordCell(id: HtmlName, hearing: Hearing, step: Step, days: [Day]) {
-  <div id={id} class="step-cell record" tabindex="0" data-cell={keyboard.cell_key(hearing.id, step.id)}>
+  <div
+    id={id}
+    class="step-cell record"
+    tabindex="0"
+    data-cell={keyboard.cell_key(hearing.id, step.id)}
+  >
     for day in days { <div>"Done {dates.short(day, desk.today)}"</div> }
   </div>
 }
