@@ -91,7 +91,7 @@ spec fn account_for(wanted: [Change], was: Docket, now: Docket) -> Bool {
     and now.completions.all(it => was.completions.has(it) or wanted.has(:record(it)))
 }
 
-// What she hasn't seen stays as it is, and nothing is marked done on it.
+// What she hasn't seen stays as it is, and nothing is marked done or chosen on it.
 spec fn spares_the_unseen(shown: Docket, was: Docket, now: Docket) -> Bool {
   was.hearings.all(it => shown.hearings.has(it) or now.hearings.has(it))
     and was.rulebook.steps.all(it => shown.rulebook.steps.has(it) or now.rulebook.steps.has(it))
@@ -99,5 +99,10 @@ spec fn spares_the_unseen(shown: Docket, was: Docket, now: Docket) -> Bool {
       was.completions.has(done)
         or (shown.hearing(done.hearing) == was.hearing(done.hearing)
           and shown.rulebook.step(done.step) == was.rulebook.step(done.step))
+    }
+    and every cell, is_needed in now.choices {
+      was.choices.get(cell) == is_needed
+        or (shown.hearing(cell.0) == was.hearing(cell.0)
+          and shown.rulebook.step(cell.1) == was.rulebook.step(cell.1))
     }
 }
