@@ -1,7 +1,7 @@
 // Every edit that the clerk can make to a docket.
 import ./calendar { Closure }
 import ./days { Day, EnteredDay }
-import ./docket { Choices, Completion, Docket, Hearing, HearingId, Outcome }
+import ./docket { Choices, Completion, Docket, Hearing, HearingId, Orders, Outcome }
 import ./rulebook { Rulebook, Step, StepId, make_a_rulebook, max_steps, with_saved }
 
 // A step that's added gets an id of its own, in place of the one that it comes with. `counted`
@@ -22,6 +22,8 @@ pub type Change =
   | record(Completion)
   | erase(Completion)
   | choose(hearing: HearingId, step: StepId, is_needed: Bool)
+  | enter_order(hearing: HearingId, step: StepId, day: EnteredDay)
+  | remove_order(hearing: HearingId, step: StepId)
   | adopt_example
 
 // `gone` means that the hearing or the step has been removed, and `out_of_date` that it's no longer
@@ -55,7 +57,7 @@ pub fn Change.means_the_same(self, one: Docket, other: Docket) -> Bool {
     :place_step(id, _) | :remove_step(id, _) => share_step(one, other, id)
     :record(done) | :erase(done) =>
       one.hearing(done.hearing) == other.hearing(done.hearing) and share_step(one, other, done.step)
-    :choose(hearing, step, _) =>
+    :choose(hearing, step, _) | :enter_order(hearing, step, _) | :remove_order(hearing, step) =>
       one.hearing(hearing) == other.hearing(hearing) and share_step(one, other, step)
     :add_hearing(_, _) | :add_closure(_) | :remove_closure(_) | :adopt_example => true
   }
@@ -64,6 +66,7 @@ pub fn Change.means_the_same(self, one: Docket, other: Docket) -> Bool {
 fn Change.hearing_to_be_open(self) -> HearingId? {
   match self {
     :move_hearing(id, _) | :remove_hearing(id) | :finish_hearing(id, _) | :choose(id, _, _) => id
+    :enter_order(id, _, _) | :remove_order(id, _) => id
     :record(done) | :erase(done) => done.hearing
     else => none
   }
@@ -108,7 +111,13 @@ pub fn apply(edit docket: Docket, change: Change, today: Day) {
     docket.completions == old docket.completions
   }
 
-  // A finished hearing keeps its date, its choices and its record, but for a step that's removed.
+  // Nor does an order.
+  claim if change is :enter_order(_, _, _) | :remove_order(_, _) {
+    docket.completions == old docket.completions
+  }
+
+  // A finished hearing keeps its date, its choices, its orders and its record, but for a step
+  // that's removed.
   claim every hearing in old docket.hearings {
     hearing.outcome is none or is_left_alone(hearing, change, old docket, docket)
   }
@@ -142,6 +151,14 @@ pub fn apply(edit docket: Docket, change: Change, today: Day) {
       every step: StepId {
         docket.choices.get((hearing, step))
           == choice_after(change, old docket.choices, hearing, step)
+      }
+    }
+  }
+
+  claim if succeeds {
+    every hearing: HearingId {
+      every step: StepId {
+        docket.orders.get((hearing, step)) == order_after(change, old docket.orders, hearing, step)
       }
     }
   }
@@ -194,6 +211,10 @@ pub fn apply(edit docket: Docket, change: Change, today: Day) {
     :choose(hearing, step, is_needed) => if not docket.choose(hearing, step, is_needed) {
       fail Refusal.gone
     }
+    :enter_order(hearing, step, day) => if not docket.enter_order(hearing, step, day) {
+      fail Refusal.gone
+    }
+    :remove_order(hearing, step) => docket.remove_order(hearing, step)
     :adopt_example => docket.is_example = false
   }
 }
@@ -240,7 +261,7 @@ spec fn is_allowed(change: Change, docket: Docket, today: Day) -> Bool {
     :record(done) => done.day <= today
       and docket.hearings.any(it => it.id == done.hearing and it.day == done.hearing_day)
       and steps.any(it => it.id == done.step)
-    :choose(hearing, step, _) =>
+    :choose(hearing, step, _) | :enter_order(hearing, step, _) =>
       docket.hearings.any(it => it.id == hearing) and steps.any(it => it.id == step)
     else => true
   }
@@ -251,6 +272,7 @@ spec fn needs_reopening(change: Change, docket: Docket) -> Bool {
     it => it.outcome is not none and match change {
       :move_hearing(id, _) | :remove_hearing(id) | :finish_hearing(id, _) | :choose(id, _, _) =>
         id == it.id
+      :enter_order(id, _, _) | :remove_order(id, _) => id == it.id
       :record(done) | :erase(done) => done.hearing == it.id
       else => false
     }
@@ -264,7 +286,9 @@ spec fn is_left_alone(hearing: Hearing, change: Change, was: Docket, now: Docket
       it => it.hearing != hearing.id or now.completions.has(it) or removes_step(change, it.step)
     )
     and every step: StepId {
-      now.choices.get((hearing.id, step)) == was.choices.get((hearing.id, step))
+      cell = (hearing.id, step)
+      (now.choices.get(cell) == was.choices.get(cell)
+          and now.orders.get(cell) == was.orders.get(cell))
         or removes_step(change, step)
     }
 }
@@ -318,11 +342,24 @@ spec fn closures_follow(change: Change, was: [Closure], now: [Closure]) -> Bool 
   }
 }
 
-// A choice lasts until she makes another, marks the step done, or removes its hearing or its step.
+// A choice lasts until she makes another, marks the step done, enters an order, or removes its
+// hearing or its step.
 spec fn choice_after(change: Change, was: Choices, hearing: HearingId, step: StepId) -> Bool? {
   match change {
     :choose(row, column, is_needed) if row == hearing and column == step => is_needed
     :record(done) if done.hearing == hearing and done.step == step => true
+    :enter_order(row, column, _) if row == hearing and column == step => true
+    :remove_hearing(id) if id == hearing => none
+    :remove_step(id, _) if id == step => none
+    else => was.get((hearing, step))
+  }
+}
+
+// An order lasts until she changes it, or removes it, its hearing or its step.
+spec fn order_after(change: Change, was: Orders, hearing: HearingId, step: StepId) -> EnteredDay? {
+  match change {
+    :enter_order(row, column, day) if row == hearing and column == step => day
+    :remove_order(row, column) if row == hearing and column == step => none
     :remove_hearing(id) if id == hearing => none
     :remove_step(id, _) if id == step => none
     else => was.get((hearing, step))

@@ -110,6 +110,37 @@ test "a choice is refused for something that's gone, and a new hearing or step d
   expect after([choose, remove, add]) == after([remove, add])
 }
 
+test "an order is refused for something that's gone, and a new hearing or step doesn't inherit one" {
+  order = Change.enter_order(baker, booking, march(3))
+  step = Step { id: booking, name: "Minutes", deadline: Rule { period: court_days(-1) } }
+  (remove, add): (Change, Change) = each(
+    (:remove_hearing(baker), :add_hearing("Cruz", march(30))),
+    (:remove_step(booking, 0), :add_step(step)),
+  )
+  expect after([remove, order]) fails :gone
+  expect after([order, remove, add]) == after([remove, add])
+}
+
+test "an order chooses that its step is needed, and that choice outlasts it" {
+  order = Change.enter_order(baker, booking, march(3))
+  expect after([:choose(baker, booking, false), order, :remove_order(baker, booking)])
+    == after([:choose(baker, booking, true)])
+}
+
+test "an order replaces its cell's last one, and outlasts a move, a new rule and a choice" {
+  step = Step { id: booking, name: "Booking", deadline: Rule { period: court_days(-1) } }
+  docket = after([
+    :enter_order(baker, booking, march(3)),
+    :enter_order(adams, booking, march(9)),
+    :enter_order(baker, booking, march(-20)),
+    :move_hearing(baker, march(18)),
+    :save_step(step),
+    :choose(baker, booking, false),
+  ])
+  expect docket.orders.map((cell, day) => (cell, Int(day)))
+    == [((baker, booking), march(-20)), ((adams, booking), march(9))]
+}
+
 test "a hearing can be held from its own day on, and vacated at any time" {
   hold = Change.finish_hearing(baker, :held)
   expect after([:move_hearing(baker, march(2)), hold]) fails :held_too_soon
@@ -125,6 +156,8 @@ test "a finished hearing can't be moved, removed or have its cells edited until 
     :record(two_hearings().hearings[1].completion(booking, today)),
     :erase(two_hearings().completions[1]),
     :choose(baker, booking, false),
+    :enter_order(baker, booking, today),
+    :remove_order(baker, booking),
     finish,
   )
   expect after([finish, change]) fails :finished

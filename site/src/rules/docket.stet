@@ -31,6 +31,9 @@ pub fn Hearing.completion(self, step: StepId, day: EnteredDay) -> Completion {
 // Whether a cell is needed, for each one that the clerk has chosen for.
 pub type Choices = Map<(HearingId, StepId), Bool>
 
+// The date that a judge's order gives, for each cell that has one.
+pub type Orders = Map<(HearingId, StepId), EnteredDay>
+
 // `is_example` stays true until the clerk says that the made-up rules are now hers.
 pub type Docket {
   pub readonly rulebook: Rulebook,
@@ -38,10 +41,12 @@ pub type Docket {
   pub readonly hearings: List<Hearing>,
   pub readonly completions: List<Completion>,
   pub readonly choices: Choices = Map(),
+  pub readonly orders: Orders = Map(),
   pub is_example: Bool = false,
 }
   claim fit_together(@rulebook.steps, @hearings, @completions)
-  claim choices_fit(@rulebook.steps, @hearings, @choices)
+  claim cells_exist(@rulebook.steps, @hearings, @choices)
+  claim cells_exist(@rulebook.steps, @hearings, @orders)
 
 // Nothing is listed twice, and each completion has its hearing and its step. A stray one would
 // attach itself to the next hearing or step that was given its id.
@@ -53,9 +58,13 @@ spec fn fit_together(steps: [Step], hearings: [Hearing], completions: [Completio
     }
 }
 
-// The same goes for a stray choice.
-spec fn choices_fit(steps: [Step], hearings: [Hearing], choices: Choices) -> Bool {
-  every cell, _ in choices {
+// The same goes for a stray choice or order.
+spec fn cells_exist<V>(
+  steps: [Step],
+  hearings: [Hearing],
+  by_cell: Map<(HearingId, StepId), V>,
+) -> Bool {
+  every cell, _ in by_cell {
     hearings.any(it => it.id == cell.0) and steps.any(it => it.id == cell.1)
   }
 }
@@ -67,6 +76,7 @@ pub data Entries {
   hearings: List<Hearing>,
   completions: List<Completion>,
   choices: Choices = Map(),
+  orders: Orders = Map(),
   is_example: Bool = false,
 }
 
@@ -86,11 +96,19 @@ fn Entries.mended(take self) -> Entries {
       or @steps.all(it => it.id != cell.1)
   }
 
+  claim every cell, day in result.orders { @orders.get(cell) == day }
+  claim every cell, day in @orders {
+    result.orders.get(cell) == day
+      or @hearings.all(it => it.id != cell.0)
+      or @steps.all(it => it.id != cell.1)
+  }
+
   // No hearing, closure or rule is lost on the way.
   claim result.hearings == @hearings and result.calendar == @calendar
   claim differ_only_in_name(result.steps, @steps)
   claim if fit_together(@steps, @hearings, @completions)
-      and choices_fit(@steps, @hearings, @choices)
+      and cells_exist(@steps, @hearings, @choices)
+      and cells_exist(@steps, @hearings, @orders)
       and have_distinct_names(@steps) {
     result == self
   }
@@ -100,11 +118,13 @@ fn Entries.mended(take self) -> Entries {
   attached = @completions.filter(it => hearing_ids.has(it.hearing) and step_ids.has(it.step))
   var choices = copy @choices
   choices.retain((cell, _) => hearing_ids.has(cell.0) and step_ids.has(cell.1))
+  orders = @orders.filter((cell, _) => hearing_ids.has(cell.0) and step_ids.has(cell.1))
   Entries {
     ..self,
     steps: with_names_apart(@steps),
     completions: Set.of(attached).into_list(),
     choices,
+    orders,
   }
 }
 
@@ -161,10 +181,11 @@ pub fn Docket.of(take entries: Entries) -> Docket? {
     some(docket) => docket.entries() == entries
     none => Rulebook.of(entries.steps) is none
       or not fit_together(entries.steps, entries.hearings, entries.completions)
-      or not choices_fit(entries.steps, entries.hearings, entries.choices)
+      or not cells_exist(entries.steps, entries.hearings, entries.choices)
+      or not cells_exist(entries.steps, entries.hearings, entries.orders)
   }
 
-  Entries { steps, calendar, hearings, completions, choices, is_example } = take entries
+  Entries { steps, calendar, hearings, completions, choices, orders, is_example } = take entries
   hearing_ids = Set.of(hearings.map(hearing => hearing.id))
   step_ids = Set.of(steps.map(step => step.id))
   if hearing_ids.size != hearings.size or Set.of(completions).size != completions.size {
@@ -176,7 +197,16 @@ pub fn Docket.of(take entries: Entries) -> Docket? {
   }
 
   if not choices.all((cell, _) => hearing_ids.has(cell.0) and step_ids.has(cell.1)) { return none }
-  Docket { rulebook: try Rulebook.of(steps), calendar, hearings, completions, choices, is_example }
+  if not orders.all((cell, _) => hearing_ids.has(cell.0) and step_ids.has(cell.1)) { return none }
+  Docket {
+    rulebook: try Rulebook.of(steps),
+    calendar,
+    hearings,
+    completions,
+    choices,
+    orders,
+    is_example,
+  }
 }
 
 pub fn Docket.entries(self) -> Entries {
@@ -186,6 +216,7 @@ pub fn Docket.entries(self) -> Entries {
     hearings: @hearings,
     completions: @completions,
     choices: @choices,
+    orders: @orders,
     is_example: @is_example,
   }
 }
@@ -333,12 +364,14 @@ pub fn Docket.remove_hearing(edit self, id: HearingId) {
   @hearings.retain(hearing => hearing.id != id)
   @completions.retain(completion => completion.hearing != id)
   @choices.retain((cell, _) => cell.0 != id)
+  @orders.retain((cell, _) => cell.0 != id)
 }
 
-// A step that's left out takes its completions and choices with it.
+// A step that's left out takes its completions, choices and orders with it.
 pub fn Docket.set_rulebook(edit self, take rulebook: Rulebook) {
   @completions.retain(completion => rulebook.steps.any(step => step.id == completion.step))
   @choices.retain((cell, _) => rulebook.steps.any(step => step.id == cell.1))
+  @orders.retain((cell, _) => rulebook.steps.any(step => step.id == cell.1))
   @rulebook = rulebook
 }
 
@@ -359,4 +392,16 @@ pub fn Docket.record(edit self, completion: Completion) -> Bool {
 
 pub fn Docket.erase(edit self, completion: Completion) {
   @completions.retain(other => other != completion)
+}
+
+// Entering an order chooses that its step is needed. Returns false if the hearing or the step is
+// missing.
+pub fn Docket.enter_order(edit self, hearing: HearingId, step: StepId, day: EnteredDay) -> Bool {
+  if not @choose(hearing, step, true) { return false }
+  @orders[(hearing, step)] = day
+  true
+}
+
+pub fn Docket.remove_order(edit self, hearing: HearingId, step: StepId) {
+  @orders.swap_remove((hearing, step))
 }

@@ -36,3 +36,12 @@ test "a stray choice is refused, or dropped if the browser has already saved it"
   expect Docket.of(entries) is none
   expect json.try_decode<Docket>(json.encode(Stored.of(entries))) == docket
 }
+
+test "a stray order is refused, or dropped if the browser has already saved it" {
+  var docket = two_hearings()
+  expect docket.enter_order(adams, notice, march(3))
+  var entries = docket.entries()
+  entries.orders[each((HearingId(3), notice), (adams, StepId(5)))] = march(4)
+  expect Docket.of(entries) is none
+  expect json.try_decode<Docket>(json.encode(Stored.of(entries))) == docket
+}

@@ -194,3 +194,7 @@ pub fn three_hearings() -> Docket {
 
 // The same grid, as it was saved when steps had no settings and completions no hearing date.
 pub const grid_without_settings: Str = embed "grid_without_settings.json"
+
+// The same again, as it was saved before there were orders. Cruz has been held, and Adams needs no
+// notice.
+pub const grid_without_orders: Str = embed "grid_without_orders.json"

@@ -3,7 +3,7 @@
 import json { Json }
 import ./calendar { Calendar }
 import ./days { EnteredDay }
-import ./docket { Choices, Completion, Entries, Hearing, HearingId }
+import ./docket { Choices, Completion, Entries, Hearing, HearingId, Orders }
 import ./rulebook { Step, StepId }
 
 pub data Stored {
@@ -12,6 +12,7 @@ pub data Stored {
   hearings: List<Hearing>,
   completions: List<StoredCompletion>,
   choices: Choices = Map(),
+  orders: Orders = Map(),
   is_example: Bool = false,
 }
 
@@ -28,7 +29,7 @@ pub data StoredCompletion {
 pub fn Stored.of(take entries: Entries) -> Stored {
   claim result.entries() == entries
 
-  Entries { steps, calendar, hearings, completions, choices, is_example } = take entries
+  Entries { steps, calendar, hearings, completions, choices, orders, is_example } = take entries
   Stored {
     steps,
     calendar,
@@ -40,6 +41,7 @@ pub fn Stored.of(take entries: Entries) -> Stored {
       hearing_day: it.hearing_day,
     }),
     choices,
+    orders,
     is_example,
   }
 }
@@ -57,7 +59,7 @@ pub fn Stored.entries(take self) -> Entries {
       }
   }
 
-  Stored { steps, calendar, hearings, completions, choices, is_example } = take self
+  Stored { steps, calendar, hearings, completions, choices, orders, is_example } = take self
   hearing_days = Map.of(hearings, it => (it.id, it.day))
 
   // One that has no hearing is dropped or refused next, whatever date it's given.
@@ -68,5 +70,5 @@ pub fn Stored.entries(take self) -> Entries {
     hearing_day: it.hearing_day else (hearing_days.get(it.hearing) else it.day),
   })
 
-  Entries { steps, calendar, hearings, completions: dated, choices, is_example }
+  Entries { steps, calendar, hearings, completions: dated, choices, orders, is_example }
 }

@@ -91,7 +91,7 @@ spec fn account_for(wanted: [Change], was: Docket, now: Docket) -> Bool {
     and now.completions.all(it => was.completions.has(it) or wanted.has(:record(it)))
 }
 
-// What she hasn't seen stays as it is, and nothing is marked done or chosen on it.
+// What she hasn't seen stays as it is, and nothing is marked done, chosen or ordered on it.
 spec fn spares_the_unseen(shown: Docket, was: Docket, now: Docket) -> Bool {
   was.hearings.all(it => shown.hearings.has(it) or now.hearings.has(it))
     and was.rulebook.steps.all(it => shown.rulebook.steps.has(it) or now.rulebook.steps.has(it))
@@ -102,6 +102,11 @@ spec fn spares_the_unseen(shown: Docket, was: Docket, now: Docket) -> Bool {
     }
     and every cell, is_needed in now.choices {
       was.choices.get(cell) == is_needed
+        or (shown.hearing(cell.0) == was.hearing(cell.0)
+          and shown.rulebook.step(cell.1) == was.rulebook.step(cell.1))
+    }
+    and every cell, day in now.orders {
+      was.orders.get(cell) == day
         or (shown.hearing(cell.0) == was.hearing(cell.0)
           and shown.rulebook.step(cell.1) == was.rulebook.step(cell.1))
     }

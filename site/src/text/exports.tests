@@ -67,11 +67,11 @@ test "the spreadsheet gives the grid's notes for work that's not needed, or was 
   expect lines_of(docket)[6] == "Baker|2027-03-22|Interpreter||2027-03-15||Not needed"
 }
 
-test "a backup keeps the settings, the choices, the outcomes and the remembered dates" {
+test "a backup keeps the settings, the choices, the orders, the outcomes and the remembered dates" {
   var docket = three_hearings()
   docket.move_hearing(0, march(32))
   docket.set_outcome(2, :held)
-  expect docket.choose(adams, notice, false)
+  expect docket.enter_order(adams, notice, march(3)) and docket.choose(adams, notice, false)
   expect read_backup(backup(docket)) == docket
 }
 
