@@ -102,7 +102,7 @@ spec fn is_upcoming(cell: Cell, today: Day) -> Bool {
   cell.is_needed
     and cell.done.is_empty()
     and not cell.has_conflict()
-    and today <= cell.deadline.count.day <= today + 14
+    and today <= cell.deadline.day() <= today + 14
 }
 
 spec fn is_in_grid(item: Item, docket: Docket) -> Bool {
@@ -114,6 +114,6 @@ spec fn is_in_grid(item: Item, docket: Docket) -> Bool {
 
 spec fn is_by_deadline(items: [Item]) -> Bool {
   every at in 1..items.size {
-    items[at - 1].cell.deadline.count.day <= items[at].cell.deadline.count.day
+    items[at - 1].cell.deadline.day() <= items[at].cell.deadline.day()
   }
 }

@@ -6,13 +6,20 @@ import ./rulebook { Rule }
 // A date that a rule has given. It's projected if it rests on a step that's still to be done.
 pub data Limit { rule: Rule, count: Count, is_projected: Bool = false }
 
+// `day` is the date that a judge's order gives. It's `due` then, unless it had to roll off a closed
+// day.
+pub data Order { day: EnteredDay, due: Day }
+
+// An order takes the place of the date that the step's rule alone would give.
+pub data Deadline { by_rule: Limit, order: Order? = none }
+
 // One time that a step was done, and the hearing date that it was for.
 pub data Work { day: EnteredDay, hearing_day: EnteredDay }
 
 // `done` has every time that the step was done, since it may have been repeated. If it has to be
 // repeated whenever the hearing moves, `only_for` is the hearing's date.
 pub data Cell {
-  deadline: Limit,
+  deadline: Deadline,
   earliest: Limit?,
   done: List<Work>,
   only_for: Day? = none,
@@ -23,14 +30,28 @@ pub type Progress = not_done | on_time(Day) | late(Day) | too_old(Day)
 
 pub fn Limit.day(self) -> Day { @count.day }
 
+pub fn Deadline.day(self) -> Day {
+  claim if @order is some(order) { result == order.due } else { result == @by_rule.count.day }
+
+  @order?.due else @by_rule.day()
+}
+
+pub fn Deadline.is_projected(self) -> Bool {
+  claim if @order is none { result == @by_rule.is_projected } else { not result }
+
+  @order is none and @by_rule.is_projected
+}
+
+pub fn Deadline.is_by_order(self) -> Bool { @order is not none }
+
 pub fn Cell.has_conflict(self) -> Bool {
-  claim result == (@earliest is some(earliest) and earliest.count.day > @deadline.count.day)
+  claim result == (@earliest is some(earliest) and earliest.count.day > @deadline.day())
 
   // A step that nobody could do in time is always flagged, and no other is.
   claim if result {
     every day: Day { not @allows(day) }
   } else {
-    @allows(@deadline.count.day)
+    @allows(@deadline.day())
   }
 
   @is_too_early(@deadline.day())
@@ -78,7 +99,7 @@ pub fn Cell.progress(self) -> Progress {
   claim match result {
     :not_done => true
     :on_time(day) => every other in @done { other.day <= day or not @is_timely(other) }
-    :late(day) => day > @deadline.count.day
+    :late(day) => day > @deadline.day()
       and every other in @done { other.day >= day or not @is_fresh(other) }
     :too_old(day) => every other in @done { other.day <= day }
   }
@@ -117,7 +138,7 @@ pub fn Cell.is_outstanding(self) -> Bool {
 }
 
 pub fn Cell.is_overdue(self, today: Day) -> Bool {
-  claim result == (@is_still_to_do() and today > @deadline.count.day)
+  claim result == (@is_still_to_do() and today > @deadline.day())
 
   @is_outstanding() and @deadline.day() < today
 }
@@ -135,7 +156,7 @@ pub fn Cell.needs_attention(self, today: Day) -> Bool {
     == if not @is_needed {
       false
     } else if @done.is_empty() {
-      today > @deadline.count.day or not @allows(@deadline.count.day)
+      today > @deadline.day() or not @allows(@deadline.day())
     } else {
       @has_only_old_work()
     }
@@ -171,5 +192,5 @@ spec fn Cell.has_no_fresh_work(self) -> Bool { @done.is_empty() or @has_only_old
 spec fn Cell.is_still_to_do(self) -> Bool { @is_needed and @has_no_fresh_work() }
 
 spec fn Cell.allows(self, day: Day) -> Bool {
-  day <= @deadline.count.day and not (@earliest is some(earliest) and day < earliest.count.day)
+  day <= @deadline.day() and not (@earliest is some(earliest) and day < earliest.count.day)
 }

@@ -22,6 +22,14 @@ pub fn Direction.next(self, day: Day) -> Day {
 // A count of one or more court days can only land on an open day.
 pub fn Period.may_roll(self) -> Bool { @unit is :calendar_days or @length == 0 }
 
+// The way that the date of a judge's order rolls. A rule that never rolls names no way, and then
+// it's earlier, which can't miss the judge's date.
+pub fn Period.roll_for_orders(self) -> Direction {
+  claim (result is :forward) == (@roll is :forward and (@unit is :calendar_days or @length == 0))
+
+  if @may_roll() { @roll } else { :backward }
+}
+
 pub fn count(calendar: Calendar, start: Day, period: Period) -> Count {
   claim result.start == start and is_counted(calendar, period, result)
 
@@ -59,7 +67,9 @@ fn pass_court_days(calendar: Calendar, start: Day, length: Length, direction: Di
   day
 }
 
-fn roll(calendar: Calendar, landed: Day, direction: Direction) -> Day {
+pub fn roll(calendar: Calendar, landed: Day, direction: Direction) -> Day {
+  claim is_rolled(calendar, direction, landed, result)
+
   var day = landed
   while not calendar.is_open(day) {
     invariant lies_toward(direction, landed, day) and is_closed_until(calendar, landed, day)
@@ -74,9 +84,14 @@ fn roll(calendar: Calendar, landed: Day, direction: Direction) -> Day {
 pub spec fn is_counted(calendar: Calendar, period: Period, count: Count) -> Bool {
   has_length(calendar, period, count.start, count.landed)
     and lies_toward(period.direction, count.start, count.landed)
-    and lies_toward(period.roll, count.landed, count.day)
-    and is_closed_until(calendar, count.landed, count.day)
-    and calendar.is_court_day(count.day)
+    and is_rolled(calendar, period.roll, count.landed, count.day)
+}
+
+// `day` is the nearest court day in that direction, which is `landed` itself if the court is open.
+pub spec fn is_rolled(calendar: Calendar, direction: Direction, landed: Day, day: Day) -> Bool {
+  lies_toward(direction, landed, day)
+    and is_closed_until(calendar, landed, day)
+    and calendar.is_court_day(day)
 }
 
 // A rule has only one right answer. So an explanation, which counts afresh, ends on its cell's

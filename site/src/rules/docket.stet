@@ -238,10 +238,17 @@ pub fn Docket.open_hearings(self) -> List<Hearing> {
 pub fn Docket.times_done(self, step: StepId) -> Size { @completions.count(it => it.step == step) }
 
 pub fn Docket.schedule(self, hearing: Hearing) -> Schedule {
-  // Every cell has the dates that its rules give, and this hearing's own completions and choices.
+  // Every cell has the dates that its rules give, and this hearing's own completions, choices and
+  // orders.
   claim result.hearing_day == hearing.day
   claim every step in @rulebook.steps {
-    result.follows(step, @calendar, @done_for(hearing.id), @chosen_for(hearing.id))
+    result.follows(
+      step,
+      @calendar,
+      @done_for(hearing.id),
+      @chosen_for(hearing.id),
+      @ordered_for(hearing.id),
+    )
   }
 
   Schedule(
@@ -250,6 +257,7 @@ pub fn Docket.schedule(self, hearing: Hearing) -> Schedule {
     hearing.day,
     @done_for(hearing.id),
     chosen: @chosen_for(hearing.id),
+    ordered: @ordered_for(hearing.id),
   )
 }
 
@@ -307,6 +315,17 @@ fn Docket.chosen_for(self, hearing: HearingId) -> Map<StepId, Bool> {
   }
 
   chosen
+}
+
+fn Docket.ordered_for(self, hearing: HearingId) -> Map<StepId, EnteredDay> {
+  claim every step in @rulebook.steps { result.get(step.id) == @orders.get((hearing, step.id)) }
+
+  var ordered = Map<StepId, EnteredDay>()
+  for step in @rulebook.steps {
+    if @orders.get((hearing, step.id)) is some(day) { ordered[step.id] = day }
+  }
+
+  ordered
 }
 
 fn Docket.new_hearing_id(self) -> HearingId {

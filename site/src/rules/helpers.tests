@@ -1,6 +1,6 @@
 import time
 import ./calendar { Calendar, Closure }
-import ./cell { Cell, Limit, Work }
+import ./cell { Cell, Deadline, Limit, Work }
 import ./counting { Count, Direction, Period }
 import ./days { Day }
 import ./docket { Docket, Entries, Hearing, HearingId }
@@ -40,7 +40,7 @@ pub fn crowded_calendar(spans: [(u8, u8)]) -> Calendar {
 
 pub fn march_cell(earliest: Int?, deadline: Int, done: List<Int> = []) -> Cell {
   Cell {
-    deadline: march_limit(deadline),
+    deadline: Deadline { by_rule: march_limit(deadline) },
     earliest: earliest.map(march_limit),
     done: done.map(day => march_work(day)),
   }

@@ -50,7 +50,7 @@ pub proof fn a_report_matches_the_grid(
 }
 
 pub fn Shift.moves_deadline(self) -> Bool {
-  claim result == (@before.deadline.count.day != @after.deadline.count.day)
+  claim result == (@before.deadline.day() != @after.deadline.day())
 
   @before.deadline.day() != @after.deadline.day()
 }

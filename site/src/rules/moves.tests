@@ -1,4 +1,4 @@
-import ./helpers { closed_in_march, march, two_hearings }
+import ./helpers { adams, closed_in_march, march, reply, two_hearings }
 
 test "both sides of a report are counted around the clerk's closures" {
   var docket = two_hearings()
@@ -30,4 +30,11 @@ test "a finished hearing has no deadline for a closure to move" {
   var docket = two_hearings()
   docket.set_outcome(1, :vacated)
   expect deadlines_moved(docket, closed_in_march(2, 2)) == 1
+}
+
+test "a closure moves a deadline that's set by order only by closing its day" {
+  var docket = two_hearings()
+  docket.set_outcome(1, :vacated)
+  expect docket.enter_order(adams, reply, march(4))
+  expect [2, 4].map(day => deadlines_moved(docket, closed_in_march(day, day))) == [0, 1]
 }

@@ -1,36 +1,40 @@
 // Works out one row of the grid.
 import ./calendar { Calendar }
-import ./cell { Cell, Limit, Work }
-import ./counting { count, is_counted }
-import ./days { Day }
+import ./cell { Cell, Deadline, Limit, Order, Work }
+import ./counting { count, is_counted, is_rolled, roll }
+import ./days { Day, EnteredDay }
 import ./rulebook { Anchor, Rule, Rulebook, Step, StepId }
 
 pub data Schedule { hearing_day: Day, cells: Map<StepId, Cell> = Map() }
 
 // `done` has the steps that have been done for this hearing, and when. `chosen` says whether it
-// needs a step, where the clerk has chosen.
+// needs a step, where the clerk has chosen, and `ordered` has the dates that its orders give.
 pub fn Schedule.new(
   rulebook: Rulebook,
   calendar: Calendar,
   hearing_day: Day,
   done: [(StepId, Work)],
   chosen: Map<StepId, Bool> = Map(),
+  ordered: Map<StepId, EnteredDay> = Map(),
 ) -> Schedule {
   claim result.hearing_day == hearing_day
-  claim every step in rulebook.steps { result.follows(step, calendar, done, chosen) }
+  claim every step in rulebook.steps { result.follows(step, calendar, done, chosen, ordered) }
   claim every id, _ in result.cells { rulebook.steps.any(step => step.id == id) }
 
   var schedule = Schedule { hearing_day }
   for at, step in rulebook.counting_order {
     invariant schedule.hearing_day == hearing_day
     invariant every earlier in rulebook.counting_order[..at] {
-      schedule.follows(earlier, calendar, done, chosen)
+      schedule.follows(earlier, calendar, done, chosen, ordered)
     }
 
     work = work_on(done, step.id)
     is_needed = chosen.get(step.id) else (not step.is_on_request or not work.is_empty())
     schedule.cells[step.id] = Cell {
-      deadline: schedule.limit_by(step.deadline, calendar),
+      deadline: Deadline {
+        by_rule: schedule.limit_by(step.deadline, calendar),
+        order: ordered.get(step.id).map(day => order_on(day, step.deadline, calendar)),
+      },
       earliest: step.earliest.map(rule => schedule.limit_by(rule, calendar)),
       done: work,
       only_for: if step.repeats_on_move { hearing_day } else { none },
@@ -48,14 +52,18 @@ pub fn Schedule.cell(self, step: StepId) -> read Cell {
 fn Schedule.limit_by(self, rule: Rule, calendar: Calendar) -> Limit {
   (start, is_projected) = match rule.anchor {
     :hearing => (@hearing_day, false)
-    :deadline_of(id) => (@cell(id).deadline.day(), @cell(id).deadline.is_projected)
+    :deadline_of(id) => (@cell(id).deadline.day(), @cell(id).deadline.is_projected())
     :completion_of(id) => match @cell(id).completed_on() {
       some(day) => (day, false)
-      none => (@cell(id).deadline.day(), @cell(id).is_needed or @cell(id).deadline.is_projected)
+      none => (@cell(id).deadline.day(), @cell(id).is_needed or @cell(id).deadline.is_projected())
     }
   }
 
   Limit { rule, count: count(calendar, start, rule.period), is_projected }
+}
+
+fn order_on(day: EnteredDay, rule: Rule, calendar: Calendar) -> Order {
+  Order { day, due: roll(calendar, day, rule.period.roll_for_orders()) }
 }
 
 fn work_on(done: [(StepId, Work)], step: StepId) -> List<Work> {
@@ -64,14 +72,15 @@ fn work_on(done: [(StepId, Work)], step: StepId) -> List<Work> {
   done.filter(entry => entry.0 == step).map(entry => entry.1)
 }
 
-// The step's cell has the dates that its own rules give and no others, and its completions are as
-// they were recorded.
+// The step's cell has the dates that its own rules and its own order give and no others, and its
+// completions are as they were recorded.
 pub spec fn Schedule.follows(
   self,
   step: Step,
   calendar: Calendar,
   done: [(StepId, Work)],
   chosen: Map<StepId, Bool>,
+  ordered: Map<StepId, EnteredDay>,
 ) -> Bool {
   cell = @cells.get(step.id) else return false
   has_right_earliest = match (step.earliest, cell.earliest) {
@@ -80,8 +89,16 @@ pub spec fn Schedule.follows(
     else => false
   }
 
+  has_right_order = match (ordered.get(step.id), cell.deadline.order) {
+    (some(day), some(order)) => order.day == day
+      and is_rolled(calendar, step.deadline.period.roll_for_orders(), day, order.due)
+    (none, none) => true
+    else => false
+  }
+
   has_right_earliest
-    and @obeys(cell.deadline, step.deadline, calendar)
+    and has_right_order
+    and @obeys(cell.deadline.by_rule, step.deadline, calendar)
     and cell.done == work_on(done, step.id)
     and cell.is_needed == (chosen.get(step.id) else (not step.is_on_request or cell.done.size > 0))
     and cell.only_for == if step.repeats_on_move { some(@hearing_day) } else { none }
@@ -97,10 +114,10 @@ spec fn Schedule.obeys(self, limit: Limit, rule: Rule, calendar: Calendar) -> Bo
 spec fn Schedule.is_unsettled(self, anchor: Anchor) -> Bool {
   match anchor {
     :hearing => false
-    :deadline_of(id) => @cells.get(id) is some(other) and other.deadline.is_projected
+    :deadline_of(id) => @cells.get(id) is some(other) and other.deadline.is_projected()
     :completion_of(id) => @cells.get(id) is some(other)
       and other.progress() is :not_done | :too_old(_)
-      and (other.is_needed or other.deadline.is_projected)
+      and (other.is_needed or other.deadline.is_projected())
   }
 }
 
@@ -108,5 +125,5 @@ spec fn Schedule.day_at(self, anchor: Anchor) -> Day? {
   id = anchor.step() else return @hearing_day
   other = try @cells.get(id)
   if anchor is :completion_of(_) and other.progress() is :on_time(day) | :late(day) { return day }
-  other.deadline.count.day
+  other.deadline.day()
 }

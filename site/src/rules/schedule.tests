@@ -1,5 +1,6 @@
 import ./helpers {
-  booking, closed_in_march, court_days, four_steps, link_test, march, march_work, notice, reply,
+  booking, calendar_days, closed_in_march, court_days, four_steps, link_test, march, march_work,
+  notice, reply,
 }
 
 const columns = [notice, reply, booking, link_test]
@@ -11,7 +12,7 @@ fn deadlines(schedule: Schedule) -> List<Int> {
 test "until a step is done, what counts from it is projected from its deadline" {
   schedule = Schedule(four_steps(), Calendar {}, march(23), [])
   expect deadlines(schedule) == [5, 10, 12, 19]
-  expect columns.filter(step => schedule.cell(step).deadline.is_projected) == [reply]
+  expect columns.filter(step => schedule.cell(step).deadline.is_projected()) == [reply]
   expect schedule.cell(booking).earliest?.day() == march(11)
   expect schedule.cell(booking).earliest?.is_projected == true
 }
@@ -48,7 +49,7 @@ test "a count from a step that isn't needed uses its deadline, unless it has wor
   (done, expected): (List<(StepId, Work)>, Int) =
     each(([], 10), ([(notice, march_work(-20))], 10), ([(notice, march_work(1))], 4))
   schedule = Schedule(four_steps(), Calendar {}, march(23), done, chosen: not_needing([notice]))
-  expect deadlines(schedule)[1] == expected and not schedule.cell(reply).deadline.is_projected
+  expect deadlines(schedule)[1] == expected and not schedule.cell(reply).deadline.is_projected()
 }
 
 test "a count from a step that isn't needed is projected if that step's deadline is" {
@@ -58,5 +59,51 @@ test "a count from a step that isn't needed is projected if that step's deadline
   (unneeded, is_projected): (List<StepId>, Bool) = each(([reply], true), ([notice, reply], false))
   limit = Schedule(rulebook, Calendar {}, march(23), [], chosen: not_needing(unneeded))
     .cell(answer.id).deadline
-  expect limit.day() == march(11) and limit.is_projected == is_projected
+  expect limit.day() == march(11) and limit.is_projected() == is_projected
+}
+
+fn order_of(step: StepId, day: Int) -> Map<StepId, EnteredDay> {
+  Map.of([step], it => (it, EnteredDay(march(day))))
+}
+
+test "an order takes the count's place, and the rules that count from that deadline use it" {
+  (step, day, expected): (StepId, Int, List<Int>) = each(
+    (notice, 9, [9, 12, 12, 19]),
+    (notice, -10, [-10, -5, 12, 19]),
+    (link_test, 30, [5, 10, 23, 30]),
+  )
+  schedule = Schedule(four_steps(), Calendar {}, march(23), [], ordered: order_of(step, day))
+  expect deadlines(schedule) == expected
+  expect [notice, link_test].map(it => schedule.cell(it).earliest?.day()) == [march(-5), march(16)]
+}
+
+test "an order is never projected, and nor is a count from its deadline" {
+  schedule = Schedule(four_steps(), Calendar {}, march(23), [], ordered: order_of(reply, 12))
+  deadline = schedule.cell(reply).deadline
+  expect deadline.day() == march(12) and not deadline.is_projected()
+  expect deadline.by_rule.day() == march(10) and deadline.by_rule.is_projected
+  expect schedule.cell(booking).earliest?.is_projected == false
+  expect schedule.cell(booking).earliest?.day() == march(15)
+    and schedule.cell(booking).has_conflict()
+}
+
+test "an order on a closed day rolls as its rule does, or earlier if that rule names no way" {
+  (period, expected) = each(
+    (calendar_days(-3, roll: :forward), 9),
+    (calendar_days(3, roll: :backward), 5),
+    (court_days(0, roll: :forward), 9),
+    (court_days(3, roll: :forward), 5),
+    (court_days(-3, roll: :backward), 5),
+  )
+  rulebook = Rulebook.of([Step { id: notice, name: "Notice", deadline: Rule { period } }])
+    else panic("one step makes no circle")
+  day = each(6, 7, 8)
+  deadline = Schedule(
+    rulebook,
+    closed_in_march(8, 8),
+    march(23),
+    [],
+    ordered: order_of(notice, day),
+  ).cell(notice).deadline
+  expect deadline.day() == march(expected) and deadline.order?.day == EnteredDay(march(day))
 }

@@ -42,7 +42,8 @@ test "each closed day that a roll passes says why" {
 
 test "a count from another step's deadline says so" {
   schedule = Schedule(four_steps(), Calendar {}, march(23), [])
-  expect start_text(schedule.cell(booking).deadline, schedule, four_steps()) == "Link test is due"
+  expect start_text(schedule.cell(booking).deadline.by_rule, schedule, four_steps())
+    == "Link test is due"
 }
 
 test "work for another hearing date says which, and gives any earliest date" {

@@ -37,7 +37,7 @@ fn iso(day: Day) -> Text { "{date_of(day)}" }
 fn notes(cell: Cell, today: Day) -> Text {
   var labels = wording.flags(cell, today).map(flag => flag.label)
   if cell.earliest?.is_projected == true { labels.push("Earliest date is projected") }
-  if cell.deadline.is_projected { labels.push("Deadline is projected") }
+  if cell.deadline.is_projected() { labels.push("Deadline is projected") }
   labels.join(". ")
 }
 

@@ -12,7 +12,7 @@ import ../text/dates
 import ../text/explanation
 import ../text/wording
 import ./day_by_day { DayByDay }
-import ./step_cell { limit_text }
+import ./step_cell { deadline_text, limit_text }
 
 table Edge | title: Str {
   deadline | "Deadline"
@@ -70,7 +70,7 @@ pub view CellDetails(hearing: Hearing, step: Step) {
     >
       view label(edge) {
         <span class="edge">
-          <small>{edge.title}</small><b>{limit_text(limit_at(@cell, edge))}</b>
+          <small>{edge.title}</small><b>{edge_text(@cell, edge)}</b>
         </span>
       }
     </tabs.Tabs>
@@ -81,7 +81,11 @@ pub view CellDetails(hearing: Hearing, step: Step) {
 }
 
 fn limit_at(cell: Cell, edge: Edge) -> Limit {
-  if edge is :earliest and cell.earliest is some(earliest) { earliest } else { cell.deadline }
+  if edge is :earliest and cell.earliest is some(earliest) { earliest } else { cell.deadline.by_rule }
+}
+
+fn edge_text(cell: Cell, edge: Edge) -> Text {
+  if edge is :deadline { deadline_text(cell.deadline) } else { limit_text(limit_at(cell, edge)) }
 }
 
 view Completions(hearing: Hearing, step: Step, cell: Cell) {

@@ -2,7 +2,7 @@
 import locale
 import ../desk
 import ../rules/moves { Shift }
-import ./step_cell { Flags, limit_text }
+import ./step_cell { Flags, deadline_text }
 
 pub view MoveReport(shifts: [Shift]) {
   live stale = names_where(shifts, shift => shift.after.needs_repeating())
@@ -37,11 +37,11 @@ pub view MoveReport(shifts: [Shift]) {
         if shift.moves_deadline() {
           <small>
             "Due "
-            <del>{limit_text(shift.before.deadline)}</del>
-            " → {limit_text(shift.after.deadline)}"
+            <del>{deadline_text(shift.before.deadline)}</del>
+            " → {deadline_text(shift.after.deadline)}"
           </small>
         } else {
-          <small class="muted">"Deadline stays {limit_text(shift.after.deadline)}"</small>
+          <small class="muted">"Deadline stays {deadline_text(shift.after.deadline)}"</small>
         }
       </li>
     }

@@ -2,7 +2,7 @@
 import icons { Icon }
 import ../desk
 import ../keyboard
-import ../rules/cell { Cell, Limit }
+import ../rules/cell { Cell, Deadline, Limit }
 import ../rules/days { Day }
 import ../rules/docket { Hearing }
 import ../rules/rulebook { Rule, Step }
@@ -48,7 +48,7 @@ pub view StepCell(id: HtmlName, hearing: Hearing, step: Step, cell: Cell) {
     aria-current={selection.subject == @subject}
     on.click={selection.open_cell(hearing.id, step.id, :deadline, event)}
   >
-    <span class="deadline">{limit_text(cell.deadline)}</span>
+    <span class="deadline">{deadline_text(cell.deadline)}</span>
     if cell.earliest is some(earliest) { <small>"from {limit_text(earliest)}"</small> }
     <Flags cell={cell}/>
   </button>
@@ -74,7 +74,11 @@ pub view Flags(cell: Cell) {
   </span>
 }
 
-pub fn limit_text(limit: Limit) -> Text {
-  mark = if limit.is_projected { "≈ " } else { "" }
-  "{mark}{dates.with_weekday(limit.day(), desk.today)}"
+pub fn deadline_text(deadline: Deadline) -> Text { date_text(deadline.day(), deadline.is_projected()) }
+
+pub fn limit_text(limit: Limit) -> Text { date_text(limit.day(), limit.is_projected) }
+
+fn date_text(day: Day, is_projected: Bool) -> Text {
+  mark = if is_projected { "≈ " } else { "" }
+  "{mark}{dates.with_weekday(day, desk.today)}"
 }

@@ -7,7 +7,7 @@ import ../rules/rulebook { Anchor, Step, StepId }
 import ../text/dates
 import ../text/wording
 import ./rule_fields { RuleDraft, RuleFields }
-import ./step_cell { limit_text }
+import ./step_cell { deadline_text, limit_text }
 
 type Job = add | change(Step)
 type Unfinished { message: Text }
@@ -182,7 +182,7 @@ view Trial(change: Change, step: StepId) {
 
   <p class="trial">
     "For {hearing.name} on {dates.short(hearing.day, desk.today)}, this is due "
-    <b>{limit_text(cell.deadline)}</b>
+    <b>{deadline_text(cell.deadline)}</b>
     if cell.earliest is some(earliest) { " and allowed from " <b>{limit_text(earliest)}</b> }
     "."
     if conflicts > 0 {

@@ -3,7 +3,7 @@ import ../desk
 import ../keyboard
 import ../rules/agenda { Agenda, Item, days_ahead }
 import ../selection
-import ./step_cell { Flags, limit_text }
+import ./step_cell { Flags, deadline_text }
 
 pub view ToDo() {
   live waiting = Agenda.of(desk.docket, desk.today)
@@ -38,7 +38,7 @@ view Items(title: Str, items: [Item], empty: Str) {
           on.click={selection.open_cell(item.hearing.id, item.step.id, :to_do_item, event)}
         >
           <b>{item.step.name}</b>
-          <span class="due">{limit_text(item.cell.deadline)}</span>
+          <span class="due">{deadline_text(item.cell.deadline)}</span>
           <small class="muted">{item.hearing.name}</small>
           <Flags cell={item.cell}/>
         </button>
