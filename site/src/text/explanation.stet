@@ -1,6 +1,6 @@
 // The sentences that explain a cell.
 import ../rules/calendar { Calendar }
-import ../rules/cell { Cell, Limit }
+import ../rules/cell { Cell, Limit, Order }
 import ../rules/days { Day, is_weekend }
 import ../rules/rulebook { Rulebook }
 import ../rules/schedule { Schedule }
@@ -12,7 +12,8 @@ pub fn conflict_text(cell: Cell, today: Day) -> Text? {
   if not cell.has_conflict() { return none }
   earliest = dates.short((try cell.earliest).day(), today)
   deadline = dates.short(cell.deadline.day(), today)
-  "No day fits your rules. The earliest allowed date, {earliest}, is after the deadline, {deadline}."
+  limits = if cell.deadline.is_by_order() { "your rules and the order" } else { "your rules" }
+  "No day fits {limits}. The earliest allowed date, {earliest}, is after the deadline, {deadline}."
 }
 
 pub fn progress_text(cell: Cell, today: Day) -> Text {
@@ -45,6 +46,13 @@ fn too_old_text(cell: Cell, day: Day, today: Day) -> Text {
 }
 
 fn span(length: Int) -> Text { length.with_noun("calendar day", "calendar days") }
+
+pub fn order_text(order: Order, today: Day) -> Text {
+  given = "The order gives {dates.with_weekday(order.day, today)}."
+  if order.due == order.day { return given }
+  roll = wording.roll_text(if order.due < order.day { :backward } else { :forward })
+  "{given} The court is closed then, so it {roll}, to {dates.with_weekday(order.due, today)}."
+}
 
 // Says which date a count began on.
 pub fn start_text(limit: Limit, schedule: Schedule, rulebook: Rulebook) -> Text {

@@ -53,3 +53,13 @@ test "work for another hearing date says which, and gives any earliest date" {
   expect progress_text(Cell { ..cell, earliest: none }, march(10))
     == "Done on Mar 9 for the hearing on Mar 23, which is too old. Repeat it for the new date."
 }
+
+test "an order that has rolled later says so, and is named in a conflict" {
+  var cell = march_cell(15, 19)
+  order = Order { day: march(6), due: march(8) }
+  cell.deadline.order = order
+  expect order_text(order, march(1))
+    == "The order gives Sat, Mar 6. The court is closed then, so it rolls later, to Mon, Mar 8."
+  expect conflict_text(cell, march(1))
+    == "No day fits your rules and the order. The earliest allowed date, Mar 15, is after the deadline, Mar 8."
+}

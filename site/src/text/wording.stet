@@ -40,6 +40,7 @@ pub fn step_name(id: StepId, rulebook: Rulebook) -> Text {
 
 pub const on_request_label = "Only when asked for"
 pub const repeats_label = "Repeat whenever the hearing moves"
+pub const order_label = "By order"
 
 // The settings that are on.
 pub fn settings(step: Step) -> List<Text> {

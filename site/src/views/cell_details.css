@@ -11,3 +11,4 @@
 .edge { display: grid; min-width: 7rem; text-align: start }
 .edge b { font-size: 1.05rem }
 .count { margin: 0; padding: 0 }
+.overruled { margin: 0 0 0.3rem }

@@ -12,6 +12,7 @@ import ../text/dates
 import ../text/explanation
 import ../text/wording
 import ./day_by_day { DayByDay }
+import ./order_form { OrderForm }
 import ./step_cell { deadline_text, limit_text }
 
 table Edge | title: Str {
@@ -60,6 +61,7 @@ pub view CellDetails(hearing: Hearing, step: Step) {
       }
     </div>
     <Completions hearing={hearing} step={step} cell={@cell}/>
+    <OrderForm hearing={hearing.id} step={step.id} deadline={@cell.deadline}/>
     <tabs.Tabs
       id="edges"
       class="edges"
@@ -75,7 +77,9 @@ pub view CellDetails(hearing: Hearing, step: Step) {
       }
     </tabs.Tabs>
     <tabs.Panel id="edges" class="count">
-      <DayByDay title={@edge.title} limit={limit_at(@cell, @edge)} schedule={@schedule}/>
+      is_overruled = @edge is :deadline and @cell.deadline.is_by_order()
+      if is_overruled { <p class="muted overruled">"The order takes the place of this count."</p> }
+      <DayByDay title={if is_overruled { "By the rule alone" } else { @edge.title }} limit={limit_at(@cell, @edge)} schedule={@schedule}/>
     </tabs.Panel>
   </div>
 }

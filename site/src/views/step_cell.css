@@ -27,6 +27,7 @@ th.step { height: 1px; padding: 0 }
 .settled .deadline { color: var(--muted-foreground); font-weight: 400 }
 .unneeded :is(.deadline, small) { font-style: italic; opacity: 0.85 }
 .step-cell small { color: var(--muted-foreground); font-size: 0.75rem }
+.step-cell .by-order { color: var(--primary-text); font-weight: 600 }
 .step-cell.stale { background: var(--warning-soft) }
 .step-cell.conflict { background: var(--destructive-soft) }
 

@@ -49,6 +49,7 @@ pub view StepCell(id: HtmlName, hearing: Hearing, step: Step, cell: Cell) {
     on.click={selection.open_cell(hearing.id, step.id, :deadline, event)}
   >
     <span class="deadline">{deadline_text(cell.deadline)}</span>
+    if cell.deadline.is_by_order() { <small class="by-order">{wording.order_label}</small> }
     if cell.earliest is some(earliest) { <small>"from {limit_text(earliest)}"</small> }
     <Flags cell={cell}/>
   </button>

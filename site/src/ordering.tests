@@ -1,0 +1,186 @@
+// Deadlines that a judge's order has set.
+import test_tabs { BrowserTab, css, open_tab, role }
+import ./pages {
+  cell_at, choose, finish, list_sizes, open_file, open_grid, open_rules, row, saved, while_frozen,
+}
+import ./rules/docket { Docket, HearingId }
+import ./rules/helpers {
+  adams, baker, call, cruz, interpreter, march, notice, objection, three_hearings,
+}
+import ./rules/rulebook { StepId }
+
+with test_tabs
+
+const field = "Date that an order gives"
+
+fn enter_order(tab: BrowserTab, hearing: HearingId, step: StepId, date: Str) {
+  tab.click(cell_at(hearing, step))
+  tab.type(field, date)
+  tab.click(if tab.is_visible("Change order") { "Change order" } else { "Enter order" })
+}
+
+fn order_lines(tab: BrowserTab) -> List<Text> { tab.texts(css(".order p")) }
+
+fn with_order(hearing: HearingId, step: StepId, day: Int) -> Docket {
+  var docket = three_hearings()
+  expect docket.enter_order(hearing, step, march(day))
+  docket
+}
+
+test "an order sets one deadline and what counts from it, until it's changed or removed" {
+  set_time_limit(120s)
+  tab = open_grid(three_hearings())
+  others = row(tab, adams) + row(tab, cruz)
+  enter_order(tab, baker, notice, "2027-03-03")
+  expect row(tab, baker)[..2] == ["Wed, Mar 3 By order", "≈ Mon, Mar 8"]
+  expect order_lines(tab) == ["The order gives Wed, Mar 3.", "The rule alone gives Mon, Mar 8."]
+  expect tab.texts(css(".edge, .overruled"))
+    == ["Deadline Wed, Mar 3", "The order takes the place of this count."]
+  expect tab.texts(css(".trail .answer")) == ["10 Mon, Mar 8 By the rule alone"]
+  expect row(tab, adams) + row(tab, cruz) == others
+
+  tab.reload()
+  tab.click(cell_at(baker, notice))
+  expect tab.value(field) == "2027-03-03"
+  enter_order(tab, baker, notice, "2027-03-10")
+  expect row(tab, baker)[..2] == ["Wed, Mar 10 By order", "≈ Mon, Mar 15"]
+  tab.click("Remove the order")
+  expect row(tab, baker)[..2] == ["Mon, Mar 8", "≈ Thu, Mar 11"]
+  expect order_lines(tab).is_empty() and tab.value(field) == ""
+  expect tab.texts(css(".overruled, .trail .answer")) == ["10 Mon, Mar 8 Deadline"]
+}
+
+test "an order takes a step off the overdue list, and is undone, and comes back from a backup" {
+  set_time_limit(120s)
+  tab = open_grid(three_hearings())
+  expect row(tab, cruz)[1] == "Fri, Feb 12 Overdue"
+  enter_order(tab, cruz, objection, "2027-03-05")
+  expect row(tab, cruz)[1] == "Fri, Mar 5 By order" and list_sizes(tab) == [1, 3]
+  expect tab.texts(css(".upcoming .item"))[0] == "Objection Fri, Mar 5 Cruz"
+  tab.click("File")
+  tab.click("Save a backup")
+  tab.click("Undo")
+  expect list_sizes(tab) == [2, 2] and saved(tab) == three_hearings()
+  open_file(tab, tab.downloads()[0].body)
+  tab.click("Replace")
+  expect list_sizes(tab) == [1, 3]
+}
+
+test "a backup's question doesn't count an order" {
+  tab = open_grid(with_order(cruz, objection, 5))
+  open_file(tab, helpers.grid_without_orders)
+  expect tab.is_visible("No completion would be lost.")
+  tab.click("Replace")
+  expect saved(tab)?.orders.size == 0
+}
+
+test "an order has no ≈, and outlasts the work that its rule counts from and a change of rule" {
+  set_time_limit(120s)
+  tab = open_grid(three_hearings())
+  enter_order(tab, baker, objection, "2027-03-16")
+  expect order_lines(tab)[1] == "The rule alone gives ≈ Thu, Mar 11."
+  expect row(tab, baker)[1] == "Tue, Mar 16 By order" and list_sizes(tab) == [2, 1]
+  tab.click(cell_at(baker, notice))
+  tab.click("Mark done")
+  open_rules(tab, "Objection")
+  tab.type("Deadline: how many days", "5")
+  tab.click("Save step")
+  expect row(tab, baker)[1] == "Tue, Mar 16 By order" and row(tab, cruz)[1] == "Tue, Feb 16 Overdue"
+  tab.click(cell_at(baker, objection))
+  tab.click("Remove the order")
+  expect row(tab, baker)[1] == "Mon, Mar 8"
+}
+
+test "an order in the past can make a step late, and moves nothing that counts from its completion" {
+  tab = open_grid(three_hearings())
+  enter_order(tab, adams, notice, "2027-02-12")
+  expect row(tab, adams)[..2]
+    == ["Fri, Feb 12 By order Done late, Feb 16", "Fri, Feb 19 Done Feb 18"]
+  expect saved(tab)?.completions == three_hearings().completions
+}
+
+test "entering an order chooses Needed, and choosing Not needed keeps the order" {
+  tab = open_grid(three_hearings())
+  enter_order(tab, baker, interpreter, "2027-03-10")
+  expect tab.texts(css(".need [aria-pressed=true]")) == ["Needed"]
+  expect row(tab, baker)[2] == "Wed, Mar 10 By order" and list_sizes(tab) == [2, 3]
+  choose(tab, baker, interpreter, "Not needed")
+  expect row(tab, baker)[2] == "Wed, Mar 10 By order Not needed" and list_sizes(tab) == [2, 2]
+}
+
+test "an order is out of sight while its hearing is finished, and goes when that's removed" {
+  set_time_limit(120s)
+  tab = open_grid(three_hearings())
+  enter_order(tab, cruz, call, "2027-02-23")
+  finish(tab, "Cruz", "Held")
+  tab.click("Show finished (1)")
+  expect row(tab, cruz)[3] == ""
+  tab.click("Reopen Cruz")
+  expect row(tab, cruz)[3] == "Tue, Feb 23 By order from Wed, Feb 17 Overdue"
+  tab.click("Remove Cruz")
+  tab.paste("New case", "Diaz\t2/24")
+  expect saved(tab)?.hearing(cruz)?.name == "Diaz"
+  expect row(tab, cruz)[3] == "Mon, Feb 22 from Wed, Feb 17 Overdue"
+}
+
+test "an order on a closed day keeps its date, and the details say where it rolled" {
+  tab = open_grid(three_hearings())
+  enter_order(tab, baker, notice, "2027-03-06")
+  expect row(tab, baker)[0] == "Fri, Mar 5 By order" and tab.value(field) == "2027-03-06"
+  expect order_lines(tab)[0]
+    == "The order gives Sat, Mar 6. The court is closed then, so it rolls earlier, to Fri, Mar 5."
+}
+
+test "an order needs a date from 1900 to 2199, and the next cell starts afresh" {
+  problem = "Give the order's date, in a year from 1900 to 2199."
+  tab = open_grid(three_hearings())
+  enter_order(tab, baker, notice, each("", "1899-12-31", "2200-01-01"))
+  expect tab.is_visible(problem) and tab.is_disabled("Undo")
+  tab.click(cell_at(baker, call))
+  expect not tab.is_visible(problem) and tab.value(field) == ""
+}
+
+test "an order is entered and removed with the keys, on a desk or a phone" {
+  set_time_limit(120s)
+  tab = open_grid(three_hearings())
+  tab.resize(each(1440, 390), 800)
+  tab.press_in(cell_at(baker, notice), "enter")
+  tab.type(field, "2027-03-30")
+  tab.press("enter")
+  expect saved(tab) == with_order(baker, notice, 30) and tab.is_focused(field)
+  expect not tab.overflows_horizontally(css("html"))
+  tab.press_in("Remove the order", "enter")
+  expect saved(tab)?.orders.size == 0 and tab.is_focused(field)
+  tab.type(field, "2027-03-04")
+  tab.press("escape")
+  expect saved(tab)?.orders.size == 0 and tab.is_focused(cell_at(baker, notice))
+}
+
+test "the field follows an order that another tab changes or undoes" {
+  set_time_limit(120s)
+  (mine, other) = (open_grid(with_order(baker, notice, 3)), open_tab("/"))
+  mine.click(cell_at(baker, notice))
+  enter_order(other, baker, notice, "2027-03-10")
+  expect mine.value(field) == "2027-03-10"
+  other.click("Close details")
+  other.click("Undo")
+  expect mine.value(field) == "2027-03-03"
+}
+
+test "a frozen tab can't change an order in a hearing that has been finished or replaced" {
+  set_time_limit(120s)
+  (is_replaced, action) = (each(false, true), each("Change order", "Remove the order"))
+  mine = open_grid(with_order(cruz, call, 3))
+  mine.click(cell_at(cruz, call))
+  theirs = while_frozen(mine, other => if is_replaced {
+    other.click("Remove Cruz")
+    other.paste("New case", "Diaz\t2/24")
+    enter_order(other, cruz, call, "2027-03-09")
+  } else {
+    finish(other, "Cruz", "Held")
+  })
+
+  mine.type(field, "2027-03-04")
+  mine.click(action)
+  expect saved(mine) == theirs and mine.has_text(css("body"), "Another tab has changed or removed")
+}
