@@ -1,7 +1,8 @@
 // Deadlines that a judge's order has set.
 import test_tabs { BrowserTab, css, open_tab, role }
 import ./pages {
-  cell_at, choose, finish, list_sizes, open_file, open_grid, open_rules, row, saved, while_frozen,
+  cell_at, choose, findings, finish, list_sizes, open_file, open_grid, open_rules, retype, row,
+  saved, while_frozen,
 }
 import ./rules/docket { Docket, HearingId }
 import ./rules/helpers {
@@ -89,6 +90,42 @@ test "an order has no ≈, and outlasts the work that its rule counts from and a
   tab.click(cell_at(baker, objection))
   tab.click("Remove the order")
   expect row(tab, baker)[1] == "Mon, Mar 8"
+}
+
+test "an order stays through a move, and the planner and the report allow for it" {
+  set_time_limit(120s)
+  tab = open_grid(three_hearings())
+  enter_order(tab, baker, call, "2027-03-17")
+  tab.click("Move Baker")
+  expect tab.is_visible("Mar 24: nothing to repeat")
+  expect tab.is_visible("Mar 25: nothing to repeat, 1 can't be on time")
+  tab.type("New date", "3/29")
+  tab.click("Move hearing")
+  expect findings(tab) == [
+    "No completed step needs repeating.",
+    "No possible day: Test call",
+    "Set by order, and not moved: Test call",
+  ]
+  expect tab.texts(css(".shifts small"))[3] == "Deadline stays Wed, Mar 17"
+  expect row(tab, baker)[3] == "Wed, Mar 17 By order from Mon, Mar 22 No possible day"
+  expect row(tab, baker)[0] == "Mon, Mar 15"
+}
+
+test "a move's report names each needed step that's set by order, even if it's done" {
+  var docket = three_hearings()
+  for step in [objection, interpreter, call] { expect docket.enter_order(adams, step, march(2)) }
+  expect docket.choose(adams, interpreter, false)
+  tab = open_grid(docket)
+  retype(tab, "Adams", "3/5")
+  expect findings(tab).last() == "Set by order, and not moved: Objection and Test call"
+}
+
+test "a rule that's tried out on a hearing with an order gives both dates" {
+  tab = open_grid(with_order(cruz, objection, 5))
+  open_rules(tab, "Objection")
+  tab.type("Deadline: how many days", "5")
+  expect tab.texts(css(".trial"))
+    == ["For Cruz on Feb 24, this is due Fri, Mar 5 by order (the rule alone gives Tue, Feb 16)."]
 }
 
 test "an order in the past can make a step late, and moves nothing that counts from its completion" {

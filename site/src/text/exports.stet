@@ -36,6 +36,7 @@ fn iso(day: Day) -> Text { "{date_of(day)}" }
 
 fn notes(cell: Cell, today: Day) -> Text {
   var labels = wording.flags(cell, today).map(flag => flag.label)
+  if cell.deadline.is_by_order() { labels.push(wording.order_label) }
   if cell.earliest?.is_projected == true { labels.push("Earliest date is projected") }
   if cell.deadline.is_projected() { labels.push("Deadline is projected") }
   labels.join(". ")

@@ -1,6 +1,6 @@
 import ../rules/changes
 import ../rules/helpers {
-  adams, court_days, day_of, march, mark_done, notice, three_hearings, two_hearings,
+  adams, call, court_days, cruz, day_of, march, mark_done, notice, three_hearings, two_hearings,
 }
 import ../rules/rulebook { Anchor, Rule, Step, StepId }
 
@@ -65,6 +65,16 @@ test "the spreadsheet gives the grid's notes for work that's not needed, or was 
   mark_done(edit docket, adams, notice, day_of("2027-02-16"))
   expect lines_of(docket)[0] == "Adams|2027-04-01|Notice||2027-03-18|2027-02-16|Done Feb 16"
   expect lines_of(docket)[6] == "Baker|2027-03-22|Interpreter||2027-03-15||Not needed"
+}
+
+test "the spreadsheet gives an order's date and says so, unless its hearing is finished" {
+  var docket = three_hearings()
+  expect docket.enter_order(adams, notice, day_of("2027-02-12"))
+  expect docket.enter_order(cruz, call, day_of("2027-02-23"))
+  docket.set_outcome(2, :held)
+  lines = lines_of(docket)
+  expect lines[0] == "Adams|2027-03-04|Notice||2027-02-12|2027-02-16|Done late, Feb 16. By order"
+  expect lines[11] == "Cruz|2027-02-24|Test call||||Held"
 }
 
 test "a backup keeps the settings, the choices, the orders, the outcomes and the remembered dates" {

@@ -10,6 +10,7 @@ pub view MoveReport(shifts: [Shift]) {
   live impossible = names_where(shifts, shift => shift.after.has_conflict())
   live overdue = names_where(shifts, shift => shift.after.is_overdue(desk.today))
   live late = names_where(shifts, shift => shift.after.progress() is :late(_))
+  live ordered = names_where(shifts, shift => shift.after.deadline.is_by_order())
 
   <div class="findings" role="status">
     if @stale is some(names) {
@@ -28,6 +29,9 @@ pub view MoveReport(shifts: [Shift]) {
     }
     if @late is some(names) {
       <p class="alert danger"><span>"Done too late: " <b>{names}</b></span></p>
+    }
+    if @ordered is some(names) {
+      <p class="alert primary"><span>"Set by order, and not moved: " <b>{names}</b></span></p>
     }
   </div>
   <ul class="shifts">

@@ -183,6 +183,9 @@ view Trial(change: Change, step: StepId) {
   <p class="trial">
     "For {hearing.name} on {dates.short(hearing.day, desk.today)}, this is due "
     <b>{deadline_text(cell.deadline)}</b>
+    if cell.deadline.is_by_order() {
+      " by order (the rule alone gives {limit_text(cell.deadline.by_rule)})"
+    }
     if cell.earliest is some(earliest) { " and allowed from " <b>{limit_text(earliest)}</b> }
     "."
     if conflicts > 0 {
