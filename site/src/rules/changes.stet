@@ -155,13 +155,7 @@ pub fn apply(edit docket: Docket, change: Change, today: Day) {
     }
   }
 
-  claim if succeeds {
-    every hearing: HearingId {
-      every step: StepId {
-        docket.orders.get((hearing, step)) == order_after(change, old docket.orders, hearing, step)
-      }
-    }
-  }
+  claim if succeeds { orders_follow(change, old docket.orders, docket.orders) }
 
   claim docket.is_example == (old docket.is_example and change != :adopt_example)
 
@@ -173,7 +167,10 @@ pub fn apply(edit docket: Docket, change: Change, today: Day) {
     :add_hearing(name, day) => docket.add_hearing(name, day)
     :rename_hearing(id, name) => docket.rename_hearing(row_of(docket, id), name)
     :move_hearing(id, day) => docket.move_hearing(row_of(docket, id), day)
-    :remove_hearing(id) => docket.remove_hearing(id)
+    :remove_hearing(id) => {
+      docket.remove_hearing(id)
+      prove orders_follow(change, old docket.orders, docket.orders)
+    }
     :finish_hearing(id, outcome) => {
       row = row_of(docket, id)
       if outcome is :held and today < docket.hearings[row].day { fail Refusal.held_too_soon }
@@ -183,12 +180,17 @@ pub fn apply(edit docket: Docket, change: Change, today: Day) {
     :add_step(draft) => {
       step = Step { ..draft, id: docket.new_step_id() }
       docket.set_rulebook(with_step(docket.rulebook, step))
+      prove orders_follow(change, old docket.orders, docket.orders)
     }
     :save_step(step) => {
       if docket.rulebook.step(step.id) is none { fail Refusal.gone }
       docket.set_rulebook(with_step(docket.rulebook, step))
+      prove orders_follow(change, old docket.orders, docket.orders)
     }
-    :place_step(id, column) => docket.set_rulebook(with_step_placed(docket.rulebook, id, column))
+    :place_step(id, column) => {
+      docket.set_rulebook(with_step_placed(docket.rulebook, id, column))
+      prove orders_follow(change, old docket.orders, docket.orders)
+    }
     :remove_step(id, counted) => {
       rulebook = without_step(docket.rulebook, id)
       if docket.times_done(id) != counted { fail Refusal.miscounted }
@@ -196,6 +198,7 @@ pub fn apply(edit docket: Docket, change: Change, today: Day) {
       docket.set_rulebook(rulebook)
       prove docket.completions == before.filter(it => it.step != id)
       proof counts_add_up(before, id)
+      prove orders_follow(change, old docket.orders, docket.orders)
     }
     :add_closure(closure) => if not docket.calendar.closures.has(closure) {
       docket.calendar.closures.push(closure)
@@ -352,6 +355,14 @@ spec fn choice_after(change: Change, was: Choices, hearing: HearingId, step: Ste
     :remove_hearing(id) if id == hearing => none
     :remove_step(id, _) if id == step => none
     else => was.get((hearing, step))
+  }
+}
+
+spec fn orders_follow(change: Change, was: Orders, now: Orders) -> Bool {
+  every hearing: HearingId {
+    every step: StepId {
+      now.get((hearing, step)) == order_after(change, was, hearing, step)
+    }
   }
 }
 

@@ -5,7 +5,7 @@ import ./calendar { Calendar }
 import ./cell { Work }
 import ./days { EnteredDay }
 import ./rulebook { Rulebook, Step, StepId, have_distinct_names }
-import ./schedule { Schedule }
+import ./schedule { Schedule, only_one_row_is_right }
 import ./stored { Stored }
 
 pub type HearingId = distinct Int
@@ -266,6 +266,14 @@ pub proof fn is_needed_as_she_says(docket: Docket, hearing: Hearing, step: Step)
 
   claim docket.schedule(hearing).cells.get(step.id) is some(cell)
     and cell.is_needed == docket.needs(hearing.id, step)
+
+  prove docket.schedule(hearing).follows(
+    step,
+    docket.calendar,
+    docket.done_for(hearing.id),
+    docket.chosen_for(hearing.id),
+    docket.ordered_for(hearing.id),
+  )
 }
 
 // The clerk's choice for a cell wins over its step's setting.
@@ -287,6 +295,42 @@ pub proof fn work_counts_for_one_date(docket: Docket, hearing: Hearing, step: St
           and it.hearing_day == hearing.day
       }
     }
+}
+
+// A row's dates rest on the rules, the closures, its completions and its own orders, and on nothing
+// else.
+pub proof fn has_the_same_dates(one: Docket, other: Docket, hearing: Hearing) {
+  require identical(one.rulebook, other.rulebook) and identical(one.calendar, other.calendar)
+  require identical(one.completions, other.completions)
+  require every step: StepId {
+    one.orders.get((hearing.id, step)) == other.orders.get((hearing.id, step))
+  }
+
+  claim every step in one.rulebook.steps {
+    one.schedule(hearing).shares_dates(other.schedule(hearing), step.id)
+  }
+
+  // The rest of it rests only on its own choices as well.
+  claim if every step: StepId {
+    one.choices.get((hearing.id, step)) == other.choices.get((hearing.id, step))
+  } {
+    every step in one.rulebook.steps {
+      one.schedule(hearing).cells.get(step.id) == other.schedule(hearing).cells.get(step.id)
+    }
+  }
+
+  only_one_row_is_right(
+    one.rulebook,
+    one.calendar,
+    one.done_for(hearing.id),
+    one.schedule(hearing),
+    one.chosen_for(hearing.id),
+    one.ordered_for(hearing.id),
+    other.schedule(hearing),
+    other.chosen_for(hearing.id),
+    other.ordered_for(hearing.id),
+    one.rulebook.counting_order.size,
+  )
 }
 
 fn Docket.done_for(self, hearing: HearingId) -> List<(StepId, Work)> {

@@ -20,6 +20,9 @@ pub fn shifts(docket: Docket, hearing: Hearing, to: EnteredDay) -> List<Shift> {
   claim every shift in result { shift.after.done == shift.before.done }
   claim every shift in result { shift.after.is_needed == shift.before.is_needed }
 
+  // No move shifts a deadline that a judge has set.
+  claim every shift in result { shift.after.deadline.order == shift.before.deadline.order }
+
   before = docket.schedule(hearing)
   after = docket.schedule(Hearing { ..hearing, day: to })
   docket.rulebook.steps.map(step => Shift {

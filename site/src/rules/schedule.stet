@@ -1,7 +1,7 @@
 // Works out one row of the grid.
 import ./calendar { Calendar }
 import ./cell { Cell, Deadline, Limit, Order, Work }
-import ./counting { count, is_counted, is_rolled, roll }
+import ./counting { count, is_counted, is_rolled, only_one_count_is_right, roll }
 import ./days { Day, EnteredDay }
 import ./rulebook { Anchor, Rule, Rulebook, Step, StepId }
 
@@ -126,4 +126,96 @@ spec fn Schedule.day_at(self, anchor: Anchor) -> Day? {
   other = try @cells.get(id)
   if anchor is :completion_of(_) and other.progress() is :on_time(day) | :late(day) { return day }
   other.deadline.day()
+}
+
+// Whether a step has the same dates in both rows, and the same completion counts.
+pub spec fn Schedule.shares_dates(self, other: Schedule, step: StepId) -> Bool {
+  mine = @cells.get(step) else return false
+  theirs = other.cells.get(step) else return false
+  mine.deadline.day() == theirs.deadline.day()
+    and mine.earliest?.count.day == theirs.earliest?.count.day
+    and mine.progress() == theirs.progress()
+}
+
+// The same work and the same orders give the same dates, whatever has been chosen.
+pub proof fn only_one_row_is_right(
+  rulebook: Rulebook,
+  calendar: Calendar,
+  done: [(StepId, Work)],
+  one: Schedule,
+  chosen: Map<StepId, Bool>,
+  ordered: Map<StepId, EnteredDay>,
+  other: Schedule,
+  other_chosen: Map<StepId, Bool>,
+  other_ordered: Map<StepId, EnteredDay>,
+  upto: Int,
+) {
+  require one.hearing_day == other.hearing_day and 0 <= upto <= rulebook.counting_order.size
+  require every step in rulebook.steps {
+    one.follows(step, calendar, done, chosen, ordered)
+      and other.follows(step, calendar, done, other_chosen, other_ordered)
+      and ordered.get(step.id) == other_ordered.get(step.id)
+  }
+
+  claim every step in rulebook.counting_order[..upto] { one.shares_dates(other, step.id) }
+
+  // With the same choices too, the cells are the same in every way.
+  spec has_same_choices = every step in rulebook.steps {
+    chosen.get(step.id) == other_chosen.get(step.id)
+  }
+
+  claim if has_same_choices {
+    every step in rulebook.counting_order[..upto] {
+      one.cells.get(step.id) == other.cells.get(step.id)
+    }
+  }
+
+  if upto == 0 { return }
+  only_one_row_is_right(
+    rulebook,
+    calendar,
+    done,
+    one,
+    chosen,
+    ordered,
+    other,
+    other_chosen,
+    other_ordered,
+    upto - 1,
+  )
+  step = rulebook.counting_order[upto - 1]
+  prove rulebook.steps.has(step)
+  prove one.follows(step, calendar, done, chosen, ordered)
+  prove other.follows(step, calendar, done, other_chosen, other_ordered)
+  prove every id: StepId {
+    if step.counts_from(id) { one.shares_dates(other, id) }
+  }
+
+  (mine, theirs) = (one.cells[step.id], other.cells[step.id])
+  prove one.day_at(step.deadline.anchor) == other.day_at(step.deadline.anchor)
+  only_one_count_is_right(
+    calendar, step.deadline.period, mine.deadline.by_rule.count, theirs.deadline.by_rule.count,
+  )
+  if step.earliest is some(rule)
+      and mine.earliest is some(first)
+      and theirs.earliest is some(second) {
+    prove one.day_at(rule.anchor) == other.day_at(rule.anchor)
+    only_one_count_is_right(calendar, rule.period, first.count, second.count)
+  }
+
+  prove mine.deadline.order == theirs.deadline.order
+  prove mine.deadline.day() == theirs.deadline.day()
+  prove mine.earliest?.count.day == theirs.earliest?.count.day
+  prove mine.done == theirs.done and mine.only_for == theirs.only_for
+  prove mine.progress() == theirs.progress()
+  prove one.shares_dates(other, step.id)
+  if has_same_choices {
+    prove every id: StepId {
+      if step.counts_from(id) { one.cells.get(id) == other.cells.get(id) }
+    }
+
+    prove mine.deadline == theirs.deadline
+    prove mine.earliest == theirs.earliest
+    prove mine == theirs
+  }
 }

@@ -78,14 +78,24 @@ pub view CellDetails(hearing: Hearing, step: Step) {
     </tabs.Tabs>
     <tabs.Panel id="edges" class="count">
       is_overruled = @edge is :deadline and @cell.deadline.is_by_order()
-      if is_overruled { <p class="muted overruled">"The order takes the place of this count."</p> }
-      <DayByDay title={if is_overruled { "By the rule alone" } else { @edge.title }} limit={limit_at(@cell, @edge)} schedule={@schedule}/>
+      if is_overruled {
+        <p class="muted overruled">"The order takes the place of this count."</p>
+      }
+      <DayByDay
+        title={if is_overruled { "By the rule alone" } else { @edge.title }}
+        limit={limit_at(@cell, @edge)}
+        schedule={@schedule}
+      />
     </tabs.Panel>
   </div>
 }
 
 fn limit_at(cell: Cell, edge: Edge) -> Limit {
-  if edge is :earliest and cell.earliest is some(earliest) { earliest } else { cell.deadline.by_rule }
+  if edge is :earliest and cell.earliest is some(earliest) {
+    earliest
+  } else {
+    cell.deadline.by_rule
+  }
 }
 
 fn edge_text(cell: Cell, edge: Edge) -> Text {

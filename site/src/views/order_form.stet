@@ -38,7 +38,9 @@ pub view OrderForm(hearing: HearingId, step: StepId, deadline: Deadline) {
     <label>
       "Date that an order gives" <input id="order-date" type="date" value={edit @date}/>
     </label>
-    <button>if deadline.is_by_order() { "Change order" } else { "Enter order" }</button>
+    <button>
+      if deadline.is_by_order() { "Change order" } else { "Enter order" }
+    </button>
   </form>
   if @problem is some(message) { <small class="danger" role="alert">{message}</small> }
   if deadline.order is some(order) {

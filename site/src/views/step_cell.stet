@@ -75,7 +75,9 @@ pub view Flags(cell: Cell) {
   </span>
 }
 
-pub fn deadline_text(deadline: Deadline) -> Text { date_text(deadline.day(), deadline.is_projected()) }
+pub fn deadline_text(deadline: Deadline) -> Text {
+  date_text(deadline.day(), deadline.is_projected())
+}
 
 pub fn limit_text(limit: Limit) -> Text { date_text(limit.day(), limit.is_projected) }
 

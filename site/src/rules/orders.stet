@@ -1,0 +1,73 @@
+// What a judge's order does to the grid, and what it leaves alone.
+import ./changes { Change }
+import ./days { Day, EnteredDay }
+import ./docket { Docket, Hearing, HearingId, has_the_same_dates }
+import ./rulebook { Step, StepId }
+
+// A cell is due by its own order if it has one, and otherwise by its rule.
+pub proof fn an_order_is_the_deadline(docket: Docket, hearing: Hearing, step: Step) {
+  require docket.rulebook.steps.has(step)
+
+  claim docket.schedule(hearing).cells.get(step.id) is some(cell)
+    and match docket.orders.get((hearing.id, step.id)) {
+      some(day) => cell.deadline.order?.day == day
+        and not cell.deadline.is_projected()
+        and if docket.calendar.is_court_day(day) { cell.deadline.day() == day }
+      none => cell.deadline.order is none and cell.deadline.day() == cell.deadline.by_rule.count.day
+    }
+
+  // Even by order, nothing is due on a day when the court is closed.
+  claim docket.schedule(hearing).cells.get(step.id) is some(cell)
+    and docket.calendar.is_court_day(cell.deadline.day())
+
+  // She's given no longer than the judge gave, unless her own rule says that it rolls later.
+  claim if docket.orders.get((hearing.id, step.id)) is some(day) {
+    period = step.deadline.period
+    docket.schedule(hearing).cells.get(step.id) is some(cell)
+      and (cell.deadline.day() <= day or (period.may_roll() and period.roll is :forward))
+  }
+}
+
+// Every cell of every other hearing stays just as it was.
+pub proof fn an_order_changes_no_other_hearing(
+  docket: Docket,
+  change: Change,
+  other: Hearing,
+  today: Day,
+) {
+  require change is :enter_order(id, _, _) | :remove_order(id, _) and id != other.id
+
+  claim if changes.preview(docket, change, today) is some(changed) {
+    changed.hearings == docket.hearings and every step in docket.rulebook.steps {
+      changed.schedule(other).cells.get(step.id) == docket.schedule(other).cells.get(step.id)
+    }
+  }
+
+  if changes.preview(docket, change, today) is some(changed) {
+    has_the_same_dates(docket, changed, other)
+  }
+}
+
+// Once an order has been removed, every date in every hearing is what it was without one.
+pub proof fn a_removed_order_leaves_no_date(
+  docket: Docket,
+  cell: (HearingId, StepId),
+  day: EnteredDay,
+  hearing: Hearing,
+  today: Day,
+) {
+  require not docket.orders.has(cell)
+
+  claim if changes.preview(docket, :enter_order(cell.0, cell.1, day), today) is some(ordered) {
+    changes.preview(ordered, :remove_order(cell.0, cell.1), today) is some(removed)
+      and every step in docket.rulebook.steps {
+        if docket.schedule(hearing) returns before {
+          if removed.schedule(hearing) returns after { before.shares_dates(after, step.id) }
+        }
+      }
+  }
+
+  ordered = changes.preview(docket, :enter_order(cell.0, cell.1, day), today) else return
+  removed = changes.preview(ordered, :remove_order(cell.0, cell.1), today) else return
+  has_the_same_dates(docket, removed, hearing)
+}
