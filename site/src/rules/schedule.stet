@@ -199,7 +199,6 @@ pub proof fn only_one_row_is_right(
   if step.earliest is some(rule)
       and mine.earliest is some(first)
       and theirs.earliest is some(second) {
-    prove one.day_at(rule.anchor) == other.day_at(rule.anchor)
     only_one_count_is_right(calendar, rule.period, first.count, second.count)
   }
 
@@ -208,7 +207,6 @@ pub proof fn only_one_row_is_right(
   prove mine.earliest?.count.day == theirs.earliest?.count.day
   prove mine.done == theirs.done and mine.only_for == theirs.only_for
   prove mine.progress() == theirs.progress()
-  prove one.shares_dates(other, step.id)
   if has_same_choices {
     prove every id: StepId {
       if step.counts_from(id) { one.cells.get(id) == other.cells.get(id) }
