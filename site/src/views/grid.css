@@ -11,8 +11,9 @@
   .hint { display: none }
 }
 
-/* In a narrower window, the table makes each row a card. */
-@media (width > 40rem) {
+/* On a screen up to 48rem wide, data_table makes each row a card. The rules for a table and those
+   for a card, here and in the cells' sheets, have to change over just where it does. */
+@media print, (width > 48rem) {
   .deadlines { margin: 0; padding: 0; border: 1px solid var(--border); border-radius: var(--radius) }
   .grid :global(tbody tr) { --row-background: var(--card) }
   .grid :global(:is(td, th) + :is(td, th)) { border-inline-start: 1px solid var(--border) }
@@ -30,7 +31,7 @@
 }
 
 /* A window that's too short for the rules to stay in view scrolls as a whole. */
-@media screen and (width > 40rem) and (height > 34rem) {
+@media screen and (width > 48rem) and (height > 34rem) {
   .grid { height: 100% }
   .deadlines { flex: 0 1 auto; min-height: 0; max-height: 100% }
 }

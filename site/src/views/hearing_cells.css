@@ -31,8 +31,8 @@ input:not(:hover, :focus) { border-color: transparent; background: none; box-sha
   .hearing-cell:not(:hover, :focus-within) .remove { opacity: 0.35 }
 }
 
-/* On a phone, the case is the title of its hearing's card. */
-@media (width <= 40rem) {
+/* In a narrow window, the case is the title of its hearing's card. */
+@media screen and (width <= 48rem) {
   .hearing-cell { margin-top: -0.3rem; padding: 0 }
   .case { grid-template-columns: 1fr auto; margin-inline-start: -0.4rem }
   .case input { font-family: var(--font-heading); font-size: 1.25rem }

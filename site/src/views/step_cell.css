@@ -45,8 +45,8 @@ button[aria-current="true"] { box-shadow: inset 0 0 0 2px var(--ring) }
 .record:focus-visible { outline: 2px solid var(--ring) }
 button:focus-visible, .record:focus-visible { outline-offset: -3px }
 
-/* On a phone, each cell is one line of its hearing's card. */
-@media (width <= 40rem) {
+/* In a narrow window, each cell is one line of its hearing's card. */
+@media screen and (width <= 48rem) {
   .step-cell {
     flex-flow: row wrap;
     align-items: baseline;
