@@ -1,16 +1,8 @@
-import test_tabs { BrowserTab, css }
-import ./pages { deadlines, open_grid }
+import test_tabs { css }
+import ./pages { add_closure, deadlines, open_grid }
 import ./rules/helpers { adams, two_hearings }
 
 with test_tabs
-
-fn add_closure(tab: BrowserTab, name: Str, first: Str, last: Str = "") {
-  tab.click("Closures")
-  tab.type("Closed for", name)
-  tab.type("First day", first)
-  tab.type("Last day, if several", last)
-  tab.click("Add closure")
-}
 
 test "a closure moves the deadlines that are counted across it, until it's removed" {
   tab = open_grid()

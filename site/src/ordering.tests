@@ -1,8 +1,8 @@
 // Deadlines that a judge's order has set.
 import test_tabs { BrowserTab, css, open_tab, role }
 import ./pages {
-  cell_at, choose, findings, finish, list_sizes, open_file, open_grid, open_rules, retype, row,
-  saved, while_frozen,
+  add_closure, cell_at, choose, enter_order, findings, finish, list_sizes, open_file, open_grid,
+  open_rules, retype, row, saved, while_frozen,
 }
 import ./rules/docket { Docket, HearingId }
 import ./rules/helpers {
@@ -14,13 +14,22 @@ with test_tabs
 
 const field = "Date that an order gives"
 
-fn enter_order(tab: BrowserTab, hearing: HearingId, step: StepId, date: Str) {
-  tab.click(cell_at(hearing, step))
-  tab.type(field, date)
-  tab.click(if tab.is_visible("Change order") { "Change order" } else { "Enter order" })
+fn order_lines(tab: BrowserTab) -> List<Text> { tab.texts(css(".order p")) }
+
+fn recount(tab: BrowserTab, step: Str, length: Str, unit: Str, roll: Str? = none) {
+  open_rules(tab, step)
+  tab.type("Deadline: how many days", length)
+  tab.type("Deadline: kind of day", unit)
+  if roll is some(way) { tab.type("Deadline: roll", way) }
+  tab.click("Save step")
 }
 
-fn order_lines(tab: BrowserTab) -> List<Text> { tab.texts(css(".order p")) }
+fn order_roll_in_dialog(tab: BrowserTab, step: Str) -> List<Text> {
+  open_rules(tab, step)
+  lines = tab.texts(css(".order-roll"))
+  tab.click("Cancel")
+  lines
+}
 
 fn with_order(hearing: HearingId, step: StepId, day: Int) -> Docket {
   var docket = three_hearings()
@@ -166,6 +175,61 @@ test "an order on a closed day keeps its date, and the details say where it roll
   expect row(tab, baker)[0] == "Fri, Mar 5 By order" and tab.value(field) == "2027-03-06"
   expect order_lines(tab)[0]
     == "The order gives Sat, Mar 6. The court is closed then, so it rolls earlier, to Fri, Mar 5."
+}
+
+test "an order in a closure rolls later if its rule counts court days after, so it isn't overdue" {
+  set_time_limit(120s)
+  tab = open_grid(three_hearings())
+  add_closure(tab, "Repairs", "2027-03-01", "2027-03-05")
+  enter_order(tab, baker, objection, "2027-03-05")
+  expect row(tab, baker)[1] == "Mon, Mar 8 By order"
+  expect order_lines(tab)[0]
+    == "The order gives Fri, Mar 5. The court is closed then, so it rolls later, to Mon, Mar 8."
+  tab.click("File")
+  tab.click("Save as a spreadsheet")
+  expect tab.downloads()[0].text().contains("Baker,2027-03-22,Objection,,2027-03-08,,By order")
+  tab.click("Close details")
+  tab.click("To do")
+  expect list_sizes(tab) == [2, 2]
+  tab.click("Closures")
+  tab.click("Remove Repairs, Mar 1, 2027")
+  expect row(tab, baker)[1] == "Fri, Mar 5 By order"
+}
+
+test "work that's done on the closed day that an order gives is on time, if the order rolls later" {
+  tab = open_grid(three_hearings())
+  enter_order(tab, cruz, objection, "2027-02-27")
+  expect row(tab, cruz)[1] == "Mon, Mar 1 By order Due today" and list_sizes(tab) == [1, 3]
+  tab.click(cell_at(cruz, objection))
+  tab.type("Done on", "2027-02-27")
+  tab.click("Mark done")
+  expect row(tab, cruz)[1] == "Mon, Mar 1 By order Done Feb 27"
+}
+
+test "an order under a rule that counts after rolls earlier only while that rule says so" {
+  set_time_limit(120s)
+  tab = open_grid(three_hearings())
+  enter_order(tab, baker, objection, "2027-03-13")
+  expect row(tab, baker)[1] == "Mon, Mar 15 By order"
+  expect order_roll_in_dialog(tab, "Objection") == ["An order on a closed day rolls later."]
+  recount(tab, "Objection", "3", "calendar days", roll: "earlier, to the court day before")
+  expect row(tab, baker)[1] == "Fri, Mar 12 By order"
+  expect order_roll_in_dialog(tab, "Objection") == ["An order on a closed day rolls earlier."]
+  recount(tab, "Objection", "3", "court days")
+  expect row(tab, baker)[1] == "Mon, Mar 15 By order"
+}
+
+test "an order under a rule that counts before rolls later only while that rule says so" {
+  set_time_limit(120s)
+  tab = open_grid(three_hearings())
+  enter_order(tab, baker, notice, "2027-03-06")
+  expect row(tab, baker)[..2] == ["Fri, Mar 5 By order", "≈ Wed, Mar 10"]
+  expect order_roll_in_dialog(tab, "Notice") == ["An order on a closed day rolls earlier."]
+  recount(tab, "Notice", "14", "calendar days", roll: "later, to the next court day")
+  expect row(tab, baker)[..2] == ["Mon, Mar 8 By order", "≈ Thu, Mar 11"]
+  recount(tab, "Notice", "10", "court days")
+  expect row(tab, baker)[0] == "Fri, Mar 5 By order"
+  expect order_roll_in_dialog(tab, "Notice") == ["An order on a closed day rolls earlier."]
 }
 
 test "an order needs a date from 1900 to 2199, and the next cell starts afresh" {

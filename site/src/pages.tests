@@ -75,3 +75,17 @@ pub fn finish(tab: BrowserTab, case: Str, outcome: Str) {
   tab.click("Finish {case}")
   tab.click(role(:menuitem, outcome))
 }
+
+pub fn add_closure(tab: BrowserTab, name: Str, first: Str, last: Str = "") {
+  tab.click("Closures")
+  tab.type("Closed for", name)
+  tab.type("First day", first)
+  tab.type("Last day, if several", last)
+  tab.click("Add closure")
+}
+
+pub fn enter_order(tab: BrowserTab, hearing: HearingId, step: StepId, date: Str) {
+  tab.click(cell_at(hearing, step))
+  tab.type("Date that an order gives", date)
+  tab.click(if tab.is_visible("Change order") { "Change order" } else { "Enter order" })
+}
