@@ -1,5 +1,6 @@
 // What a judge's order does to the grid, and what it leaves alone.
 import ./changes { Change }
+import ./counting { Direction, Period, is_rolled }
 import ./days { Day, EnteredDay }
 import ./docket { Docket, Hearing, HearingId, has_the_same_dates }
 import ./rulebook { Step, StepId }
@@ -19,12 +20,35 @@ pub proof fn an_order_is_the_deadline(docket: Docket, hearing: Hearing, step: St
   // Even by order, nothing is due on a day when the court is closed.
   claim docket.schedule(hearing).cells.get(step.id) is some(cell)
     and docket.calendar.is_court_day(cell.deadline.day())
+}
 
-  // She's given no longer than the judge gave, unless her own rule says that it rolls later.
+// An order leaves the judge's date only in a way that the clerk's own rule gives.
+pub proof fn an_order_rolls_only_her_way(docket: Docket, hearing: Hearing, step: Step) {
+  require docket.rulebook.steps.has(step)
+
+  // She's never hurried, or given longer than the judge gave, by a word that isn't in her rule.
   claim if docket.orders.get((hearing.id, step.id)) is some(day) {
-    period = step.deadline.period
     docket.schedule(hearing).cells.get(step.id) is some(cell)
-      and (cell.deadline.day() <= day or (period.may_roll() and period.roll is :forward))
+      and (cell.deadline.day() >= day or gives_way(step.deadline.period, :backward))
+      and (cell.deadline.day() <= day or gives_way(step.deadline.period, :forward))
+  }
+
+  // It goes no farther than it has to.
+  claim if docket.orders.get((hearing.id, step.id)) is some(day) {
+    docket.schedule(hearing).cells.get(step.id) is some(cell) and every way: Direction {
+      if gives_way(step.deadline.period, way) {
+        is_rolled(docket.calendar, way, day, cell.deadline.day())
+      }
+    }
+  }
+}
+
+// What a rule says as she reads it. One that counts court days still holds the `roll` that it had
+// before she changed it, but doesn't show it.
+spec fn gives_way(period: Period, way: Direction) -> Bool {
+  match period.unit {
+    :court_days if period.length > 0 => period.direction == way
+    else => period.roll == way
   }
 }
 
