@@ -22,12 +22,12 @@ pub fn Direction.next(self, day: Day) -> Day {
 // A count of one or more court days can only land on an open day.
 pub fn Period.may_roll(self) -> Bool { @unit is :calendar_days or @length == 0 }
 
-// The way that the date of a judge's order rolls. A rule that never rolls names no way, and then
-// it's earlier, which can't miss the judge's date.
+// The way that the date of a judge's order rolls. A rule whose count never rolls names no way, and
+// then it's the way that it counts.
 pub fn Period.roll_for_orders(self) -> Direction {
-  claim (result is :forward) == (@roll is :forward and (@unit is :calendar_days or @length == 0))
+  claim result == if @unit is :calendar_days or @length == 0 { @roll } else { @direction }
 
-  if @may_roll() { @roll } else { :backward }
+  if @may_roll() { @roll } else { @direction }
 }
 
 pub fn count(calendar: Calendar, start: Day, period: Period) -> Count {

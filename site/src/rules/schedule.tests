@@ -87,12 +87,15 @@ test "an order is never projected, and nor is a count from its deadline" {
     and schedule.cell(booking).has_conflict()
 }
 
-test "an order on a closed day rolls as its rule does, or earlier if that rule names no way" {
+test "an order on a closed day rolls as its rule does, or the way it counts if it names no way" {
   (period, expected) = each(
     (calendar_days(-3, roll: :forward), 9),
     (calendar_days(3, roll: :backward), 5),
     (court_days(0, roll: :forward), 9),
-    (court_days(3, roll: :forward), 5),
+    (court_days(0, roll: :backward), 5),
+    (court_days(3, roll: :forward), 9),
+    (court_days(3, roll: :backward), 9),
+    (court_days(-3, roll: :forward), 5),
     (court_days(-3, roll: :backward), 5),
   )
   rulebook = Rulebook.of([Step { id: notice, name: "Notice", deadline: Rule { period } }])

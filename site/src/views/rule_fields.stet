@@ -63,7 +63,7 @@ pub view RuleFields(label: Str, rulebook: Rulebook, anchors: [Anchor], edit draf
     </div>
   } else {
     <small class="muted">
-      "Court days skip weekends and your closures, so this never needs to roll."
+      "Court days skip weekends and your closures, so the count ends on a court day."
     </small>
   }
 }

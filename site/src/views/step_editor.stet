@@ -128,6 +128,11 @@ view StepDialog(original: Step?) {
           anchors={@anchors}
           draft={edit @deadline}
         />
+        if @deadline.rule() is some(rule) {
+          <small class="muted order-roll">
+            "An order on a closed day {wording.roll_text(rule.period.roll_for_orders())}."
+          </small>
+        }
       </div>
       <div class="rule-box">
         <label>
