@@ -1,6 +1,6 @@
 // The keyboard's way into a cell's details, and back out.
-import test_tabs { BrowserTab, css, open_tab }
-import ./pages { cell_at, open_grid, saved }
+import test_tabs { css, open_tab }
+import ./pages { cell_at, hold, open_grid, saved }
 import ./rules/docket { Docket }
 import ./rules/helpers { adams, baker, march, notice, test_call, two_steps }
 
@@ -10,12 +10,6 @@ fn long_grid() -> Docket {
   var docket = two_steps()
   for number in 3..=300 { docket.add_hearing("Case {number}", march(36)) }
   docket
-}
-
-fn hold(tab: BrowserTab, key: Str) {
-  tab.key_down(key)
-  for _ in 0..3 { tab.key_repeat(key) }
-  tab.key_up(key)
 }
 
 fn item(showing: Str) -> Text { css(".item", showing: showing) }
