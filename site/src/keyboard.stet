@@ -36,6 +36,15 @@ pub fn return_to(opener: Opener, hearing: HearingId, step: StepId) {
   }
 }
 
+// The id of the button that opens a hearing's planner.
+pub fn move_id(hearing: HearingId) -> HtmlName { "move-{Int(hearing)}" }
+
+// A move's report has closed. If the keyboard is in the grid by then, it keeps its place.
+pub fn return_from_report(hearing: HearingId) {
+  focus_if_drawn("#grid:not(:focus-within) #{move_id(hearing)}")
+  focus_if_drawn("#grid:not(:focus-within)")
+}
+
 // The id of the button that finishes a hearing, or reopens it.
 pub fn outcome_id(hearing: HearingId) -> HtmlName { "outcome-{Int(hearing)}" }
 

@@ -38,7 +38,12 @@ pub fn open_cell(hearing: HearingId, step: StepId, from: Opener, click: PointerE
 pub fn close() {
   claim never uses Storage.set
 
-  if @chosen is some(:cell(hearing, step)) { keyboard.return_to(@opener, hearing, step) }
+  match @chosen {
+    some(:cell(hearing, step)) => keyboard.return_to(@opener, hearing, step)
+    some(:move(hearing, _, _)) => keyboard.return_from_report(hearing)
+    none => {}
+  }
+
   close_in_place()
 }
 

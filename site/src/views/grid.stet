@@ -1,6 +1,7 @@
 // The grid, which has a row for each hearing and a column for each step.
 import fields
 import icons { Icon }
+import page
 import time
 import extra/data_table { Column, Query }
 import extra/data_table/cells
@@ -107,10 +108,12 @@ view HearingRow(table: data_table.table<Row>, index: Size, row: data_table.Row<R
     last = cells.Cell { line: table.positions.size - 1, column: table.visible_columns.size - 1 }
     target = grid_keys.destination(event, cells.Cell { line: index, column }, last) else return
     row_id = table.id_at(table.positions[target.line]) else return
+    next = grid_keys.control_id(row_id, target.column)
 
-    // Enter also has to keep what was typed, which matters on the last row, where the focus stays.
-    if event.key != "Enter" { event.prevent_default() }
-    Window.focus(grid_keys.control_id(row_id, target.column))
+    // Leaving a field saves it, and may open a move's report, whose button Enter would go on to
+    // press. So Enter is left to save the field only if the keyboard has nowhere to go.
+    if event.key != "Enter" or page.exists("#{next}:not(:focus)") { event.prevent_default() }
+    Window.focus(next)
   }
 
   <data_table.TableRow table={table} index={index} row={row}>

@@ -103,6 +103,7 @@ pub view DateCell(id: HtmlName, hearing: Hearing) {
         <span class="badge outcome">{outcome.label}</span>
       } else {
         <button
+          id={keyboard.move_id(hearing.id)}
           class="ghost small move"
           aria-label="Move {hearing.name}"
           on.click={plan_move(hearing.id)}
