@@ -46,6 +46,7 @@ pub view StepCell(id: HtmlName, hearing: Hearing, step: Step, cell: Cell) {
     class.unneeded={not cell.is_needed}
     data-cell={keyboard.cell_key(hearing.id, step.id)}
     aria-current={selection.subject == @subject}
+    on.pointerdown={selection.begin_press()}
     on.click={selection.open_cell(hearing.id, step.id, :deadline, event)}
   >
     <span class="deadline">{deadline_text(cell.deadline)}</span>
