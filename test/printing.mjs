@@ -19,17 +19,41 @@ function gridWith(names) {
 
 const numbered = (count) => Array.from({ length: count }, (_, at) => `Case ${4 + at}`);
 
+// The steps take turns at no earliest date, and at the wordiest heading that their names allow.
+function gridWithSteps(count, name) {
+  const grid = { ...gridWith(numbered(Math.max(15, count / 2))), completions: [] };
+  const [notice, objection] = grid.rulebook;
+  const period = { length: 28, unit: "calendar_days", direction: "backward", roll: "backward" };
+  const wordy = {
+    ...objection,
+    earliest: { period, anchor: { deadline_of: 1 } },
+    repeats_on_move: true,
+    is_on_request: true,
+  };
+  grid.rulebook = Array.from({ length: count }, (_, at) =>
+    ({ ...(at % 2 === 0 ? notice : wordy), id: at + 1, name: `${name} ${at + 1}` }));
+  return grid;
+}
+
+// Every deadline is on one sheet with its whole case name, and under its step's name.
+function assertWhole(grid, sheets) {
+  const steps = grid.rulebook.map((step) => squeezed(step.name));
+  for (const { headings } of sheets.filter((sheet) => sheet.rows.length > 0)) {
+    const names = headings.map((heading) => heading.split("Due")[0]);
+    assert.deepEqual(names, ["Case", "Hearing", ...steps]);
+  }
+
+  const rows = sheets.flatMap((sheet) => sheet.rows);
+  assert.deepEqual(rows.map((row) => row[0]), grid.hearings.map((it) => squeezed(it.name)));
+  for (const cell of rows.flatMap((row) => row.slice(2))) assert.match(cell, /^≈?\w{3},\w{3}\d/);
+}
+
 await withPrinter(process.env.SITE, async (print) => {
   await test("each sheet of 25 hearings names the steps over their dates", async () => {
-    const sheets = readSheets(await print(gridWith(numbered(22))));
+    const grid = gridWith(numbered(22));
+    const sheets = readSheets(await print(grid));
     assert.ok(sheets.length > 1);
-    for (const { headings } of sheets) {
-      assert.deepEqual(
-        headings.map((heading) => heading.split("Due")[0]),
-        ["Case", "Hearing", "Notice", "Objection", "Interpreter", "Testcall"],
-      );
-    }
-
+    assertWhole(grid, sheets);
     assert.deepEqual(
       sheets.flatMap((sheet) => sheet.rows).slice(3),
       numbered(22).map((name) => [
@@ -38,4 +62,21 @@ await withPrinter(process.env.SITE, async (print) => {
       ].map(squeezed)),
     );
   });
+
+  const [short, long] = ["Notice", "Exhibit list served on all parties"];
+  const longest = "WRITTEN WAIVER OF IN-PERSON APPEARANCE, WITH COUNSEL'S MEMORANDUM";
+  for (const [count, name, width] of [
+    [1, longest, 1440], [2, longest, 390], [3, long, 700], [4, short, 390], [4, longest, 1440],
+    [6, long, 700], [8, short, 1440], [12, short, 700], [13, longest, 1440], [30, long, 390],
+    [100, short, 1440],
+  ]) {
+    await test(`each sheet names ${count} steps like “${name}”, and no rule is lost`, async () => {
+      const grid = gridWithSteps(count, name);
+      const sheets = readSheets(await print(grid, width));
+      assert.ok(sheets.filter((sheet) => sheet.rows.length > 0).length > 1);
+      assertWhole(grid, sheets);
+      const text = sheets.map((sheet) => sheet.text).join("");
+      for (const step of grid.rulebook) assert.ok(text.includes(squeezed(`${step.name} Due`)));
+    });
+  }
 });
