@@ -16,6 +16,7 @@ export function readSheets(pdf) {
 // A row begins level with its hearing's date, and a step's column where its first deadline does.
 function tableOf(lines) {
   const text = lines.map((line) => line.text).join("");
+  lines.sort((one, other) => other.y - one.y || one.x - other.x);
   const dates = lines.filter((line) => /^[A-Z][a-z]{2}\d+,\d{4}$/.test(line.text));
   if (dates.length === 0) return { text, headings: [], rows: [] };
 
@@ -31,10 +32,15 @@ function tableOf(lines) {
 
   const tops = dates.map((date) => date.y + size);
   const headingTop = lines.find((line) => line.text === "Hearing")?.y + size;
+
+  // Any text after the grid begins farther left than what's inside it.
+  const inside = Math.min(...lines.filter((line) => Math.abs(line.y - y) < size).map((it) => it.x));
+  const after = lines.find((line) => line.y < y && line.x < inside - size / 4);
+  const end = after ? after.y + after.size : 0;
   return {
     text,
     headings: cells(headingTop, tops[0]),
-    rows: tops.map((top, at) => cells(top, tops[at + 1] ?? 0)),
+    rows: tops.map((top, at) => cells(top, tops[at + 1] ?? end)),
   };
 }
 
