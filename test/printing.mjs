@@ -67,8 +67,8 @@ await withPrinter(process.env.SITE, async (print) => {
   const longest = "WRITTEN WAIVER OF IN-PERSON APPEARANCE, WITH COUNSEL'S MEMORANDUM";
   for (const [count, name, width] of [
     [1, longest, 1440], [2, longest, 390], [3, long, 700], [4, short, 390], [4, longest, 1440],
-    [6, long, 700], [8, short, 1440], [12, short, 700], [13, longest, 1440], [30, long, 390],
-    [100, short, 1440],
+    [6, long, 700], [8, short, 1440], [12, short, 700], [12, longest, 1440], [30, long, 390],
+    [13, longest, 1440], [8, `${longest} ${longest} ${longest}`, 1440], [100, short, 1440],
   ]) {
     await test(`each sheet names ${count} steps like “${name}”, and no rule is lost`, async () => {
       const grid = gridWithSteps(count, name);

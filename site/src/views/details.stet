@@ -34,6 +34,7 @@ pub view Details(subject: Subject) {
 // A move's report, set apart from the cell's details that it's shown with.
 view MoveCard(move: Move) {
   hearing = desk.docket.hearing(move.hearing) else return
+
   <section class="card move-card">
     <hgroup><h3>{hearing.name}</h3><p>{move_text(move)}</p></hgroup>
     <MoveReport shifts={shifts_of(hearing, move)}/>

@@ -43,8 +43,15 @@
 @media print {
   .grid { display: block; padding: 0 }
   .tools, .grid :global(:is(form, svg, .move, .actions)) { display: none }
+  .rules-apart :global(th .rule) { display: none }
 
   /* The columns share the paper's width, so that none is cut off. */
-  .grid :global(table) { width: 100% !important; min-width: 0 !important; table-layout: fixed; zoom: 0.8 }
+  .grid :global(table) {
+    width: 100% !important;
+    min-width: 0 !important;
+    table-layout: fixed;
+    zoom: var(--print-scale);
+  }
+
   .grid :global(col:not(:first-child)) { width: auto !important }
 }

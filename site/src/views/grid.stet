@@ -14,6 +14,7 @@ import ./grid_keys
 import ./hearing_cells { CaseCell, DateCell }
 import ./new_hearing { NewHearing }
 import ./notices { Notices }
+import ./printout { PrintedRules }
 import ./step_cell { RecordCell, StepCell, StepHeading }
 import ./step_editor
 
@@ -43,8 +44,16 @@ pub view Grid() {
     on.query: @query = value,
   )
   live left_out = @rows.size - @table.positions.size
+  live prints_rules_apart = not printout.rules_fit_in_headings(desk.rulebook)
 
-  <section id="grid" tabindex="-1" class="grid" aria-label="Grid">
+  <section
+    id="grid"
+    tabindex="-1"
+    class="grid"
+    class.rules-apart={@prints_rules_apart}
+    style.--print-scale="{printout.scale(desk.rulebook.steps)}"
+    aria-label="Grid"
+  >
     <Notices/>
     <div class="row tools">
       <data_table.Search table={@table} label="Find a case"/>
@@ -89,6 +98,7 @@ pub view Grid() {
       }
       view row(index, row) { <HearingRow table={@table} index={index} row={row}/> }
     </data_table.Table>
+    if @prints_rules_apart { <PrintedRules steps={desk.rulebook.steps}/> }
     // A search would hide the new row.
     <NewHearing on.add={@table.show(@table.shown_query.unfiltered())}/>
   </section>

@@ -19,11 +19,15 @@ pub view StepHeading(step: Step) {
       on.click={step_editor.change_step(step)}
     >
       <strong>{step.name} <Icon name={icons.pencil}/></strong>
-      <RuleLine label="Due" rule={step.deadline}/>
-      if step.earliest is some(rule) { <RuleLine label="From" rule={rule}/> }
-      for setting in wording.settings(step) { <span class="rule setting">{setting}</span> }
+      <StepRules step={step}/>
     </button>
   </th>
+}
+
+pub view StepRules(step: Step) {
+  <RuleLine label="Due" rule={step.deadline}/>
+  if step.earliest is some(rule) { <RuleLine label="From" rule={rule}/> }
+  for setting in wording.settings(step) { <span class="rule setting">{setting}</span> }
 }
 
 view RuleLine(label: Str, rule: Rule) {
