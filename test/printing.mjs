@@ -63,6 +63,18 @@ await withPrinter(process.env.SITE, async (print) => {
     );
   });
 
+  await test("cases whose names begin alike are printed whole", async () => {
+    const grid = gridWith([
+      "In re Guardianship of Alice Moore",
+      "In re Guardianship of Brian Tate",
+      "State of Oregon v. Johnson, 27-CR-0114",
+      "State of Oregon v. Johnston, 27-CR-0290",
+      "2027CR000114000290000377000412000598000623",
+    ]);
+    for (const hearing of grid.hearings.slice(5)) hearing.day = march(25);
+    assertWhole(grid, readSheets(await print(grid)));
+  });
+
   const [short, long] = ["Notice", "Exhibit list served on all parties"];
   const longest = "WRITTEN WAIVER OF IN-PERSON APPEARANCE, WITH COUNSEL'S MEMORANDUM";
   for (const [count, name, width] of [
