@@ -75,6 +75,14 @@ await withPrinter(process.env.SITE, async (print) => {
     assertWhole(grid, readSheets(await print(grid)));
   });
 
+  for (const words of ["State v. Doe, ", "27CR0114", "Muñoz-Peña’s/"]) {
+    await test(`a name like “${words}” of any length is whole, and on one sheet`, async () => {
+      const lengths = Array.from({ length: 40 }, (_, at) => 1 + (at * 97) % 400);
+      const grid = gridWith(lengths.map((length) => `${"".padEnd(length, words)}${length}`));
+      assertWhole(grid, readSheets(await print(grid)));
+    });
+  }
+
   const [short, long] = ["Notice", "Exhibit list served on all parties"];
   const longest = "WRITTEN WAIVER OF IN-PERSON APPEARANCE, WITH COUNSEL'S MEMORANDUM";
   for (const [count, name, width] of [

@@ -1,4 +1,4 @@
-// The grid can be read and clicked in a window of any width.
+// The grid can be read and clicked in a window of any width, and read on paper.
 import test_tabs { BoundingBox, BrowserTab, css, open_tab }
 import ./pages { cell_at, open_grid, saved }
 import ./rules/docket { Docket }
@@ -74,4 +74,22 @@ test "each deadline can be read, and a click on it opens its own details and cha
   }
 
   expect saved(tab) == docket
+}
+
+test "a printed name is in its own box, once, and leaves the steps their room" {
+  set_time_limit(120s)
+  tab = open_grid(with_long_names())
+  tab.resize(each(980, 1440), 800)
+  for name in ["Baker v. Department of Human Services", "W".repeat(200)] {
+    tab.type(css("#cell-2-0"), name)
+    tab.press("enter")
+    tab.set_printing(true)
+    expect tab.texts(css(".case")) == [with_long_names().hearings[0].name, name, "Cruz"]
+    expect not tab.is_visible(css(".deadlines input"))
+    expect not tab.overflows_horizontally(css(".deadlines, td:has(.case), .case"))
+    boxes = tab.bounding_boxes(css("td:has(.case)"))
+    for at, case in tab.bounding_boxes(css(".case")) { expect holds(boxes[at], case) }
+    tab.set_printing(false)
+    expect not tab.has_text(css(".case"), name) and tab.value("Name of {name}") == name
+  }
 }
