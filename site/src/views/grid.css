@@ -44,6 +44,7 @@
   .grid { display: block; padding: 0 }
   .tools, .grid :global(:is(form, svg, .move, .actions)) { display: none }
   .rules-apart :global(th .rule) { display: none }
+  .grid :global(tr) { break-inside: avoid }
 
   /* The columns share the paper's width, so that none is cut off. */
   .grid :global(table) {

@@ -47,6 +47,7 @@ pub view CaseCell(id: HtmlName, hearing: Hearing) {
       on.change={rename(value)}
       on.keydown.escape={stay_if_typing(value, hearing.name)}
     />
+    <span class="printed">{hearing.name}</span>
     <div class="actions">
       if hearing.is_open() {
         <button
@@ -97,6 +98,7 @@ pub view DateCell(id: HtmlName, hearing: Hearing) {
       on.change={retype(value)}
       on.keydown.escape={stay_if_typing(value, dates.full(hearing.day))}
     />
+    <span class="printed">{dates.full(hearing.day)}</span>
     <div class="under">
       <small>{dates.weekday_name(hearing.day)}</small>
       if hearing.outcome is some(outcome) {
