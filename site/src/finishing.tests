@@ -118,7 +118,7 @@ test "a printout has a finished hearing if the grid does, and otherwise counts i
   set_time_limit(120s)
   tab = open_grid(with_cruz_held())
   tab.set_printing(true)
-  expect cases(tab) == ["Adams", "Baker"] and not tab.is_visible("Finish Adams")
+  expect tab.texts(css(".case")) == ["Adams", "Baker"] and not tab.is_visible("Finish Adams")
   expect tab.texts(css(".left-out")) == ["This leaves out 1 finished hearing."]
   tab.set_printing(false)
   search(tab, "Baker")
@@ -128,7 +128,8 @@ test "a printout has a finished hearing if the grid does, and otherwise counts i
   search(tab, "")
   tab.click("Show finished (1)")
   tab.set_printing(true)
-  expect cases(tab).size == 3 and tab.is_visible("Held") and tab.count(css(".left-out")) == 0
+  expect tab.texts(css(".case")) == ["Adams", "Baker", "Cruz"]
+  expect tab.is_visible("Held") and tab.count(css(".left-out")) == 0
 }
 
 test "a hearing is finished, read and reopened with the keys, on a desk or a phone" {
