@@ -1,6 +1,6 @@
 import test_tabs { css }
 import ./pages { add_closure, deadlines, open_grid }
-import ./rules/helpers { adams, two_hearings }
+import ./rules/helpers { adams, three_hearings, two_hearings }
 
 with test_tabs
 
@@ -71,4 +71,10 @@ test "a half-filled closure is still there after a look at the to-do list" {
   tab.click("To do")
   tab.click("Closures")
   expect tab.value("Closed for") == "Storm"
+}
+
+test "a closure can't run on past 2199" {
+  tab = open_grid(three_hearings())
+  add_closure(tab, "Storm", "2199-12-31", "2200-01-01")
+  expect tab.is_visible("Give a year from 1900 to 2199.") and tab.is_disabled("Undo")
 }

@@ -1,6 +1,8 @@
 import test_tabs { css, role }
-import ./pages { cell_at, deadlines, open_grid }
-import ./rules/helpers { adams, baker, booking, link_test, march, notice, reply, two_hearings }
+import ./pages { cell_at, deadlines, open_grid, row, saved }
+import ./rules/helpers {
+  adams, baker, booking, link_test, march, notice, reply, three_hearings, two_hearings,
+}
 
 with test_tabs
 
@@ -117,4 +119,18 @@ test "on a phone, the details open in a sheet" {
   expect not tab.overflows_horizontally(css("html"))
   tab.click(cell_at(adams, reply))
   expect tab.has_text(role(:dialog), "Due in 1 calendar day.")
+}
+
+test "a step can be done on the first day of 1900, but not before it or after 2199" {
+  tab = open_grid(three_hearings())
+  tab.click(cell_at(baker, notice))
+  for date in ["1899-12-31", "2200-01-01"] {
+    tab.type("Done on", date)
+    tab.click("Mark done")
+    expect tab.is_visible("Give the date on which it was done.") and saved(tab) == three_hearings()
+  }
+
+  tab.type("Done on", "1900-01-01")
+  tab.click("Mark done")
+  expect row(tab, baker)[..2] == ["Mon, Mar 8 Done Jan 1, 1900", "Thu, Jan 4, 1900 Overdue"]
 }

@@ -198,3 +198,19 @@ test "a grid whose hearings are all finished doesn't say that it has none" {
   tab = open_grid(docket)
   expect tab.is_visible("No open hearings.") and tab.is_visible("Show finished (3)")
 }
+
+test "a finished hearing can be renamed, and a search finds it by that name after a reload" {
+  set_time_limit(120s)
+  tab = open_grid(three_hearings())
+  finish(tab, "Cruz", "Held")
+  tab.click("Show finished (1)")
+  tab.type("Name of Cruz", "Cruz v. Lane")
+  tab.press("enter")
+  expect tab.texts(css(".outcome")) == ["Held"] and row(tab, cruz) == ["Done Feb 9", "", "", ""]
+  tab.reload()
+  expect not tab.is_checked(role(:checkbox, "Show finished (1)"))
+  expect cases(tab) == ["Adams", "Baker"] and tab.count(css(".case")) == 2
+  search(tab, "Lane")
+  expect tab.is_visible("Name of Cruz v. Lane") and tab.count(css(".case")) == 1
+  expect tab.texts(css(".outcome")) == ["Held"] and row(tab, cruz) == ["Done Feb 9", "", "", ""]
+}

@@ -1,7 +1,7 @@
 import test_tabs { css, open_blank_tab, open_tab, role }
-import ./pages { cell_at, deadlines, open_grid }
+import ./pages { cell_at, deadlines, list_sizes, open_grid, row, saved }
 import ./rules/docket { HearingId }
-import ./rules/helpers { adams, baker, notice, reply }
+import ./rules/helpers { adams, baker, notice, reply, three_hearings }
 
 with test_tabs
 
@@ -125,4 +125,16 @@ test "a clerk who writes the year first is read that way" {
     tab.type("New hearing date", typed)
     expect tab.is_visible("Monday, Mar 15, 2027")
   }
+}
+
+test "rows that are pasted twice are added twice, and each paste is one step for Undo" {
+  tab = open_grid(three_hearings())
+  for _ in 0..2 { tab.paste("New case", "Lee\t3/9\nKim\t3/25") }
+  hearings = saved(tab)?.hearings else []
+  expect hearings.map(it => it.name) == ["Adams", "Baker", "Cruz", "Lee", "Kim", "Lee", "Kim"]
+  expect hearings[3..].map(it => row(tab, it.id)[0])
+    == ["Tue, Feb 23 Overdue", "Thu, Mar 11", "Tue, Feb 23 Overdue", "Thu, Mar 11"]
+  expect tab.count(css(".case")) == 7 and list_sizes(tab) == [6, 6]
+  tab.click("Undo")
+  expect tab.count(css(".case")) == 5
 }

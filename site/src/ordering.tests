@@ -285,3 +285,35 @@ test "a frozen tab can't change an order in a hearing that has been finished or 
   mine.click(action)
   expect saved(mine) == theirs and mine.has_text(css("body"), "Another tab has changed or removed")
 }
+
+test "an order settles an earliest date that counts from it, even in a cell that isn't needed" {
+  set_time_limit(120s)
+  tab = open_grid(three_hearings())
+  open_rules(tab, "Interpreter")
+  tab.click("It has an earliest allowed date")
+  tab.type("Earliest date: how many days", "1")
+  tab.type("Earliest date: before or after", "after")
+  tab.type("Earliest date: counted from", "the Objection deadline")
+  tab.click("Save step")
+  expect row(tab, baker)[2] == "Mon, Mar 15 from ≈ Fri, Mar 12 Not needed"
+  tab.click(cell_at(baker, interpreter))
+  expect tab.texts(css(".edge")) == ["Deadline Mon, Mar 15", "Earliest allowed ≈ Fri, Mar 12"]
+  enter_order(tab, baker, objection, "2027-03-16")
+  expect row(tab, baker)[2] == "Mon, Mar 15 from Wed, Mar 17 No possible day Not needed"
+}
+
+test "a rule of 0 court days chooses how an order rolls, and a blank one offers no choice" {
+  set_time_limit(120s)
+  tab = open_grid(three_hearings())
+  open_rules(tab, "Notice")
+  tab.type("Deadline: how many days", "0")
+  tab.type("Deadline: roll", "later, to the next court day")
+  expect tab.texts(css(".order-roll")) == ["An order on a closed day rolls later."]
+  tab.type("Deadline: how many days", "")
+  expect tab.count(css(".order-roll")) == 0 and not tab.is_visible("Deadline: roll")
+  tab.type("Deadline: how many days", "0")
+  expect tab.texts(css(".order-roll")) == ["An order on a closed day rolls later."]
+  tab.click("Save step")
+  enter_order(tab, baker, notice, "2027-03-20")
+  expect row(tab, baker)[..2] == ["Mon, Mar 22 By order", "≈ Thu, Mar 25"]
+}

@@ -1,6 +1,6 @@
 import json
 import test_tabs { BrowserTab, css, open_tab, wait }
-import ./pages { cell_at, open_grid, open_rules, saved }
+import ./pages { cell_at, choose, enter_order, open_grid, open_rules, row, saved }
 import ./rules/calendar { Closure }
 import ./rules/docket { Docket }
 import ./rules/helpers {
@@ -117,4 +117,27 @@ test "a frozen tab that knows of no completion still asks before it removes one 
   tab.store(:unsent, "docket", json.encode(theirs), is_heard: false)
   ask_to_remove(tab, "Booking")
   expect saved(tab) == theirs and says_would_go(tab, "1 completion")
+}
+
+test "a new step has none of a removed one's work, choices or orders, and Undo brings them back" {
+  set_time_limit(120s)
+  tab = open_grid(three_hearings())
+  enter_order(tab, baker, call, "2027-03-17")
+  choose(tab, cruz, call, "Not needed")
+  ask_to_remove(tab, "Test call")
+  expect says_would_go(tab, "1 completion")
+  tab.click("Remove it")
+  tab.click("Add step")
+  tab.type("Name of the step", "Test call")
+  tab.type("Deadline: how many days", "2")
+  tab.click("Save step")
+  expect [adams, baker, cruz].map(it => row(tab, it)[3])
+    == ["Tue, Mar 2", "Thu, Mar 18", "Mon, Feb 22 Overdue"]
+
+  for _ in 0..2 { tab.click("Undo") }
+  expect [adams, baker, cruz].map(it => row(tab, it)[3]) == [
+    "Tue, Mar 2 from Thu, Feb 25 Done Feb 26",
+    "Wed, Mar 17 By order from Mon, Mar 15",
+    "Mon, Feb 22 from Wed, Feb 17 Not needed",
+  ]
 }

@@ -1,8 +1,8 @@
 // Every move shows its report, in a window of any width.
 import test_tabs { BrowserTab, css, wait }
-import ./pages { cell_at, enter_order, findings, hold, open_grid, retype, saved }
+import ./pages { cell_at, enter_order, findings, finish, hold, open_grid, retype, saved }
 import ./rules/docket { Hearing }
-import ./rules/helpers { adams, baker, cruz, march, notice, three_hearings }
+import ./rules/helpers { adams, baker, cruz, march, notice, objection, three_hearings }
 
 with test_tabs
 
@@ -107,4 +107,41 @@ test "Enter moves a hearing whose row has been scrolled far out of view" {
   for _ in 0..3 { tab.scroll_by(css(scroller), 0.0, 1000000.0) }
   tab.press("enter")
   expect findings(tab) == adams_findings
+}
+
+test "a report's findings come in one order" {
+  tab = open_grid(three_hearings())
+  enter_order(tab, adams, objection, "2027-02-17")
+  retype(tab, "Adams", "3/9")
+  expect findings(tab) == [
+    "Too old, and to be repeated: Notice and Test call",
+    "Already overdue: Notice",
+    "Done too late: Objection",
+    "Set by order, and not moved: Objection",
+  ]
+}
+
+test "a report that's shown with a cell's details goes for good when its hearing is finished" {
+  tab = open_grid(three_hearings())
+  tab.type("Date of Adams", "3/9")
+  tab.click(cell_at(baker, notice))
+  expect tab.texts(css(".details hgroup"))
+    == ["Notice Baker, hearing on Mon, Mar 22", "Adams Postponed from Mar 4 to Mar 9"]
+  expect findings(tab) == adams_findings and tab.is_visible("Due in 7 calendar days.")
+  finish(tab, "Adams", "Vacated")
+  expect findings(tab).is_empty() and tab.is_visible("Due in 7 calendar days.")
+  tab.click("Undo")
+  expect saved(tab)?.open_hearing(adams)?.day == march(9)
+  expect findings(tab).is_empty() and tab.is_visible("Due in 7 calendar days.")
+}
+
+test "in a narrow window, a click that saves a date shows the report, and the next one the details" {
+  tab = open_grid(three_hearings())
+  tab.resize(850, 900)
+  tab.type("Date of Adams", "3/9")
+  tab.click(cell_at(baker, notice))
+  expect findings(tab) == adams_findings and not tab.is_visible("Done on")
+  tab.click("Close details")
+  tab.click(cell_at(baker, notice))
+  expect findings(tab).is_empty() and tab.is_visible("Due in 7 calendar days.")
 }
