@@ -5,7 +5,7 @@ import ./calendar { Calendar }
 import ./cell { Work }
 import ./days { EnteredDay }
 import ./rulebook { Rulebook, Step, StepId, have_distinct_names }
-import ./schedule { Schedule, only_one_row_is_right }
+import ./schedule { Particulars, Schedule, only_one_row_is_right }
 import ./stored { Stored }
 
 pub type HearingId = distinct Int
@@ -241,24 +241,9 @@ pub fn Docket.schedule(self, hearing: Hearing) -> Schedule {
   // Every cell has the dates that its rules give, and this hearing's own completions, choices and
   // orders.
   claim result.hearing_day == hearing.day
-  claim every step in @rulebook.steps {
-    result.follows(
-      step,
-      @calendar,
-      @done_for(hearing.id),
-      @chosen_for(hearing.id),
-      @ordered_for(hearing.id),
-    )
-  }
+  claim every step in @rulebook.steps { result.follows(step, @calendar, @particulars(hearing.id)) }
 
-  Schedule(
-    @rulebook,
-    @calendar,
-    hearing.day,
-    @done_for(hearing.id),
-    chosen: @chosen_for(hearing.id),
-    ordered: @ordered_for(hearing.id),
-  )
+  Schedule(@rulebook, @calendar, hearing.day, @particulars(hearing.id))
 }
 
 pub proof fn is_needed_as_she_says(docket: Docket, hearing: Hearing, step: Step) {
@@ -267,13 +252,7 @@ pub proof fn is_needed_as_she_says(docket: Docket, hearing: Hearing, step: Step)
   claim docket.schedule(hearing).cells.get(step.id) is some(cell)
     and cell.is_needed == docket.needs(hearing.id, step)
 
-  prove docket.schedule(hearing).follows(
-    step,
-    docket.calendar,
-    docket.done_for(hearing.id),
-    docket.chosen_for(hearing.id),
-    docket.ordered_for(hearing.id),
-  )
+  prove docket.schedule(hearing).follows(step, docket.calendar, docket.particulars(hearing.id))
 }
 
 // The clerk's choice for a cell wins over its step's setting.
@@ -322,15 +301,20 @@ pub proof fn has_the_same_dates(one: Docket, other: Docket, hearing: Hearing) {
   only_one_row_is_right(
     one.rulebook,
     one.calendar,
-    one.done_for(hearing.id),
     one.schedule(hearing),
-    one.chosen_for(hearing.id),
-    one.ordered_for(hearing.id),
+    one.particulars(hearing.id),
     other.schedule(hearing),
-    other.chosen_for(hearing.id),
-    other.ordered_for(hearing.id),
+    other.particulars(hearing.id),
     one.rulebook.counting_order.size,
   )
+}
+
+fn Docket.particulars(self, hearing: HearingId) -> Particulars {
+  Particulars {
+    done: @done_for(hearing),
+    chosen: by_step(@choices, hearing, @rulebook.steps),
+    ordered: by_step(@orders, hearing, @rulebook.steps),
+  }
 }
 
 fn Docket.done_for(self, hearing: HearingId) -> List<(StepId, Work)> {
@@ -350,26 +334,20 @@ fn Docket.done_for(self, hearing: HearingId) -> List<(StepId, Work)> {
     .map(it => (it.step, Work { day: it.day, hearing_day: it.hearing_day }))
 }
 
-fn Docket.chosen_for(self, hearing: HearingId) -> Map<StepId, Bool> {
-  claim every step in @rulebook.steps { result.get(step.id) == @choices.get((hearing, step.id)) }
+// One hearing's share of the choices or the orders.
+fn by_step<V: Equal + Copy>(
+  by_cell: Map<(HearingId, StepId), V>,
+  hearing: HearingId,
+  steps: [Step],
+) -> Map<StepId, V> {
+  claim every step in steps { result.get(step.id) == by_cell.get((hearing, step.id)) }
 
-  var chosen = Map<StepId, Bool>()
-  for step in @rulebook.steps {
-    if @choices.get((hearing, step.id)) is some(is_needed) { chosen[step.id] = is_needed }
+  var found = Map<StepId, V>()
+  for step in steps {
+    if by_cell.get((hearing, step.id)) is some(value) { found[step.id] = value }
   }
 
-  chosen
-}
-
-fn Docket.ordered_for(self, hearing: HearingId) -> Map<StepId, EnteredDay> {
-  claim every step in @rulebook.steps { result.get(step.id) == @orders.get((hearing, step.id)) }
-
-  var ordered = Map<StepId, EnteredDay>()
-  for step in @rulebook.steps {
-    if @orders.get((hearing, step.id)) is some(day) { ordered[step.id] = day }
-  }
-
-  ordered
+  found
 }
 
 fn Docket.new_hearing_id(self) -> HearingId {

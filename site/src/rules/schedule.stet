@@ -7,33 +7,38 @@ import ./rulebook { Anchor, Rule, Rulebook, Step, StepId }
 
 pub data Schedule { hearing_day: Day, cells: Map<StepId, Cell> = Map() }
 
-// `done` has the steps that have been done for this hearing, and when. `chosen` says whether it
-// needs a step, where the clerk has chosen, and `ordered` has the dates that its orders give.
+// What the clerk has entered in one hearing's cells. `done` has the steps that have been done, and
+// when. `chosen` says whether a step is needed, where she has chosen, and `ordered` has the dates
+// that orders give.
+pub data Particulars {
+  done: List<(StepId, Work)> = [],
+  chosen: Map<StepId, Bool> = Map(),
+  ordered: Map<StepId, EnteredDay> = Map(),
+}
+
 pub fn Schedule.new(
   rulebook: Rulebook,
   calendar: Calendar,
   hearing_day: Day,
-  done: [(StepId, Work)],
-  chosen: Map<StepId, Bool> = Map(),
-  ordered: Map<StepId, EnteredDay> = Map(),
+  particulars: Particulars,
 ) -> Schedule {
   claim result.hearing_day == hearing_day
-  claim every step in rulebook.steps { result.follows(step, calendar, done, chosen, ordered) }
+  claim every step in rulebook.steps { result.follows(step, calendar, particulars) }
   claim every id, _ in result.cells { rulebook.steps.any(step => step.id == id) }
 
   var schedule = Schedule { hearing_day }
   for at, step in rulebook.counting_order {
     invariant schedule.hearing_day == hearing_day
     invariant every earlier in rulebook.counting_order[..at] {
-      schedule.follows(earlier, calendar, done, chosen, ordered)
+      schedule.follows(earlier, calendar, particulars)
     }
 
-    work = work_on(done, step.id)
-    is_needed = chosen.get(step.id) else (not step.is_on_request or not work.is_empty())
+    work = work_on(particulars.done, step.id)
+    is_needed = particulars.chosen.get(step.id) else (not step.is_on_request or not work.is_empty())
     schedule.cells[step.id] = Cell {
       deadline: Deadline {
         by_rule: schedule.limit_by(step.deadline, calendar),
-        order: ordered.get(step.id).map(day => order_on(day, step.deadline, calendar)),
+        order: particulars.ordered.get(step.id).map(day => order_on(day, step.deadline, calendar)),
       },
       earliest: step.earliest.map(rule => schedule.limit_by(rule, calendar)),
       done: work,
@@ -78,9 +83,7 @@ pub spec fn Schedule.follows(
   self,
   step: Step,
   calendar: Calendar,
-  done: [(StepId, Work)],
-  chosen: Map<StepId, Bool>,
-  ordered: Map<StepId, EnteredDay>,
+  particulars: Particulars,
 ) -> Bool {
   cell = @cells.get(step.id) else return false
   has_right_earliest = match (step.earliest, cell.earliest) {
@@ -89,7 +92,7 @@ pub spec fn Schedule.follows(
     else => false
   }
 
-  has_right_order = match (ordered.get(step.id), cell.deadline.order) {
+  has_right_order = match (particulars.ordered.get(step.id), cell.deadline.order) {
     (some(day), some(order)) => order.day == day
       and is_rolled(calendar, step.deadline.period.roll_for_orders(), day, order.due)
     (none, none) => true
@@ -99,8 +102,9 @@ pub spec fn Schedule.follows(
   has_right_earliest
     and has_right_order
     and @obeys(cell.deadline.by_rule, step.deadline, calendar)
-    and cell.done == work_on(done, step.id)
-    and cell.is_needed == (chosen.get(step.id) else (not step.is_on_request or cell.done.size > 0))
+    and cell.done == work_on(particulars.done, step.id)
+    and cell.is_needed
+      == (particulars.chosen.get(step.id) else (not step.is_on_request or cell.done.size > 0))
     and cell.only_for == if step.repeats_on_move { some(@hearing_day) } else { none }
 }
 
@@ -141,27 +145,25 @@ pub spec fn Schedule.shares_dates(self, other: Schedule, step: StepId) -> Bool {
 pub proof fn only_one_row_is_right(
   rulebook: Rulebook,
   calendar: Calendar,
-  done: [(StepId, Work)],
   one: Schedule,
-  chosen: Map<StepId, Bool>,
-  ordered: Map<StepId, EnteredDay>,
+  for_one: Particulars,
   other: Schedule,
-  other_chosen: Map<StepId, Bool>,
-  other_ordered: Map<StepId, EnteredDay>,
+  for_other: Particulars,
   upto: Int,
 ) {
-  require one.hearing_day == other.hearing_day and 0 <= upto <= rulebook.counting_order.size
+  require one.hearing_day == other.hearing_day and for_one.done == for_other.done
+  require 0 <= upto <= rulebook.counting_order.size
   require every step in rulebook.steps {
-    one.follows(step, calendar, done, chosen, ordered)
-      and other.follows(step, calendar, done, other_chosen, other_ordered)
-      and ordered.get(step.id) == other_ordered.get(step.id)
+    one.follows(step, calendar, for_one)
+      and other.follows(step, calendar, for_other)
+      and for_one.ordered.get(step.id) == for_other.ordered.get(step.id)
   }
 
   claim every step in rulebook.counting_order[..upto] { one.shares_dates(other, step.id) }
 
   // With the same choices too, the cells are the same in every way.
   spec has_same_choices = every step in rulebook.steps {
-    chosen.get(step.id) == other_chosen.get(step.id)
+    for_one.chosen.get(step.id) == for_other.chosen.get(step.id)
   }
 
   claim if has_same_choices {
@@ -171,22 +173,11 @@ pub proof fn only_one_row_is_right(
   }
 
   if upto == 0 { return }
-  only_one_row_is_right(
-    rulebook,
-    calendar,
-    done,
-    one,
-    chosen,
-    ordered,
-    other,
-    other_chosen,
-    other_ordered,
-    upto - 1,
-  )
+  only_one_row_is_right(rulebook, calendar, one, for_one, other, for_other, upto - 1)
   step = rulebook.counting_order[upto - 1]
   prove rulebook.steps.has(step)
-  prove one.follows(step, calendar, done, chosen, ordered)
-  prove other.follows(step, calendar, done, other_chosen, other_ordered)
+  prove one.follows(step, calendar, for_one)
+  prove other.follows(step, calendar, for_other)
   prove every id: StepId {
     if step.counts_from(id) { one.shares_dates(other, id) }
   }

@@ -1,6 +1,7 @@
 import ../rules/counting { count }
 import ../rules/helpers { booking, calendar_days, closed_in_march, four_steps, march, march_cell }
 import ../rules/rulebook { Rule }
+import ../rules/schedule { Particulars }
 import ../rules/trail { trail }
 
 test "a step that isn't done says how long is left" {
@@ -41,7 +42,7 @@ test "each closed day that a roll passes says why" {
 }
 
 test "a count from another step's deadline says so" {
-  schedule = Schedule(four_steps(), Calendar {}, march(23), [])
+  schedule = Schedule(four_steps(), Calendar {}, march(23), Particulars {})
   expect start_text(schedule.cell(booking).deadline.by_rule, schedule, four_steps())
     == "Link test is due"
 }
