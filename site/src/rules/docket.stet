@@ -53,9 +53,7 @@ pub type Docket {
 spec fn fit_together(steps: [Step], hearings: [Hearing], completions: [Completion]) -> Bool {
   hearings.all_distinct(it => it.id)
     and completions.all_distinct(it => it)
-    and every completion in completions {
-      hearings.any(it => it.id == completion.hearing) and steps.any(it => it.id == completion.step)
-    }
+    and every it in completions { is_a_cell(steps, hearings, (it.hearing, it.step)) }
 }
 
 // The same goes for a stray choice or order.
@@ -64,9 +62,11 @@ spec fn cells_exist<V>(
   hearings: [Hearing],
   by_cell: Map<(HearingId, StepId), V>,
 ) -> Bool {
-  every cell, _ in by_cell {
-    hearings.any(it => it.id == cell.0) and steps.any(it => it.id == cell.1)
-  }
+  every cell, _ in by_cell { is_a_cell(steps, hearings, cell) }
+}
+
+spec fn is_a_cell(steps: [Step], hearings: [Hearing], cell: (HearingId, StepId)) -> Bool {
+  hearings.any(it => it.id == cell.0) and steps.any(it => it.id == cell.1)
 }
 
 // A docket's parts, before they've been checked.
@@ -80,51 +80,53 @@ pub data Entries {
   is_example: Bool = false,
 }
 
+// The ids of a grid's rows and columns. Whatever names a cell that isn't among them is stray.
+data Ids { hearings: Set<HearingId>, steps: Set<StepId> }
+
+fn Entries.ids(self) -> Ids {
+  Ids { hearings: Set.of(@hearings.map(it => it.id)), steps: Set.of(@steps.map(it => it.id)) }
+}
+
+fn Ids.has(self, cell: (HearingId, StepId)) -> Bool { @hearings.has(cell.0) and @steps.has(cell.1) }
+
 // Drops what's stray or repeated, and numbers the steps that share a name.
 fn Entries.mended(take self) -> Entries {
   claim every found in result.completions { @completions.has(found) }
   claim every kept in @completions {
-    result.completions.has(kept)
-      or @hearings.all(it => it.id != kept.hearing)
-      or @steps.all(it => it.id != kept.step)
+    result.completions.has(kept) or not is_a_cell(@steps, @hearings, (kept.hearing, kept.step))
   }
 
-  claim every cell, is_needed in result.choices { @choices.get(cell) == is_needed }
-  claim every cell, is_needed in @choices {
-    result.choices.get(cell) == is_needed
-      or @hearings.all(it => it.id != cell.0)
-      or @steps.all(it => it.id != cell.1)
-  }
-
-  claim every cell, day in result.orders { @orders.get(cell) == day }
-  claim every cell, day in @orders {
-    result.orders.get(cell) == day
-      or @hearings.all(it => it.id != cell.0)
-      or @steps.all(it => it.id != cell.1)
-  }
+  claim lacks_only_strays(self, @choices, result.choices)
+  claim lacks_only_strays(self, @orders, result.orders)
 
   // No hearing, closure or rule is lost on the way.
   claim result.hearings == @hearings and result.calendar == @calendar
   claim differ_only_in_name(result.steps, @steps)
-  claim if fit_together(@steps, @hearings, @completions)
-      and cells_exist(@steps, @hearings, @choices)
-      and cells_exist(@steps, @hearings, @orders)
-      and have_distinct_names(@steps) {
-    result == self
-  }
+  claim if @all_fit() and have_distinct_names(@steps) { result == self }
 
-  hearing_ids = Set.of(@hearings.map(hearing => hearing.id))
-  step_ids = Set.of(@steps.map(step => step.id))
-  attached = @completions.filter(it => hearing_ids.has(it.hearing) and step_ids.has(it.step))
-  var choices = copy @choices
-  choices.retain((cell, _) => hearing_ids.has(cell.0) and step_ids.has(cell.1))
-  orders = @orders.filter((cell, _) => hearing_ids.has(cell.0) and step_ids.has(cell.1))
+  ids = @ids()
   Entries {
     ..self,
     steps: with_names_apart(@steps),
-    completions: Set.of(attached).into_list(),
-    choices,
-    orders,
+    completions: Set.of(@completions.filter(it => ids.has((it.hearing, it.step)))).into_list(),
+    choices: @choices.filter((cell, _) => ids.has(cell)),
+    orders: @orders.filter((cell, _) => ids.has(cell)),
+  }
+}
+
+spec fn Entries.all_fit(self) -> Bool {
+  fit_together(@steps, @hearings, @completions)
+    and cells_exist(@steps, @hearings, @choices)
+    and cells_exist(@steps, @hearings, @orders)
+}
+
+spec fn lacks_only_strays<V: Equal>(
+  entries: Entries,
+  was: Map<(HearingId, StepId), V>,
+  now: Map<(HearingId, StepId), V>,
+) -> Bool {
+  (every cell, value in now { was.get(cell) == value }) and every cell, value in was {
+    now.get(cell) == value or not is_a_cell(entries.steps, entries.hearings, cell)
   }
 }
 
@@ -179,25 +181,19 @@ pub fn Docket.empty() -> Docket {
 pub fn Docket.of(take entries: Entries) -> Docket? {
   claim match result {
     some(docket) => docket.entries() == entries
-    none => Rulebook.of(entries.steps) is none
-      or not fit_together(entries.steps, entries.hearings, entries.completions)
-      or not cells_exist(entries.steps, entries.hearings, entries.choices)
-      or not cells_exist(entries.steps, entries.hearings, entries.orders)
+    none => Rulebook.of(entries.steps) is none or not entries.all_fit()
   }
 
+  ids = entries.ids()
   Entries { steps, calendar, hearings, completions, choices, orders, is_example } = take entries
-  hearing_ids = Set.of(hearings.map(hearing => hearing.id))
-  step_ids = Set.of(steps.map(step => step.id))
-  if hearing_ids.size != hearings.size or Set.of(completions).size != completions.size {
+  if ids.hearings.size != hearings.size or Set.of(completions).size != completions.size {
     return none
   }
 
-  if not completions.all(it => hearing_ids.has(it.hearing) and step_ids.has(it.step)) {
-    return none
-  }
-
-  if not choices.all((cell, _) => hearing_ids.has(cell.0) and step_ids.has(cell.1)) { return none }
-  if not orders.all((cell, _) => hearing_ids.has(cell.0) and step_ids.has(cell.1)) { return none }
+  has_no_stray = completions.all(it => ids.has((it.hearing, it.step)))
+    and choices.all((cell, _) => ids.has(cell))
+    and orders.all((cell, _) => ids.has(cell))
+  if not has_no_stray { return none }
   Docket {
     rulebook: try Rulebook.of(steps),
     calendar,

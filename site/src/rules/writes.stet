@@ -2,9 +2,9 @@
 import ../example
 import ./changes { Change, Refusal, removes }
 import ./days { Day }
-import ./docket { Docket }
+import ./docket { Docket, HearingId }
 import ./losses { NamedCompletion, counts_every_loss }
-import ./rulebook { has_distinct_ids }
+import ./rulebook { StepId, has_distinct_ids }
 
 // `restore` is for Undo and Redo. `shown` is the docket that the clerk was looking at, and
 // `counted` has the completions that she was told a backup would lose, or how many a clear would.
@@ -96,18 +96,18 @@ spec fn spares_the_unseen(shown: Docket, was: Docket, now: Docket) -> Bool {
   was.hearings.all(it => shown.hearings.has(it) or now.hearings.has(it))
     and was.rulebook.steps.all(it => shown.rulebook.steps.has(it) or now.rulebook.steps.has(it))
     and every done in now.completions {
-      was.completions.has(done)
-        or (shown.hearing(done.hearing) == was.hearing(done.hearing)
-          and shown.rulebook.step(done.step) == was.rulebook.step(done.step))
+      was.completions.has(done) or has_seen(shown, was, done.hearing, done.step)
     }
     and every cell, is_needed in now.choices {
-      was.choices.get(cell) == is_needed
-        or (shown.hearing(cell.0) == was.hearing(cell.0)
-          and shown.rulebook.step(cell.1) == was.rulebook.step(cell.1))
+      was.choices.get(cell) == is_needed or has_seen(shown, was, cell.0, cell.1)
     }
     and every cell, day in now.orders {
-      was.orders.get(cell) == day
-        or (shown.hearing(cell.0) == was.hearing(cell.0)
-          and shown.rulebook.step(cell.1) == was.rulebook.step(cell.1))
+      was.orders.get(cell) == day or has_seen(shown, was, cell.0, cell.1)
     }
+}
+
+// A cell's hearing and step are saved just as she saw them.
+spec fn has_seen(shown: Docket, saved: Docket, hearing: HearingId, step: StepId) -> Bool {
+  shown.hearing(hearing) == saved.hearing(hearing)
+    and shown.rulebook.step(step) == saved.rulebook.step(step)
 }
