@@ -5,10 +5,11 @@ import storage
 import extra/undo
 import widgets/toasts
 import ./example
-import ./rules/changes { Change, Refusal }
+import ./rules/changes { Change }
 import ./rules/days { Day, EnteredDay }
 import ./rules/docket { Docket }
 import ./rules/losses { NamedCompletion }
+import ./rules/refusal { Refusal }
 import ./rules/writes { Write }
 import ./text/dates
 import ./text/wording

@@ -8,7 +8,7 @@ with test_tabs
 
 test "a count of court days is explained day by day, in a list and on a calendar" {
   var docket = two_hearings()
-  docket.move_hearing(0, march(30))
+  docket.move_hearing(adams, march(30))
   tab = open_grid(docket)
   tab.click(cell_at(adams, link_test))
   expect tab.texts(css(".trail li")) == [
@@ -66,7 +66,7 @@ test "removing one of a step's completions leaves the other" {
 
 test "a step with no possible day stands out, and its details say why" {
   var docket = two_hearings()
-  docket.move_hearing(0, march(11))
+  docket.move_hearing(adams, march(11))
   tab = open_grid(docket)
   expect tab.texts(css(".conflict")) == ["Tue, Mar 2 from Wed, Mar 3 No possible day"]
   tab.click(cell_at(adams, booking))
@@ -79,7 +79,7 @@ test "a step with no possible day stands out, and its details say why" {
 test "only a projected date is said to rest on an unfinished step" {
   caveat = "≈ This date rests on a step that's still to be done, so it may change."
   var docket = two_hearings()
-  docket.move_hearing(0, march(30))
+  docket.move_hearing(adams, march(30))
   tab = open_grid(docket)
   tab.click(cell_at(adams, reply))
   expect tab.is_visible(caveat)

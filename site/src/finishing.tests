@@ -22,7 +22,7 @@ fn search(tab: BrowserTab, words: Str) {
 
 fn with_cruz_held() -> Docket {
   var docket = three_hearings()
-  docket.set_outcome(2, :held)
+  docket.set_outcome(cruz, :held)
   docket
 }
 
@@ -67,9 +67,9 @@ test "a change of rule can't make a finished hearing's record look late, until i
 
 test "a finished row shows each day that a step was done, and offers no way to edit it" {
   var docket = three_hearings()
-  docket.move_hearing(2, march(-1))
+  docket.move_hearing(cruz, march(-1))
   for day in [-19, -25] { mark_done(edit docket, cruz, notice, march(day)) }
-  docket.set_outcome(2, :held)
+  docket.set_outcome(cruz, :held)
   tab = open_grid(docket)
   tab.click("Show finished (1)")
   expect row(tab, cruz)[0] == "Done Feb 3 Done Feb 9"
@@ -164,7 +164,8 @@ test "one command holds the open hearings before today, once she agrees, as one 
     docket.add_hearing(case, march(day))
   }
 
-  docket.set_outcome(5, :vacated)
+  fox = docket.hearings.last() else panic("it was just added")
+  docket.set_outcome(fox.id, :vacated)
   tab = open_grid(docket)
   tab.click(hold_past)
   expect tab.is_visible("Mark 2 past hearings as held?")
@@ -194,7 +195,7 @@ test "the command holds no hearing that another tab has moved or added since it 
 
 test "a grid whose hearings are all finished doesn't say that it has none" {
   var docket = three_hearings()
-  for at in 0..3 { docket.set_outcome(at, :vacated) }
+  for id in [adams, baker, cruz] { docket.set_outcome(id, :vacated) }
   tab = open_grid(docket)
   expect tab.is_visible("No open hearings.") and tab.is_visible("Show finished (3)")
 }

@@ -42,7 +42,7 @@ test "a cell that isn't needed keeps its completions, and is left out of the pla
 test "a move doesn't warn that a step is impossible, overdue or late if it isn't needed" {
   set_time_limit(120s)
   var docket = two_hearings()
-  for step in [notice, booking] { expect docket.choose(baker, step, false) }
+  for step in [notice, booking] { docket.choose(baker, step, false) }
   tab = open_grid(docket)
   tab.click("Move Baker")
   tab.click("Mar 2: nothing to repeat")

@@ -33,7 +33,7 @@ fn order_roll_in_dialog(tab: BrowserTab, step: Str) -> List<Text> {
 
 fn with_order(hearing: HearingId, step: StepId, day: Int) -> Docket {
   var docket = three_hearings()
-  expect docket.enter_order(hearing, step, march(day))
+  docket.enter_order(hearing, step, march(day))
   docket
 }
 
@@ -122,8 +122,8 @@ test "an order stays through a move, and the planner and the report allow for it
 
 test "a move's report names each needed step that's set by order, even if it's done" {
   var docket = three_hearings()
-  for step in [objection, interpreter, call] { expect docket.enter_order(adams, step, march(2)) }
-  expect docket.choose(adams, interpreter, false)
+  for step in [objection, interpreter, call] { docket.enter_order(adams, step, march(2)) }
+  docket.choose(adams, interpreter, false)
   tab = open_grid(docket)
   retype(tab, "Adams", "3/5")
   expect findings(tab).last() == "Set by order, and not moved: Objection and Test call"

@@ -71,8 +71,8 @@ fn says_would_go(tab: BrowserTab, number: Str) -> Bool {
 test "clearing the grid or removing a step counts the completions that are out of sight too" {
   set_time_limit(120s)
   var docket = three_hearings()
-  docket.set_outcome(2, :held)
-  if each(false, true) { docket.set_outcome(0, :vacated) }
+  docket.set_outcome(cruz, :held)
+  if each(false, true) { docket.set_outcome(adams, :vacated) }
   tab = open_grid(docket)
   for target in ["File", "Clear the grid…"] { tab.click(target) }
   expect says_would_go(tab, "5 completions")

@@ -1,6 +1,6 @@
 import test_tabs { css, role }
 import ./pages { cell_at, deadlines, open_grid, open_rules }
-import ./rules/helpers { adams, link_test, march, two_hearings }
+import ./rules/helpers { adams, baker, link_test, march, two_hearings }
 import ./rules/rulebook { StepId }
 
 with test_tabs
@@ -20,7 +20,7 @@ test "a new step is tried out, and then fills its column" {
 
 test "a rule of no court days has a roll too, which its heading gives" {
   var docket = two_hearings()
-  docket.move_hearing(0, march(26))
+  docket.move_hearing(adams, march(26))
   tab = open_grid(docket)
   open_rules(tab, "Link test")
   tab.type("Deadline: how many days", "0")
@@ -119,7 +119,7 @@ test "a phone, which has no column headings, reaches the rules from the list of 
 
 test "rules are tried out only on the open hearings" {
   var docket = two_hearings()
-  docket.set_outcome(1, :vacated)
+  docket.set_outcome(baker, :vacated)
   tab = open_grid(docket)
   open_rules(tab, "Link test")
   tab.type("Earliest date: how many days", "1")

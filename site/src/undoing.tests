@@ -2,7 +2,7 @@ import json
 import test_tabs { BrowserTab, css, wait }
 import ./pages { cell_at, open_grid, saved }
 import ./rules/docket { Docket }
-import ./rules/helpers { adams, march, mark_done, notice, reply, two_hearings }
+import ./rules/helpers { adams, march, mark_done, notice, reply }
 
 with test_tabs
 

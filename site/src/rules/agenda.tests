@@ -1,4 +1,4 @@
-import ./helpers { march, two_hearings }
+import ./helpers { adams, march, two_hearings }
 
 fn names(items: [Item]) -> List<Text> { items.map(item => "{item.hearing.name} {item.step.name}") }
 
@@ -13,7 +13,7 @@ test "the oldest trouble comes first" {
 
 test "a finished hearing is on neither list" {
   var docket = two_hearings()
-  docket.set_outcome(0, each(:held, :vacated))
+  docket.set_outcome(adams, each(:held, :vacated))
   agenda = Agenda.of(docket, march(4))
   expect names(agenda.troubled) == ["Baker Booking"] and agenda.upcoming.is_empty()
 }

@@ -3,6 +3,7 @@ import ./calendar { Closure }
 import ./days { Day, EnteredDay }
 import ./docket { Choices, Completion, Docket, Hearing, HearingId, Orders, Outcome }
 import ./rulebook { Rulebook, Step, StepId, make_a_rulebook, max_steps, with_saved }
+import ./refusal { Refusal }
 
 // A step that's added gets an id of its own, in place of the one that it comes with. `counted`
 // is how many completions the clerk was told that a step would take with it.
@@ -25,20 +26,6 @@ pub type Change =
   | enter_order(hearing: HearingId, step: StepId, day: EnteredDay)
   | remove_order(hearing: HearingId, step: StepId)
   | adopt_example
-
-// `gone` means that the hearing or the step has been removed, and `out_of_date` that it's no longer
-// as the clerk saw it. `miscounted` means that she was told the wrong number of completions.
-pub type Refusal =
-  | circle
-  | too_many_steps
-  | name_taken(by: Text)
-  | needed_by(step: Text)
-  | in_future
-  | held_too_soon
-  | finished
-  | gone
-  | out_of_date
-  | miscounted
 
 // Whether the hearing and the steps that a change names are the same in both dockets. An id alone
 // won't do, since a new hearing or step can be given that of a removed one.
@@ -159,24 +146,21 @@ pub fn apply(edit docket: Docket, change: Change, today: Day) {
 
   claim docket.is_example == (old docket.is_example and change != :adopt_example)
 
-  if change.hearing_to_be_open() is some(id) and docket.hearing(id)?.outcome is not none {
-    fail Refusal.finished
+  if change.hearing_to_be_open() is some(id) and docket.hearing(id) is some(hearing) {
+    if not hearing.is_open() { fail Refusal.finished }
+    if change is :finish_hearing(_, :held) and today < hearing.day { fail Refusal.held_too_soon }
   }
 
   match change {
     :add_hearing(name, day) => docket.add_hearing(name, day)
-    :rename_hearing(id, name) => docket.rename_hearing(row_of(docket, id), name)
-    :move_hearing(id, day) => docket.move_hearing(row_of(docket, id), day)
+    :rename_hearing(id, name) => docket.rename_hearing(id, name)
+    :move_hearing(id, day) => docket.move_hearing(id, day)
     :remove_hearing(id) => {
       docket.remove_hearing(id)
       prove orders_follow(change, old docket.orders, docket.orders)
     }
-    :finish_hearing(id, outcome) => {
-      row = row_of(docket, id)
-      if outcome is :held and today < docket.hearings[row].day { fail Refusal.held_too_soon }
-      docket.set_outcome(row, outcome)
-    }
-    :reopen_hearing(id) => docket.set_outcome(row_of(docket, id), none)
+    :finish_hearing(id, outcome) => docket.set_outcome(id, outcome)
+    :reopen_hearing(id) => docket.set_outcome(id, none)
     :add_step(draft) => {
       step = Step { ..draft, id: docket.new_step_id() }
       docket.set_rulebook(with_step(docket.rulebook, step))
@@ -208,15 +192,11 @@ pub fn apply(edit docket: Docket, change: Change, today: Day) {
       if completion.day > today { fail Refusal.in_future }
       hearing = docket.hearing(completion.hearing) else fail Refusal.gone
       if hearing.day != completion.hearing_day { fail Refusal.out_of_date }
-      if not docket.record(completion) { fail Refusal.gone }
+      docket.record(completion)
     }
     :erase(completion) => docket.erase(completion)
-    :choose(hearing, step, is_needed) => if not docket.choose(hearing, step, is_needed) {
-      fail Refusal.gone
-    }
-    :enter_order(hearing, step, day) => if not docket.enter_order(hearing, step, day) {
-      fail Refusal.gone
-    }
+    :choose(hearing, step, is_needed) => docket.choose(hearing, step, is_needed)
+    :enter_order(hearing, step, day) => docket.enter_order(hearing, step, day)
     :remove_order(hearing, step) => docket.remove_order(hearing, step)
     :adopt_example => docket.is_example = false
   }
@@ -382,10 +362,6 @@ proof fn counts_add_up(completions: [Completion], id: StepId) {
     == completions.size - completions.count(it => it.step == id)
 
   if not completions.is_empty() { counts_add_up(completions[..completions.size - 1], id) }
-}
-
-fn row_of(docket: Docket, id: HearingId) -> Size {
-  docket.hearings.find_where(hearing => hearing.id == id) else fail Refusal.gone
 }
 
 fn with_step(rulebook: Rulebook, step: Step) -> Rulebook {

@@ -4,6 +4,7 @@ import unicode
 import ./calendar { Calendar }
 import ./cell { Work }
 import ./days { EnteredDay }
+import ./refusal { Refusal }
 import ./rulebook { Rulebook, Step, StepId, have_distinct_names }
 import ./schedule { Particulars, Schedule, only_one_row_is_right }
 import ./stored { Stored }

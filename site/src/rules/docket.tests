@@ -30,7 +30,7 @@ test "steps that the browser has saved under one name are numbered, and keep the
 
 test "a stray choice is refused, or dropped if the browser has already saved it" {
   var docket = two_hearings()
-  expect docket.choose(adams, notice, false)
+  docket.choose(adams, notice, false)
   var entries = docket.entries()
   entries.choices[each((HearingId(3), notice), (adams, StepId(5)))] = false
   expect Docket.of(entries) is none
@@ -39,7 +39,7 @@ test "a stray choice is refused, or dropped if the browser has already saved it"
 
 test "a stray order is refused, or dropped if the browser has already saved it" {
   var docket = two_hearings()
-  expect docket.enter_order(adams, notice, march(3))
+  docket.enter_order(adams, notice, march(3))
   var entries = docket.entries()
   entries.orders[each((HearingId(3), notice), (adams, StepId(5)))] = march(4)
   expect Docket.of(entries) is none

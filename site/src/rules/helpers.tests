@@ -117,7 +117,7 @@ pub fn docket_of(entries: Entries) -> Docket {
 
 pub fn mark_done(edit docket: Docket, hearing: HearingId, step: StepId, day: Day) {
   found = docket.hearing(hearing) else panic("there's no such hearing")
-  expect docket.record(found.completion(step, day))
+  docket.record(found.completion(step, day))
 }
 
 pub const test_call = StepId(2)

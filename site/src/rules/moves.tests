@@ -1,8 +1,8 @@
-import ./helpers { adams, closed_in_march, march, reply, two_hearings }
+import ./helpers { adams, baker, closed_in_march, march, reply, two_hearings }
 
 test "both sides of a report are counted around the clerk's closures" {
   var docket = two_hearings()
-  docket.move_hearing(0, march(29))
+  docket.move_hearing(adams, march(29))
   link_test = shifts(docket, docket.hearings[0], march(30))[3]
   expect (link_test.before.deadline.day(), link_test.after.deadline.day()) == (march(24), march(25))
 }
@@ -28,13 +28,13 @@ test "moved deadlines are counted in every hearing, whichever way they go" {
 
 test "a finished hearing has no deadline for a closure to move" {
   var docket = two_hearings()
-  docket.set_outcome(1, :vacated)
+  docket.set_outcome(baker, :vacated)
   expect deadlines_moved(docket, closed_in_march(2, 2)) == 1
 }
 
 test "a closure moves a deadline that's set by order only by closing its day" {
   var docket = two_hearings()
-  docket.set_outcome(1, :vacated)
-  expect docket.enter_order(adams, reply, march(4))
+  docket.set_outcome(baker, :vacated)
+  docket.enter_order(adams, reply, march(4))
   expect [2, 4].map(day => deadlines_moved(docket, closed_in_march(day, day))) == [0, 1]
 }

@@ -1,6 +1,6 @@
 import ./docket { Docket }
 import ./helpers {
-  adams, day_of, grid_without_orders, grid_without_settings, march, mark_done, notice,
+  adams, cruz, day_of, grid_without_orders, grid_without_settings, march, mark_done, notice,
   three_hearings,
 }
 
@@ -20,14 +20,14 @@ test "an older grid's completion is still dropped if it has no hearing" {
 
 test "a completion is saved with the date that it remembers, and not its hearing's new one" {
   var docket = three_hearings()
-  docket.move_hearing(0, march(32))
+  docket.move_hearing(adams, march(32))
   mark_done(edit docket, adams, notice, day_of("2027-02-16"))
   expect docket.completions.size == 6 and json.decode<Docket>(json.encode(docket)) == docket
 }
 
 test "a grid from before there were orders opens as it was, with none" {
   var docket = three_hearings()
-  expect docket.choose(adams, notice, false)
-  docket.set_outcome(2, :held)
+  docket.choose(adams, notice, false)
+  docket.set_outcome(cruz, :held)
   expect json.decode<Docket>(grid_without_orders) == docket
 }

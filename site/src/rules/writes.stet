@@ -1,9 +1,10 @@
 // Every way in which the saved docket can change.
 import ../example
-import ./changes { Change, Refusal, removes }
+import ./changes { Change, removes }
 import ./days { Day }
 import ./docket { Docket, HearingId }
 import ./losses { NamedCompletion, counts_every_loss }
+import ./refusal { Refusal }
 import ./rulebook { StepId, has_distinct_ids }
 
 // `restore` is for Undo and Redo. `shown` is the docket that the clerk was looking at, and

@@ -1,6 +1,7 @@
 import ../rules/changes
 import ../rules/helpers {
-  adams, call, court_days, cruz, day_of, march, mark_done, notice, three_hearings, two_hearings,
+  adams, baker, call, court_days, cruz, day_of, march, mark_done, notice, three_hearings,
+  two_hearings,
 }
 import ../rules/rulebook { Anchor, Rule, Step, StepId }
 
@@ -34,7 +35,7 @@ fn lines_of(docket: Docket) -> List<Text> {
 
 test "the spreadsheet has a line for each cell" {
   var docket = two_hearings()
-  docket.move_hearing(0, march(30))
+  docket.move_hearing(adams, march(30))
   lines = lines_of(docket)
   expect lines.size == 8
   expect lines[0] == "Adams|2027-03-30|Notice|2027-03-02|2027-03-12|2027-02-25|Repeat: done Feb 25"
@@ -51,8 +52,8 @@ test "the spreadsheet has every day on which a step was done, in order" {
 
 test "a finished hearing's lines have only what was done, and how it ended" {
   var docket = three_hearings()
-  docket.set_outcome(1, :vacated)
-  docket.set_outcome(2, :held)
+  docket.set_outcome(baker, :vacated)
+  docket.set_outcome(cruz, :held)
   lines = lines_of(docket)
   expect lines.size == 12 and lines[7] == "Baker|2027-03-22|Test call||||Vacated"
   expect lines[8] == "Cruz|2027-02-24|Notice|||2027-02-09|Held"
@@ -60,7 +61,7 @@ test "a finished hearing's lines have only what was done, and how it ended" {
 
 test "the spreadsheet gives the grid's notes for work that's not needed, or was for another date" {
   var docket = three_hearings()
-  docket.move_hearing(0, march(32))
+  docket.move_hearing(adams, march(32))
   expect lines_of(docket)[0] == "Adams|2027-04-01|Notice||2027-03-18|2027-02-16|Repeat: done Feb 16"
   mark_done(edit docket, adams, notice, day_of("2027-02-16"))
   expect lines_of(docket)[0] == "Adams|2027-04-01|Notice||2027-03-18|2027-02-16|Done Feb 16"
@@ -69,9 +70,9 @@ test "the spreadsheet gives the grid's notes for work that's not needed, or was 
 
 test "the spreadsheet gives an order's date and says so, unless its hearing is finished" {
   var docket = three_hearings()
-  expect docket.enter_order(adams, notice, day_of("2027-02-12"))
-  expect docket.enter_order(cruz, call, day_of("2027-02-23"))
-  docket.set_outcome(2, :held)
+  docket.enter_order(adams, notice, day_of("2027-02-12"))
+  docket.enter_order(cruz, call, day_of("2027-02-23"))
+  docket.set_outcome(cruz, :held)
   lines = lines_of(docket)
   expect lines[0] == "Adams|2027-03-04|Notice||2027-02-12|2027-02-16|Done late, Feb 16. By order"
   expect lines[11] == "Cruz|2027-02-24|Test call||||Held"
@@ -79,9 +80,10 @@ test "the spreadsheet gives an order's date and says so, unless its hearing is f
 
 test "a backup keeps the settings, the choices, the orders, the outcomes and the remembered dates" {
   var docket = three_hearings()
-  docket.move_hearing(0, march(32))
-  docket.set_outcome(2, :held)
-  expect docket.enter_order(adams, notice, march(3)) and docket.choose(adams, notice, false)
+  docket.move_hearing(adams, march(32))
+  docket.set_outcome(cruz, :held)
+  docket.enter_order(adams, notice, march(3))
+  docket.choose(adams, notice, false)
   expect read_backup(backup(docket)) == docket
 }
 

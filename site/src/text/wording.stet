@@ -1,8 +1,8 @@
 // Puts rules, cells and refusals into words.
 import ../rules/cell { Cell }
-import ../rules/changes { Refusal }
 import ../rules/counting { Direction, Period }
 import ../rules/days { Day }
+import ../rules/refusal { Refusal }
 import ../rules/rulebook { Anchor, Rule, Rulebook, Step, StepId, max_steps }
 import ./dates
 

@@ -1,26 +1,26 @@
-// The pieces of `changes.apply`, which has the claims about what they do.
+// The pieces of `changes.apply`, which has the claims about what they do. Each names its
+// hearing and its step by id. If one that it needs is missing, it fails with `Refusal.gone` and
+// changes nothing. Removing what has already gone does nothing.
 part of docket
 
 pub fn Docket.add_hearing(edit self, name: Str, day: EnteredDay) {
   @hearings.push(Hearing { id: @new_hearing_id(), name, day })
 }
 
-pub fn Docket.rename_hearing(edit self, row: Size, name: Str) {
-  require row < @hearings.size
-
-  @hearings[row].name = name
+pub fn Docket.rename_hearing(edit self, id: HearingId, name: Str) {
+  @hearings[@row_of(id)].name = name
 }
 
-pub fn Docket.move_hearing(edit self, row: Size, day: EnteredDay) {
-  require row < @hearings.size
-
-  @hearings[row].day = day
+pub fn Docket.move_hearing(edit self, id: HearingId, day: EnteredDay) {
+  @hearings[@row_of(id)].day = day
 }
 
-pub fn Docket.set_outcome(edit self, row: Size, outcome: Outcome?) {
-  require row < @hearings.size
+pub fn Docket.set_outcome(edit self, id: HearingId, outcome: Outcome?) {
+  @hearings[@row_of(id)].outcome = outcome
+}
 
-  @hearings[row].outcome = outcome
+fn Docket.row_of(self, id: HearingId) -> Size {
+  @hearings.find_where(hearing => hearing.id == id) else fail Refusal.gone
 }
 
 pub fn Docket.remove_hearing(edit self, id: HearingId) {
@@ -38,31 +38,25 @@ pub fn Docket.set_rulebook(edit self, take rulebook: Rulebook) {
   @rulebook = rulebook
 }
 
-// Returns false if the hearing or the step is missing.
-pub fn Docket.choose(edit self, hearing: HearingId, step: StepId, is_needed: Bool) -> Bool {
-  if @hearing(hearing) is none or @rulebook.step(step) is none { return false }
+pub fn Docket.choose(edit self, hearing: HearingId, step: StepId, is_needed: Bool) {
+  if @hearing(hearing) is none or @rulebook.step(step) is none { fail Refusal.gone }
   @choices[(hearing, step)] = is_needed
-  true
 }
 
-// Marking a step done chooses that it's needed. Returns false if the completion's hearing or step
-// is missing.
-pub fn Docket.record(edit self, completion: Completion) -> Bool {
-  if not @choose(completion.hearing, completion.step, true) { return false }
+// Marking a step done chooses that it's needed.
+pub fn Docket.record(edit self, completion: Completion) {
+  @choose(completion.hearing, completion.step, true)
   if not @completions.has(completion) { @completions.push(completion) }
-  true
 }
 
 pub fn Docket.erase(edit self, completion: Completion) {
   @completions.retain(other => other != completion)
 }
 
-// Entering an order chooses that its step is needed. Returns false if the hearing or the step is
-// missing.
-pub fn Docket.enter_order(edit self, hearing: HearingId, step: StepId, day: EnteredDay) -> Bool {
-  if not @choose(hearing, step, true) { return false }
+// Entering an order chooses that its step is needed.
+pub fn Docket.enter_order(edit self, hearing: HearingId, step: StepId, day: EnteredDay) {
+  @choose(hearing, step, true)
   @orders[(hearing, step)] = day
-  true
 }
 
 pub fn Docket.remove_order(edit self, hearing: HearingId, step: StepId) {
