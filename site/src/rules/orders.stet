@@ -26,14 +26,8 @@ pub proof fn an_order_is_the_deadline(docket: Docket, hearing: Hearing, step: St
 pub proof fn an_order_rolls_only_her_way(docket: Docket, hearing: Hearing, step: Step) {
   require docket.rulebook.steps.has(step)
 
-  // She's never hurried, or given longer than the judge gave, by a word that isn't in her rule.
-  claim if docket.orders.get((hearing.id, step.id)) is some(day) {
-    docket.schedule(hearing).cells.get(step.id) is some(cell)
-      and (cell.deadline.day() >= day or gives_way(step.deadline.period, :backward))
-      and (cell.deadline.day() <= day or gives_way(step.deadline.period, :forward))
-  }
-
-  // It goes no farther than it has to.
+  // It's due on the nearest court day in that way. So she's never hurried, or given longer than the
+  // judge gave, by a word that isn't in her rule.
   claim if docket.orders.get((hearing.id, step.id)) is some(day) {
     docket.schedule(hearing).cells.get(step.id) is some(cell) and every way: Direction {
       if gives_way(step.deadline.period, way) {
