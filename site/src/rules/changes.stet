@@ -72,43 +72,7 @@ fn share_anchors(one: Docket, other: Docket, step: Step) -> Bool {
 }
 
 pub fn apply(edit docket: Docket, change: Change, today: Day) {
-  // Dates of completed steps never move. One stays until the clerk removes it, its hearing or its
-  // step, and none appears unless she records it.
-  claim every kept in old docket.completions {
-    docket.completions.has(kept) or removes(change, kept)
-  }
-
-  claim every found in docket.completions {
-    (old docket.completions).has(found) or (change == :record(found) and found.day <= today)
-  }
-
-  // A new one remembers the date that its hearing has now.
-  claim if succeeds and change is :record(completion) {
-    docket.completions.has(completion)
-      and docket.hearing(completion.hearing)?.day == completion.hearing_day
-  }
-
-  // Removing a step takes just as many completions as she was told.
-  claim if succeeds and change is :remove_step(_, counted) {
-    docket.completions.size == old docket.completions.size - counted
-  }
-
-  // No choice, setting, finishing or reopening changes or drops a completion.
-  claim if change is :choose(_, _, _) | :save_step(_) | :finish_hearing(_, _) | :reopen_hearing(_) {
-    docket.completions == old docket.completions
-  }
-
-  // Nor does an order.
-  claim if change is :enter_order(_, _, _) | :remove_order(_, _) {
-    docket.completions == old docket.completions
-  }
-
-  // A finished hearing keeps its date, its choices, its orders and its record, but for a step
-  // that's removed.
-  claim every hearing in old docket.hearings {
-    hearing.outcome is none or is_left_alone(hearing, change, old docket, docket)
-  }
-
+  // When an edit is refused, and that it then changes nothing.
   claim succeeds
     == (is_allowed(change, old docket, today) and not needs_reopening(change, old docket))
   claim if fails { identical(docket, old docket) }
@@ -116,35 +80,38 @@ pub fn apply(edit docket: Docket, change: Change, today: Day) {
   // No grid or edit can crash it. These two panic only if a sound rulebook has become unsound.
   claim never panics except [with_step_placed, without_step]
 
-  // An edit does what it says, and leaves all else as it was.
-  claim if succeeds {
-    hearings_follow(change, old docket.hearings, docket.hearings)
+  // An edit does what it says to each part of the docket, and leaves all else as it was.
+  spec was = old docket
+  claim fails or steps_follow(change, was.rulebook.steps, docket.rulebook.steps)
+  claim fails or closures_follow(change, was.calendar.closures, docket.calendar.closures)
+  claim fails or hearings_follow(change, was.hearings, docket.hearings)
+  claim fails or completions_follow(change, was.completions, docket.completions)
+  claim fails or choices_follow(change, was.choices, docket.choices)
+  claim fails or orders_follow(change, was.orders, docket.orders)
+  claim docket.is_example == (was.is_example and change != :adopt_example)
+
+  // The rest guard her record. Dates of completed steps never move. One stays until she removes it,
+  // its hearing or its step, and none appears unless she records it.
+  claim every kept in was.completions { docket.completions.has(kept) or removes(change, kept) }
+  claim every found in docket.completions {
+    was.completions.has(found) or (change == :record(found) and found.day <= today)
   }
 
-  claim if succeeds {
-    steps_follow(change, old docket.rulebook.steps, docket.rulebook.steps)
+  // A new one remembers the date that its hearing has now.
+  claim if succeeds and change is :record(completion) {
+    docket.hearing(completion.hearing)?.day == completion.hearing_day
   }
 
-  claim if succeeds {
-    closures_follow(change, old docket.calendar.closures, docket.calendar.closures)
+  // Removing a step takes just as many completions as she was told.
+  claim if succeeds and change is :remove_step(_, counted) {
+    docket.completions.size == was.completions.size - counted
   }
 
-  claim if succeeds {
-    every found in docket.completions { not removes(change, found) }
+  // A finished hearing keeps its date, its choices, its orders and its record, but for a step
+  // that's removed.
+  claim every hearing in was.hearings {
+    hearing.outcome is none or is_left_alone(hearing, change, was, docket)
   }
-
-  claim if succeeds {
-    every hearing: HearingId {
-      every step: StepId {
-        docket.choices.get((hearing, step))
-          == choice_after(change, old docket.choices, hearing, step)
-      }
-    }
-  }
-
-  claim if succeeds { orders_follow(change, old docket.orders, docket.orders) }
-
-  claim docket.is_example == (old docket.is_example and change != :adopt_example)
 
   if change.hearing_to_be_open() is some(id) and docket.hearing(id) is some(hearing) {
     if not hearing.is_open() { fail Refusal.finished }
@@ -155,26 +122,18 @@ pub fn apply(edit docket: Docket, change: Change, today: Day) {
     :add_hearing(name, day) => docket.add_hearing(name, day)
     :rename_hearing(id, name) => docket.rename_hearing(id, name)
     :move_hearing(id, day) => docket.move_hearing(id, day)
-    :remove_hearing(id) => {
-      docket.remove_hearing(id)
-      prove orders_follow(change, old docket.orders, docket.orders)
-    }
+    :remove_hearing(id) => docket.remove_hearing(id)
     :finish_hearing(id, outcome) => docket.set_outcome(id, outcome)
     :reopen_hearing(id) => docket.set_outcome(id, none)
     :add_step(draft) => {
       step = Step { ..draft, id: docket.new_step_id() }
       docket.set_rulebook(with_step(docket.rulebook, step))
-      prove orders_follow(change, old docket.orders, docket.orders)
     }
     :save_step(step) => {
       if docket.rulebook.step(step.id) is none { fail Refusal.gone }
       docket.set_rulebook(with_step(docket.rulebook, step))
-      prove orders_follow(change, old docket.orders, docket.orders)
     }
-    :place_step(id, column) => {
-      docket.set_rulebook(with_step_placed(docket.rulebook, id, column))
-      prove orders_follow(change, old docket.orders, docket.orders)
-    }
+    :place_step(id, column) => docket.set_rulebook(with_step_placed(docket.rulebook, id, column))
     :remove_step(id, counted) => {
       rulebook = without_step(docket.rulebook, id)
       if docket.times_done(id) != counted { fail Refusal.miscounted }
@@ -182,7 +141,6 @@ pub fn apply(edit docket: Docket, change: Change, today: Day) {
       docket.set_rulebook(rulebook)
       prove docket.completions == before.filter(it => it.step != id)
       proof counts_add_up(before, id)
-      prove orders_follow(change, old docket.orders, docket.orders)
     }
     :add_closure(closure) => if not docket.calendar.closures.has(closure) {
       docket.calendar.closures.push(closure)
@@ -322,6 +280,25 @@ spec fn closures_follow(change: Change, was: [Closure], now: [Closure]) -> Bool 
     :add_closure(closure) if not was.has(closure) => now == was + [closure]
     :remove_closure(closure) => now == was.filter(it => it != closure)
     else => now == was
+  }
+}
+
+// Only recording adds a completion, and only erasing it or removing its hearing or its step drops
+// one. No choice, order, setting, finishing or reopening changes them.
+spec fn completions_follow(change: Change, was: [Completion], now: [Completion]) -> Bool {
+  match change {
+    :record(done) if not was.has(done) => now == was + [done]
+    :erase(_) | :remove_hearing(_) | :remove_step(_, _) =>
+      now == was.filter(it => not removes(change, it))
+    else => now == was
+  }
+}
+
+spec fn choices_follow(change: Change, was: Choices, now: Choices) -> Bool {
+  every hearing: HearingId {
+    every step: StepId {
+      now.get((hearing, step)) == choice_after(change, was, hearing, step)
+    }
   }
 }
 
