@@ -1,7 +1,7 @@
 import test_tabs { css, open_blank_tab, open_tab, wait }
 import ./pages { cell_at, deadlines, open_grid }
 import ./rules/docket { Hearing, HearingId }
-import ./rules/helpers { adams, docket_of, march, notice, reply, two_hearings }
+import ./rules/helpers { adams, docket_of, filled, march, notice, reply, two_hearings }
 
 with test_tabs
 
@@ -73,9 +73,7 @@ test "a printout says so if a search has left cases out" {
 test "each hearing is on the printout, or is counted there as left out" {
   set_time_limit(120s)
   (search, width) = each(("", 1440), ("Case 7", 1440), ("Case 7", 390), ("nobody", 1440))
-  var docket = two_hearings()
-  for number in 3..=80 { docket.add_hearing("Case {number}", march(23)) }
-  tab = open_grid(docket)
+  tab = open_grid(filled(two_hearings(), 80, march(23)))
   tab.resize(width, 800)
   tab.type("Find a case", search)
   wait(1s)

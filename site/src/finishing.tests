@@ -1,7 +1,8 @@
 // Hearings that have been held or vacated.
 import test_tabs { BrowserTab, css, open_tab, role, wait }
 import ./pages {
-  cell_at, finish, list_sizes, open_grid, open_rules, retype, row, saved, while_frozen,
+  cell_at, finish, list_sizes, open_grid, open_rules, out_of_date, retype, row, save_elsewhere,
+  saved,
 }
 import ./rules/docket { Docket }
 import ./rules/helpers { adams, baker, cruz, march, mark_done, notice, objection, three_hearings }
@@ -9,7 +10,6 @@ import ./rules/helpers { adams, baker, cruz, march, mark_done, notice, objection
 with test_tabs
 
 const hold_past = "Mark past hearings held…"
-const out_of_date = "Another tab has changed or removed"
 
 fn cases(tab: BrowserTab) -> List<Text> {
   ["Adams", "Baker", "Cruz"].filter(case => tab.is_visible("Name of {case}")).map(case => "{case}")
@@ -86,7 +86,8 @@ test "a tab that hasn't heard that a hearing was finished can't change it" {
   action = each("move", "vacate", "Remove Cruz", "Mark done", "Not needed")
   mine = open_grid(three_hearings())
   mine.click(cell_at(cruz, objection))
-  theirs = while_frozen(mine, other => finish(other, "Cruz", "Held"))
+  theirs = with_cruz_held()
+  save_elsewhere(mine, theirs, is_heard: false)
   match action {
     "move" => retype(mine, "Cruz", "3/30")
     "vacate" => finish(mine, "Cruz", "Vacated")

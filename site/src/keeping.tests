@@ -1,6 +1,6 @@
 import json
 import test_tabs { css, open_tab, role, wait }
-import ./pages { open_file, open_grid, saved }
+import ./pages { open_file, open_grid, save_backup, saved }
 import ./rules/helpers { two_hearings }
 
 with test_tabs
@@ -30,9 +30,7 @@ test "the example stays labeled until the clerk adopts it" {
 
 test "a backup carries the grid to another browser" {
   office = open_grid()
-  office.click("File")
-  office.click("Save a backup")
-  file = office.downloads()[0]
+  file = save_backup(office)
   expect file.name == "deadlines-2027-03-01.json"
 
   home = open_tab("/", browser: "home")

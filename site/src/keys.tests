@@ -2,15 +2,11 @@
 import test_tabs { css, open_tab }
 import ./pages { cell_at, hold, open_grid, saved }
 import ./rules/docket { Docket }
-import ./rules/helpers { adams, baker, march, notice, test_call, two_steps }
+import ./rules/helpers { adams, baker, filled, march, notice, test_call, two_steps }
 
 with test_tabs
 
-fn long_grid() -> Docket {
-  var docket = two_steps()
-  for number in 3..=300 { docket.add_hearing("Case {number}", march(36)) }
-  docket
-}
+fn long_grid() -> Docket { filled(two_steps(), 300, march(36)) }
 
 fn item(showing: Str) -> Text { css(".item", showing: showing) }
 
@@ -100,9 +96,7 @@ test "the keyboard goes back to a deadline that has been scrolled far out of vie
 
 test "the keyboard goes back to an item far down a long to-do list" {
   set_time_limit(120s)
-  var docket = two_steps()
-  for number in 3..=300 { docket.add_hearing("Case {number}", march(22)) }
-  tab = open_grid(docket)
+  tab = open_grid(filled(two_steps(), 300, march(22)))
   tab.resize(each(1440, 390), 800)
   tab.click("To do")
   for _ in 0..3 { tab.scroll_by(css(".section"), 0.0, 1000000.0) }

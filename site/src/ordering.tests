@@ -2,11 +2,12 @@
 import test_tabs { BrowserTab, css, open_tab, role }
 import ./pages {
   add_closure, cell_at, choose, enter_order, findings, finish, list_sizes, open_file, open_grid,
-  open_rules, retype, row, saved, while_frozen,
+  open_rules, out_of_date, retype, row, save_backup, save_elsewhere, saved,
 }
+import ./rules/changes { Change }
 import ./rules/docket { Docket, HearingId }
 import ./rules/helpers {
-  adams, baker, call, cruz, interpreter, march, notice, objection, three_hearings,
+  adams, after, baker, call, cruz, day_of, interpreter, march, notice, objection, three_hearings,
 }
 import ./rules/rulebook { StepId }
 
@@ -67,11 +68,10 @@ test "an order takes a step off the overdue list, and is undone, and comes back 
   enter_order(tab, cruz, objection, "2027-03-05")
   expect row(tab, cruz)[1] == "Fri, Mar 5 By order" and list_sizes(tab) == [1, 3]
   expect tab.texts(css(".upcoming .item"))[0] == "Objection Fri, Mar 5 Cruz"
-  tab.click("File")
-  tab.click("Save a backup")
+  backup = save_backup(tab)
   tab.click("Undo")
   expect list_sizes(tab) == [2, 2] and saved(tab) == three_hearings()
-  open_file(tab, tab.downloads()[0].body)
+  open_file(tab, backup.body)
   tab.click("Replace")
   expect list_sizes(tab) == [1, 3]
 }
@@ -273,17 +273,21 @@ test "a frozen tab can't change an order in a hearing that has been finished or 
   (is_replaced, action) = (each(false, true), each("Change order", "Remove the order"))
   mine = open_grid(with_order(cruz, call, 3))
   mine.click(cell_at(cruz, call))
-  theirs = while_frozen(mine, other => if is_replaced {
-    other.click("Remove Cruz")
-    other.paste("New case", "Diaz\t2/24")
-    enter_order(other, cruz, call, "2027-03-09")
+  their_work: List<Change> = if is_replaced {
+    [
+      :remove_hearing(cruz),
+      :add_hearing("Diaz", day_of("2027-02-24")),
+      :enter_order(cruz, call, march(9)),
+    ]
   } else {
-    finish(other, "Cruz", "Held")
-  })
+    [:finish_hearing(cruz, :held)]
+  }
 
+  theirs = after(their_work, from: with_order(cruz, call, 3))
+  save_elsewhere(mine, theirs, is_heard: false)
   mine.type(field, "2027-03-04")
   mine.click(action)
-  expect saved(mine) == theirs and mine.has_text(css("body"), "Another tab has changed or removed")
+  expect saved(mine) == theirs and mine.has_text(css("body"), out_of_date)
 }
 
 test "an order settles an earliest date that counts from it, even in a cell that isn't needed" {

@@ -1,9 +1,11 @@
 // What the page tests share. Their clock starts on Monday, March 1, 2027.
 import json
-import test_tabs { BrowserTab, css, open_tab, role }
+import test_tabs { BrowserTab, TestFile, css, open_tab, role }
 import ./rules/docket { Docket, HearingId }
 import ./rules/helpers { two_hearings }
 import ./rules/rulebook { StepId }
+
+pub const out_of_date = "Another tab has changed or removed"
 
 pub fn open_grid(docket: Docket = two_hearings()) -> BrowserTab {
   tab = open_tab("/")
@@ -22,8 +24,19 @@ pub fn deadlines(tab: BrowserTab, hearing: HearingId) -> List<Text> {
 
 pub fn open_rules(tab: BrowserTab, step: Str) { tab.click(css(".step-heading strong", text: step)) }
 
+pub fn ask_to_remove(tab: BrowserTab, step: Str) {
+  open_rules(tab, step)
+  tab.click("Remove step")
+}
+
 pub fn saved(tab: BrowserTab) -> Docket? {
   json.try_decode<Docket>(try tab.stored(:unsent, "docket"))
+}
+
+pub fn save_backup(tab: BrowserTab) -> TestFile {
+  tab.click("File")
+  tab.click("Save a backup")
+  tab.downloads().last() else panic("no file was saved")
 }
 
 pub fn open_file(tab: BrowserTab, bytes: [u8]) {
@@ -60,15 +73,9 @@ pub fn choose(tab: BrowserTab, hearing: HearingId, step: StepId, choice: Str) {
   tab.click(role(:button, choice))
 }
 
-// Does some work in another tab, which the frozen one doesn't hear of.
-pub fn while_frozen(frozen: BrowserTab, work: fn(BrowserTab)) -> Docket {
-  other = open_tab("/", browser: "scratch")
-  other.store(:unsent, "docket", frozen.stored(:unsent, "docket"))
-  other.resize(1440, 900)
-  work(other)
-  theirs = saved(other) else panic("nothing is saved")
-  frozen.store(:unsent, "docket", json.encode(theirs), is_heard: false)
-  theirs
+// Another tab saves this grid. A tab that's frozen doesn't hear of it.
+pub fn save_elsewhere(tab: BrowserTab, theirs: Docket, is_heard: Bool) {
+  tab.store(:unsent, "docket", json.encode(theirs), is_heard: is_heard)
 }
 
 pub fn finish(tab: BrowserTab, case: Str, outcome: Str) {

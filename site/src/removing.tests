@@ -1,6 +1,7 @@
-import json
 import test_tabs { BrowserTab, css, open_tab, wait }
-import ./pages { cell_at, choose, enter_order, open_grid, open_rules, row, saved }
+import ./pages {
+  ask_to_remove, cell_at, choose, enter_order, open_grid, row, save_elsewhere, saved,
+}
 import ./rules/calendar { Closure }
 import ./rules/docket { Docket }
 import ./rules/helpers {
@@ -59,11 +60,6 @@ test "whatever was open on a removed hearing stays closed when another takes its
 
 const recount = "Another tab has changed how many completions would go."
 
-fn ask_to_remove(tab: BrowserTab, step: Str) {
-  open_rules(tab, step)
-  tab.click("Remove step")
-}
-
 fn says_would_go(tab: BrowserTab, number: Str) -> Bool {
   tab.texts(css("dialog p")).any(text => " {text}".contains(" {number} would go"))
 }
@@ -102,7 +98,7 @@ test "she's asked again if another tab changes how many would go, and a double c
 
   var theirs = three_hearings()
   mark_done(edit theirs, cruz, call, march(1))
-  tab.store(:unsent, "docket", json.encode(theirs), is_heard: each(false, true))
+  save_elsewhere(tab, theirs, is_heard: each(false, true))
   tab.double_click(accept)
   expect saved(tab) == theirs and says_would_go(tab, number) and tab.has_text(css("body"), recount)
   wait(1s)
@@ -114,7 +110,7 @@ test "a frozen tab that knows of no completion still asks before it removes one 
   tab = open_grid()
   var theirs = two_hearings()
   mark_done(edit theirs, baker, booking, march(1))
-  tab.store(:unsent, "docket", json.encode(theirs), is_heard: false)
+  save_elsewhere(tab, theirs, is_heard: false)
   ask_to_remove(tab, "Booking")
   expect saved(tab) == theirs and says_would_go(tab, "1 completion")
 }

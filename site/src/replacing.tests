@@ -1,7 +1,6 @@
 // Opening a backup, and the question that comes first.
-import json
 import test_tabs { BrowserTab, css, open_tab, wait }
-import ./pages { cell_at, open_file, open_grid, saved }
+import ./pages { cell_at, open_file, open_grid, save_backup, save_elsewhere, saved }
 import ./rules/docket { Docket, HearingId }
 import ./rules/helpers { adams, baker, march, mark_done, notice, test_call, two_steps }
 import ./text/exports
@@ -21,12 +20,6 @@ fn with_bakers_notice(day: Int = 1) -> Docket {
   var docket = two_steps()
   mark_done(edit docket, baker, notice, march(day))
   docket
-}
-
-fn save_backup(tab: BrowserTab) -> List<u8> {
-  tab.click("File")
-  tab.click("Save a backup")
-  tab.downloads()[0].body
 }
 
 fn mark_notice(tab: BrowserTab, hearing: HearingId, date: Str) {
@@ -68,7 +61,7 @@ test "Replace drops the completion that was counted, and Undo brings it back" {
 
 test "a new case's completion is lost, though it has the ids and the date of one in the backup" {
   tab = open_grid(two_steps())
-  backup = save_backup(tab)
+  backup = save_backup(tab).body
   open_file(tab, backup)
   expect cost(tab) == ["No completion would be lost."] and not tab.is_visible(offer)
   tab.click("Cancel")
@@ -81,7 +74,7 @@ test "a new case's completion is lost, though it has the ids and the date of one
 
 test "one completion in the backup doesn't stand for those of two hearings that share a name" {
   tab = open_grid(two_steps())
-  backup = save_backup(tab)
+  backup = save_backup(tab).body
   tab.paste("New case", "Adams\t3/5")
   mark_notice(tab, HearingId(3), "2027-02-16")
   open_file(tab, backup)
@@ -129,7 +122,7 @@ test "the open question lists what another tab marks done" {
 test "a frozen tab asks again, even if as many would be lost, and a double click doesn't agree" {
   tab = open_grid(each(two_steps(), with_bakers_notice(0)))
   open_file(tab, exports.backup(two_steps()))
-  tab.store(:unsent, "docket", json.encode(with_bakers_notice()), is_heard: false)
+  save_elsewhere(tab, with_bakers_notice(), is_heard: false)
   tab.double_click("Replace")
   expect saved(tab) == with_bakers_notice()
   expect cost(tab) == [changed, "1 completion would be lost:", "Baker, Notice, Mar 1"]
@@ -145,7 +138,7 @@ test "another tab's change doesn't hold up a backup if the same would be lost" {
   theirs.add_hearing("Cruz", march(30))
   tab = open_grid(two_steps())
   open_file(tab, exports.backup(without_the_test_call()))
-  tab.store(:unsent, "docket", json.encode(theirs), is_heard: false)
+  save_elsewhere(tab, theirs, is_heard: false)
   tab.click("Replace")
   expect saved(tab) == without_the_test_call()
 }

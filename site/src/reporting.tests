@@ -2,7 +2,7 @@
 import test_tabs { BrowserTab, css, wait }
 import ./pages { cell_at, enter_order, findings, finish, hold, open_grid, retype, saved }
 import ./rules/docket { Hearing }
-import ./rules/helpers { adams, baker, cruz, march, notice, objection, three_hearings }
+import ./rules/helpers { adams, baker, cruz, filled, march, notice, objection, three_hearings }
 
 with test_tabs
 
@@ -98,10 +98,8 @@ test "a click on a deadline that saves a retyped date shows both its details and
 
 test "Enter moves a hearing whose row has been scrolled far out of view" {
   set_time_limit(120s)
-  var docket = three_hearings()
-  for number in 4..=300 { docket.add_hearing("Case {number}", march(24)) }
   (width, scroller) = each((1440, ".deadlines"), (700, ".section"))
-  tab = open_grid(docket)
+  tab = open_grid(filled(three_hearings(), 300, march(24)))
   tab.resize(width, 800)
   tab.type("Date of Adams", "3/9")
   for _ in 0..3 { tab.scroll_by(css(scroller), 0.0, 1000000.0) }

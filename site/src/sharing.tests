@@ -1,11 +1,12 @@
 // Two tabs have one grid, and what one of them shows may be out of date.
 import test_tabs { BrowserTab, css, open_tab, role }
-import ./pages { cell_at, open_grid, open_rules, saved, while_frozen }
-import ./rules/helpers { baker, booking }
+import ./pages {
+  ask_to_remove, cell_at, open_grid, open_rules, out_of_date, save_backup, save_elsewhere, saved,
+}
+import ./rules/helpers { after, baker, booking, court_days, march }
+import ./rules/rulebook { Rule, Step, StepId }
 
 with test_tabs
-
-const out_of_date = "Another tab has changed or removed"
 
 fn draft_step(tab: BrowserTab, name: Str) {
   tab.click("Add step")
@@ -18,17 +19,12 @@ fn add_step(tab: BrowserTab, name: Str) {
   tab.click("Save step")
 }
 
-fn remove_step(tab: BrowserTab, name: Str) {
-  open_rules(tab, name)
-  tab.click("Remove step")
-}
-
 fn step_names(tab: BrowserTab) -> List<Text>? { (try saved(tab)).rulebook.steps.map(it => it.name) }
 
 test "a step's open dialog doesn't bring it back after another tab has removed it" {
   (mine, other) = (open_grid(), open_tab("/"))
   open_rules(mine, "Booking")
-  remove_step(other, "Booking")
+  ask_to_remove(other, "Booking")
   mine.click("Save step")
   expect step_names(mine) == ["Notice", "Reply", "Link test"]
   expect mine.has_text(role(:alert), out_of_date)
@@ -58,7 +54,7 @@ test "an open dialog doesn't act on a new step that has a removed one's id" {
     open_rules(mine, "Minutes")
   }
 
-  remove_step(other, "Minutes")
+  ask_to_remove(other, "Minutes")
   add_step(other, "Transcript")
   theirs = saved(other)
   mine.click(if action == "remove it" { "Remove step" } else { "Save step" })
@@ -71,7 +67,13 @@ test "two tabs can each add a step, whether or not one has heard of the other's"
   mine = open_grid()
   draft_step(mine, "Minutes")
   if is_frozen {
-    _ = while_frozen(mine, other => add_step(other, "Transcript"))
+    transcript = Step {
+      id: StepId(5),
+      name: "Transcript",
+      deadline: Rule { period: court_days(-3) },
+    }
+
+    save_elsewhere(mine, after([:add_step(transcript)]), is_heard: false)
   } else {
     add_step(open_tab("/"), "Transcript")
   }
@@ -85,11 +87,8 @@ test "a frozen tab doesn't act on a new hearing that has a removed one's id" {
   action = each("Date of Baker", "Name of Baker", "Remove Baker", "Mark done", "Not needed")
   mine = open_grid()
   mine.click(cell_at(baker, booking))
-  theirs = while_frozen(mine, other => {
-    other.click("Remove Baker")
-    other.paste("New case", "Cruz\t3/30")
-  })
-
+  theirs = after([:remove_hearing(baker), :add_hearing("Cruz", march(30))])
+  save_elsewhere(mine, theirs, is_heard: false)
   if action.ends_with("of Baker") {
     mine.type(action, "4/6")
     mine.press("enter")
@@ -104,12 +103,10 @@ test "a frozen tab doesn't act on a new hearing that has a removed one's id" {
 test "a frozen tab catches up as it's shown again, and so does its backup" {
   mine = open_grid()
   mine.hide()
-  _ = while_frozen(mine, other => other.paste("New case", "Cruz\t3/30"))
+  save_elsewhere(mine, after([:add_hearing("Cruz", march(30))]), is_heard: false)
   mine.show()
   expect mine.is_visible("Date of Cruz")
-  mine.click("File")
-  mine.click("Save a backup")
-  expect mine.downloads()[0].body.contains("Cruz")
+  expect save_backup(mine).body.contains("Cruz")
 }
 
 test "coming back to a tab doesn't drop the edits that it couldn't save" {

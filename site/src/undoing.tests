@@ -1,16 +1,12 @@
-import json
 import test_tabs { BrowserTab, css, wait }
-import ./pages { cell_at, open_grid, saved }
+import ./pages { cell_at, open_grid, save_elsewhere, saved }
 import ./rules/docket { Docket }
-import ./rules/helpers { adams, march, mark_done, notice, reply }
+import ./rules/helpers { adams, march, mark_done, notice, reply, two_hearings }
 
 with test_tabs
 
-// Another tab marks a step done while this one is frozen, and so doesn't hear of it.
-fn record_unheard(tab: BrowserTab) -> Docket {
-  var docket = saved(tab) else panic("nothing is saved")
+fn with_adams_reply(take docket: Docket) -> Docket {
   mark_done(edit docket, adams, reply, march(1))
-  tab.store(:unsent, "docket", json.encode(docket), is_heard: false)
   docket
 }
 
@@ -19,7 +15,8 @@ test "Undo and Redo don't erase a completion that this tab hasn't heard of" {
   tab = open_grid()
   tab.click("Remove Baker")
   if button == "Redo" { tab.click("Undo") }
-  theirs = record_unheard(tab)
+  theirs = with_adams_reply(saved(tab) else panic("nothing is saved"))
+  save_elsewhere(tab, theirs, is_heard: false)
   tab.click(button)
   expect saved(tab) == theirs
   expect tab.is_visible("Done Mar 1") and tab.is_disabled("Undo") and tab.is_disabled("Redo")
@@ -27,7 +24,8 @@ test "Undo and Redo don't erase a completion that this tab hasn't heard of" {
 
 test "undoing an edit keeps a completion that another tab made just before it" {
   tab = open_grid()
-  theirs = record_unheard(tab)
+  theirs = with_adams_reply(two_hearings())
+  save_elsewhere(tab, theirs, is_heard: false)
   tab.click("Remove Baker")
   expect saved(tab)?.hearings.size == 1
   tab.click("Undo")
@@ -38,7 +36,8 @@ test "undoing a clear brings back a completion that another tab made just before
   tab = open_grid()
   tab.click("File")
   tab.click("Clear the grid…")
-  theirs = record_unheard(tab)
+  theirs = with_adams_reply(two_hearings())
+  save_elsewhere(tab, theirs, is_heard: false)
   tab.click("Clear it all")
   expect saved(tab) == theirs and tab.has_text(css("dialog"), "5 completions would go")
   wait(1s)

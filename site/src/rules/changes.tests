@@ -1,16 +1,11 @@
 import json
 import ./helpers {
-  adams, baker, booking, court_days, docket_of, link_test, march, notice, reply, two_hearings,
+  adams, after, baker, booking, court_days, docket_of, link_test, march, notice, reply,
+  two_hearings,
 }
 import ./rulebook { Rule }
 
 const today = march(1)
-
-fn after(changes: [Change]) -> Docket {
-  var docket = two_hearings()
-  for change in changes { apply(edit docket, change, today) }
-  docket
-}
 
 test "moving a hearing changes its day and nothing else" {
   var expected = two_hearings().entries()

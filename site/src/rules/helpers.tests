@@ -1,6 +1,7 @@
 import time
 import ./calendar { Calendar, Closure }
 import ./cell { Cell, Deadline, Limit, Work }
+import ./changes { Change }
 import ./counting { Count, Direction, Period }
 import ./days { Day }
 import ./docket { Docket, Entries, Hearing, HearingId }
@@ -118,6 +119,19 @@ pub fn docket_of(entries: Entries) -> Docket {
 pub fn mark_done(edit docket: Docket, hearing: HearingId, step: StepId, day: Day) {
   found = docket.hearing(hearing) else panic("there's no such hearing")
   docket.record(found.completion(step, day))
+}
+
+// The grid once these changes have been made on March 1. It fails if one of them is refused.
+pub fn after(wanted: [Change], from: Docket = two_hearings()) -> Docket {
+  var docket = copy from
+  for change in wanted { changes.apply(edit docket, change, march(1)) }
+  docket
+}
+
+// Adds hearings on one day until there are `total`. The seventh, say, is called "Case 7".
+pub fn filled(take docket: Docket, total: Int, day: Day) -> Docket {
+  for number in docket.hearings.size + 1..=total { docket.add_hearing("Case {number}", day) }
+  docket
 }
 
 pub const test_call = StepId(2)
