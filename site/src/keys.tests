@@ -1,6 +1,6 @@
 // The keyboard's way into a cell's details, and back out.
 import test_tabs { css, open_tab }
-import ./pages { cell_at, hold, open_grid, saved }
+import ./pages { cell_at, hold_key, open_grid, saved }
 import ./rules/docket { Docket }
 import ./rules/helpers { adams, baker, filled, march, notice, test_call, two_steps }
 
@@ -16,7 +16,7 @@ test "among 300 hearings, a deadline is opened, marked done and left with the ke
   tab.focus("Date of Baker")
   for _ in 0..2 { tab.press("tab") }
   expect tab.is_focused(cell_at(baker, notice))
-  hold(tab, "enter")
+  hold_key(tab, "enter")
   expect tab.is_focused("Done on") and saved(tab) == long_grid()
   tab.press("enter")
   expect tab.texts(cell_at(baker, notice)) == ["Mon, Mar 8 Done Mar 1"]
@@ -47,10 +47,10 @@ test "every way in and out of the details takes the keyboard along, and records 
   tab.focus(opener)
   for key in ["enter", "space"] {
     for way_out in ["escape", "enter", "space", "click"] {
-      hold(tab, key)
+      hold_key(tab, key)
       expect tab.is_focused("Done on")
       if way_out is "enter" | "space" { tab.focus("Close details") }
-      if way_out == "click" { tab.click("Close details") } else { hold(tab, way_out) }
+      if way_out == "click" { tab.click("Close details") } else { hold_key(tab, way_out) }
       expect not tab.is_visible("Close details") and tab.is_focused(opener)
       expect saved(tab) == two_steps()
     }
@@ -61,7 +61,7 @@ test "a click on a deadline leaves the keyboard in the grid, and Enter then goes
   tab = open_grid(two_steps())
   tab.click(cell_at(baker, notice))
   expect tab.is_visible("Done on") and tab.is_focused(cell_at(baker, notice))
-  hold(tab, "enter")
+  hold_key(tab, "enter")
   expect tab.is_focused("Done on") and saved(tab) == two_steps()
 }
 

@@ -4,7 +4,8 @@ import ./pages {
   cell_at, choose, findings, list_sizes, open_grid, open_rules, retype, row, saved, switch_setting,
 }
 import ./rules/helpers {
-  adams, baker, booking, call, cruz, interpreter, notice, objection, three_hearings, two_hearings,
+  adams, baker, booking, cruz, interpreter, notice, objection, test_call, three_hearings,
+  two_hearings,
 }
 
 with test_tabs
@@ -27,7 +28,7 @@ test "a cell that isn't needed keeps its dates through a move, until it's marked
 
 test "a cell that isn't needed keeps its completions, and is left out of the planner's counts" {
   tab = open_grid(three_hearings())
-  choose(tab, adams, call, "Not needed")
+  choose(tab, adams, test_call, "Not needed")
   expect tab.texts(css(".progress, .completions.muted li"))
     == ["Not needed for this hearing.", "Done Fri, Feb 26"]
   expect saved(tab)?.completions == three_hearings().completions
@@ -58,7 +59,7 @@ test "a step with no possible day stays flagged when it isn't needed, but leaves
   tab.click("Save step")
   expect row(tab, baker)[3] == "Thu, Mar 18 from Mon, Mar 22 No possible day"
   expect list_sizes(tab)[0] == 4
-  choose(tab, baker, call, "Not needed")
+  choose(tab, baker, test_call, "Not needed")
   expect row(tab, baker)[3] == "Thu, Mar 18 from Mon, Mar 22 No possible day Not needed"
   expect list_sizes(tab)[0] == 3
 }
@@ -103,7 +104,7 @@ test "a step that's only when asked for needs a completion or her choice, which 
 test "her choice wins over a completion, and can be made before the setting is on" {
   tab = open_grid(three_hearings())
   choose(tab, adams, interpreter, "Not needed")
-  choose(tab, baker, call, "Needed")
+  choose(tab, baker, test_call, "Needed")
   switch_setting(tab, "Test call", "Only when asked for")
   expect tab.texts(css(".unneeded .deadline"))
     == ["Thu, Feb 25", "Mon, Mar 15", "Wed, Feb 17", "Mon, Feb 22"]

@@ -7,7 +7,8 @@ import ./pages {
 import ./rules/changes { Change }
 import ./rules/docket { Docket, HearingId }
 import ./rules/helpers {
-  adams, after, baker, call, cruz, day_of, interpreter, march, notice, objection, three_hearings,
+  adams, after, baker, cruz, day_of, interpreter, march, notice, objection, test_call,
+  three_hearings,
 }
 import ./rules/rulebook { StepId }
 
@@ -17,7 +18,7 @@ const field = "Date that an order gives"
 
 fn order_lines(tab: BrowserTab) -> List<Text> { tab.texts(css(".order p")) }
 
-fn recount(tab: BrowserTab, step: Str, length: Str, unit: Str, roll: Str? = none) {
+fn set_deadline_rule(tab: BrowserTab, step: Str, length: Str, unit: Str, roll: Str? = none) {
   open_rules(tab, step)
   tab.type("Deadline: how many days", length)
   tab.type("Deadline: kind of day", unit)
@@ -104,7 +105,7 @@ test "an order has no ≈, and outlasts the work that its rule counts from and a
 test "an order stays through a move, and the planner and the report allow for it" {
   set_time_limit(120s)
   tab = open_grid(three_hearings())
-  enter_order(tab, baker, call, "2027-03-17")
+  enter_order(tab, baker, test_call, "2027-03-17")
   tab.click("Move Baker")
   expect tab.is_visible("Mar 24: nothing to repeat")
   expect tab.is_visible("Mar 25: nothing to repeat, 1 can't be on time")
@@ -122,7 +123,7 @@ test "an order stays through a move, and the planner and the report allow for it
 
 test "a move's report names each needed step that's set by order, even if it's done" {
   var docket = three_hearings()
-  for step in [objection, interpreter, call] { docket.enter_order(adams, step, march(2)) }
+  for step in [objection, interpreter, test_call] { docket.enter_order(adams, step, march(2)) }
   docket.choose(adams, interpreter, false)
   tab = open_grid(docket)
   retype(tab, "Adams", "3/5")
@@ -157,7 +158,7 @@ test "entering an order chooses Needed, and choosing Not needed keeps the order"
 test "an order is out of sight while its hearing is finished, and goes when that's removed" {
   set_time_limit(120s)
   tab = open_grid(three_hearings())
-  enter_order(tab, cruz, call, "2027-02-23")
+  enter_order(tab, cruz, test_call, "2027-02-23")
   finish(tab, "Cruz", "Held")
   tab.click("Show finished (1)")
   expect row(tab, cruz)[3] == ""
@@ -212,10 +213,16 @@ test "an order under a rule that counts after rolls earlier only while that rule
   enter_order(tab, baker, objection, "2027-03-13")
   expect row(tab, baker)[1] == "Mon, Mar 15 By order"
   expect order_roll_in_dialog(tab, "Objection") == ["An order on a closed day rolls later."]
-  recount(tab, "Objection", "3", "calendar days", roll: "earlier, to the court day before")
+  set_deadline_rule(
+    tab,
+    "Objection",
+    "3",
+    "calendar days",
+    roll: "earlier, to the court day before",
+  )
   expect row(tab, baker)[1] == "Fri, Mar 12 By order"
   expect order_roll_in_dialog(tab, "Objection") == ["An order on a closed day rolls earlier."]
-  recount(tab, "Objection", "3", "court days")
+  set_deadline_rule(tab, "Objection", "3", "court days")
   expect row(tab, baker)[1] == "Mon, Mar 15 By order"
 }
 
@@ -225,9 +232,9 @@ test "an order under a rule that counts before rolls later only while that rule 
   enter_order(tab, baker, notice, "2027-03-06")
   expect row(tab, baker)[..2] == ["Fri, Mar 5 By order", "≈ Wed, Mar 10"]
   expect order_roll_in_dialog(tab, "Notice") == ["An order on a closed day rolls earlier."]
-  recount(tab, "Notice", "14", "calendar days", roll: "later, to the next court day")
+  set_deadline_rule(tab, "Notice", "14", "calendar days", roll: "later, to the next court day")
   expect row(tab, baker)[..2] == ["Mon, Mar 8 By order", "≈ Thu, Mar 11"]
-  recount(tab, "Notice", "10", "court days")
+  set_deadline_rule(tab, "Notice", "10", "court days")
   expect row(tab, baker)[0] == "Fri, Mar 5 By order"
   expect order_roll_in_dialog(tab, "Notice") == ["An order on a closed day rolls earlier."]
 }
@@ -237,7 +244,7 @@ test "an order needs a date from 1900 to 2199, and the next cell starts afresh" 
   tab = open_grid(three_hearings())
   enter_order(tab, baker, notice, each("", "1899-12-31", "2200-01-01"))
   expect tab.is_visible(problem) and tab.is_disabled("Undo")
-  tab.click(cell_at(baker, call))
+  tab.click(cell_at(baker, test_call))
   expect not tab.is_visible(problem) and tab.value(field) == ""
 }
 
@@ -271,19 +278,19 @@ test "the field follows an order that another tab changes or undoes" {
 test "a frozen tab can't change an order in a hearing that has been finished or replaced" {
   set_time_limit(120s)
   (is_replaced, action) = (each(false, true), each("Change order", "Remove the order"))
-  mine = open_grid(with_order(cruz, call, 3))
-  mine.click(cell_at(cruz, call))
+  mine = open_grid(with_order(cruz, test_call, 3))
+  mine.click(cell_at(cruz, test_call))
   their_work: List<Change> = if is_replaced {
     [
       :remove_hearing(cruz),
       :add_hearing("Diaz", day_of("2027-02-24")),
-      :enter_order(cruz, call, march(9)),
+      :enter_order(cruz, test_call, march(9)),
     ]
   } else {
     [:finish_hearing(cruz, :held)]
   }
 
-  theirs = after(their_work, from: with_order(cruz, call, 3))
+  theirs = after(their_work, from: with_order(cruz, test_call, 3))
   save_elsewhere(mine, theirs, is_heard: false)
   mine.type(field, "2027-03-04")
   mine.click(action)

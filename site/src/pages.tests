@@ -97,7 +97,7 @@ pub fn enter_order(tab: BrowserTab, hearing: HearingId, step: StepId, date: Str)
   tab.click(if tab.is_visible("Change order") { "Change order" } else { "Enter order" })
 }
 
-pub fn hold(tab: BrowserTab, key: Str) {
+pub fn hold_key(tab: BrowserTab, key: Str) {
   tab.key_down(key)
   for _ in 0..3 { tab.key_repeat(key) }
   tab.key_up(key)

@@ -5,7 +5,7 @@ import ./pages {
 import ./rules/calendar { Closure }
 import ./rules/docket { Docket }
 import ./rules/helpers {
-  adams, baker, booking, call, cruz, march, mark_done, notice, three_hearings, two_hearings,
+  adams, baker, booking, cruz, march, mark_done, notice, test_call, three_hearings, two_hearings,
 }
 
 with test_tabs
@@ -58,7 +58,7 @@ test "whatever was open on a removed hearing stays closed when another takes its
   expect mine.is_visible("Date of Cruz") and mine.count(css(".details, dialog[open]")) == 0
 }
 
-const recount = "Another tab has changed how many completions would go."
+const miscounted = "Another tab has changed how many completions would go."
 
 fn says_would_go(tab: BrowserTab, number: Str) -> Bool {
   tab.texts(css("dialog p")).any(text => " {text}".contains(" {number} would go"))
@@ -80,7 +80,7 @@ test "clearing the grid or removing a step counts the completions that are out o
 
   tab.press("enter")
   tab.click("Remove it")
-  expect saved(tab)?.completions == docket.completions.filter(it => it.step != call)
+  expect saved(tab)?.completions == docket.completions.filter(it => it.step != test_call)
   expect tab.count(css("dialog")) == 0 and tab.count(css(".step-heading")) == 3
   tab.click("Undo")
   expect saved(tab) == docket
@@ -97,13 +97,15 @@ test "she's asked again if another tab changes how many would go, and a double c
   }
 
   var theirs = three_hearings()
-  mark_done(edit theirs, cruz, call, march(1))
+  mark_done(edit theirs, cruz, test_call, march(1))
   save_elsewhere(tab, theirs, is_heard: each(false, true))
   tab.double_click(accept)
-  expect saved(tab) == theirs and says_would_go(tab, number) and tab.has_text(css("body"), recount)
+  expect saved(tab) == theirs
+    and says_would_go(tab, number)
+    and tab.has_text(css("body"), miscounted)
   wait(1s)
   tab.click(accept)
-  expect saved(tab)?.times_done(call) == 0
+  expect saved(tab)?.times_done(test_call) == 0
 }
 
 test "a frozen tab that knows of no completion still asks before it removes one with its step" {
@@ -118,8 +120,8 @@ test "a frozen tab that knows of no completion still asks before it removes one 
 test "a new step has none of a removed one's work, choices or orders, and Undo brings them back" {
   set_time_limit(120s)
   tab = open_grid(three_hearings())
-  enter_order(tab, baker, call, "2027-03-17")
-  choose(tab, cruz, call, "Not needed")
+  enter_order(tab, baker, test_call, "2027-03-17")
+  choose(tab, cruz, test_call, "Not needed")
   ask_to_remove(tab, "Test call")
   expect says_would_go(tab, "1 completion")
   tab.click("Remove it")

@@ -51,7 +51,7 @@ test "the same day can be recorded again for the new date, and removed by itself
   expect row(tab, baker)[0] == "Mon, Mar 15 Repeat: done Mar 1"
 }
 
-test "the last release's grid or backup opens as it was, and remembers its hearings' dates" {
+test "a grid or backup from before steps had settings opens as it was, and remembers its dates" {
   set_time_limit(120s)
   tab = open_tab("/")
   tab.resize(1440, 900)

@@ -1,6 +1,6 @@
 // Every move shows its report, in a window of any width.
 import test_tabs { BrowserTab, css, wait }
-import ./pages { cell_at, enter_order, findings, finish, hold, open_grid, retype, saved }
+import ./pages { cell_at, enter_order, findings, finish, hold_key, open_grid, retype, saved }
 import ./rules/docket { Hearing }
 import ./rules/helpers { adams, baker, cruz, filled, march, notice, objection, three_hearings }
 
@@ -23,7 +23,7 @@ fn move(tab: BrowserTab, hearing: Hearing, date: Str, way: Way) {
 
   match way {
     :key(key) => tab.press(key)
-    :held_enter => hold(tab, "enter")
+    :held_enter => hold_key(tab, "enter")
     :click(target) => tab.click(target)
     :planner_key => tab.press("enter")
     :planner_button => tab.click("Move hearing")

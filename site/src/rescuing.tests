@@ -108,7 +108,7 @@ test "damage is noticed while the page is open, even by a frozen tab that saves 
   expect rescued(tab) == cut_text().bytes
 }
 
-test "a text that the last release put aside is within reach" {
+test "a text that was put aside before the page opened is within reach" {
   tab = open_grid(two_steps())
   tab.store(:unsent, "docket.unread", cut_text())
   tab.reload()

@@ -56,10 +56,22 @@ fn march_limit(day: Int) -> Limit {
   Limit { rule: Rule { period: court_days(0) }, count }
 }
 
+pub const adams = HearingId(1)
+pub const baker = HearingId(2)
+pub const cruz = HearingId(3)
+
+// Every grid below begins with Notice.
 pub const notice = StepId(1)
+
+// The other steps of `four_steps` and `two_hearings`.
 pub const reply = StepId(2)
 pub const booking = StepId(3)
 pub const link_test = StepId(4)
+
+// The other steps of `three_hearings`. Of these, `two_steps` has just Test call.
+pub const objection = StepId(2)
+pub const interpreter = StepId(3)
+pub const test_call = StepId(4)
 
 // These use each kind of anchor, and Booking counts from a column on its right.
 pub fn four_steps() -> Rulebook {
@@ -91,9 +103,6 @@ pub fn four_steps() -> Rulebook {
 
   Rulebook.of(steps) else panic("these don't count in a circle")
 }
-
-pub const adams = HearingId(1)
-pub const baker = HearingId(2)
 
 // Adams is heard on March 23 and Baker on March 4, and the court is closed on March 26.
 pub fn two_hearings() -> Docket {
@@ -134,8 +143,6 @@ pub fn filled(take docket: Docket, total: Int, day: Day) -> Docket {
   docket
 }
 
-pub const test_call = StepId(2)
-
 // Adams is heard on March 4 with both steps done, and Baker on March 22 with neither.
 pub fn two_steps() -> Docket {
   first = Hearing { id: adams, name: "Adams", day: march(4) }
@@ -157,11 +164,6 @@ pub fn two_steps() -> Docket {
     ],
   })
 }
-
-pub const cruz = HearingId(3)
-pub const objection = StepId(2)
-pub const interpreter = StepId(3)
-pub const call = StepId(4)
 
 // Adams is heard on March 4 with every step done, and Baker on March 22 with none. Cruz was set for
 // February 24, with only its notice done.
@@ -188,7 +190,7 @@ pub fn three_hearings() -> Docket {
         is_on_request: true,
       },
       Step {
-        id: call,
+        id: test_call,
         name: "Test call",
         deadline: Rule { period: court_days(-2) },
         earliest: Rule { period: calendar_days(-7, roll: :forward) },
@@ -200,7 +202,7 @@ pub fn three_hearings() -> Docket {
       first.completion(notice, day_of("2027-02-16")),
       first.completion(objection, day_of("2027-02-18")),
       first.completion(interpreter, day_of("2027-02-22")),
-      first.completion(call, day_of("2027-02-26")),
+      first.completion(test_call, day_of("2027-02-26")),
       third.completion(notice, day_of("2027-02-09")),
     ],
   })

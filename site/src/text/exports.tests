@@ -1,6 +1,6 @@
 import ../rules/changes
 import ../rules/helpers {
-  adams, baker, call, court_days, cruz, day_of, march, mark_done, notice, three_hearings,
+  adams, baker, court_days, cruz, day_of, march, mark_done, notice, test_call, three_hearings,
   two_hearings,
 }
 import ../rules/rulebook { Anchor, Rule, Step, StepId }
@@ -71,7 +71,7 @@ test "the spreadsheet gives the grid's notes for work that's not needed, or was 
 test "the spreadsheet gives an order's date and says so, unless its hearing is finished" {
   var docket = three_hearings()
   docket.enter_order(adams, notice, day_of("2027-02-12"))
-  docket.enter_order(cruz, call, day_of("2027-02-23"))
+  docket.enter_order(cruz, test_call, day_of("2027-02-23"))
   docket.set_outcome(cruz, :held)
   lines = lines_of(docket)
   expect lines[0] == "Adams|2027-03-04|Notice||2027-02-12|2027-02-16|Done late, Feb 16. By order"
