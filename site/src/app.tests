@@ -111,3 +111,30 @@ test "Done late and Overdue are both red, and are drawn differently" {
   expect tab.texts(css(".step-cell .danger.done-late")) == ["Done late, Feb 16"]
   expect tab.texts(css(".step-cell .danger:not(.done-late)")) == ["Overdue"]
 }
+
+test "what's typed in either form outlasts another section, and the turn of a tablet" {
+  set_time_limit(120s)
+  fields: List<(Text, Text, Text)> = [
+    ("Grid", "New case", "Cruz"),
+    ("Grid", "New hearing date", "3/30"),
+    ("Closures", "Closed for", "Storm"),
+    ("Closures", "First day", "2027-03-18"),
+    ("Closures", "Last day, if several", "2027-03-19"),
+  ]
+  tab = open_grid()
+  tab.resize(820, 1180)
+  for (section, field, text) in fields {
+    tab.click(section)
+    tab.type(field, text)
+  }
+
+  tab.click("To do")
+  tab.resize(1180, 820)
+  tab.click("Closures")
+  expect fields.map(it => tab.value(it.1)) == fields.map(it => it.2)
+}
+
+test "nothing that's clicked or typed at random breaks the page" {
+  set_time_limit(120s)
+  open_tab("/").run_random_steps(80)
+}

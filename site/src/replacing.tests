@@ -142,3 +142,10 @@ test "another tab's change doesn't hold up a backup if the same would be lost" {
   tab.click("Replace")
   expect saved(tab) == without_the_test_call()
 }
+
+test "a file that isn't a backup changes nothing" {
+  tab = open_grid()
+  open_file(tab, "Case,Hearing")
+  expect tab.is_visible("That file isn't a backup from this page, so nothing was changed.")
+  expect tab.count(css(".step-cell")) == 8
+}

@@ -1,10 +1,11 @@
-// A saved grid that can't be read is kept within the clerk's reach.
+// A saved grid that can't be read is kept within the clerk's reach. These tests write to
+// storage directly, since what they put there is seldom a grid.
 import json
 import random
-import test_tabs { BrowserTab, css, open_tab, wait }
+import test_tabs { BrowserTab, css, open_tab, role, wait }
 import ./pages { open_file, open_grid, saved }
 import ./rules/docket { Docket }
-import ./rules/helpers { two_steps }
+import ./rules/helpers { two_hearings, two_steps }
 
 with test_tabs
 
@@ -24,6 +25,11 @@ fn open_damaged(text: Str = cut_text()) -> BrowserTab {
 }
 
 fn is_warned(tab: BrowserTab) -> Bool { tab.has_text(css("body"), "can't be read") }
+
+test "the page says so when its saved grid can't be read" {
+  tab = open_damaged("damaged")
+  expect tab.has_text(role(:alert), "can't be read")
+}
 
 test "the warning outlasts the first edit" {
   tab = open_damaged()
@@ -123,6 +129,15 @@ test "of several unreadable grids, the latest is offered" {
     carry_on(tab, :add)
     expect rescued(tab) == "damage {number}".bytes
   }
+}
+
+test "a backup can be opened in place of a grid that can't be read" {
+  tab = open_tab("/")
+  tab.store(:unsent, "docket", "damaged")
+  open_file(tab, json.encode(two_hearings()))
+  tab.click("Replace")
+  tab.reload()
+  expect tab.count(css(".step-cell")) == 8
 }
 
 fn discard(tab: BrowserTab) {

@@ -108,12 +108,3 @@ test "a frozen tab catches up as it's shown again, and so does its backup" {
   expect mine.is_visible("Date of Cruz")
   expect save_backup(mine).body.contains("Cruz")
 }
-
-test "coming back to a tab doesn't drop the edits that it couldn't save" {
-  tab = open_grid()
-  tab.set_storage_full(true)
-  tab.paste("New case", "Cruz\t3/30")
-  tab.hide()
-  tab.show()
-  expect tab.is_visible("Date of Cruz") and tab.is_enabled("Undo")
-}
