@@ -1,20 +1,51 @@
 #!/usr/bin/env node
 // Prints the built site and reads each sheet back, since a page test isn't split into sheets.
 import assert from "node:assert/strict";
-import fs from "node:fs";
 import test from "node:test";
 import { withPrinter } from "./paper/printer.mjs";
 import { readSheets, squeezed } from "./paper/sheets.mjs";
 
+const february = (day) => Date.UTC(2027, 1, day) / 86_400_000;
 const march = (day) => Date.UTC(2027, 2, day) / 86_400_000;
 
-// Adams, Baker and Cruz, all open and with four steps, and then these cases on March 24.
+// A negative length counts backward.
+function rule(length, unit, anchor = "hearing", roll = "backward") {
+  const direction = length < 0 ? "backward" : "forward";
+  return { period: { length: Math.abs(length), unit, direction, roll }, anchor };
+}
+
+const notice = { id: 1, name: "Notice", deadline: rule(-10, "court_days"), repeats_on_move: true };
+const objection = { id: 2, name: "Objection", deadline: rule(3, "court_days", { completion_of: 1 }) };
+const interpreter = { id: 3, name: "Interpreter", deadline: rule(-5, "court_days"), is_on_request: true };
+const testCall = {
+  id: 4,
+  name: "Test call",
+  deadline: rule(-2, "court_days"),
+  earliest: rule(-7, "calendar_days", "hearing", "forward"),
+};
+
+const adams = { id: 1, name: "Adams", day: march(4) };
+const baker = { id: 2, name: "Baker", day: march(22) };
+const cruz = { id: 3, name: "Cruz", day: february(24) };
+
+const done = (hearing, step, day) =>
+  ({ hearing: hearing.id, step: step.id, day, hearing_day: hearing.day });
+
+// A backup of the page tests' `three_hearings`, and then these cases on March 24.
 function gridWith(names) {
-  const grid = JSON.parse(fs.readFileSync("site/src/rules/grid_without_orders.json"));
-  delete grid.hearings[2].outcome;
-  grid.choices = [];
-  grid.hearings.push(...names.map((name, at) => ({ id: 4 + at, name, day: march(24) })));
-  return grid;
+  const added = names.map((name, at) => ({ id: 4 + at, name, day: march(24) }));
+  return {
+    rulebook: [notice, objection, interpreter, testCall],
+    calendar: { closures: [] },
+    hearings: [adams, baker, cruz, ...added],
+    completions: [
+      done(adams, notice, february(16)),
+      done(adams, objection, february(18)),
+      done(adams, interpreter, february(22)),
+      done(adams, testCall, february(26)),
+      done(cruz, notice, february(9)),
+    ],
+  };
 }
 
 const numbered = (count) => Array.from({ length: count }, (_, at) => `Case ${4 + at}`);
@@ -22,11 +53,9 @@ const numbered = (count) => Array.from({ length: count }, (_, at) => `Case ${4 +
 // The steps take turns at no earliest date, and at the wordiest heading that their names allow.
 function gridWithSteps(count, name) {
   const grid = { ...gridWith(numbered(Math.max(15, count / 2))), completions: [] };
-  const [notice, objection] = grid.rulebook;
-  const period = { length: 28, unit: "calendar_days", direction: "backward", roll: "backward" };
   const wordy = {
     ...objection,
-    earliest: { period, anchor: { deadline_of: 1 } },
+    earliest: rule(-28, "calendar_days", { deadline_of: 1 }),
     repeats_on_move: true,
     is_on_request: true,
   };
