@@ -1,5 +1,5 @@
 // Takes the keyboard into a cell's details, and back to whatever opened them. It also keeps it
-// from being lost when a hearing is finished or reopened.
+// from being lost when a move's report closes, or a hearing is finished or reopened.
 import ./rules/docket { HearingId }
 import ./rules/rulebook { StepId }
 
@@ -8,9 +8,11 @@ pub type Opener = deadline | to_do_item
 // What a cell is called in the grid and on the to-do list.
 pub fn cell_key(hearing: HearingId, step: StepId) -> HtmlName { "{Int(hearing)}-{Int(step)}" }
 
+// Enter and Space press a button with no click.
+pub fn is_by_key(click: PointerEvent) -> Bool { click.click_count == 0 }
+
 pub fn enter_details(opener: Opener, click: PointerEvent) {
-  // Enter and Space press a button with no click.
-  if click.click_count == 0 {
+  if is_by_key(click) {
     Window.focus("done-on")
   } else if opener is :to_do_item {
     // The details take the list's place, so the keyboard can't stay there.

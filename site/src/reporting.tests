@@ -143,3 +143,24 @@ test "in a narrow window, a click that saves a date shows the report, and the ne
   tab.click(cell_at(baker, notice))
   expect findings(tab).is_empty() and tab.is_visible("Due in 7 calendar days.")
 }
+
+test "a report that's shown with a cell's details goes at the next press, and leaves them as they are" {
+  tab = open_grid(three_hearings())
+  tab.type("Date of Adams", "3/9")
+  tab.click(cell_at(baker, notice))
+  tab.type("Done on", "2027-02-26")
+  expect findings(tab) == adams_findings
+  tab.point_at(cell_at(baker, notice), 10.0, 10.0)
+  tab.pointer_down()
+  expect findings(tab).is_empty()
+  tab.pointer_up()
+  expect findings(tab).is_empty() and tab.value("Done on") == "2027-02-26"
+}
+
+test "a report that has been closed doesn't come back with a to-do item's details" {
+  tab = open_grid(three_hearings())
+  retype(tab, "Adams", "3/9")
+  tab.click("Close details")
+  tab.click(css("#item-2-1"))
+  expect findings(tab).is_empty() and tab.is_visible("Due in 7 calendar days.")
+}

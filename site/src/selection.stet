@@ -1,4 +1,4 @@
-// What the clerk has opened to look at more closely.
+// What the clerk has opened to look at more closely: a cell's details, a move's report, or both.
 import page
 import ./desk
 import ./keyboard { Opener }
@@ -7,42 +7,56 @@ import ./rules/docket { Hearing, HearingId }
 import ./rules/rulebook { StepId }
 
 pub data Move { hearing: HearingId, from: EnteredDay, to: EnteredDay }
-pub type Subject = cell(HearingId, StepId) | move(Move)
+pub type Subject = cell(HearingId, StepId) | report
 
 var chosen: Subject? = none
 var opener = Opener.deadline
+var last_move: Move? = none
+var has_moved_since_press = false
 
-// A press on a deadline saves a date that was being retyped, and its click then opens that cell.
-// She hasn't seen the move's report by then, so it's shown with the cell's details.
-pub var move_since_press: Move? = none
-
-// What was chosen may since have been removed, finished or undone.
-pub live subject: Subject? = if @chosen is some(chosen) and still_exists(chosen) {
-  chosen
+// The last move, unless it has been undone or its hearing has been moved again, finished or
+// removed.
+live standing_move: Move? = if @last_move is some(move)
+    and desk.docket.open_hearing(move.hearing)?.day == move.to {
+  move
 } else {
   none
 }
 
-// Otherwise it would open again when a new hearing or step was given the same id.
+// What was chosen, unless it has gone since.
+pub live subject: Subject? = match @chosen {
+  some(:cell(hearing, step)) if is_in_grid(hearing, step) => @chosen
+  some(:report) if @standing_move is not none => @chosen
+  else => none
+}
+
+// The move whose report is showing. A report opens by itself, and gives way to the next details
+// that she opens. But a press on a deadline saves a date that she was retyping, and its click then
+// opens that cell before she has seen the report. So those two show together, until her next press.
+pub live reported: Move? = match @subject {
+  some(:report) => @standing_move
+  some(:cell(_, _)) if @has_moved_since_press => @standing_move
+  else => none
+}
+
+// Otherwise it would come back after an Undo, or when a new hearing or step was given the same id.
 task forget_what_has_gone {
-  run while @chosen is not none and @subject is none
+  run while @chosen != @subject or @last_move != @standing_move
 
-  if page.exists(".details :focus") { close() } else { close_in_place() }
+  if @chosen != @subject {
+    if page.exists(".details :focus") { close() } else { close_in_place() }
+  }
+
+  @last_move = @standing_move
 }
 
-task forget_a_move_that_has_gone {
-  run while @move_since_press is some(move) and not still_exists(:move(move))
-
-  @move_since_press = none
-}
-
-pub fn begin_press() { @move_since_press = none }
+pub fn begin_press() { @has_moved_since_press = false }
 
 pub fn open_cell(hearing: HearingId, step: StepId, from: Opener, click: PointerEvent) {
   claim never uses Storage.set
 
-  // A key or a to-do item begins no press on a deadline.
-  if click.click_count == 0 or from is :to_do_item { @move_since_press = none }
+  // Only a pointer on a deadline has begun its press already.
+  if keyboard.is_by_key(click) or from is :to_do_item { begin_press() }
   @chosen = :cell(hearing, step)
   @opener = from
   keyboard.enter_details(from, click)
@@ -51,10 +65,10 @@ pub fn open_cell(hearing: HearingId, step: StepId, from: Opener, click: PointerE
 pub fn close() {
   claim never uses Storage.set
 
-  match @chosen {
-    some(:cell(hearing, step)) => keyboard.return_to(@opener, hearing, step)
-    some(:move(move)) => keyboard.return_from_report(move.hearing)
-    none => {}
+  match (@chosen, @last_move) {
+    (some(:cell(hearing, step)), _) => keyboard.return_to(@opener, hearing, step)
+    (some(:report), some(move)) => keyboard.return_from_report(move.hearing)
+    else => {}
   }
 
   close_in_place()
@@ -67,15 +81,12 @@ pub fn close_in_place() { @chosen = none }
 pub fn move_and_report(hearing: Hearing, to: EnteredDay) {
   move = Move { hearing: hearing.id, from: hearing.day, to }
   if to != hearing.day and desk.apply_or_warn(:move_hearing(hearing.id, to)) {
-    @chosen = :move(move)
-    @move_since_press = move
+    @chosen = :report
+    @last_move = move
+    @has_moved_since_press = true
   }
 }
 
-fn still_exists(wanted: Subject) -> Bool {
-  match wanted {
-    :cell(hearing, step) =>
-      desk.docket.open_hearing(hearing) is not none and desk.rulebook.step(step) is not none
-    :move(move) => desk.docket.open_hearing(move.hearing)?.day == move.to
-  }
+fn is_in_grid(hearing: HearingId, step: StepId) -> Bool {
+  desk.docket.open_hearing(hearing) is not none and desk.rulebook.step(step) is not none
 }

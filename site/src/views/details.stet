@@ -8,7 +8,12 @@ import ../text/dates
 import ./cell_details { CellDetails }
 import ./move_report { MoveReport }
 
+// What's said of a move, whether it fills the frame or is shown with a cell's details.
+data Report { case: Text, summary: Text, shifts: List<Shift> }
+
 pub view Details(subject: Subject) {
+  live report = report_on(selection.reported)
+
   match subject {
     :cell(hearing_id, step_id) => {
       hearing = desk.docket.hearing(hearing_id) else return
@@ -17,37 +22,33 @@ pub view Details(subject: Subject) {
         title={step.name}
         subtitle="{hearing.name}, hearing on {dates.with_weekday(hearing.day, desk.today)}"
       >
-        if selection.move_since_press is some(move) { <MoveCard move={move}/> }
+        if @report is some(report) {
+          <section class="card move-card">
+            <hgroup><h3>{report.case}</h3><p>{report.summary}</p></hgroup>
+            <MoveReport shifts={report.shifts}/>
+          </section>
+        }
         // The form offers today's date, so it starts over on a new day too.
         <CellDetails key={(hearing_id, step_id, desk.today)} hearing={hearing} step={step}/>
       </Frame>
     }
-    :move(move) => {
-      hearing = desk.docket.hearing(move.hearing) else return
-      <Frame title={hearing.name} subtitle={move_text(move)}>
-        <MoveReport shifts={shifts_of(hearing, move)}/>
+    :report => if @report is some(report) {
+      <Frame title={report.case} subtitle={report.summary}>
+        <MoveReport shifts={report.shifts}/>
       </Frame>
     }
   }
 }
 
-// A move's report, set apart from the cell's details that it's shown with.
-view MoveCard(move: Move) {
-  hearing = desk.docket.hearing(move.hearing) else return
-
-  <section class="card move-card">
-    <hgroup><h3>{hearing.name}</h3><p>{move_text(move)}</p></hgroup>
-    <MoveReport shifts={shifts_of(hearing, move)}/>
-  </section>
-}
-
-fn move_text(move: Move) -> Text {
-  verb = if move.to > move.from { "Postponed" } else { "Brought forward" }
-  "{verb} from {dates.short(move.from, desk.today)} to {dates.short(move.to, desk.today)}"
-}
-
-fn shifts_of(hearing: Hearing, move: Move) -> List<Shift> {
-  moves.shifts(desk.docket, Hearing { ..hearing, day: move.from }, move.to)
+fn report_on(reported: Move?) -> Report? {
+  Move { hearing: id, from, to } = try reported
+  hearing = try desk.docket.hearing(id)
+  verb = if to > from { "Postponed" } else { "Brought forward" }
+  Report {
+    case: hearing.name,
+    summary: "{verb} from {dates.short(from, desk.today)} to {dates.short(to, desk.today)}",
+    shifts: moves.shifts(desk.docket, Hearing { ..hearing, day: from }, to),
+  }
 }
 
 view Frame(title: Str, subtitle: Str, children: view()) {

@@ -50,8 +50,9 @@ view Sidebar() {
     <Sections offered={Section.all[1..]}/>
   </aside>
   if selection.subject is some(subject) {
-    // The key scrolls each new subject back to its top.
-    <aside class="sidebar padded" key={subject}><Details subject={subject}/></aside>
+    // The key scrolls each new cell or report back to its top.
+    move = if subject is :report { selection.reported } else { none }
+    <aside class="sidebar padded" key={(subject, move)}><Details subject={subject}/></aside>
   }
 }
 
