@@ -88,6 +88,7 @@ test "bringing a hearing forward can revive one step and squeeze out another" {
     "Already overdue: Booking",
     "Done too late: Notice",
   ]
+  expect [".success", ".danger"].map(tone => tab.count(css(".findings {tone}"))) == [2, 3]
 }
 
 test "the planner shows what each day would cost" {

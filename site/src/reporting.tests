@@ -117,6 +117,8 @@ test "a report's findings come in one order" {
     "Done too late: Objection",
     "Set by order, and not moved: Objection",
   ]
+  expect tab.texts(css(".findings :is(.warning, .primary) b"))
+    == ["Notice and Test call", "Objection"]
 }
 
 test "a report that's shown with a cell's details goes for good when its hearing is finished" {

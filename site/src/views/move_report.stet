@@ -1,37 +1,44 @@
 // Says what a move does, or would do, to each of a hearing's steps.
 import locale
 import ../desk
+import ../rules/days { Day }
 import ../rules/moves { Shift }
+import ../text/wording { Tone }
 import ./step_cell { Flags, deadline_text }
 
-pub view MoveReport(shifts: [Shift]) {
-  live stale = names_where(shifts, shift => shift.after.needs_repeating())
-  live revived = names_where(shifts, shift => shift.counts_again())
-  live impossible = names_where(shifts, shift => shift.after.has_conflict())
-  live overdue = names_where(shifts, shift => shift.after.is_overdue(desk.today))
-  live late = names_where(shifts, shift => shift.after.progress() is :late(_))
-  live ordered = names_where(shifts, shift => shift.after.deadline.is_by_order())
+// What a report can say of a step, in the order that it's said.
+table Finding | label: Str | tone: Tone {
+  too_old    | "Too old, and to be repeated" | :warning
+  revived    | "No longer too old"           | :success
+  impossible | "No possible day"             | :danger
+  overdue    | "Already overdue"             | :danger
+  late       | "Done too late"               | :danger
+  ordered    | "Set by order, and not moved" | :primary
+}
 
+// A step that isn't needed is left out of the findings.
+fn Finding.is_true_of(self, shift: Shift, today: Day) -> Bool {
+  shift.after.is_needed and match self {
+    :too_old => shift.after.needs_repeating()
+    :revived => shift.counts_again()
+    :impossible => shift.after.has_conflict()
+    :overdue => shift.after.is_overdue(today)
+    :late => shift.after.progress() is :late(_)
+    :ordered => shift.after.deadline.is_by_order()
+  }
+}
+
+pub view MoveReport(shifts: [Shift]) {
   <div class="findings" role="status">
-    if @stale is some(names) {
-      <p class="alert warning"><span>"Too old, and to be repeated: " <b>{names}</b></span></p>
-    } else {
-      <p class="alert success">"No completed step needs repeating."</p>
-    }
-    if @revived is some(names) {
-      <p class="alert success"><span>"No longer too old: " <b>{names}</b></span></p>
-    }
-    if @impossible is some(names) {
-      <p class="alert danger"><span>"No possible day: " <b>{names}</b></span></p>
-    }
-    if @overdue is some(names) {
-      <p class="alert danger"><span>"Already overdue: " <b>{names}</b></span></p>
-    }
-    if @late is some(names) {
-      <p class="alert danger"><span>"Done too late: " <b>{names}</b></span></p>
-    }
-    if @ordered is some(names) {
-      <p class="alert primary"><span>"Set by order, and not moved: " <b>{names}</b></span></p>
+    for finding in Finding.all {
+      names = shifts.filter(it => finding.is_true_of(it, desk.today)).map(it => it.step.name)
+      if not names.is_empty() {
+        <p class="alert {finding.tone.name}">
+          <span>"{finding.label}: " <b>{locale.list(names)}</b></span>
+        </p>
+      } else if finding is :too_old {
+        <p class="alert success">"No completed step needs repeating."</p>
+      }
     }
   </div>
   <ul class="shifts">
@@ -50,11 +57,4 @@ pub view MoveReport(shifts: [Shift]) {
       </li>
     }
   </ul>
-}
-
-// A step that isn't needed is left out of the findings.
-fn names_where(shifts: [Shift], is_wanted: fn(Shift) -> Bool) -> Text? {
-  names =
-    shifts.filter(shift => shift.after.is_needed and is_wanted(shift)).map(shift => shift.step.name)
-  if names.is_empty() { none } else { locale.list(names) }
 }
