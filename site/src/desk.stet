@@ -53,12 +53,14 @@ pub fn refusal_as_of(shown: Docket, change: Change) -> Refusal? {
 // Makes a change that has no form to show its refusal in.
 pub fn apply_or_warn(change: Change) -> ignorable Bool {
   apply([change]) catch refusal {
-    toasts.show(wording.refusal_text(refusal), kind: :error)
+    warn(refusal)
     return false
   }
 
   true
 }
+
+pub fn warn(refusal: Refusal) { toasts.show(wording.refusal_text(refusal), kind: :error) }
 
 // Fails with a Refusal, and changes nothing, unless the grid has just `counted` completions.
 pub fn clear(counted: Int) { save_as_step(:clear(counted)) }

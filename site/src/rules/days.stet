@@ -19,3 +19,6 @@ pub fn is_weekend(day: Day) -> Bool { weekday(day) >= 5 }
 pub fn monday_of(day: Day) -> Day { day - weekday(day) }
 
 pub fn date_of(day: Day) -> time.Date { time.Date.from_day_number(day) }
+
+// Returns none if a date was left blank, or isn't one that the clerk may enter.
+pub fn entered_day(date: time.Date?) -> EnteredDay? { EnteredDay.of((try date).day_number()) }

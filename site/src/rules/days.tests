@@ -1,4 +1,4 @@
-import ./helpers { day_of, march }
+import ./helpers { march }
 
 test "weekdays agree with the standard calendar" (day: EnteredDay) {
   expect weekday(day) + 1 == date_of(day).weekday()
@@ -10,6 +10,6 @@ test "a weekend is Saturday and Sunday" {
 }
 
 test "days can be entered from 1900 to 2199" {
-  for text in ["1900-01-01", "2199-12-31"] { expect EnteredDay.of(day_of(text)) is not none }
-  for text in ["1899-12-31", "2200-01-01"] { expect EnteredDay.of(day_of(text)) is none }
+  for text in ["1900-01-01", "2199-12-31"] { expect entered_day(time.Date.parse(text)) is not none }
+  for text in ["1899-12-31", "2200-01-01", ""] { expect entered_day(time.Date.parse(text)) is none }
 }

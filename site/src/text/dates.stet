@@ -1,6 +1,6 @@
 // Dates as the clerk reads them and types them.
 import time
-import ../rules/days { Day, EnteredDay, date_of, weekday }
+import ../rules/days { Day, EnteredDay, date_of, entered_day, weekday }
 
 pub const weekday_names: [Str; 7] = [
   "Monday", "Tuesday", "Wednesday", "Thursday", "Friday", "Saturday", "Sunday",
@@ -37,7 +37,7 @@ pub fn parse(
 ) -> EnteredDay? {
   spaced = text.replace("/", " ").replace("-", " ").replace(".", " ").replace(",", " ")
   words = spaced.words().list()
-  date = try match words {
+  date = match words {
     [year, month, day] if year.size == 4 and digits(year) is not none =>
       time.Date.of(try digits(year), try digits(month), try digits(day))
     [year, month, day] if is_year_first and words.all(word => word.size <= 2) =>
@@ -53,7 +53,7 @@ pub fn parse(
     else => none
   }
 
-  EnteredDay.of(date.day_number())
+  entered_day(date)
 }
 
 fn parse_month_and_day(first: Str, second: Str, is_month_first: Bool) -> (Int, Int)? {

@@ -1,5 +1,5 @@
 // Puts rules, cells and refusals into words.
-import ../rules/cell { Cell }
+import ../rules/cell { Cell, Deadline, Limit }
 import ../rules/counting { Direction, Period }
 import ../rules/days { Day }
 import ../rules/refusal { Refusal }
@@ -53,6 +53,20 @@ pub fn settings(step: Step) -> List<Text> {
 pub table roll_text(roll: Direction) -> Str {
   :backward => "rolls earlier"
   :forward  => "rolls later"
+}
+
+// These two give "Thu, Mar 4", after a ≈ if the date is projected.
+pub fn deadline_text(deadline: Deadline, today: Day) -> Text {
+  date_text(deadline.day(), deadline.is_projected(), today)
+}
+
+pub fn limit_text(limit: Limit, today: Day) -> Text {
+  date_text(limit.day(), limit.is_projected, today)
+}
+
+fn date_text(day: Day, is_projected: Bool, today: Day) -> Text {
+  mark = if is_projected { "≈ " } else { "" }
+  "{mark}{dates.with_weekday(day, today)}"
 }
 
 pub fn flags(cell: Cell, today: Day) -> List<Flag> {

@@ -2,18 +2,16 @@
 import icons { Icon }
 import time
 import widgets/tabs
-import widgets/toasts
 import ../desk
 import ../rules/cell { Cell, Limit, Work }
-import ../rules/days { EnteredDay, date_of }
+import ../rules/days { date_of, entered_day }
 import ../rules/docket { Hearing }
 import ../rules/rulebook { Step }
 import ../text/dates
 import ../text/explanation
-import ../text/wording
+import ../text/wording { deadline_text, limit_text }
 import ./day_by_day { DayByDay }
 import ./order_form { OrderForm }
-import ./step_cell { deadline_text, limit_text }
 
 table Edge | title: Str {
   deadline | "Deadline"
@@ -99,7 +97,11 @@ fn limit_at(cell: Cell, edge: Edge) -> Limit {
 }
 
 fn edge_text(cell: Cell, edge: Edge) -> Text {
-  if edge is :deadline { deadline_text(cell.deadline) } else { limit_text(limit_at(cell, edge)) }
+  if edge is :deadline {
+    deadline_text(cell.deadline, desk.today)
+  } else {
+    limit_text(limit_at(cell, edge), desk.today)
+  }
 }
 
 view Completions(hearing: Hearing, step: Step, cell: Cell) {
@@ -112,17 +114,16 @@ view Completions(hearing: Hearing, step: Step, cell: Cell) {
 
   fn record() {
     @problem = none
-    if @date is some(date) and EnteredDay.of(date.day_number()) is some(day) {
-      desk.apply([:record(hearing.completion(step.id, day))]) catch refusal {
-        @problem = wording.refusal_text(refusal)
-
-        // This form goes with its hearing, if another tab has finished or removed that.
-        if desk.docket.open_hearing(hearing.id) is none {
-          toasts.show(wording.refusal_text(refusal), kind: :error)
-        }
-      }
-    } else {
+    day = entered_day(@date) else {
       @problem = "Give the date on which it was done."
+      return
+    }
+
+    desk.apply([:record(hearing.completion(step.id, day))]) catch refusal {
+      @problem = wording.refusal_text(refusal)
+
+      // This form goes with its hearing, if another tab has finished or removed that.
+      if desk.docket.open_hearing(hearing.id) is none { desk.warn(refusal) }
     }
   }
 

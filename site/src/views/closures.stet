@@ -5,7 +5,7 @@ import widgets/toasts
 import ../desk
 import ../rules/calendar { Closure, max_closure_days }
 import ../rules/changes { Change }
-import ../rules/days { EnteredDay }
+import ../rules/days { EnteredDay, entered_day }
 import ../rules/moves
 import ../text/dates
 
@@ -89,7 +89,7 @@ fn read_closure(name: Str, first_date: time.Date?, last_date: time.Date?) -> Clo
 }
 
 fn read_day(date: time.Date) -> EnteredDay {
-  EnteredDay.of(date.day_number()) else fail Problem { message: "Give a year from 1900 to 2199." }
+  entered_day(date) else fail Problem { message: "Give a year from 1900 to 2199." }
 }
 
 fn change_calendar(change: Change, news: Str) {

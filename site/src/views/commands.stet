@@ -95,9 +95,7 @@ pub action hold_past_hearings() {
     detail: "That's every open hearing dated before today. Any of them can be reopened.",
     accept: "Mark held",
   ) {
-    desk.apply_as_of(shown, wanted) catch refusal {
-      toasts.show(wording.refusal_text(refusal), kind: :error)
-    }
+    desk.apply_as_of(shown, wanted) catch refusal { desk.warn(refusal) }
   }
 }
 

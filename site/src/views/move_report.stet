@@ -3,17 +3,17 @@ import locale
 import ../desk
 import ../rules/days { Day }
 import ../rules/moves { Shift }
-import ../text/wording { Tone }
-import ./step_cell { Flags, deadline_text }
+import ../text/wording { Tone, deadline_text }
+import ./step_cell { Flags }
 
 // What a report can say of a step, in the order that it's said.
-table Finding | label: Str | tone: Tone {
-  too_old    | "Too old, and to be repeated" | :warning
-  revived    | "No longer too old"           | :success
-  impossible | "No possible day"             | :danger
-  overdue    | "Already overdue"             | :danger
-  late       | "Done too late"               | :danger
-  ordered    | "Set by order, and not moved" | :primary
+table Finding | label: Str                    | tone: Tone {
+  too_old     | "Too old, and to be repeated" | :warning
+  revived     | "No longer too old"           | :success
+  impossible  | "No possible day"             | :danger
+  overdue     | "Already overdue"             | :danger
+  late        | "Done too late"               | :danger
+  ordered     | "Set by order, and not moved" | :primary
 }
 
 // A step that isn't needed is left out of the findings.
@@ -48,11 +48,13 @@ pub view MoveReport(shifts: [Shift]) {
         if shift.moves_deadline() {
           <small>
             "Due "
-            <del>{deadline_text(shift.before.deadline)}</del>
-            " → {deadline_text(shift.after.deadline)}"
+            <del>{deadline_text(shift.before.deadline, desk.today)}</del>
+            " → {deadline_text(shift.after.deadline, desk.today)}"
           </small>
         } else {
-          <small class="muted">"Deadline stays {deadline_text(shift.after.deadline)}"</small>
+          <small class="muted">
+            "Deadline stays {deadline_text(shift.after.deadline, desk.today)}"
+          </small>
         }
       </li>
     }

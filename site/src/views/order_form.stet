@@ -3,11 +3,11 @@ import icons { Icon }
 import time
 import ../desk
 import ../rules/cell { Deadline }
-import ../rules/days { EnteredDay, date_of }
+import ../rules/days { date_of, entered_day }
 import ../rules/docket { HearingId }
 import ../rules/rulebook { StepId }
 import ../text/explanation
-import ./step_cell { limit_text }
+import ../text/wording { limit_text }
 
 pub view OrderForm(hearing: HearingId, step: StepId, deadline: Deadline) {
   var date: time.Date? = none
@@ -23,7 +23,7 @@ pub view OrderForm(hearing: HearingId, step: StepId, deadline: Deadline) {
   }
 
   fn enter() {
-    if @date is some(date) and EnteredDay.of(date.day_number()) is some(day) {
+    if entered_day(@date) is some(day) {
       desk.apply_or_warn(:enter_order(hearing, step, day))
     } else {
       @problem = "Give the order's date, in a year from 1900 to 2199."
@@ -47,7 +47,7 @@ pub view OrderForm(hearing: HearingId, step: StepId, deadline: Deadline) {
     <div class="order">
       <div>
         <p>{explanation.order_text(order, desk.today)}</p>
-        <p>"The rule alone gives {limit_text(deadline.by_rule)}."</p>
+        <p>"The rule alone gives {limit_text(deadline.by_rule, desk.today)}."</p>
       </div>
       <button
         class="ghost icon small"

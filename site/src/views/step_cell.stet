@@ -2,13 +2,13 @@
 import icons { Icon }
 import ../desk
 import ../keyboard
-import ../rules/cell { Cell, Deadline, Limit }
+import ../rules/cell { Cell }
 import ../rules/days { Day }
 import ../rules/docket { Hearing }
 import ../rules/rulebook { Rule, Step }
 import ../selection
 import ../text/dates
-import ../text/wording
+import ../text/wording { deadline_text, limit_text }
 import ./step_editor
 
 pub view StepHeading(step: Step) {
@@ -53,9 +53,9 @@ pub view StepCell(id: HtmlName, hearing: Hearing, step: Step, cell: Cell) {
     on.pointerdown={selection.begin_press()}
     on.click={selection.open_cell(hearing.id, step.id, :deadline, event)}
   >
-    <span class="deadline">{deadline_text(cell.deadline)}</span>
+    <span class="deadline">{deadline_text(cell.deadline, desk.today)}</span>
     if cell.deadline.is_by_order() { <small class="by-order">{wording.order_label}</small> }
-    if cell.earliest is some(earliest) { <small>"from {limit_text(earliest)}"</small> }
+    if cell.earliest is some(earliest) { <small>"from {limit_text(earliest, desk.today)}"</small> }
     <Flags cell={cell}/>
   </button>
 }
@@ -78,15 +78,4 @@ pub view Flags(cell: Cell) {
       <span class="badge {flag.tone.name}" class.done-late={flag.is_done_late}>{flag.label}</span>
     }
   </span>
-}
-
-pub fn deadline_text(deadline: Deadline) -> Text {
-  date_text(deadline.day(), deadline.is_projected())
-}
-
-pub fn limit_text(limit: Limit) -> Text { date_text(limit.day(), limit.is_projected) }
-
-fn date_text(day: Day, is_projected: Bool) -> Text {
-  mark = if is_projected { "≈ " } else { "" }
-  "{mark}{dates.with_weekday(day, desk.today)}"
 }

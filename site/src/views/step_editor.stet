@@ -5,9 +5,8 @@ import ../desk
 import ../rules/changes { Change }
 import ../rules/rulebook { Anchor, Step, StepId }
 import ../text/dates
-import ../text/wording
+import ../text/wording { deadline_text, limit_text }
 import ./rule_fields { RuleDraft, RuleFields }
-import ./step_cell { deadline_text, limit_text }
 
 type Job = add | change(Step)
 type Unfinished { message: Text }
@@ -187,11 +186,13 @@ view Trial(change: Change, step: StepId) {
 
   <p class="trial">
     "For {hearing.name} on {dates.short(hearing.day, desk.today)}, this is due "
-    <b>{deadline_text(cell.deadline)}</b>
+    <b>{deadline_text(cell.deadline, desk.today)}</b>
     if cell.deadline.is_by_order() {
-      " by order (the rule alone gives {limit_text(cell.deadline.by_rule)})"
+      " by order (the rule alone gives {limit_text(cell.deadline.by_rule, desk.today)})"
     }
-    if cell.earliest is some(earliest) { " and allowed from " <b>{limit_text(earliest)}</b> }
+    if cell.earliest is some(earliest) {
+      " and allowed from " <b>{limit_text(earliest, desk.today)}</b>
+    }
     "."
     if conflicts > 0 {
       <span class="danger">

@@ -3,7 +3,8 @@ import ../desk
 import ../keyboard
 import ../rules/agenda { Agenda, Item, days_ahead }
 import ../selection
-import ./step_cell { Flags, deadline_text }
+import ../text/wording { deadline_text }
+import ./step_cell { Flags }
 
 pub view ToDo() {
   live waiting = Agenda.of(desk.docket, desk.today)
@@ -38,7 +39,7 @@ view Items(title: Str, items: [Item], empty: Str) {
           on.click={selection.open_cell(item.hearing.id, item.step.id, :to_do_item, event)}
         >
           <b>{item.step.name}</b>
-          <span class="due">{deadline_text(item.cell.deadline)}</span>
+          <span class="due">{deadline_text(item.cell.deadline, desk.today)}</span>
           <small class="muted">{item.hearing.name}</small>
           <Flags cell={item.cell}/>
         </button>
