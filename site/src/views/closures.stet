@@ -8,8 +8,7 @@ import ../rules/changes { Change }
 import ../rules/days { EnteredDay, entered_day }
 import ../rules/moves
 import ../text/dates
-
-type Problem { message: Text }
+import ./problem { Problem }
 
 pub view Closures() {
   // A backup may list a closure twice, and each row needs a key of its own.

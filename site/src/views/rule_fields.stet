@@ -1,26 +1,7 @@
 // The fields of one counting rule, laid out to read as a sentence.
-import ../rules/counting { Direction, Length, Period, Unit }
-import ../rules/rulebook { Anchor, Rule, Rulebook }
+import ../rules/rulebook { Anchor, Rulebook }
 import ../text/wording
-
-// A rule as it's being typed, when its length may be blank.
-pub data RuleDraft {
-  length: Length? = none,
-  unit: Unit = :court_days,
-  direction: Direction = :backward,
-  anchor: Anchor = :hearing,
-  roll: Direction = :backward,
-}
-
-pub fn RuleDraft.of(rule: Rule) -> RuleDraft {
-  Period { length, unit, direction, roll } = rule.period
-  RuleDraft { length, unit, direction, anchor: rule.anchor, roll }
-}
-
-pub fn RuleDraft.rule(self) -> Rule? {
-  period = Period { length: try @length, unit: @unit, direction: @direction, roll: @roll }
-  Rule { period, anchor: @anchor }
-}
+import ./drafts { RuleDraft }
 
 // `label` begins the name of each field, and `anchors` are the dates that the rule may count from.
 pub view RuleFields(label: Str, rulebook: Rulebook, anchors: [Anchor], edit draft: RuleDraft) {
@@ -53,7 +34,7 @@ pub view RuleFields(label: Str, rulebook: Rulebook, anchors: [Anchor], edit draf
       }
     </select>
   </div>
-  if @draft.unit is :calendar_days or @draft.length == 0 {
+  if @draft.may_roll() {
     <div class="sentence">
       <span>"If that's a closed day, roll"</span>
       <select aria-label="{label}: roll" value={edit @draft.roll}>

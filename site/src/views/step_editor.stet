@@ -3,13 +3,13 @@ import widgets/dialog
 import widgets/toasts
 import ../desk
 import ../rules/changes { Change }
-import ../rules/rulebook { Anchor, Step, StepId }
+import ../rules/rulebook { Anchor, Rulebook, Step, StepId }
 import ../text/dates
 import ../text/wording { deadline_text, limit_text }
-import ./rule_fields { RuleDraft, RuleFields }
+import ./drafts { StepDraft }
+import ./rule_fields { RuleFields }
 
 type Job = add | change(Step)
-type Unfinished { message: Text }
 
 var job: Job? = none
 
@@ -28,45 +28,20 @@ pub view StepEditor() {
 view StepDialog(original: Step?) {
   // The fields don't follow another tab's edits, so neither do the steps that they refer to.
   var shown = desk.docket
-  var name: Text = original?.name else ""
-  var deadline = original.map(step => RuleDraft.of(step.deadline)) else RuleDraft {}
-  var has_earliest = original?.earliest is not none
-  var earliest = (original?.earliest).map(rule => RuleDraft.of(rule))
-    else RuleDraft { roll: :forward }
-  var is_on_request = original?.is_on_request else false
-  var repeats_on_move = original?.repeats_on_move else false
+  var draft = original.map(step => StepDraft.of(step)) else StepDraft {}
   var problem: Text? = none
 
   live id = original?.id else desk.docket.new_step_id()
   live anchors = anchors_among(@shown.rulebook.steps.filter(step => step.id != original?.id))
-  live drafted: Step? = some(finished_step()) catch _ { none }
-
-  fn finished_step() -> Step {
-    due = @deadline.rule()
-      else fail Unfinished { message: "Say how many days to count to the deadline." }
-    if @has_earliest and @earliest.rule() is none {
-      fail Unfinished { message: "Say how many days to count to the earliest date." }
-    }
-
-    Step {
-      id: @id,
-      name: @name.trim(),
-      deadline: due,
-      earliest: if @has_earliest { @earliest.rule() } else { none },
-      repeats_on_move: @repeats_on_move,
-      is_on_request: @is_on_request,
-    }
-  }
+  live drafted: Step? = some(@draft.step(@id)) catch _ { none }
 
   fn change_for(step: Step) -> Change {
     if original is none { :add_step(step) } else { :save_step(step) }
   }
 
   fn save() {
-    @problem = name_problem(@id, @name)
-    if @problem is not none { return }
-    step = finished_step() catch unfinished {
-      @problem = unfinished.message
+    step = @draft.step_to_save(@id, desk.rulebook) catch found {
+      @problem = found.message
       return
     }
 
@@ -118,49 +93,7 @@ view StepDialog(original: Step?) {
       if original is some(step) { "Rules for {step.name}" } else { "A new step" }
     </h2>
     <form on.submit={save()} on.input={@problem = none}>
-      <label>"Name of the step" <input autofocus autocomplete="off" value={edit @name}/></label>
-      <div class="rule-box">
-        <b>"It's due"</b>
-        <RuleFields
-          label="Deadline"
-          rulebook={@shown.rulebook}
-          anchors={@anchors}
-          draft={edit @deadline}
-        />
-        if @deadline.rule() is some(rule) {
-          <small class="muted order-roll">
-            "An order on a closed day {wording.roll_text(rule.period.roll_for_orders())}."
-          </small>
-        }
-      </div>
-      <div class="rule-box">
-        <label>
-          <input type="checkbox" checked={edit @has_earliest}/>
-          <b>"It has an earliest allowed date"</b>
-        </label>
-        if @has_earliest {
-          <RuleFields
-            label="Earliest date"
-            rulebook={@shown.rulebook}
-            anchors={@anchors}
-            draft={edit @earliest}
-          />
-        } else if not @repeats_on_move {
-          <small class="muted">
-            "Without one, this step never gets too old when a hearing is postponed."
-          </small>
-        }
-      </div>
-      <div class="rule-box">
-        <label>
-          <input type="checkbox" checked={edit @is_on_request}/>
-          <b>{wording.on_request_label}</b>
-        </label>
-        <label>
-          <input type="checkbox" checked={edit @repeats_on_move}/>
-          <b>{wording.repeats_label}</b>
-        </label>
-      </div>
+      <StepFields rulebook={@shown.rulebook} anchors={@anchors} draft={edit @draft}/>
       if @drafted is some(step) { <Trial change={change_for(step)} step={step.id}/> }
       if @problem is some(message) { <p class="alert danger" role="alert">{message}</p> }
       <footer>
@@ -174,6 +107,52 @@ view StepDialog(original: Step?) {
       </footer>
     </form>
   </dialog.AlertDialog>
+}
+
+view StepFields(rulebook: Rulebook, anchors: [Anchor], edit draft: StepDraft) {
+  <label>"Name of the step" <input autofocus autocomplete="off" value={edit @draft.name}/></label>
+  <div class="rule-box">
+    <b>"It's due"</b>
+    <RuleFields
+      label="Deadline"
+      rulebook={rulebook}
+      anchors={anchors}
+      draft={edit @draft.deadline}
+    />
+    if @draft.deadline.rule() is some(rule) {
+      <small class="muted order-roll">
+        "An order on a closed day {wording.roll_text(rule.period.roll_for_orders())}."
+      </small>
+    }
+  </div>
+  <div class="rule-box">
+    <label>
+      <input type="checkbox" checked={edit @draft.has_earliest}/>
+      <b>"It has an earliest allowed date"</b>
+    </label>
+    if @draft.has_earliest {
+      <RuleFields
+        label="Earliest date"
+        rulebook={rulebook}
+        anchors={anchors}
+        draft={edit @draft.earliest}
+      />
+    } else if not @draft.repeats_on_move {
+      <small class="muted">
+        "Without one, this step never gets too old when a hearing is postponed."
+      </small>
+    }
+  </div>
+  <div class="rule-box">
+    <label>
+      <input type="checkbox" checked={edit @draft.is_on_request}/>
+      <b>{wording.on_request_label}</b>
+    </label>
+    <label>
+      <input type="checkbox" checked={edit @draft.repeats_on_move}/>
+      <b>{wording.repeats_label}</b>
+    </label>
+  </div>
 }
 
 // Tries the rules on the clerk's open hearings before they're saved.
@@ -209,10 +188,4 @@ fn anchors_among(steps: [Step]) -> List<Anchor> {
   }
 
   anchors
-}
-
-fn name_problem(id: StepId, name: Str) -> Text? {
-  if name.is_blank() { return "Give the step a name." }
-  other = try desk.rulebook.namesake(id, name)
-  wording.refusal_text(:name_taken(other.name))
 }
