@@ -9,8 +9,8 @@ import ../rules/changes
 import ../rules/days { date_of }
 import ../rules/losses
 import ../text/exports
-import ../text/wording
 import ./backup_question
+import ./removal { ask_and_remove }
 
 pub view Commands() {
   <button
@@ -102,21 +102,5 @@ pub action hold_past_hearings() {
 pub action start_empty() {
   skip if running
 
-  var is_recount = false
-  loop {
-    counted = desk.docket.completions.size
-    is_agreed = await dialog.confirm(
-      "Start with an empty grid?",
-      detail: "This removes every hearing, step and closure. {wording.loss_text(counted, is_recount)}",
-      accept: "Clear it all",
-      is_destructive: true,
-    )
-    if not is_agreed { return }
-    desk.clear(counted) catch _ {
-      is_recount = true
-      continue
-    }
-
-    return
-  }
+  _ = await ask_and_remove(:grid)
 }

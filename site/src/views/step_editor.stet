@@ -3,10 +3,12 @@ import widgets/dialog
 import widgets/toasts
 import ../desk
 import ../rules/changes { Change }
+import ../rules/refusal { Refusal }
 import ../rules/rulebook { Anchor, Rulebook, Step, StepId }
 import ../text/dates
 import ../text/wording { deadline_text, limit_text }
 import ./drafts { StepDraft }
+import ./removal { ask_and_remove }
 import ./rule_fields { RuleFields }
 
 type Job = add | change(Step)
@@ -45,48 +47,20 @@ view StepDialog(original: Step?) {
       return
     }
 
-    close_after(change_for(step)) catch refusal { @problem = wording.refusal_text(refusal) }
+    desk.apply_as_of(@shown, [change_for(step)]) catch refusal { return refuse(refusal) }
+    @job = none
   }
 
   action remove(step: Step) {
     skip if running
 
-    var is_recount = false
-    loop {
-      counted = desk.docket.times_done(step.id)
-      removal = Change.remove_step(step.id, counted)
-
-      // She isn't asked about a removal that would only be refused.
-      if desk.refusal_as_of(@shown, removal) is some(refusal) {
-        @problem = wording.refusal_text(refusal)
-        return
-      }
-
-      if counted > 0 {
-        is_agreed = await dialog.confirm(
-          "Remove {step.name}?",
-          detail: wording.loss_text(counted, is_recount),
-          accept: "Remove it",
-          is_destructive: true,
-        )
-        if not is_agreed { return }
-      }
-
-      close_after(removal) catch refusal {
-        is_recount = refusal is :miscounted
-        if is_recount { continue }
-        @problem = wording.refusal_text(refusal)
-        return
-      }
-
-      return toasts.show("Removed {step.name} and its completed dates. Undo brings them back.")
-    }
-  }
-
-  fn close_after(change: Change) {
-    desk.apply_as_of(@shown, [change])
+    is_removed = await ask_and_remove(:step(step, @shown)) catch refusal { return refuse(refusal) }
+    if not is_removed { return }
     @job = none
+    toasts.show("Removed {step.name} and its completed dates. Undo brings them back.")
   }
+
+  fn refuse(refusal: Refusal) { @problem = wording.refusal_text(refusal) }
 
   <dialog.AlertDialog class="step-dialog" aria-label="Rules for a step" on.close={@job = none}>
     <h2>
