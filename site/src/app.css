@@ -18,15 +18,3 @@ h1 { margin: 0; font-size: 1.35rem; line-height: 1.1; letter-spacing: 0 }
 @media (width <= 40rem) {
   h1 { font-size: 1rem }
 }
-
-/* A printout is the grid alone, freed from the panes that would cut it off after one sheet. */
-@media print {
-  .commands, main :global(:is(aside, [role="separator"], [role="tablist"])) { display: none }
-
-  .app, main, main :global(:has(.grid)) {
-    display: block !important;
-    width: auto !important;
-    height: auto !important;
-    overflow: visible !important;
-  }
-}

@@ -12,7 +12,8 @@
 }
 
 /* On a screen up to 48rem wide, data_table makes each row a card. The rules for a table and those
-   for a card, here and in the cells' sheets, have to change over just where it does. */
+   for a card, here and in the cells' sheets, have to change over just where it does. Paper always
+   gets the table, and printout.css has what else is different there. */
 @media print, (width > 48rem) {
   .deadlines { margin: 0; padding: 0; border: 1px solid var(--border); border-radius: var(--radius) }
   .grid :global(tbody tr) { --row-background: var(--card) }
@@ -34,25 +35,4 @@
 @media screen and (width > 48rem) and (height > 34rem) {
   .grid { height: 100% }
   .deadlines { flex: 0 1 auto; min-height: 0; max-height: 100% }
-}
-
-@media screen {
-  .left-out { display: none }
-}
-
-@media print {
-  .grid { display: block; padding: 0 }
-  .tools, .grid :global(:is(form, svg, .move, .actions)) { display: none }
-  .rules-apart :global(th .rule) { display: none }
-  .grid :global(tr) { break-inside: avoid }
-
-  /* The columns share the paper's width, so that none is cut off. */
-  .grid :global(table) {
-    width: 100% !important;
-    min-width: 0 !important;
-    table-layout: fixed;
-    zoom: var(--print-scale);
-  }
-
-  .grid :global(col:not(:first-child)) { width: auto !important }
 }

@@ -14,7 +14,7 @@ import ./grid_keys
 import ./hearing_cells { CaseCell, DateCell }
 import ./new_hearing { NewHearing }
 import ./notices { Notices }
-import ./printout { PrintedRules }
+import ./printout { Printout }
 import ./step_cell { RecordCell, StepCell, StepHeading }
 import ./step_editor
 
@@ -43,17 +43,8 @@ pub view Grid() {
     is_paged: false,
     on.query: @query = value,
   )
-  live left_out = @rows.size - @table.positions.size
-  live prints_rules_apart = not printout.rules_fit_in_headings(desk.rulebook)
 
-  <section
-    id="grid"
-    tabindex="-1"
-    class="grid"
-    class.rules-apart={@prints_rules_apart}
-    style.--print-scale="{printout.scale(desk.rulebook.steps)}"
-    aria-label="Grid"
-  >
+  <section id="grid" tabindex="-1" class="grid" aria-label="Grid">
     <Notices/>
     <div class="row tools">
       <data_table.Search table={@table} label="Find a case"/>
@@ -72,33 +63,27 @@ pub view Grid() {
         "Mark past hearings held…"
       </button>
     </div>
-    // A printout has no controls to show these.
-    if @finished > 0 and not @offers_finished {
-      <p class="left-out">
-        "This leaves out {@finished.with_noun("finished hearing", "finished hearings")}."
-      </p>
-    }
-    if @left_out > 0 {
-      <p class="left-out">
-        "A search for “{@table.shown_query.search}” has left out {@left_out.with_noun("hearing", "hearings")}."
-      </p>
-    }
-    <data_table.Table
-      table={@table}
-      label="Deadlines"
-      empty={if @finished > 0 { "No open hearings." } else { "No hearings yet." }}
-      class="pin-first deadlines"
+    <Printout
+      offered={@rows.size}
+      listed={@table.positions.size}
+      search={@table.shown_query.search}
     >
-      view header(index, column) {
-        if step_in(column.field) is some(step) {
-          <StepHeading step={step}/>
-        } else {
-          <data_table.Header table={@table} index={index} column={column}/>
+      <data_table.Table
+        table={@table}
+        label="Deadlines"
+        empty={if @finished > 0 { "No open hearings." } else { "No hearings yet." }}
+        class="pin-first deadlines"
+      >
+        view header(index, column) {
+          if step_in(column.field) is some(step) {
+            <StepHeading step={step}/>
+          } else {
+            <data_table.Header table={@table} index={index} column={column}/>
+          }
         }
-      }
-      view row(index, row) { <HearingRow table={@table} index={index} row={row}/> }
-    </data_table.Table>
-    if @prints_rules_apart { <PrintedRules steps={desk.rulebook.steps}/> }
+        view row(index, row) { <HearingRow table={@table} index={index} row={row}/> }
+      </data_table.Table>
+    </Printout>
     // A search would hide the new row.
     <NewHearing on.add={@table.show(@table.shown_query.unfiltered())}/>
   </section>

@@ -37,13 +37,3 @@ input:not(:hover, :focus) { border-color: transparent; background: none; box-sha
   .case { grid-template-columns: 1fr auto; margin-inline-start: -0.4rem }
   .case input { font-family: var(--font-heading); font-size: 1.25rem }
 }
-
-@media screen {
-  .printed { display: none }
-}
-
-/* A field cuts off what doesn't fit on its one line, so paper gets plain text in its place. */
-@media print {
-  input { display: none }
-  .printed { padding: 0.3rem 0.4rem 0.2rem; font-weight: 600; line-height: 1.25; overflow-wrap: anywhere }
-}

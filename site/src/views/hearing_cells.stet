@@ -47,6 +47,7 @@ pub view CaseCell(id: HtmlName, hearing: Hearing) {
       on.change={rename(value)}
       on.keydown.escape={stay_if_typing(value, hearing.name)}
     />
+    // On paper, printout.css shows this in the field's place.
     <span class="printed">{hearing.name}</span>
     <div class="actions">
       if hearing.is_open() {

@@ -9,7 +9,3 @@
 }
 
 .notice p { flex: 1 1 18rem; margin: 0 }
-
-@media print {
-  button { display: none }
-}

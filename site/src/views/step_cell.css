@@ -56,11 +56,3 @@ button:focus-visible, .record:focus-visible { outline-offset: -3px }
     border-radius: 4px;
   }
 }
-
-/* Chromium leaves a button blank in the headings that it repeats on later sheets. */
-@media print {
-  th.step { padding: 0.5rem 0.15rem 0.5rem 0.6rem }
-  .step-heading { display: contents }
-  .step-heading strong { display: block; padding: 0; line-height: 1.2 }
-  .rule { display: block; margin-top: 0.15rem }
-}
